@@ -1,0 +1,19 @@
+# Notes
+
+## Open questions
+- **Is an element that's added or removed "changed"?** It has final values on only one side of the
+  edit. A new element is in the changed list, since the preview has to draw it. Removed elements
+  come in a list of their own, so that the builder can look up every id in the changed list.
+- **What is "more specific"?** The spec doesn't say, so it's as in CSS: more classes win, and then
+  more kinds, counted over the whole selector. A parent counts no more than an ancestor.
+- **Which values are inherited?** The builder says so when it makes a page, for each property,
+  along with the value that the property has if no rule sets it.
+
+## Rules that always hold
+1. The more specific rule wins, and the later rule wins a tie.
+2. An inherited value never beats a rule that matches the element directly.
+3. The changed list has exactly the elements whose final values differ after an edit.
+4. What I see is never stale: after any edits, each value is what a fresh page would give.
+5. An explanation names the rule that I really see, and each rule that lost, with a true reason.
+6. An edit that's refused changes nothing.
+7. An edit restyles only what it could affect.
