@@ -1,0 +1,128 @@
+// Selectors: which elements a rule applies to, and how specific it is.
+
+// A kind, a class or a property. Names are bytes and not Text, because text from C that isn't
+// UTF-8 would stop the builder's whole process.
+pub type Name = List<u8>
+
+// What a selector can see of one element, such as the kind `h1` and the class `title`.
+pub data Tag { kind: Name, classes: List<Name> }
+
+// A test of one element, such as `h1.title`. The element needs every class that's listed, and the
+// kind too unless that's empty.
+pub data Pattern { kind: Name, classes: List<Name> }
+
+pub type Relation = parent | ancestor
+
+// A pattern for the parent or an ancestor of the element that the selector describes next.
+pub data Step { pattern: Pattern, relation: Relation }
+
+// The steps come outermost first, as they're written. So `nav > ul a` has the steps (nav, parent)
+// and (ul, ancestor), and the subject `a`.
+pub data Selector { steps: List<Step>, subject: Pattern }
+
+// How many classes and kinds a selector names. Classes are compared first.
+pub data Specificity { classes: Int, kinds: Int }
+
+pub fn Selector.specificity(self) -> Specificity {
+  claim result.classes == @subject.classes.size + @steps.sum(step => step.pattern.classes.size)
+  claim result.kinds
+    == Int(@subject.kind.size > 0) + @steps.count(step => step.pattern.kind.size > 0)
+
+  Specificity {
+    classes: @subject.classes.size + @steps.sum(step => step.pattern.classes.size),
+    kinds: Int(not @subject.kind.is_empty())
+      + @steps.count(step => not step.pattern.kind.is_empty()),
+  }
+}
+
+spec fn describes(pattern: Pattern, tag: Tag) -> Bool {
+  (pattern.kind.size == 0 or pattern.kind == tag.kind)
+    and every class in pattern.classes { tag.classes.has(class) }
+}
+
+pub fn Pattern.fits(self, tag: Tag) -> Bool {
+  claim result == describes(self, tag)
+
+  (@kind.is_empty() or @kind == tag.kind) and @classes.all(class => tag.classes.has(class))
+}
+
+// Whether the first `left` steps can be met by the tags from `path[at]` outward. This tries every
+// choice of ancestors.
+spec fn can_meet(steps: [Step], left: Int, path: [read Tag], at: Int) -> Bool {
+  decreases path.size - at
+
+  if left <= 0 { return true }
+  if left > steps.size or not 0 <= at < path.size { return false }
+  step = steps[left - 1]
+  (describes(step.pattern, path[at]) and can_meet(steps, left - 1, path, at + 1))
+    or (step.relation is :ancestor and can_meet(steps, left, path, at + 1))
+}
+
+// `path` has the element's own tag, then its parent's, and so on up to the root's.
+pub fn Selector.matches(self, path: [read Tag]) -> Bool {
+  require path.size > 0
+  claim result == (describes(@subject, path[0]) and can_meet(@steps, @steps.size, path, 1))
+
+  if not @subject.fits(path[0]) { return false }
+
+  // After a mismatch, only the latest ancestor step needs another try, one level further out.
+  // Moving an earlier one outward would just leave fewer tags for the rest.
+  var left = @steps.size, at = 1, retry_left = 0, retry_at = 0
+  while left > 0 {
+    invariant 0 <= left <= @steps.size and 0 <= retry_left <= @steps.size and at >= 1
+    invariant retry_left == 0
+      or (@steps[retry_left - 1].relation is :ancestor
+        and retry_at >= 1
+        and left <= retry_left
+        and retry_at + (retry_left - left) <= at + 1
+        and (left < retry_left or at == retry_at)
+        and (left == retry_left or retry_at + (retry_left - left) == at + 1))
+    invariant can_meet(@steps, @steps.size, path, 1)
+      == (can_meet(@steps, left, path, at)
+        or (retry_left > 0 and can_meet(@steps, retry_left, path, retry_at)))
+
+    proof needs_room(@steps, left, path, at)
+    proof needs_room(@steps, retry_left, path, retry_at)
+    if at >= path.size { return false }
+    step = @steps[left - 1]
+    if step.relation is :ancestor {
+      proof passes_through(@steps, retry_left, path, retry_at, left, at)
+      (retry_left, retry_at) = (left, at + 1)
+    }
+
+    if step.pattern.fits(path[at]) {
+      (left, at) = (left - 1, at + 1)
+    } else if retry_left > 0 {
+      (left, at) = (retry_left, retry_at)
+    } else {
+      return false
+    }
+  }
+
+  true
+}
+
+// Each step uses up a tag.
+proof fn needs_room(steps: [Step], left: Int, path: [read Tag], at: Int) {
+  claim if left > 0 and can_meet(steps, left, path, at) { at + left <= path.size }
+}
+
+// If the steps can be met, then an ancestor step among them can be met from any place that's no
+// further out than where they'd reach it.
+proof fn passes_through(
+  steps: [Step],
+  left: Int,
+  path: [read Tag],
+  at: Int,
+  later_left: Int,
+  later_at: Int,
+) {
+  require 0 < later_left <= steps.size
+    and steps[later_left - 1].relation is :ancestor
+    and later_at >= 0
+  claim if later_left <= left
+      and later_at <= at + left - later_left
+      and can_meet(steps, left, path, at) {
+    can_meet(steps, later_left, path, later_at)
+  }
+}
