@@ -1,0 +1,128 @@
+// Settles the declarations that compete for an element's properties.
+
+import ./selector { Name, Specificity }
+
+// The library compares values byte for byte, and never reads them.
+pub type Value = List<u8>
+
+// Something that rules can set, such as `color`. If no rule sets it on an element, an inherited
+// property takes the parent's value. Otherwise, and at a root, it takes the initial one.
+pub data Property { name: Name, is_inherited: Bool, initial: Value }
+
+// An element's final value for each property, by the property's number. Elements share the values.
+pub type Style = List<Frozen<Value>>
+
+// `position` orders the rules, and `line` the declarations within a rule.
+pub data Rank { specificity: Specificity, position: Int, line: Int }
+
+// One declaration of a rule that matches the element.
+pub data Offer { property: Size, value: read Frozen<Value>, rank: Rank }
+
+pub spec fn is_more_specific(a: Rank, b: Rank) -> Bool {
+  a.specificity.classes > b.specificity.classes
+    or (a.specificity.classes == b.specificity.classes
+      and a.specificity.kinds > b.specificity.kinds)
+}
+
+// The more specific rule wins, and the later rule wins a tie.
+pub spec fn beats(a: Rank, b: Rank) -> Bool {
+  is_later = a.position > b.position or (a.position == b.position and a.line > b.line)
+  is_more_specific(a, b) or (a.specificity == b.specificity and is_later)
+}
+
+pub fn Rank.outranks(self, other: Rank) -> Bool {
+  claim result == beats(self, other)
+
+  (@specificity.classes, @specificity.kinds, @position, @line)
+    > (other.specificity.classes, other.specificity.kinds, other.position, other.line)
+}
+
+spec fn is_unbeaten(offer: Offer, offers: [Offer]) -> Bool {
+  every other in offers {
+    other.property != offer.property or not beats(other.rank, offer.rank)
+  }
+}
+
+// Works out an element's style. For a root, `parent` is the initial style.
+pub fn resolve(properties: [Property], initial: Style, parent: Style, offers: [Offer]) -> Style {
+  require initial.size == properties.size, parent.size == properties.size
+  require every offer in offers { offer.property < properties.size }
+  claim result.size == properties.size
+
+  // A property that any rule sets directly has the value of an unbeaten one, whatever the parent's.
+  claim every offer in offers {
+    any winner in offers {
+      winner.property == offer.property
+        and is_unbeaten(winner, offers)
+        and result[offer.property] == winner.value
+    }
+  }
+
+  // Any other is inherited if it can be.
+  claim every number, property in properties {
+    offers.any(offer => offer.property == number)
+      or result[number] == if property.is_inherited { parent[number] } else { initial[number] }
+  }
+
+  winners = find_winners(offers, properties.size)
+  List.filled_by(properties.size, number => {
+    if winners[number] is some(at) {
+      offers[at].value
+    } else if properties[number].is_inherited {
+      parent[number]
+    } else {
+      initial[number]
+    }
+  })
+}
+
+// Returns the position of the best offer for each property that has one.
+fn find_winners(offers: [Offer], property_count: Size) -> List<Size?> {
+  require every offer in offers { offer.property < property_count }
+  claim result.size == property_count
+  claim every offer in offers { result[offer.property] is not none }
+  claim every number, winner in result {
+    if winner is some(at) {
+      at < offers.size and offers[at].property == number and is_unbeaten(offers[at], offers)
+    }
+  }
+
+  var winners = List<Size?>.filled(property_count, none)
+  for at, offer in offers {
+    invariant winners.size == property_count
+    invariant every number, winner in winners {
+      if winner is some(best) { best < at and offers[best].property == number }
+    }
+
+    invariant every seen in 0..at {
+      winners[offers[seen].property] is some(best)
+        and not beats(offers[seen].rank, offers[best].rank)
+    }
+
+    if winners[offer.property] is some(best) and not offer.rank.outranks(offers[best].rank) {
+      continue
+    }
+
+    winners[offer.property] = at
+  }
+
+  winners
+}
+
+// The harm that the rules are there to stop: a rule is better than all its rivals, and yet the
+// element shows a rival's value or its parent's.
+pub proof fn the_best_rule_shows(
+  properties: [Property],
+  initial: Style,
+  parent: Style,
+  offers: [Offer],
+  best: Size,
+) {
+  require initial.size == properties.size, parent.size == properties.size, best < offers.size
+  require every offer in offers { offer.property < properties.size }
+  require every at, rival in offers {
+    at == best or rival.property != offers[best].property or beats(offers[best].rank, rival.rank)
+  }
+
+  claim resolve(properties, initial, parent, offers)[offers[best].property] == offers[best].value
+}
