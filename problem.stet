@@ -1,0 +1,6 @@
+// Why a call was refused. A refused call changes nothing, and leaves nothing to free.
+pub table Problem | wording: Str {
+  unknown_element | "no element has that id"
+  unknown_parent  | "no element has the parent's id"
+  element_exists  | "another element already has that id"
+}
