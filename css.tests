@@ -1,6 +1,8 @@
-// Lets tests write tags and selectors as they look in CSS.
+// Lets tests write tags, selectors and rules as they look in CSS.
 
+import ./contest { Property }
 import ./selector { Name, Pattern, Selector, Step, Tag }
+import ./sheet { Declaration, Rule }
 
 pub fn name(text: Str) -> Name { copy text.bytes }
 
@@ -30,4 +32,23 @@ pub fn selector(source: Str) -> Selector {
   }
 
   Selector { steps, subject: pattern(words[words.size - 1]) }
+}
+
+// Reads `nav a: color=red border=thin`.
+pub fn rule(source: Str) -> Rule {
+  (before, after) = source.cut(':')
+  declarations = (after else "").words().map(word => {
+    (property, value) = word.cut('=')
+    Declaration { property: name(property), value: name(value else "") }
+  })
+
+  Rule { selector: selector(before), declarations }
+}
+
+pub fn properties() -> List<Property> {
+  [
+    Property { name: name("color"), is_inherited: true, initial: name("black") },
+    Property { name: name("font"), is_inherited: true, initial: name("serif") },
+    Property { name: name("border"), is_inherited: false, initial: name("none") },
+  ]
 }

@@ -1,6 +1,9 @@
 // Why a call was refused. A refused call changes nothing, and leaves nothing to free.
-pub table Problem | wording: Str {
-  unknown_element | "no element has that id"
-  unknown_parent  | "no element has the parent's id"
-  element_exists  | "another element already has that id"
+pub table Problem   | wording: Str {
+  unknown_element   | "no element has that id"
+  unknown_parent    | "no element has the parent's id"
+  element_exists    | "another element already has that id"
+  rule_exists       | "another rule already has that id"
+  unknown_property  | "the page has no property of that name"
+  repeated_property | "two properties have the same name"
 }

@@ -1,0 +1,90 @@
+// The page's properties, and its rules in their order.
+
+import ./contest { Offer, Property, Rank, Style, Value }
+import ./index { Index, main_mark, marks_of }
+import ./problem { Problem }
+import ./selector { Name, Selector, Specificity, Tag }
+
+// The builder chooses each rule's id. It has no bearing on the rules' order.
+pub type RuleId = distinct Int
+
+// One line of a rule, such as `color: purple`.
+pub data Declaration { property: Name, value: Value }
+
+pub data Rule { selector: Selector, declarations: List<Declaration> }
+
+// A declaration whose property has been looked up.
+type Setting { property: Size, value: Frozen<Value> }
+
+// A rule as it's stored. A later rule has a higher position.
+type Entry { selector: Selector, specificity: Specificity, position: Int, settings: List<Setting> }
+
+pub type Sheet {
+  pub readonly properties: List<Property>,
+  pub readonly initial: Style,
+  numbers: Map<Name, Size>,
+  rules: Map<RuleId, Entry> = Map(),
+  by_subject: Index<RuleId> = Index.new(),
+  next_position: Int = 0,
+}
+
+pub fn Sheet.new(properties: [Property]) -> Sheet fails Problem {
+  var numbers = Map<Name, Size>()
+  for number, property in properties {
+    if numbers.has(property.name) { fail :repeated_property }
+    numbers[property.name] = number
+  }
+
+  Sheet { properties, initial: properties.map(property => Frozen.of(property.initial)), numbers }
+}
+
+// Returns a property's place in `properties` and in each style.
+pub fn Sheet.number_of(self, property: [u8]) -> Size fails Problem {
+  @numbers.get(property) else fail :unknown_property
+}
+
+// Adds a rule after all the others.
+pub fn Sheet.add(edit self, id: RuleId, rule: Rule) fails Problem {
+  if @rules.has(id) { fail :rule_exists }
+  settings = @settings_of(rule)
+
+  selector = rule.selector
+  @rules[id] = Entry {
+    selector,
+    specificity: selector.specificity(),
+    position: @next_position,
+    settings,
+  }
+
+  @by_subject.add(id, [main_mark(selector.subject)])
+  @next_position += 1
+}
+
+fn Sheet.settings_of(self, rule: Rule) -> List<Setting> fails Problem {
+  rule.declarations.map(line => Setting {
+    property: @number_of(line.property),
+    value: Frozen.of(line.value),
+  })
+}
+
+// Returns the rules that match the element whose path this is.
+pub fn Sheet.matching(self, path: [read Tag]) -> List<RuleId> {
+  candidates = @by_subject.find(marks_of(path[0]))
+  candidates.into_list().filter(id => @rules[id].selector.matches(path))
+}
+
+// Returns each declaration of these rules, with its rank.
+pub fn Sheet.offers(self, rules: [RuleId]) -> List<Offer> {
+  from self
+
+  var offers = List<Offer>()
+  for id in rules {
+    entry = @rules[id]
+    for line, setting in entry.settings {
+      rank = Rank { specificity: entry.specificity, position: entry.position, line }
+      offers.push(Offer { property: setting.property, value: setting.value, rank })
+    }
+  }
+
+  offers
+}
