@@ -1,1 +1,50 @@
 // Keeps the final style of each element of a page current, and explains why one rule beat another.
+
+import ./contest { Property }
+import ./problem { Problem }
+import ./restyle { Changes, Styles, is_exact, restyle }
+import ./selector { Tag }
+import ./sheet { Declaration, Rule, RuleId, Sheet }
+import ./tree { ElementId, Tree }
+
+// A tree of elements, a list of rules, and each element's final values.
+pub type Page { tree: Tree, sheet: Sheet, styles: Styles }
+
+// Makes an empty page, whose rules can set these properties.
+export fn Page.new(properties: [Property]) -> Page fails Problem {
+  Page { tree: Tree.new(), sheet: Sheet.new(properties), styles: Map() }
+}
+
+// Adds an element, under an id of the caller's choice. With no parent, it's a root.
+export fn Page.add_element(edit self, id: ElementId, parent: ElementId?, tag: Tag) -> Changes
+    fails Problem {
+  claim if succeeds { is_exact(result, old @styles, @styles) } else { identical(self, old self) }
+
+  @tree.add(id, parent, tag)
+  restyle(edit @styles, @tree, @sheet, [id])
+}
+
+// Adds a rule after all the others, under an id of the caller's choice.
+export fn Page.add_rule(edit self, id: RuleId, rule: Rule) -> Changes fails Problem {
+  claim if succeeds { is_exact(result, old @styles, @styles) } else { identical(self, old self) }
+
+  @sheet.add(id, rule)
+  restyle(edit @styles, @tree, @sheet, @tree.select(rule.selector))
+}
+
+// Returns an element's final value for one property. It's borrowed until the page's next edit.
+export fn Page.value(self, id: ElementId, property: [u8]) -> [u8] fails Problem {
+  from self
+
+  style = @styles.get(id) else fail :unknown_element
+  style[@sheet.number_of(property)].value
+}
+
+// Returns all of an element's final values, in the order that the page was given its properties.
+export fn Page.values(self, id: ElementId) -> List<Declaration> fails Problem {
+  style = @styles.get(id) else fail :unknown_element
+  List.filled_by(style.size, number => Declaration {
+    property: @sheet.properties[number].name,
+    value: style[number].value,
+  })
+}

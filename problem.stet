@@ -7,3 +7,6 @@ pub table Problem   | wording: Str {
   unknown_property  | "the page has no property of that name"
   repeated_property | "two properties have the same name"
 }
+
+// Returns the problem in English.
+export fn Problem.message(self) -> Str { @wording }

@@ -1,0 +1,72 @@
+import ./css
+
+fn Page.put(edit self, id: Int, parent: Int?, tag: Str) -> Changes {
+  @add_element(ElementId(id), parent.map(number => ElementId(number)), css.tag(tag))
+}
+
+fn Page.write(edit self, id: Int, rule: Str) -> Changes { @add_rule(RuleId(id), css.rule(rule)) }
+
+fn Page.shown(self, id: Int, property: Str = "color") -> Text {
+  css.text(@value(ElementId(id), property))
+}
+
+fn ids(elements: [ElementId]) -> List<Int> { elements.map(id => Int(id)) }
+
+// 1 body
+//   2 div.banner
+//     3 h1.title
+//       4 em
+//   5 p
+fn fan_page(rules: [Str]) -> Page {
+  var page = Page.new(css.properties())
+  _ = page.put(1, none, "body")
+  _ = page.put(2, 1, "div.banner")
+  _ = page.put(3, 2, "h1.title")
+  _ = page.put(4, 3, "em")
+  _ = page.put(5, 1, "p")
+  for id, rule in rules { _ = page.write(id, rule) }
+  page
+}
+
+test "the more specific rule wins, and the later rule wins a tie" {
+  var page = fan_page([".banner h1: color=red", "h1: color=purple"])
+  expect page.shown(3) == "red"
+  expect ids(page.write(2, "div > .title: color=purple").changed) == [3, 4]
+  expect page.shown(3) == "purple"
+}
+
+test "an inherited value doesn't beat the weakest direct rule" {
+  page = fan_page(["*: color=gray", "body div.banner: color=purple"])
+  expect page.shown(2) == "purple" and page.shown(3) == "gray"
+}
+
+test "only inherited properties pass down" {
+  page = fan_page(["body: color=pink border=thick"])
+  expect page.shown(1, "border") == "thick"
+  expect page.values(ElementId(4)) == css.rule("*: color=pink font=serif border=none").declarations
+}
+
+test "a new element is changed, even if no rule reaches it" {
+  var page = fan_page([])
+  expect ids(page.put(-7, 5, "a").changed) == [-7] and page.shown(-7) == "black"
+}
+
+test "a rule that loses, or gives the same value, changes nothing" {
+  var page = fan_page([".title: color=red"])
+  expect page.write(1, "h1: color=purple").changed.is_empty()
+  expect page.write(2, "h1.title: color=red font=serif").changed.is_empty()
+}
+
+test "restyling stops where there's nothing new to inherit" {
+  var page = fan_page([".banner: color=red"])
+  expect page.write(1, "body: border=thick").restyled == 1
+  changes = page.write(2, "body: color=pink")
+  expect ids(changes.changed) == [1, 5] and changes.restyled == 3
+}
+
+test "a value needs an element and a property that the page has" {
+  page = fan_page([])
+  expect page.shown(9) fails :unknown_element
+  expect page.values(ElementId(9)) fails :unknown_element
+  expect page.shown(1, "colour") fails :unknown_property
+}

@@ -1,0 +1,67 @@
+// Brings the stored styles up to date after an edit, and reports what changed.
+
+import ./contest { Property, Style, resolve }
+import ./sheet { Sheet }
+import ./tree { ElementId, Tree }
+
+pub type Styles = Map<ElementId, Style>
+
+// What an edit did. `changed` has each element whose final values now differ, including a new one,
+// in order of id. `restyled` counts the elements that were worked out again to find that out.
+pub data Changes { changed: List<ElementId>, restyled: Int }
+
+pub spec fn is_exact(changes: Changes, before: Styles, after: Styles) -> Bool {
+  every id: ElementId { changes.changed.has(id) == (after.get(id) != before.get(id)) }
+}
+
+type Pending { depth: Size, id: ElementId }
+
+fn is_shallower(a: Pending, b: Pending) -> Bool { a.depth < b.depth }
+
+// `stale` has every element whose own rules or parent may have changed. Their children follow only
+// if there's something new to inherit.
+pub fn restyle(edit styles: Styles, tree: Tree, sheet: Sheet, stale: [ElementId]) -> Changes {
+  claim is_exact(result, old styles, styles)
+
+  // Going down level by level means that a parent is settled before its children.
+  var pending = Heap.of(stale.map(id => Pending { depth: tree.path(id).size, id }), is_shallower)
+  var done = Set<ElementId>(), changed = List<ElementId>()
+  while pending.pop(is_shallower) is some(Pending { depth, id }) {
+    invariant every other: ElementId {
+      changed.has(other) == (styles.get(other) != (old styles).get(other))
+    }
+
+    invariant every other in changed { done.has(other) }
+
+    if not done.add(id) { continue }
+    style = style_of(id, styles, tree, sheet)
+    if styles.get(id) is some(before) {
+      if before == style { continue }
+      if not passes_down_the_same(sheet.properties, before, style) {
+        for child in tree.at(id).children {
+          pending.push(Pending { depth: depth + 1, id: child }, is_shallower)
+        }
+      }
+    }
+
+    styles[id] = style
+    changed.push(id)
+  }
+
+  changed.sort()
+  Changes { changed, restyled: done.size }
+}
+
+fn style_of(id: ElementId, styles: Styles, tree: Tree, sheet: Sheet) -> Style {
+  offers = sheet.offers(sheet.matching(tree.path(id)))
+  parent = if tree.at(id).parent is some(above) { styles[above] } else { sheet.initial }
+  resolve(sheet.properties, sheet.initial, parent, offers)
+}
+
+fn passes_down_the_same(properties: [Property], a: Style, b: Style) -> Bool {
+  for number, property in properties {
+    if property.is_inherited and a[number] != b[number] { return false }
+  }
+
+  true
+}
