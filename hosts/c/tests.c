@@ -1,0 +1,109 @@
+// Calls each export from C. The rules themselves are tested in Stet, so this is about what crosses
+// the boundary, and who owns it.
+#include "checks.h"
+
+enum { BODY = 1, HEADING, EMPHASIS };
+
+static bool has_ids(cascade_IntList actual, cascade_IntList wanted) {
+  return actual.size == wanted.size
+    && (wanted.size == 0 || memcmp(actual.data, wanted.data, wanted.size * sizeof(int64_t)) == 0);
+}
+
+#define IDS(...) ((cascade_IntList){(int64_t[]){__VA_ARGS__}, COUNT(((int64_t[]){__VA_ARGS__})), 0})
+#define NO_IDS ((cascade_IntList){0})
+
+static bool changes(cascade_ChangesOrProblem result, cascade_IntList changed) {
+  if (result.kind != cascade_ChangesOrProblem_ok) return false;
+  bool is_right = has_ids(result.ok.changed, changed);
+  cascade_drop_Changes(&result.ok);
+  return is_right;
+}
+
+static bool is_refused(cascade_ChangesOrProblem result, cascade_Problem problem) {
+  return result.kind == cascade_ChangesOrProblem_failed && result.failed == problem;
+}
+
+// Makes <body><h1 class="title"><em>.
+static cascade_Page new_page(void) {
+  cascade_Property properties[] = {
+    {.name = name("color"), .is_inherited = true, .initial = name("black")},
+    {.name = name("border"), .is_inherited = false, .initial = name("")},
+  };
+  cascade_PageOrProblem made = cascade_Page_new((cascade_PropertySlice){properties, COUNT(properties)});
+  EXPECT(made.kind == cascade_PageOrProblem_ok);
+
+  cascade_Tag body = {.kind = name("body")}, emphasis = {.kind = name("em")};
+  cascade_Tag heading = {.kind = name("h1"), .classes = CLASSES(name("title"))};
+  EXPECT(changes(cascade_Page_add_element(&made.ok, BODY, NO_ID, &body), IDS(BODY)));
+  EXPECT(changes(cascade_Page_add_element(&made.ok, HEADING, id_of(BODY), &heading), IDS(HEADING)));
+  EXPECT(changes(cascade_Page_add_element(&made.ok, EMPHASIS, id_of(HEADING), &emphasis), IDS(EMPHASIS)));
+  return made.ok;
+}
+
+// Adds the rule `KIND { color: COLOR }`.
+static cascade_ChangesOrProblem paint(cascade_Page *page, int64_t id, const char *kind, const char *color) {
+  cascade_Rule rule = {
+    .selector.subject.kind = name(kind),
+    .declarations = DECLARATIONS({name("color"), name(color)}),
+  };
+  return cascade_Page_add_rule(page, id, &rule);
+}
+
+static void test_values(cascade_Page *page) {
+  cascade_Rule rule = {
+    .selector.steps = STEPS({.pattern.kind = name("body"), .relation = cascade_Relation_parent}),
+    .selector.subject.classes = CLASSES(name("title")),
+    .declarations = DECLARATIONS({name("color"), name("red")}, {name("border"), name("thin")}),
+  };
+  EXPECT(changes(cascade_Page_add_rule(page, 1, &rule), IDS(HEADING, EMPHASIS)));
+  EXPECT(changes(paint(page, 2, "h1", "purple"), NO_IDS));
+
+  cascade_DeclarationListOrProblem values = cascade_Page_values(page, EMPHASIS);
+  EXPECT(values.kind == cascade_DeclarationListOrProblem_ok && values.ok.size == 2);
+  cascade_Declaration color = values.ok.data[0], border = values.ok.data[1];
+  EXPECT(is_text(color.property.data, color.property.size, "color"));
+  EXPECT(is_text(color.value.data, color.value.size, "red") && border.value.size == 0);
+  cascade_drop_DeclarationList(&values.ok);
+}
+
+static void test_the_callers_memory_is_not_kept(cascade_Page *page) {
+  char *kind = strdup("h1"), *color = strdup("purple");
+  EXPECT(changes(paint(page, 1, kind, color), IDS(HEADING, EMPHASIS)));
+  kind[0] = color[0] = 'x';
+  free(kind);
+  free(color);
+
+  cascade_Tag heading = {.kind = name("h1")};
+  EXPECT(changes(cascade_Page_add_element(page, INT64_MIN, NO_ID, &heading), IDS(INT64_MIN)));
+  EXPECT(has_color(page, HEADING, "purple") && has_color(page, INT64_MIN, "purple"));
+}
+
+static void test_odd_input(cascade_Page *page) {
+  EXPECT(changes(cascade_Page_add_rule(page, 1, &(cascade_Rule){0}), NO_IDS));
+  EXPECT(changes(paint(page, 2, "", "caf\xe9"), IDS(BODY, HEADING, EMPHASIS)));  // This isn't UTF-8.
+  EXPECT(has_color(page, BODY, "caf\xe9"));
+}
+
+static void test_refusals(cascade_Page *page) {
+  cascade_Rule typo = {.declarations = DECLARATIONS({name("color"), name("red")}, {name("colour"), name("red")})};
+  EXPECT(is_refused(cascade_Page_add_rule(page, 1, &typo), cascade_Problem_unknown_property));
+  EXPECT(has_color(page, BODY, "black"));
+
+  cascade_Str message = cascade_Problem_message(cascade_Problem_unknown_property);
+  EXPECT(is_text((const uint8_t *)message.data, message.size, "the page has no property of that name"));
+}
+
+int main(void) {
+  void (*tests[])(cascade_Page *) = {
+    test_values,
+    test_the_callers_memory_is_not_kept,
+    test_odd_input,
+    test_refusals,
+  };
+
+  for (size_t i = 0; i < COUNT(tests); i++) {
+    cascade_Page page = new_page();
+    tests[i](&page);
+    cascade_drop_Page(&page);
+  }
+}

@@ -1,0 +1,16 @@
+#!/bin/sh
+# Builds the library for C, and runs the callers in hosts/c. It runs in the package's folder.
+set -eu
+
+stet build --lib c cascade.stet -o dist/c
+
+compile() {
+  program=$1
+  shift
+  cc -Wall -Wextra -Werror "$@" -iquote dist/c "hosts/c/$program.c" \
+    dist/c/cascade_rt.c dist/c/libcascade.a -pthread -o "dist/$program"
+}
+
+# The sanitizer fails the run if anything leaks, or is freed twice.
+compile tests -g -fsanitize=address
+dist/tests
