@@ -1,0 +1,60 @@
+// A slow page, written from the spec's words. It keeps no styles, works each value out when it's
+// asked, and calls none of the library's code.
+
+import ./contest { Property, Value }
+import ./selector { Pattern, Step, Tag }
+import ./sheet { Rule }
+
+pub data Node { parent: Int?, tag: Tag }
+
+pub data Model {
+  properties: List<Property>,
+  nodes: Map<Int, Node> = Map(),
+  rules: List<(Int, Rule)> = [],
+}
+
+// Nearest first.
+pub fn Model.ancestors(self, id: Int) -> List<Int> {
+  parent = @nodes[id].parent else return []
+  [parent] + @ancestors(parent)
+}
+
+fn Model.is_selected(self, id: Int, steps: [Step], subject: Pattern) -> Bool {
+  tag = @nodes[id].tag
+  if subject.kind.size > 0 and subject.kind != tag.kind { return false }
+  if not Set.of(tag.classes).has_all(Set.of(subject.classes)) { return false }
+  step = steps.last() else return true
+  ancestors = @ancestors(id)
+  choices = if step.relation is :parent { ancestors.first_items(1) } else { ancestors[..] }
+  choices.any(above => @is_selected(above, steps[..steps.size - 1], step.pattern))
+}
+
+pub fn Model.applies(self, rule: Rule, id: Int) -> Bool {
+  @is_selected(id, rule.selector.steps, rule.selector.subject)
+}
+
+// Tests never name 100 kinds in a selector.
+pub fn weight(rule: Rule) -> Int {
+  patterns = rule.selector.steps.map(step => step.pattern) + [rule.selector.subject]
+  patterns.sum(pattern => 100 * pattern.classes.size + min(pattern.kind.size, 1))
+}
+
+pub fn Model.value(self, id: Int, property: Property) -> Value {
+  var best: Value? = none, best_weight = 0
+  for (_, rule) in @rules {
+    if not @applies(rule, id) { continue }
+    for declaration in rule.declarations {
+      if declaration.property == property.name and weight(rule) >= best_weight {
+        (best, best_weight) = (declaration.value, weight(rule))
+      }
+    }
+  }
+
+  if best is some(value) { return value }
+  if property.is_inherited and @nodes[id].parent is some(parent) { return @value(parent, property) }
+  property.initial
+}
+
+pub fn Model.all_values(self) -> Map<Int, List<Value>> {
+  Map.of(@nodes.keys(), id => (id, @properties.map(property => @value(id, property))))
+}

@@ -1,0 +1,118 @@
+// Makes the same random edits to a Page and to the model, and compares them after each one.
+
+import random { Rng }
+import ./cascade { Page }
+import ./css
+import ./model { Model, Node }
+import ./restyle { Changes }
+import ./selector { Tag }
+import ./sheet { Rule, RuleId }
+import ./tree { ElementId }
+
+type Edit = add_element(Int, Int?, Tag) | add_rule(Int, Rule)
+
+// There are few names, values and ids, so that rules often match and tie, and edits are often
+// refused. `a` is both a kind and a class, and some values are the initial ones.
+const element_ids = 12
+const rule_ids = 10
+
+type Dice { rng: Rng }
+
+fn Dice.below(edit self, limit: Int) -> Int { @rng.below(limit) }
+
+fn Dice.pick(edit self, choices: Str) -> Text {
+  words = choices.words().list()
+  words[@below(words.size)]
+}
+
+fn Dice.tag(edit self) -> Tag {
+  css.tag(@pick("a p") + @pick(". .a .b .a.b .b.b .c").trim_suffix("."))
+}
+
+fn Dice.rule(edit self) -> Rule {
+  patterns = "* a p a p .a .b .c p.a .b.a"
+  var source = ""
+  for _ in 0..@below(3) + @below(2) {
+    source += @pick(patterns) + if @below(2) == 0 { " > " } else { " " }
+  }
+
+  source += @pick(patterns) + ":"
+  for _ in 0..1 + @below(3) {
+    source += " "
+      + @pick("color=red color=blue color=black font=mono font=serif border=red border=none")
+  }
+
+  if @below(20) == 0 { source += " colour=red" }
+  css.rule(source)
+}
+
+fn Dice.parent(edit self) -> Int? {
+  if @below(8) == 0 { none } else { @below(element_ids) }
+}
+
+fn Dice.next_edit(edit self) -> Edit {
+  element = @below(element_ids)
+  rule = @below(rule_ids)
+  match @below(3) {
+    0 => :add_rule(rule, @rule())
+    // Hanging an element below the one before it makes deep pages.
+    1 => :add_element(element, if element == 0 { none } else { element - 1 }, @tag())
+    else => :add_element(element, @parent(), @tag())
+  }
+}
+
+fn Page.apply(edit self, change: Edit) -> Changes {
+  match change {
+    :add_element(id, parent, tag) => @add_element(ElementId(id), parent.map(n => ElementId(n)), tag)
+    :add_rule(id, rule) => @add_rule(RuleId(id), rule)
+  }
+}
+
+fn Model.place_of(self, id: Int) -> Int? { @rules.find_where(rule => rule.0 == id) }
+
+fn Model.understands(self, rule: Rule) -> Bool {
+  rule.declarations.all(line => @properties.any(property => property.name == line.property))
+}
+
+// Returns false if the edit has to be refused.
+fn Model.apply(edit self, change: Edit) -> Bool {
+  match change {
+    :add_element(id, parent, tag) => {
+      if @nodes.has(id) or (parent is some(above) and not @nodes.has(above)) { return false }
+      @nodes[id] = Node { parent, tag }
+    }
+    :add_rule(id, rule) => {
+      if @place_of(id) is not none or not @understands(rule) { return false }
+      @rules.push((id, rule))
+    }
+  }
+
+  true
+}
+
+fn run_session(seed: u64, length: Int) {
+  var dice = Dice { rng: random.new(seed) }
+  var page = Page.new(css.properties()), model = Model { properties: css.properties() }
+  var before = model.all_values()
+  for _ in 0..length {
+    change = dice.next_edit()
+    if not model.apply(change) {
+      expect page.apply(change) fails _
+      continue
+    }
+
+    changes = page.apply(change)
+    after = model.all_values()
+    expect changes.changed.map(id => Int(id))
+      == after.keys().filter(id => after.get(id) != before.get(id)).sorted()
+    for id, values in after {
+      expect page.values(ElementId(id)).map(line => line.value) == values
+    }
+
+    before = after
+  }
+}
+
+test "after each edit, the values and the changed list are those of a fresh page" (seed: u64) {
+  run_session(seed, 100)
+}
