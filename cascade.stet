@@ -1,6 +1,7 @@
 // Keeps the final style of each element of a page current, and explains why one rule beat another.
 
 import ./contest { Property }
+import ./index { Mark, differing_marks }
 import ./problem { Problem }
 import ./restyle { Changes, Styles, is_exact, restyle }
 import ./selector { Tag }
@@ -22,6 +23,20 @@ export fn Page.add_element(edit self, id: ElementId, parent: ElementId?, tag: Ta
 
   @tree.add(id, parent, tag)
   restyle(edit @styles, @tree, @sheet, [id])
+}
+
+// Replaces an element's kind and classes.
+export fn Page.set_tag(edit self, id: ElementId, tag: Tag) -> Changes fails Problem {
+  claim if succeeds { is_exact(result, old @styles, @styles) } else { identical(self, old self) }
+
+  before = @tree.set_tag(id, tag)
+  restyle(edit @styles, @tree, @sheet, @stale_from(id, differing_marks(before, tag)))
+}
+
+// Returns the element, and each descendant whose rules may differ now that these marks have come,
+// gone or moved above it.
+fn Page.stale_from(self, id: ElementId, marks: [Mark]) -> List<ElementId> {
+  [id] + @tree.descendants_like(id, @sheet.subjects_under(marks))
 }
 
 // Adds a rule after all the others, under an id of the caller's choice.

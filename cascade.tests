@@ -6,6 +6,8 @@ fn Page.put(edit self, id: Int, parent: Int?, tag: Str) -> Changes {
 
 fn Page.write(edit self, id: Int, rule: Str) -> Changes { @add_rule(RuleId(id), css.rule(rule)) }
 
+fn Page.retag(edit self, id: Int, tag: Str) -> Changes { @set_tag(ElementId(id), css.tag(tag)) }
+
 fn Page.shown(self, id: Int, property: Str = "color") -> Text {
   css.text(@value(ElementId(id), property))
 }
@@ -69,4 +71,22 @@ test "a value needs an element and a property that the page has" {
   expect page.shown(9) fails :unknown_element
   expect page.values(ElementId(9)) fails :unknown_element
   expect page.shown(1, "colour") fails :unknown_property
+}
+
+test "a new class can change a distant descendant, and restyles nothing in between" {
+  var page = fan_page([".dark em: color=white"])
+  changes = page.retag(1, "body.dark")
+  expect ids(changes.changed) == [4] and changes.restyled == 2
+  expect ids(page.retag(1, "body").changed) == [4] and page.shown(4) == "black"
+}
+
+test "a class that no rule looks for restyles only its own element" {
+  var page = fan_page(["body *: border=thin", ".banner em: color=red"])
+  changes = page.retag(1, "body.home")
+  expect changes.changed.is_empty() and changes.restyled == 1
+}
+
+test "a descendant isn't changed if it loses a rule and inherits the same value" {
+  var page = fan_page([".title em: color=red", "h2: color=red"])
+  expect ids(page.retag(3, "h2").changed) == [3]
 }

@@ -1,6 +1,6 @@
 // Finds elements and rules by the names that they mention, so that neither needs a full search.
 
-import ./selector { Name, Pattern, Tag }
+import ./selector { Name, Pattern, Selector, Tag }
 
 // Every element has the mark `anything`.
 pub type Mark = anything | kind(Name) | class(Name)
@@ -16,6 +16,26 @@ pub fn marks_of(tag: Tag) -> List<Mark> {
 pub fn main_mark(pattern: Pattern) -> Mark {
   if pattern.classes.first() is some(class) { return :class(class) }
   if pattern.kind.is_empty() { :anything } else { :kind(pattern.kind) }
+}
+
+// Returns the marks that the selector's steps look for on an element's ancestors.
+pub fn step_marks(selector: Selector) -> List<Mark> {
+  var marks = List<Mark>()
+  for step in selector.steps {
+    Pattern { kind, classes } = step.pattern
+    if kind.is_empty() and classes.is_empty() { marks.push(:anything) }
+    if not kind.is_empty() { marks.push(:kind(kind)) }
+    for class in classes { marks.push(:class(class)) }
+  }
+
+  marks
+}
+
+// Returns the marks that only one of the tags has.
+pub fn differing_marks(a: Tag, b: Tag) -> List<Mark> {
+  marks_of_a = Set.of(marks_of(a))
+  marks_of_b = Set.of(marks_of(b))
+  marks_of_a.difference(marks_of_b).union(marks_of_b.difference(marks_of_a)).into_list()
 }
 
 // An element is never missed by looking under a pattern's main mark.

@@ -9,7 +9,7 @@ import ./selector { Tag }
 import ./sheet { Rule, RuleId }
 import ./tree { ElementId }
 
-type Edit = add_element(Int, Int?, Tag) | add_rule(Int, Rule)
+type Edit = add_element(Int, Int?, Tag) | set_tag(Int, Tag) | add_rule(Int, Rule)
 
 // There are few names, values and ids, so that rules often match and tie, and edits are often
 // refused. `a` is both a kind and a class, and some values are the initial ones.
@@ -53,10 +53,11 @@ fn Dice.parent(edit self) -> Int? {
 fn Dice.next_edit(edit self) -> Edit {
   element = @below(element_ids)
   rule = @below(rule_ids)
-  match @below(3) {
+  match @below(5) {
     0 => :add_rule(rule, @rule())
     // Hanging an element below the one before it makes deep pages.
     1 => :add_element(element, if element == 0 { none } else { element - 1 }, @tag())
+    2 | 3 => :set_tag(element, @tag())
     else => :add_element(element, @parent(), @tag())
   }
 }
@@ -64,6 +65,7 @@ fn Dice.next_edit(edit self) -> Edit {
 fn Page.apply(edit self, change: Edit) -> Changes {
   match change {
     :add_element(id, parent, tag) => @add_element(ElementId(id), parent.map(n => ElementId(n)), tag)
+    :set_tag(id, tag) => @set_tag(ElementId(id), tag)
     :add_rule(id, rule) => @add_rule(RuleId(id), rule)
   }
 }
@@ -80,6 +82,10 @@ fn Model.apply(edit self, change: Edit) -> Bool {
     :add_element(id, parent, tag) => {
       if @nodes.has(id) or (parent is some(above) and not @nodes.has(above)) { return false }
       @nodes[id] = Node { parent, tag }
+    }
+    :set_tag(id, tag) => {
+      edit node = @nodes.get(id) else return false
+      node.tag = tag
     }
     :add_rule(id, rule) => {
       if @place_of(id) is not none or not @understands(rule) { return false }

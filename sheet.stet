@@ -1,9 +1,9 @@
 // The page's properties, and its rules in their order.
 
 import ./contest { Offer, Property, Rank, Style, Value }
-import ./index { Index, main_mark, marks_of }
+import ./index { Index, Mark, main_mark, marks_of, step_marks }
 import ./problem { Problem }
-import ./selector { Name, Selector, Specificity, Tag }
+import ./selector { Name, Pattern, Selector, Specificity, Tag }
 
 // The builder chooses each rule's id. It has no bearing on the rules' order.
 pub type RuleId = distinct Int
@@ -25,6 +25,7 @@ pub type Sheet {
   numbers: Map<Name, Size>,
   rules: Map<RuleId, Entry> = Map(),
   by_subject: Index<RuleId> = Index.new(),
+  by_steps: Index<RuleId> = Index.new(),
   next_position: Int = 0,
 }
 
@@ -57,6 +58,7 @@ pub fn Sheet.add(edit self, id: RuleId, rule: Rule) fails Problem {
   }
 
   @by_subject.add(id, [main_mark(selector.subject)])
+  @by_steps.add(id, step_marks(selector))
   @next_position += 1
 }
 
@@ -71,6 +73,11 @@ fn Sheet.settings_of(self, rule: Rule) -> List<Setting> fails Problem {
 pub fn Sheet.matching(self, path: [read Tag]) -> List<RuleId> {
   candidates = @by_subject.find(marks_of(path[0]))
   candidates.into_list().filter(id => @rules[id].selector.matches(path))
+}
+
+// Returns the subjects of the rules that look for one of these marks on a parent or an ancestor.
+pub fn Sheet.subjects_under(self, marks: [Mark]) -> List<Pattern> {
+  Set.of(@by_steps.find(marks).map(id => @rules[id].selector.subject)).into_list()
 }
 
 // Returns each declaration of these rules, with its rank.
