@@ -3,7 +3,7 @@
 import ./contest { Property }
 import ./index { Mark, differing_marks }
 import ./problem { Problem }
-import ./restyle { Changes, Styles, is_exact, restyle }
+import ./restyle { Changes, Styles, forget, is_exact, restyle }
 import ./selector { Tag }
 import ./sheet { Declaration, Rule, RuleId, Sheet }
 import ./tree { ElementId, Tree }
@@ -31,6 +31,22 @@ export fn Page.set_tag(edit self, id: ElementId, tag: Tag) -> Changes fails Prob
 
   before = @tree.set_tag(id, tag)
   restyle(edit @styles, @tree, @sheet, @stale_from(id, differing_marks(before, tag)))
+}
+
+// Moves an element and its descendants to another parent, or with none makes it a root.
+export fn Page.move_element(edit self, id: ElementId, parent: ElementId?) -> Changes fails Problem {
+  claim if succeeds { is_exact(result, old @styles, @styles) } else { identical(self, old self) }
+
+  before = @tree.move(id, parent)
+  marks = @tree.marks_over(before) + @tree.marks_over(parent)
+  restyle(edit @styles, @tree, @sheet, @stale_from(id, marks))
+}
+
+// Removes an element and its descendants. Their ids can then be used again.
+export fn Page.remove_element(edit self, id: ElementId) -> Changes fails Problem {
+  claim if succeeds { is_exact(result, old @styles, @styles) } else { identical(self, old self) }
+
+  forget(edit @styles, @tree.remove(id))
 }
 
 // Returns the element, and each descendant whose rules may differ now that these marks have come,

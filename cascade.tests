@@ -8,6 +8,10 @@ fn Page.write(edit self, id: Int, rule: Str) -> Changes { @add_rule(RuleId(id), 
 
 fn Page.retag(edit self, id: Int, tag: Str) -> Changes { @set_tag(ElementId(id), css.tag(tag)) }
 
+fn Page.move(edit self, id: Int, parent: Int?) -> Changes {
+  @move_element(ElementId(id), parent.map(number => ElementId(number)))
+}
+
 fn Page.shown(self, id: Int, property: Str = "color") -> Text {
   css.text(@value(ElementId(id), property))
 }
@@ -89,4 +93,36 @@ test "a class that no rule looks for restyles only its own element" {
 test "a descendant isn't changed if it loses a rule and inherits the same value" {
   var page = fan_page([".title em: color=red", "h2: color=red"])
   expect ids(page.retag(3, "h2").changed) == [3]
+}
+
+test "a moved element inherits from its new parent, and leaves its old ancestors' rules" {
+  var page = fan_page(["p: font=mono", ".banner em: border=thin"])
+  expect ids(page.move(3, 5).changed) == [3, 4]
+  expect page.shown(4, "font") == "mono" and page.shown(4, "border") == "none"
+}
+
+test "a move can matter just for how deep it leaves a descendant" {
+  var page = fan_page(["* > * > em: border=thin"])
+  expect ids(page.move(3, none).changed) == [4]
+}
+
+test "a move doesn't restyle descendants that it can't affect" {
+  var page = fan_page(["body: color=pink", "nav em: color=red"])
+  changes = page.move(2, 5)
+  expect changes.changed.is_empty() and changes.restyled == 1
+}
+
+test "an element can't be moved into itself" {
+  var page = fan_page([])
+  expect page.move(2, each(2, 3, 4)) fails :inside_itself
+  expect page.move(2, 9) fails :unknown_parent
+  expect page.move(9, 2) fails :unknown_element
+}
+
+test "removing an element removes its descendants, and changes no other" {
+  var page = fan_page(["em: color=red"])
+  changes = page.remove_element(ElementId(2))
+  expect ids(changes.removed) == [2, 3, 4] and changes.changed.is_empty()
+  expect page.shown(4) fails :unknown_element
+  expect ids(page.put(4, 5, "b").changed) == [4] and page.shown(4) == "black"
 }

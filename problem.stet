@@ -3,6 +3,7 @@ pub table Problem   | wording: Str {
   unknown_element   | "no element has that id"
   unknown_parent    | "no element has the parent's id"
   element_exists    | "another element already has that id"
+  inside_itself     | "an element can't be moved into itself or its descendants"
   rule_exists       | "another rule already has that id"
   unknown_property  | "the page has no property of that name"
   repeated_property | "two properties have the same name"

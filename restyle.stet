@@ -7,11 +7,15 @@ import ./tree { ElementId, Tree }
 pub type Styles = Map<ElementId, Style>
 
 // What an edit did. `changed` has each element whose final values now differ, including a new one,
-// in order of id. `restyled` counts the elements that were worked out again to find that out.
-pub data Changes { changed: List<ElementId>, restyled: Int }
+// and `removed` each that's gone. Both are in order of id. `restyled` counts the elements whose
+// values were worked out again, whether or not they changed.
+pub data Changes { changed: List<ElementId>, removed: List<ElementId>, restyled: Int }
 
 pub spec fn is_exact(changes: Changes, before: Styles, after: Styles) -> Bool {
-  every id: ElementId { changes.changed.has(id) == (after.get(id) != before.get(id)) }
+  every id: ElementId {
+    changes.changed.has(id) == (after.has(id) and after.get(id) != before.get(id))
+      and changes.removed.has(id) == (before.has(id) and not after.has(id))
+  }
 }
 
 type Pending { depth: Size, id: ElementId }
@@ -24,14 +28,14 @@ pub fn restyle(edit styles: Styles, tree: Tree, sheet: Sheet, stale: [ElementId]
   claim is_exact(result, old styles, styles)
 
   // Going down level by level means that a parent is settled before its children.
-  var pending = Heap.of(stale.map(id => Pending { depth: tree.path(id).size, id }), is_shallower)
+  var pending = Heap.of(stale.map(id => Pending { depth: tree.lineage(id).size, id }), is_shallower)
   var done = Set<ElementId>(), changed = List<ElementId>()
   while pending.pop(is_shallower) is some(Pending { depth, id }) {
     invariant every other: ElementId {
       changed.has(other) == (styles.get(other) != (old styles).get(other))
     }
 
-    invariant every other in changed { done.has(other) }
+    invariant every other in changed { done.has(other) and styles.has(other) }
 
     if not done.add(id) { continue }
     style = style_of(id, styles, tree, sheet)
@@ -49,7 +53,26 @@ pub fn restyle(edit styles: Styles, tree: Tree, sheet: Sheet, stale: [ElementId]
   }
 
   changed.sort()
-  Changes { changed, restyled: done.size }
+  Changes { changed, removed: [], restyled: done.size }
+}
+
+// Drops the styles of a removed branch. Selectors only look upward, so nothing else can change.
+pub fn forget(edit styles: Styles, branch: [ElementId]) -> Changes {
+  claim is_exact(result, old styles, styles)
+
+  for at, id in branch {
+    invariant every other: ElementId {
+      if branch[..at].has(other) {
+        (old styles).has(other) and not styles.has(other)
+      } else {
+        styles.get(other) == (old styles).get(other)
+      }
+    }
+
+    if styles.swap_remove(id) is none { panic("every element has a style") }
+  }
+
+  Changes { changed: [], removed: branch.sorted(), restyled: 0 }
 }
 
 fn style_of(id: ElementId, styles: Styles, tree: Tree, sheet: Sheet) -> Style {

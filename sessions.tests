@@ -9,7 +9,12 @@ import ./selector { Tag }
 import ./sheet { Rule, RuleId }
 import ./tree { ElementId }
 
-type Edit = add_element(Int, Int?, Tag) | set_tag(Int, Tag) | add_rule(Int, Rule)
+type Edit =
+  | add_element(Int, Int?, Tag)
+  | set_tag(Int, Tag)
+  | move_element(Int, Int?)
+  | remove_element(Int)
+  | add_rule(Int, Rule)
 
 // There are few names, values and ids, so that rules often match and tie, and edits are often
 // refused. `a` is both a kind and a class, and some values are the initial ones.
@@ -53,12 +58,14 @@ fn Dice.parent(edit self) -> Int? {
 fn Dice.next_edit(edit self) -> Edit {
   element = @below(element_ids)
   rule = @below(rule_ids)
-  match @below(5) {
-    0 => :add_rule(rule, @rule())
+  match @below(20) {
     // Hanging an element below the one before it makes deep pages.
-    1 => :add_element(element, if element == 0 { none } else { element - 1 }, @tag())
-    2 | 3 => :set_tag(element, @tag())
-    else => :add_element(element, @parent(), @tag())
+    0..=3 => :add_element(element, if element == 0 { none } else { element - 1 }, @tag())
+    4..=6 => :add_element(element, @parent(), @tag())
+    7..=10 => :set_tag(element, @tag())
+    11..=14 => :move_element(element, @parent())
+    15 => :remove_element(element)
+    else => :add_rule(rule, @rule())
   }
 }
 
@@ -66,11 +73,15 @@ fn Page.apply(edit self, change: Edit) -> Changes {
   match change {
     :add_element(id, parent, tag) => @add_element(ElementId(id), parent.map(n => ElementId(n)), tag)
     :set_tag(id, tag) => @set_tag(ElementId(id), tag)
+    :move_element(id, parent) => @move_element(ElementId(id), parent.map(n => ElementId(n)))
+    :remove_element(id) => @remove_element(ElementId(id))
     :add_rule(id, rule) => @add_rule(RuleId(id), rule)
   }
 }
 
 fn Model.place_of(self, id: Int) -> Int? { @rules.find_where(rule => rule.0 == id) }
+
+fn Model.is_within(self, id: Int, top: Int) -> Bool { id == top or @ancestors(id).has(top) }
 
 fn Model.understands(self, rule: Rule) -> Bool {
   rule.declarations.all(line => @properties.any(property => property.name == line.property))
@@ -86,6 +97,15 @@ fn Model.apply(edit self, change: Edit) -> Bool {
     :set_tag(id, tag) => {
       edit node = @nodes.get(id) else return false
       node.tag = tag
+    }
+    :move_element(id, parent) => {
+      if not @nodes.has(id) { return false }
+      if parent is some(above) and (not @nodes.has(above) or @is_within(above, id)) { return false }
+      @nodes[id].parent = parent
+    }
+    :remove_element(id) => {
+      if not @nodes.has(id) { return false }
+      @nodes = @nodes.filter((other, _) => not @is_within(other, id))
     }
     :add_rule(id, rule) => {
       if @place_of(id) is not none or not @understands(rule) { return false }
@@ -111,6 +131,8 @@ fn run_session(seed: u64, length: Int) {
     after = model.all_values()
     expect changes.changed.map(id => Int(id))
       == after.keys().filter(id => after.get(id) != before.get(id)).sorted()
+    expect changes.removed.map(id => Int(id))
+      == before.keys().filter(id => not after.has(id)).sorted()
     for id, values in after {
       expect page.values(ElementId(id)).map(line => line.value) == values
     }

@@ -1,6 +1,6 @@
 // The page's elements. Nothing here recurses, so a deep page can't overflow the caller's stack.
 
-import ./index { Index, main_mark, marks_of }
+import ./index { Index, Mark, main_mark, marks_of }
 import ./problem { Problem }
 import ./selector { Pattern, Selector, Tag }
 
@@ -35,6 +35,32 @@ pub fn Tree.set_tag(edit self, id: ElementId, tag: Tag) -> Tag fails Problem {
   before
 }
 
+// Returns the parent that the element had before.
+pub fn Tree.move(edit self, id: ElementId, parent: ElementId?) -> ElementId? fails Problem {
+  if not @has(id) { fail :unknown_element }
+  if parent is some(above) and not @has(above) { fail :unknown_parent }
+  if @lineage(parent).has(id) { fail :inside_itself }
+
+  before = replace(edit @elements[id].parent, parent)
+  if before is some(above) { @elements[above].children.swap_remove(id) }
+  if parent is some(above) { @elements[above].children.add(id) }
+  before
+}
+
+// Removes the element and all its descendants, and returns their ids.
+pub fn Tree.remove(edit self, id: ElementId) -> List<ElementId> fails Problem {
+  if not @has(id) { fail :unknown_element }
+
+  removed = @branch(id)
+  if @at(id).parent is some(above) { @elements[above].children.swap_remove(id) }
+  for gone in removed {
+    @by_mark.remove(gone, marks_of(@at(gone).tag))
+    @elements.swap_remove(gone)
+  }
+
+  removed
+}
+
 // Returns the element and all its descendants.
 fn Tree.branch(self, id: ElementId) -> List<ElementId> {
   var found: List<ElementId> = [id], next = 0
@@ -52,16 +78,27 @@ pub fn Tree.descendants_like(self, id: ElementId, patterns: [Pattern]) -> List<E
   @branch(id)[1..].filter(below => patterns.any(pattern => pattern.fits(@at(below).tag)))
 }
 
-// Returns the element's tag, then its parent's, and so on up to the root's.
-pub fn Tree.path(self, id: ElementId) -> List<read Tag> {
-  var path = List<read Tag>(), next: ElementId? = id
+// Returns the element, then its parent, and so on up to the root.
+pub fn Tree.lineage(self, id: ElementId?) -> List<ElementId> {
+  var lineage = List<ElementId>(), next = id
   while next is some(current) {
-    element = @at(current)
-    path.push(element.tag)
-    next = element.parent
+    lineage.push(current)
+    next = @at(current).parent
   }
 
+  lineage
+}
+
+// Returns the tags of the element's lineage.
+pub fn Tree.path(self, id: ElementId) -> List<read Tag> {
+  var path = List<read Tag>()
+  for member in @lineage(id) { path.push(@at(member).tag) }
   path
+}
+
+// Returns the marks that a child of `parent` has above it.
+pub fn Tree.marks_over(self, parent: ElementId?) -> List<Mark> {
+  Set.of(@lineage(parent).flat_map(member => marks_of(@at(member).tag))).into_list()
 }
 
 // Returns the elements that a selector matches.

@@ -84,6 +84,19 @@ static void test_odd_input(cascade_Page *page) {
   EXPECT(has_color(page, BODY, "caf\xe9"));
 }
 
+static void test_element_edits(cascade_Page *page) {
+  EXPECT(changes(paint(page, 1, "h2", "red"), NO_IDS));
+  cascade_Tag smaller = {.kind = name("h2")};
+  EXPECT(changes(cascade_Page_set_tag(page, HEADING, &smaller), IDS(HEADING, EMPHASIS)));
+  EXPECT(changes(cascade_Page_move_element(page, EMPHASIS, id_of(BODY)), IDS(EMPHASIS)));
+  EXPECT(is_refused(cascade_Page_move_element(page, BODY, id_of(HEADING)), cascade_Problem_inside_itself));
+
+  cascade_ChangesOrProblem result = cascade_Page_remove_element(page, BODY);
+  EXPECT(result.kind == cascade_ChangesOrProblem_ok);
+  EXPECT(has_ids(result.ok.removed, IDS(BODY, HEADING, EMPHASIS)) && result.ok.changed.size == 0);
+  cascade_drop_Changes(&result.ok);
+}
+
 static void test_refusals(cascade_Page *page) {
   cascade_Rule typo = {.declarations = DECLARATIONS({name("color"), name("red")}, {name("colour"), name("red")})};
   EXPECT(is_refused(cascade_Page_add_rule(page, 1, &typo), cascade_Problem_unknown_property));
@@ -98,6 +111,7 @@ int main(void) {
     test_values,
     test_the_callers_memory_is_not_kept,
     test_odd_input,
+    test_element_edits,
     test_refusals,
   };
 
