@@ -55,12 +55,38 @@ fn Page.stale_from(self, id: ElementId, marks: [Mark]) -> List<ElementId> {
   [id] + @tree.descendants_like(id, @sheet.subjects_under(marks))
 }
 
-// Adds a rule after all the others, under an id of the caller's choice.
-export fn Page.add_rule(edit self, id: RuleId, rule: Rule) -> Changes fails Problem {
+// Adds a rule, under an id of the caller's choice. It goes just before the rule `before`, or with
+// none after all the others.
+export fn Page.add_rule(edit self, id: RuleId, rule: Rule, before: RuleId?) -> Changes
+    fails Problem {
   claim if succeeds { is_exact(result, old @styles, @styles) } else { identical(self, old self) }
 
-  @sheet.add(id, rule)
+  @sheet.add(id, rule, before)
   restyle(edit @styles, @tree, @sheet, @tree.select(rule.selector))
+}
+
+// Replaces a rule's selector and declarations. It keeps its place among the others.
+export fn Page.replace_rule(edit self, id: RuleId, rule: Rule) -> Changes fails Problem {
+  claim if succeeds { is_exact(result, old @styles, @styles) } else { identical(self, old self) }
+
+  before = @sheet.replace(id, rule)
+  restyle(edit @styles, @tree, @sheet, @tree.select(before) + @tree.select(rule.selector))
+}
+
+// Moves a rule to just before the rule `before`, or with none to the end.
+export fn Page.move_rule(edit self, id: RuleId, before: RuleId?) -> Changes fails Problem {
+  claim if succeeds { is_exact(result, old @styles, @styles) } else { identical(self, old self) }
+
+  selector = @sheet.move(id, before)
+  restyle(edit @styles, @tree, @sheet, @tree.select(selector))
+}
+
+// Removes a rule. Its id can then be used again.
+export fn Page.remove_rule(edit self, id: RuleId) -> Changes fails Problem {
+  claim if succeeds { is_exact(result, old @styles, @styles) } else { identical(self, old self) }
+
+  selector = @sheet.remove(id)
+  restyle(edit @styles, @tree, @sheet, @tree.select(selector))
 }
 
 // Returns an element's final value for one property. It's borrowed until the page's next edit.

@@ -4,7 +4,9 @@ fn Page.put(edit self, id: Int, parent: Int?, tag: Str) -> Changes {
   @add_element(ElementId(id), parent.map(number => ElementId(number)), css.tag(tag))
 }
 
-fn Page.write(edit self, id: Int, rule: Str) -> Changes { @add_rule(RuleId(id), css.rule(rule)) }
+fn Page.write(edit self, id: Int, rule: Str) -> Changes {
+  @add_rule(RuleId(id), css.rule(rule), none)
+}
 
 fn Page.retag(edit self, id: Int, tag: Str) -> Changes { @set_tag(ElementId(id), css.tag(tag)) }
 
@@ -125,4 +127,32 @@ test "removing an element removes its descendants, and changes no other" {
   expect ids(changes.removed) == [2, 3, 4] and changes.changed.is_empty()
   expect page.shown(4) fails :unknown_element
   expect ids(page.put(4, 5, "b").changed) == [4] and page.shown(4) == "black"
+}
+
+test "a rule's place decides a tie, and editing it doesn't move it" {
+  var page = fan_page(["h1: color=pink", "h1: color=red"])
+  expect page.add_rule(RuleId(2), css.rule("h1: color=blue"), RuleId(1)).changed.is_empty()
+  expect page.replace_rule(RuleId(0), css.rule("h1: color=purple")).changed.is_empty()
+  expect ids(page.move_rule(RuleId(0), none).changed) == [3, 4] and page.shown(3) == "purple"
+  expect page.move_rule(RuleId(0), RuleId(0)).changed.is_empty()
+  expect ids(page.remove_rule(RuleId(0)).changed) == [3, 4] and page.shown(3) == "red"
+}
+
+test "replacing a rule is one edit, so what ends up the same isn't changed" {
+  var page = fan_page(["h1: color=red"])
+  expect ids(page.replace_rule(RuleId(0), css.rule("em: color=red")).changed) == [3]
+}
+
+test "a rule edit restyles only what the rule matches" {
+  var page = fan_page(["*: color=red", "h1 > *: border=thin"])
+  expect page.replace_rule(RuleId(1), css.rule("body > p: border=thin")).restyled == 2
+  expect page.move_rule(RuleId(1), RuleId(0)).restyled == 1
+  expect page.remove_rule(RuleId(1)).restyled == 1
+}
+
+test "a typo in a rule's new text leaves the old rule in force" {
+  var page = fan_page(["h1: color=red"])
+  expect page.replace_rule(RuleId(0), css.rule("h1: colour=purple")) fails :unknown_property
+  expect page.move_rule(RuleId(0), RuleId(9)) fails :unknown_rule
+  expect ids(page.put(6, 5, "h1").changed) == [6] and page.shown(6) == "red"
 }

@@ -14,7 +14,10 @@ type Edit =
   | set_tag(Int, Tag)
   | move_element(Int, Int?)
   | remove_element(Int)
-  | add_rule(Int, Rule)
+  | add_rule(Int, Rule, Int?)
+  | replace_rule(Int, Rule)
+  | move_rule(Int, Int?)
+  | remove_rule(Int)
 
 // There are few names, values and ids, so that rules often match and tie, and edits are often
 // refused. `a` is both a kind and a class, and some values are the initial ones.
@@ -55,17 +58,24 @@ fn Dice.parent(edit self) -> Int? {
   if @below(8) == 0 { none } else { @below(element_ids) }
 }
 
+fn Dice.next_rule(edit self) -> Int? {
+  if @below(2) == 0 { none } else { @below(rule_ids) }
+}
+
 fn Dice.next_edit(edit self) -> Edit {
   element = @below(element_ids)
   rule = @below(rule_ids)
-  match @below(20) {
+  match @below(25) {
     // Hanging an element below the one before it makes deep pages.
     0..=3 => :add_element(element, if element == 0 { none } else { element - 1 }, @tag())
     4..=6 => :add_element(element, @parent(), @tag())
     7..=10 => :set_tag(element, @tag())
     11..=14 => :move_element(element, @parent())
     15 => :remove_element(element)
-    else => :add_rule(rule, @rule())
+    16..=19 => :add_rule(rule, @rule(), @next_rule())
+    20 | 21 => :replace_rule(rule, @rule())
+    22 | 23 => :move_rule(rule, @next_rule())
+    else => :remove_rule(rule)
   }
 }
 
@@ -75,11 +85,18 @@ fn Page.apply(edit self, change: Edit) -> Changes {
     :set_tag(id, tag) => @set_tag(ElementId(id), tag)
     :move_element(id, parent) => @move_element(ElementId(id), parent.map(n => ElementId(n)))
     :remove_element(id) => @remove_element(ElementId(id))
-    :add_rule(id, rule) => @add_rule(RuleId(id), rule)
+    :add_rule(id, rule, before) => @add_rule(RuleId(id), rule, before.map(n => RuleId(n)))
+    :replace_rule(id, rule) => @replace_rule(RuleId(id), rule)
+    :move_rule(id, before) => @move_rule(RuleId(id), before.map(n => RuleId(n)))
+    :remove_rule(id) => @remove_rule(RuleId(id))
   }
 }
 
 fn Model.place_of(self, id: Int) -> Int? { @rules.find_where(rule => rule.0 == id) }
+
+fn Model.place_before(self, id: Int?) -> Int? {
+  if id is some(next) { @place_of(next) } else { @rules.size }
+}
 
 fn Model.is_within(self, id: Int, top: Int) -> Bool { id == top or @ancestors(id).has(top) }
 
@@ -107,9 +124,25 @@ fn Model.apply(edit self, change: Edit) -> Bool {
       if not @nodes.has(id) { return false }
       @nodes = @nodes.filter((other, _) => not @is_within(other, id))
     }
-    :add_rule(id, rule) => {
+    :add_rule(id, rule, before) => {
       if @place_of(id) is not none or not @understands(rule) { return false }
-      @rules.push((id, rule))
+      place = @place_before(before) else return false
+      @rules.insert(place, (id, rule))
+    }
+    :replace_rule(id, rule) => {
+      place = @place_of(id) else return false
+      if not @understands(rule) { return false }
+      @rules[place] = (id, rule)
+    }
+    :move_rule(id, before) => {
+      origin = @place_of(id) else return false
+      place = @place_before(before) else return false
+      moved = @rules.remove(origin)
+      @rules.insert(if place > origin { place - 1 } else { place }, moved)
+    }
+    :remove_rule(id) => {
+      place = @place_of(id) else return false
+      @rules.remove(place)
     }
   }
 

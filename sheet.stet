@@ -44,22 +44,70 @@ pub fn Sheet.number_of(self, property: [u8]) -> Size fails Problem {
   @numbers.get(property) else fail :unknown_property
 }
 
-// Adds a rule after all the others.
-pub fn Sheet.add(edit self, id: RuleId, rule: Rule) fails Problem {
+// Adds a rule just before another, or with none after all the others.
+pub fn Sheet.add(edit self, id: RuleId, rule: Rule, before: RuleId? = none) fails Problem {
   if @rules.has(id) { fail :rule_exists }
   settings = @settings_of(rule)
+  position = @make_room(before)
+  @store(id, rule.selector, position, settings)
+}
 
-  selector = rule.selector
-  @rules[id] = Entry {
-    selector,
-    specificity: selector.specificity(),
-    position: @next_position,
-    settings,
-  }
+// Gives a rule new contents in the same place, and returns the selector that it had before.
+pub fn Sheet.replace(edit self, id: RuleId, rule: Rule) -> Selector fails Problem {
+  position = @position_of(id)
+  settings = @settings_of(rule)
+  before = @remove(id)
+  @store(id, rule.selector, position, settings)
+  before
+}
 
+// Moves a rule to just before another, or with none to the end. Returns its selector.
+pub fn Sheet.move(edit self, id: RuleId, before: RuleId?) -> Selector fails Problem {
+  if not @rules.has(id) { fail :unknown_rule }
+  position = @make_room(before)
+  @rules[id].position = position
+  @rules[id].selector
+}
+
+// Removes a rule, and returns its selector.
+pub fn Sheet.remove(edit self, id: RuleId) -> Selector fails Problem {
+  if not @rules.has(id) { fail :unknown_rule }
+  selector = @rules[id].selector
+  @by_subject.remove(id, [main_mark(selector.subject)])
+  @by_steps.remove(id, step_marks(selector))
+  @rules.swap_remove(id)
+  selector
+}
+
+fn Sheet.store(
+  edit self,
+  id: RuleId,
+  selector: Selector,
+  position: Int,
+  take settings: List<Setting>,
+) {
+  @rules[id] = Entry { selector, specificity: selector.specificity(), position, settings }
   @by_subject.add(id, [main_mark(selector.subject)])
   @by_steps.add(id, step_marks(selector))
+}
+
+fn Sheet.position_of(self, id: RuleId) -> Int fails Problem {
+  @rules.get(id)?.position else fail :unknown_rule
+}
+
+// Returns a free position just before a rule, or with none at the end. The rules keep their order,
+// so no style is affected.
+fn Sheet.make_room(edit self, before: RuleId?) -> Int fails Problem {
+  var position = @next_position
+  if before is some(next) {
+    position = @position_of(next)
+    for _, edit entry in @rules {
+      if entry.position >= position { entry.position += 1 }
+    }
+  }
+
   @next_position += 1
+  position
 }
 
 fn Sheet.settings_of(self, rule: Rule) -> List<Setting> fails Problem {

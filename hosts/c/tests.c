@@ -46,7 +46,7 @@ static cascade_ChangesOrProblem paint(cascade_Page *page, int64_t id, const char
     .selector.subject.kind = name(kind),
     .declarations = DECLARATIONS({name("color"), name(color)}),
   };
-  return cascade_Page_add_rule(page, id, &rule);
+  return cascade_Page_add_rule(page, id, &rule, NO_ID);
 }
 
 static void test_values(cascade_Page *page) {
@@ -55,7 +55,7 @@ static void test_values(cascade_Page *page) {
     .selector.subject.classes = CLASSES(name("title")),
     .declarations = DECLARATIONS({name("color"), name("red")}, {name("border"), name("thin")}),
   };
-  EXPECT(changes(cascade_Page_add_rule(page, 1, &rule), IDS(HEADING, EMPHASIS)));
+  EXPECT(changes(cascade_Page_add_rule(page, 1, &rule, NO_ID), IDS(HEADING, EMPHASIS)));
   EXPECT(changes(paint(page, 2, "h1", "purple"), NO_IDS));
 
   cascade_DeclarationListOrProblem values = cascade_Page_values(page, EMPHASIS);
@@ -79,7 +79,7 @@ static void test_the_callers_memory_is_not_kept(cascade_Page *page) {
 }
 
 static void test_odd_input(cascade_Page *page) {
-  EXPECT(changes(cascade_Page_add_rule(page, 1, &(cascade_Rule){0}), NO_IDS));
+  EXPECT(changes(cascade_Page_add_rule(page, 1, &(cascade_Rule){0}, NO_ID), NO_IDS));
   EXPECT(changes(paint(page, 2, "", "caf\xe9"), IDS(BODY, HEADING, EMPHASIS)));  // This isn't UTF-8.
   EXPECT(has_color(page, BODY, "caf\xe9"));
 }
@@ -97,9 +97,20 @@ static void test_element_edits(cascade_Page *page) {
   cascade_drop_Changes(&result.ok);
 }
 
+static void test_rule_edits(cascade_Page *page) {
+  cascade_Rule pink = {.selector.subject.kind = name("em"), .declarations = DECLARATIONS({name("color"), name("pink")})};
+  EXPECT(changes(paint(page, 1, "em", "red"), IDS(EMPHASIS)));
+  EXPECT(changes(cascade_Page_add_rule(page, 2, &pink, id_of(1)), NO_IDS));
+  EXPECT(changes(cascade_Page_move_rule(page, 2, NO_ID), IDS(EMPHASIS)));
+  EXPECT(changes(cascade_Page_replace_rule(page, 1, &pink), NO_IDS));
+  EXPECT(changes(cascade_Page_remove_rule(page, 2), NO_IDS));
+  EXPECT(is_refused(cascade_Page_remove_rule(page, 2), cascade_Problem_unknown_rule));
+  EXPECT(has_color(page, EMPHASIS, "pink"));
+}
+
 static void test_refusals(cascade_Page *page) {
   cascade_Rule typo = {.declarations = DECLARATIONS({name("color"), name("red")}, {name("colour"), name("red")})};
-  EXPECT(is_refused(cascade_Page_add_rule(page, 1, &typo), cascade_Problem_unknown_property));
+  EXPECT(is_refused(cascade_Page_add_rule(page, 1, &typo, NO_ID), cascade_Problem_unknown_property));
   EXPECT(has_color(page, BODY, "black"));
 
   cascade_Str message = cascade_Problem_message(cascade_Problem_unknown_property);
@@ -112,6 +123,7 @@ int main(void) {
     test_the_callers_memory_is_not_kept,
     test_odd_input,
     test_element_edits,
+    test_rule_edits,
     test_refusals,
   };
 
