@@ -1,6 +1,7 @@
 // Keeps the final style of each element of a page current, and explains why one rule beat another.
 
 import ./contest { Property }
+import ./explain { Explanation, explain }
 import ./index { Mark, differing_marks }
 import ./problem { Problem }
 import ./restyle { Changes, Styles, forget, is_exact, restyle }
@@ -104,4 +105,10 @@ export fn Page.values(self, id: ElementId) -> List<Declaration> fails Problem {
     property: @sheet.properties[number].name,
     value: style[number].value,
   })
+}
+
+// Says where an element's value for a property came from, and why each other rule for it lost.
+export fn Page.explain(self, id: ElementId, property: [u8]) -> Explanation fails Problem {
+  if not @tree.has(id) { fail :unknown_element }
+  explain(@tree, @sheet, id, @sheet.number_of(property))
 }

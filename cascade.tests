@@ -156,3 +156,46 @@ test "a typo in a rule's new text leaves the old rule in force" {
   expect page.move_rule(RuleId(0), RuleId(9)) fails :unknown_rule
   expect ids(page.put(6, 5, "h1").changed) == [6] and page.shown(6) == "red"
 }
+
+// Lists the winner and then the losers, each as RULE@ELEMENT.
+fn Page.why(self, id: Int, property: Str = "color") -> Text {
+  explanation = @explain(ElementId(id), property)
+  var text = css.text(explanation.value)
+  if explanation.winner is some(winner) { text += " from {Int(winner.rule)}@{Int(winner.element)}" }
+  for loser in explanation.losers {
+    text += ", {Int(loser.contender.rule)}@{Int(loser.contender.element)} {loser.reason.name}"
+  }
+
+  text
+}
+
+test "she can see why her heading refuses to turn purple" {
+  page = fan_page([
+    "div .title: color=purple",
+    ".banner h1: color=purple color=red",
+    "h1: color=purple",
+    "body > div.banner: color=purple",
+    "h1: font=mono",
+    "p: color=purple",
+  ])
+
+  expect page.why(3)
+    == "red from 1@3, 1@3 set_again, 0@3 earlier, 2@3 less_specific, 3@2 only_inherited"
+}
+
+test "an inherited value is traced to its ancestor, and to the contest there" {
+  page = fan_page(["h1: color=pink", "h1: color=red", "body div.banner: color=purple"])
+  expect page.why(4) == "red from 1@3, 0@3 earlier, 2@2 further_up"
+}
+
+test "a rule that matches at several levels is listed once" {
+  expect fan_page(["*: color=red"]).why(4) == "red from 0@4"
+  expect fan_page(["*: color=red", "em: color=red"]).why(4) == "red from 1@4, 0@4 less_specific"
+}
+
+test "an ancestor's rule doesn't contend for a property that isn't inherited" {
+  page = fan_page(["body: border=thick"])
+  expect page.why(5, "border") == "none"
+  expect page.why(9) fails :unknown_element
+  expect page.why(5, "colour") fails :unknown_property
+}

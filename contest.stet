@@ -12,7 +12,8 @@ pub data Property { name: Name, is_inherited: Bool, initial: Value }
 // An element's final value for each property, by the property's number. Elements share the values.
 pub type Style = List<Frozen<Value>>
 
-// `position` orders the rules, and `line` the declarations within a rule.
+// A later rule has a higher `position`, though positions have gaps and change as rules are edited.
+// `line` is the declaration's index in its rule.
 pub data Rank { specificity: Specificity, position: Int, line: Int }
 
 // One declaration of a rule that matches the element.

@@ -2,6 +2,7 @@
 // asked, and calls none of the library's code.
 
 import ./contest { Property, Value }
+import ./explain { Reason }
 import ./selector { Pattern, Step, Tag }
 import ./sheet { Rule }
 
@@ -29,12 +30,12 @@ fn Model.is_selected(self, id: Int, steps: [Step], subject: Pattern) -> Bool {
   choices.any(above => @is_selected(above, steps[..steps.size - 1], step.pattern))
 }
 
-pub fn Model.applies(self, rule: Rule, id: Int) -> Bool {
+fn Model.applies(self, rule: Rule, id: Int) -> Bool {
   @is_selected(id, rule.selector.steps, rule.selector.subject)
 }
 
 // Tests never name 100 kinds in a selector.
-pub fn weight(rule: Rule) -> Int {
+fn weight(rule: Rule) -> Int {
   patterns = rule.selector.steps.map(step => step.pattern) + [rule.selector.subject]
   patterns.sum(pattern => 100 * pattern.classes.size + min(pattern.kind.size, 1))
 }
@@ -57,4 +58,35 @@ pub fn Model.value(self, id: Int, property: Property) -> Value {
 
 pub fn Model.all_values(self) -> Map<Int, List<Value>> {
   Map.of(@nodes.keys(), id => (id, @properties.map(property => @value(id, property))))
+}
+
+// One declaration's part in an explanation. The winner has no reason.
+pub data Verdict { rule: Int, line: Int, element: Int, value: Value, reason: Reason? }
+
+// Strongest first. This walks up from the element, and at each level from the heaviest rule down.
+pub fn Model.verdicts(self, id: Int, property: Property) -> List<Verdict> {
+  levels = if property.is_inherited { [id] + @ancestors(id) } else { [id] }
+  var waiting = @rules.sorted_by(rule => weight(rule.1)).reversed()
+  var verdicts = List<Verdict>(), winning_weight = 0
+  for element in levels {
+    for (rule, contents) in waiting.filter(rule => @applies(rule.1, element)) {
+      for line, declaration in reverse contents.declarations {
+        if declaration.property != property.name { continue }
+        if verdicts.is_empty() { winning_weight = weight(contents) }
+        reason: Reason? = match verdicts.first() {
+          none => none
+          some(winner) if winner.rule == rule => :set_again
+          some(winner) if winner.element == id and element != id => :only_inherited
+          some(winner) if winner.element != element => :further_up
+          else => if weight(contents) < winning_weight { :less_specific } else { :earlier }
+        }
+
+        verdicts.push(Verdict { rule, line, element, value: declaration.value, reason })
+      }
+    }
+
+    waiting.retain(rule => not @applies(rule.1, element))
+  }
+
+  verdicts
 }

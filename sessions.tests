@@ -3,7 +3,8 @@
 import random { Rng }
 import ./cascade { Page }
 import ./css
-import ./model { Model, Node }
+import ./explain { Contender, Reason }
+import ./model { Model, Node, Verdict }
 import ./restyle { Changes }
 import ./selector { Tag }
 import ./sheet { Rule, RuleId }
@@ -149,6 +150,22 @@ fn Model.apply(edit self, change: Edit) -> Bool {
   true
 }
 
+fn verdict(contender: Contender, reason: Reason?) -> Verdict {
+  Contender { rule, element, rank, value, .. } = contender
+  Verdict { rule: Int(rule), line: rank.line, element: Int(element), value, reason }
+}
+
+fn compare_explanations(page: Page, model: Model, id: Int) {
+  for property in model.properties {
+    explanation = page.explain(ElementId(id), property.name)
+    expect explanation.value == page.value(ElementId(id), property.name)
+
+    var verdicts = explanation.losers.map(loser => verdict(loser.contender, loser.reason))
+    if explanation.winner is some(winner) { verdicts.insert(0, verdict(winner, none)) }
+    expect verdicts == model.verdicts(id, property)
+  }
+}
+
 fn run_session(seed: u64, length: Int) {
   var dice = Dice { rng: random.new(seed) }
   var page = Page.new(css.properties()), model = Model { properties: css.properties() }
@@ -172,8 +189,10 @@ fn run_session(seed: u64, length: Int) {
 
     before = after
   }
+
+  for id, _ in model.nodes { compare_explanations(page, model, id) }
 }
 
-test "after each edit, the values and the changed list are those of a fresh page" (seed: u64) {
+test "values, changed lists and explanations are those of a fresh page" (seed: u64) {
   run_session(seed, 100)
 }

@@ -108,6 +108,23 @@ static void test_rule_edits(cascade_Page *page) {
   EXPECT(has_color(page, EMPHASIS, "pink"));
 }
 
+static void test_explanations(cascade_Page *page) {
+  EXPECT(changes(paint(page, 1, "h1", "red"), IDS(HEADING, EMPHASIS)));
+  EXPECT(changes(paint(page, 2, "body", "purple"), IDS(BODY)));
+  cascade_ExplanationOrProblem result = cascade_Page_explain(page, HEADING, bytes("color"));
+  EXPECT(result.kind == cascade_ExplanationOrProblem_ok);
+
+  // An explanation owns its text, so it outlives the rules that it's about.
+  EXPECT(changes(cascade_Page_remove_rule(page, 2), IDS(BODY)));
+  cascade_Explanation why = result.ok;
+  EXPECT(why.winner.is_some && why.winner.value.rule == 1 && why.losers.size == 1);
+  EXPECT(why.losers.data[0].reason == cascade_Reason_only_inherited);
+  cascade_Contender loser = why.losers.data[0].contender;
+  EXPECT(loser.rule == 2 && loser.element == BODY && loser.distance == 1);
+  EXPECT(is_text(loser.value.data, loser.value.size, "purple"));
+  cascade_drop_Explanation(&result.ok);
+}
+
 static void test_refusals(cascade_Page *page) {
   cascade_Rule typo = {.declarations = DECLARATIONS({name("color"), name("red")}, {name("colour"), name("red")})};
   EXPECT(is_refused(cascade_Page_add_rule(page, 1, &typo, NO_ID), cascade_Problem_unknown_property));
@@ -124,6 +141,7 @@ int main(void) {
     test_odd_input,
     test_element_edits,
     test_rule_edits,
+    test_explanations,
     test_refusals,
   };
 
