@@ -14,3 +14,7 @@ compile() {
 # The sanitizer fails the run if anything leaks, or is freed twice.
 compile tests -g -fsanitize=address
 dist/tests
+
+compile fan_page -g -fsanitize=address
+dist/fan_page > dist/fan_page.out
+diff hosts/c/fan_page.expected dist/fan_page.out
