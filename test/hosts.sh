@@ -18,3 +18,6 @@ dist/tests
 compile fan_page -g -fsanitize=address
 dist/fan_page > dist/fan_page.out
 diff hosts/c/fan_page.expected dist/fan_page.out
+
+compile large -O2
+dist/large

@@ -1,0 +1,122 @@
+// Edits pages that are far wider and deeper than a fan page, and prints how long each part takes.
+// The optional argument multiplies their size.
+#include <pthread.h>
+#include <time.h>
+#include "checks.h"
+
+enum { PROPERTIES = 50, CLASS_COUNT = 1000 };
+static int64_t scale = 1;
+
+static void lap(const char *what) {
+  static double last;
+  struct timespec time;
+  clock_gettime(CLOCK_MONOTONIC, &time);
+  double now = time.tv_sec * 1e3 + time.tv_nsec / 1e6;
+  if (what) printf("%10.3f ms  %s\n", now - last, what);
+  last = now;
+}
+
+typedef struct { int64_t changed, removed, restyled; } Counts;
+
+static Counts count(cascade_ChangesOrProblem result) {
+  EXPECT(result.kind == cascade_ChangesOrProblem_ok);
+  Counts counts = {result.ok.changed.size, result.ok.removed.size, result.ok.restyled};
+  cascade_drop_Changes(&result.ok);
+  return counts;
+}
+
+static cascade_U8List numbered(int number) {
+  static char names[CLASS_COUNT][16];
+  snprintf(names[number], sizeof names[number], "n%d", number);
+  return name(names[number]);
+}
+
+static cascade_Page new_page(void) {
+  cascade_Property properties[PROPERTIES] = {{name("color"), true, name("black")}};
+  for (int i = 1; i < PROPERTIES; i++) properties[i] = (cascade_Property){numbered(i), i % 2 == 0, name("none")};
+  cascade_PageOrProblem made = cascade_Page_new((cascade_PropertySlice){properties, PROPERTIES});
+  EXPECT(made.kind == cascade_PageOrProblem_ok);
+  return made.ok;
+}
+
+// Adds `.dark { color: white }` and `.dark > div p { color: pink }`.
+static void add_dark_theme(cascade_Page *page) {
+  cascade_Pattern dark = {.classes = CLASSES(name("dark"))}, div = {.kind = name("div")};
+  cascade_Rule white = {.selector.subject = dark, .declarations = DECLARATIONS({name("color"), name("white")})};
+  cascade_Rule pink = {
+    .selector.steps = STEPS({dark, cascade_Relation_parent}, {div, cascade_Relation_ancestor}),
+    .selector.subject.kind = name("p"),
+    .declarations = DECLARATIONS({name("color"), name("pink")}),
+  };
+  count(cascade_Page_add_rule(page, -1, &white, NO_ID));
+  count(cascade_Page_add_rule(page, -2, &pink, NO_ID));
+}
+
+static Counts set_class(cascade_Page *page, int64_t id, const char *class_name) {
+  return count(cascade_Page_set_tag(page, id, &(cascade_Tag){name("div"), CLASSES(name(class_name))}));
+}
+
+// Each element has `width` children, and the last is a <p>.
+static void edit_page(int64_t size, int64_t width, int64_t rule_count) {
+  printf("%lld elements with %lld children each, %lld rules, %d properties\n",
+         (long long)size, (long long)width, (long long)rule_count, PROPERTIES);
+  cascade_Page page = new_page();
+  int64_t last = size - 1;
+  lap(NULL);
+
+  for (int64_t id = 0; id < size; id++) {
+    cascade_Tag tag = {name(id == last ? "p" : "div"), CLASSES(numbered(id % CLASS_COUNT))};
+    EXPECT(count(cascade_Page_add_element(&page, id, id == 0 ? NO_ID : id_of((id - 1) / width), &tag)).restyled == 1);
+  }
+  lap("add the elements");
+
+  for (int64_t id = 0; id < rule_count; id++) {
+    cascade_Rule rule = {
+      .selector.steps = STEPS({.pattern.classes = CLASSES(numbered(id % 7)), .relation = cascade_Relation_ancestor}),
+      .selector.subject.classes = CLASSES(numbered(id % CLASS_COUNT)),
+      .declarations = DECLARATIONS({numbered(1 + id % (PROPERTIES - 1)), numbered(id % 100)}),
+    };
+    count(cascade_Page_add_rule(&page, id, &rule, NO_ID));
+  }
+  add_dark_theme(&page);
+  lap("add the rules");
+
+  EXPECT(set_class(&page, 0, "dark").changed == size && has_color(&page, last, "pink"));
+  lap("change every element's color");
+
+  Counts unused = set_class(&page, last - 1, "unused");
+  EXPECT(unused.restyled <= 2);
+  lap("change the class of an element near the bottom");
+
+  cascade_ExplanationOrProblem why = cascade_Page_explain(&page, last, bytes("color"));
+  EXPECT(why.kind == cascade_ExplanationOrProblem_ok && why.ok.losers.size == 1);
+  cascade_drop_Explanation(&why.ok);
+  lap("explain a color");
+
+  count(cascade_Page_move_element(&page, 1, NO_ID));
+  EXPECT(has_color(&page, 1, "black"));
+  count(cascade_Page_move_element(&page, 1, id_of(0)));
+  EXPECT(has_color(&page, 1, "white") && has_color(&page, last, "pink"));
+  lap("move a branch out and back");
+
+  EXPECT(count(cascade_Page_remove_element(&page, 0)).removed == size);
+  lap("remove everything");
+  cascade_drop_Page(&page);
+}
+
+static void *run(void *unused) {
+  edit_page(100000 * scale, 8, 2000);
+  edit_page(100000 * scale, 100000 * scale / 2, 2000);
+  edit_page(2000 * scale, 1, 20);
+  return unused;
+}
+
+// The thread's stack is small, to show that a deep page doesn't need a deep stack.
+int main(int argc, char **argv) {
+  if (argc > 1) scale = atoi(argv[1]);
+  EXPECT(scale >= 1);
+  pthread_attr_t attributes;
+  pthread_t thread;
+  EXPECT(pthread_attr_init(&attributes) == 0 && pthread_attr_setstacksize(&attributes, 128 << 10) == 0);
+  EXPECT(pthread_create(&thread, &attributes, run, NULL) == 0 && pthread_join(thread, NULL) == 0);
+}
