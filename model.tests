@@ -30,7 +30,7 @@ fn Model.is_selected(self, id: Int, steps: [Step], subject: Pattern) -> Bool {
   choices.any(above => @is_selected(above, steps[..steps.size - 1], step.pattern))
 }
 
-fn Model.applies(self, rule: Rule, id: Int) -> Bool {
+pub fn Model.applies(self, rule: Rule, id: Int) -> Bool {
   @is_selected(id, rule.selector.steps, rule.selector.subject)
 }
 

@@ -20,12 +20,13 @@ type Edit =
   | move_rule(Int, Int?)
   | remove_rule(Int)
 
-// There are few names, values and ids, so that rules often match and tie, and edits are often
-// refused. `a` is both a kind and a class, and some values are the initial ones.
-const element_ids = 12
-const rule_ids = 10
+// There are few names, values and ids, so that rules often match and tie. `a` is both a kind and a
+// class, and some values are the initial ones.
+const element_ids = 10
 
-type Dice { rng: Rng }
+// Sessions differ in how many rules they have. With many there are contests, but with few, one
+// rule's restyling can't hide that another's was missed.
+type Dice { rng: Rng, rule_ids: Int }
 
 fn Dice.below(edit self, limit: Int) -> Int { @rng.below(limit) }
 
@@ -34,12 +35,10 @@ fn Dice.pick(edit self, choices: Str) -> Text {
   words[@below(words.size)]
 }
 
-fn Dice.tag(edit self) -> Tag {
-  css.tag(@pick("a p") + @pick(". .a .b .a.b .b.b .c").trim_suffix("."))
-}
+fn Dice.tag(edit self) -> Tag { css.tag(@pick("a p a.a p.a p.b a.a.b p.b.a a.b.b")) }
 
 fn Dice.rule(edit self) -> Rule {
-  patterns = "* a p a p .a .b .c p.a .b.a"
+  patterns = "* * a p .a .b p.a .b.a"
   var source = ""
   for _ in 0..@below(3) + @below(2) {
     source += @pick(patterns) + if @below(2) == 0 { " > " } else { " " }
@@ -47,8 +46,7 @@ fn Dice.rule(edit self) -> Rule {
 
   source += @pick(patterns) + ":"
   for _ in 0..1 + @below(3) {
-    source += " "
-      + @pick("color=red color=blue color=black font=mono font=serif border=red border=none")
+    source += " " + @pick("color=red color=blue color=black font=mono border=red border=thin")
   }
 
   if @below(20) == 0 { source += " colour=red" }
@@ -56,26 +54,38 @@ fn Dice.rule(edit self) -> Rule {
 }
 
 fn Dice.parent(edit self) -> Int? {
-  if @below(8) == 0 { none } else { @below(element_ids) }
+  if @below(5) == 0 { none } else { @below(element_ids) }
 }
 
 fn Dice.next_rule(edit self) -> Int? {
-  if @below(2) == 0 { none } else { @below(rule_ids) }
+  if @below(2) == 0 { none } else { @below(@rule_ids) }
+}
+
+// These edits fill an empty page, with each element at most two ids after its parent.
+fn Dice.opening(edit self) -> List<Edit> {
+  var edits: List<Edit> = [:add_element(0, none, @tag())]
+  for id in 1..element_ids {
+    edits.push(:add_element(id, id - 1 - @below(min(id, 2)), @tag()))
+  }
+
+  for id in 0..@rule_ids {
+    edits.insert(@below(edits.size), :add_rule(id, @rule(), none))
+  }
+
+  edits
 }
 
 fn Dice.next_edit(edit self) -> Edit {
   element = @below(element_ids)
-  rule = @below(rule_ids)
-  match @below(25) {
-    // Hanging an element below the one before it makes deep pages.
-    0..=3 => :add_element(element, if element == 0 { none } else { element - 1 }, @tag())
-    4..=6 => :add_element(element, @parent(), @tag())
-    7..=10 => :set_tag(element, @tag())
-    11..=14 => :move_element(element, @parent())
-    15 => :remove_element(element)
-    16..=19 => :add_rule(rule, @rule(), @next_rule())
-    20 | 21 => :replace_rule(rule, @rule())
-    22 | 23 => :move_rule(rule, @next_rule())
+  rule = @below(@rule_ids)
+  match @below(30) {
+    0..=5 => :add_element(element, @parent(), @tag())
+    6..=12 => :set_tag(element, @tag())
+    13..=20 => :move_element(element, @parent())
+    21 => :remove_element(element)
+    22..=24 => :add_rule(rule, @rule(), @next_rule())
+    25 | 26 => :replace_rule(rule, @rule())
+    27 | 28 => :move_rule(rule, @next_rule())
     else => :remove_rule(rule)
   }
 }
@@ -166,12 +176,29 @@ fn compare_explanations(page: Page, model: Model, id: Int) {
   }
 }
 
-fn run_session(seed: u64, length: Int) {
-  var dice = Dice { rng: random.new(seed) }
+// The elements that an edit reaches in this version of the page, before anything is inherited.
+fn Model.reach(self, change: Edit) -> List<Int> {
+  match change {
+    :add_element(id, _, _) | :set_tag(id, _) | :move_element(id, _) =>
+      @nodes.keys().filter(other => @is_within(other, id))
+    :remove_element(_) => []
+    :add_rule(id, _, _) | :replace_rule(id, _) | :move_rule(id, _) | :remove_rule(id) => {
+      place = @place_of(id) else return []
+      @nodes.keys().filter(element => @applies(@rules[place].1, element))
+    }
+  }
+}
+
+fn run_session(seed: u64) {
+  var rng = random.new(seed)
+  var dice = Dice { rule_ids: 1 + rng.below(3) * rng.below(5), rng }
+  var edits = dice.opening()
+  for _ in 0..40 { edits.push(dice.next_edit()) }
+
   var page = Page.new(css.properties()), model = Model { properties: css.properties() }
   var before = model.all_values()
-  for _ in 0..length {
-    change = dice.next_edit()
+  for change in edits {
+    var reached = Set.of(model.reach(change))
     if not model.apply(change) {
       expect page.apply(change) fails _
       continue
@@ -179,14 +206,20 @@ fn run_session(seed: u64, length: Int) {
 
     changes = page.apply(change)
     after = model.all_values()
-    expect changes.changed.map(id => Int(id))
-      == after.keys().filter(id => after.get(id) != before.get(id)).sorted()
-    expect changes.removed.map(id => Int(id))
-      == before.keys().filter(id => not after.has(id)).sorted()
+    changed = after.keys().filter(id => after.get(id) != before.get(id)).sorted()
+    removed = before.keys().filter(id => not after.has(id)).sorted()
+    expect changes.changed.map(id => Int(id)) == changed
+    expect changes.removed.map(id => Int(id)) == removed
     for id, values in after {
       expect page.values(ElementId(id)).map(line => line.value) == values
     }
 
+    reached.extend(model.reach(change))
+    for id, node in model.nodes {
+      if node.parent is some(parent) and changed.has(parent) { reached.add(id) }
+    }
+
+    expect changed.size <= changes.restyled <= reached.size
     before = after
   }
 
@@ -194,5 +227,11 @@ fn run_session(seed: u64, length: Int) {
 }
 
 test "values, changed lists and explanations are those of a fresh page" (seed: u64) {
-  run_session(seed, 100)
+  run_session(seed)
+}
+
+// A missed restyle can take hundreds of sessions to show, which is more than a quick run draws.
+test "the same holds in a thousand fixed sessions" {
+  set_time_limit(120s)
+  for seed in 0..1000 { run_session(u64(seed)) }
 }
