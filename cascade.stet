@@ -93,6 +93,8 @@ export fn Page.remove_rule(edit self, id: RuleId) -> Changes fails Problem {
 // Returns an element's final value for one property. It's borrowed until the page's next edit.
 export fn Page.value(self, id: ElementId, property: [u8]) -> [u8] fails Problem {
   from self
+  claim succeeds == (@styles.has(id) and @sheet.number_of(property) returns _)
+  claim if succeeds { result == @styles[id][@sheet.number_of(property)].value }
 
   style = @styles.get(id) else fail :unknown_element
   style[@sheet.number_of(property)].value
@@ -100,6 +102,11 @@ export fn Page.value(self, id: ElementId, property: [u8]) -> [u8] fails Problem 
 
 // Returns all of an element's final values, in the order that the page was given its properties.
 export fn Page.values(self, id: ElementId) -> List<Declaration> fails Problem {
+  claim succeeds == @styles.has(id)
+  claim if succeeds {
+    result.map(line => line.value) == @styles[id].map(shared => shared.value)
+  }
+
   style = @styles.get(id) else fail :unknown_element
   List.filled_by(style.size, number => Declaration {
     property: @sheet.properties[number].name,
