@@ -70,13 +70,13 @@ pub fn Selector.matches(self, path: [read Tag]) -> Bool {
   var left = @steps.size, at = 1, retry_left = 0, retry_at = 0
   while left > 0 {
     invariant 0 <= left <= @steps.size and 0 <= retry_left <= @steps.size and at >= 1
-    invariant retry_left == 0
-      or (@steps[retry_left - 1].relation is :ancestor
+    invariant if retry_left > 0 {
+      @steps[retry_left - 1].relation is :ancestor
         and retry_at >= 1
         and left <= retry_left
-        and retry_at + (retry_left - left) <= at + 1
-        and (left < retry_left or at == retry_at)
-        and (left == retry_left or retry_at + (retry_left - left) == at + 1))
+        and at == retry_at + max(retry_left - left - 1, 0)
+    }
+
     invariant can_meet(@steps, @steps.size, path, 1)
       == (can_meet(@steps, left, path, at)
         or (retry_left > 0 and can_meet(@steps, retry_left, path, retry_at)))
