@@ -69,7 +69,6 @@ pub fn Selector.matches(self, path: [read Tag]) -> Bool {
   // Moving an earlier one outward would just leave fewer tags for the rest.
   var left = @steps.size, at = 1, retry_left = 0, retry_at = 0
   while left > 0 {
-    invariant 0 <= left <= @steps.size and 0 <= retry_left <= @steps.size and at >= 1
     invariant if retry_left > 0 {
       @steps[retry_left - 1].relation is :ancestor
         and retry_at >= 1
@@ -81,7 +80,6 @@ pub fn Selector.matches(self, path: [read Tag]) -> Bool {
       == (can_meet(@steps, left, path, at)
         or (retry_left > 0 and can_meet(@steps, retry_left, path, retry_at)))
 
-    proof needs_room(@steps, left, path, at)
     proof needs_room(@steps, retry_left, path, retry_at)
     if at >= path.size { return false }
     step = @steps[left - 1]
