@@ -17,3 +17,16 @@
 5. An explanation names the rule that I really see, and each rule that lost, with a true reason.
 6. An edit that's refused changes nothing.
 7. An edit restyles only what it could affect.
+
+## Other rules that a user would notice
+- A rule that names a property which the page doesn't have is refused whole. If it was to replace
+  another, the old one stays in force.
+- A rule that sets a property twice means the second, and the first is explained as a loser.
+- A rule keeps its place when it's replaced, and its id has no bearing on the order.
+- A class that a selector repeats counts each time toward its specificity, as in CSS.
+- A rule that gives a property the value that it already had doesn't change the element, even if
+  that's the initial value.
+- An explanation lists a rule once for each time that it sets the property, at the nearest element
+  that it matches. Rules on ancestors are left out if the property isn't inherited.
+- A page may have several roots. The order of siblings isn't kept, since no selector can see it.
+- Removing an element removes its descendants. A removed element's or rule's id can be used again.
