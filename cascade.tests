@@ -199,3 +199,24 @@ test "an ancestor's rule doesn't contend for a property that isn't inherited" {
   expect page.why(9) fails :unknown_element
   expect page.why(5, "colour") fails :unknown_property
 }
+
+// Says in English why purple lost to red, on the heading or on the <em> inside it.
+fn why_not_purple(rules: [Str], id: Int = 3) -> Text {
+  explanation = fan_page(rules).explain(ElementId(id), "color")
+  expect css.text(explanation.value) == "red" and explanation.losers.size == 1
+  explanation.losers[0].reason.message()
+}
+
+// The page's author reads these, and no proof can tell whether they're the right words.
+test "each reason's message says what happened to the rule that lost" {
+  expect why_not_purple([".title: color=red", "h1: color=purple"])
+    == "the winning rule is more specific"
+  expect why_not_purple(["h1: color=purple", "h1: color=red"])
+    == "the winning rule is just as specific, and comes later"
+  expect why_not_purple(["h1: color=purple color=red"])
+    == "the same rule sets this property again further down"
+  expect why_not_purple(["h1: color=red", ".banner: color=purple"])
+    == "it's only inherited, and the winning rule matches the element directly"
+  expect why_not_purple(["h1: color=red", ".banner: color=purple"], id: 4)
+    == "the winning rule is inherited from a nearer ancestor"
+}
