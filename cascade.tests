@@ -150,6 +150,13 @@ test "a rule edit restyles only what the rule matches" {
   expect page.remove_rule(RuleId(1)).restyled == 1
 }
 
+test "an edit of a rule that isn't there is refused for that" {
+  var page = fan_page(["h1: color=red"])
+  expect page.move_rule(RuleId(9), each(none, RuleId(0), RuleId(9))) fails :unknown_rule
+  expect page.replace_rule(RuleId(9), css.rule("p: color=red")) fails :unknown_rule
+  expect page.remove_rule(RuleId(9)) fails :unknown_rule
+}
+
 test "a typo in a rule's new text leaves the old rule in force" {
   var page = fan_page(["h1: color=red"])
   expect page.replace_rule(RuleId(0), css.rule("h1: colour=purple")) fails :unknown_property

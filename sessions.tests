@@ -5,6 +5,7 @@ import ./cascade { Page }
 import ./css
 import ./explain { Contender, Reason }
 import ./model { Model, Node, Verdict }
+import ./problem { Problem }
 import ./restyle { Changes }
 import ./selector { Tag }
 import ./sheet { Rule, RuleId }
@@ -105,8 +106,14 @@ fn Page.apply(edit self, change: Edit) -> Changes {
 
 fn Model.place_of(self, id: Int) -> Int? { @rules.find_where(rule => rule.0 == id) }
 
-fn Model.place_before(self, id: Int?) -> Int? {
-  if id is some(next) { @place_of(next) } else { @rules.size }
+fn Model.lacks_element(self, id: Int?) -> Bool { id is some(named) and not @nodes.has(named) }
+
+fn Model.lacks_rule(self, id: Int?) -> Bool { id is some(named) and @place_of(named) is none }
+
+// With no rule, it's the place after the last.
+fn Model.place(self, id: Int?) -> Int {
+  named = id else return @rules.size
+  @place_of(named) else panic("the edit was valid")
 }
 
 fn Model.is_within(self, id: Int, top: Int) -> Bool { id == top or @ancestors(id).has(top) }
@@ -115,49 +122,45 @@ fn Model.understands(self, rule: Rule) -> Bool {
   rule.declarations.all(line => @properties.any(property => property.name == line.property))
 }
 
-// Returns false if the edit has to be refused.
-fn Model.apply(edit self, change: Edit) -> Bool {
+// Whether this is wrong with the edit. If several things are, a refusal may name any of them.
+fn Model.is_wrong(self, change: Edit, problem: Problem) -> Bool {
+  match (problem, change) {
+    (:element_exists, :add_element(id, _, _)) => @nodes.has(id)
+    (:unknown_element, :set_tag(id, _) | :move_element(id, _) | :remove_element(id)) =>
+      @lacks_element(id)
+    (:unknown_parent, :add_element(_, parent, _) | :move_element(_, parent)) =>
+      @lacks_element(parent)
+    (:inside_itself, :move_element(id, some(parent))) =>
+      @nodes.has(parent) and @is_within(parent, id)
+    (:rule_exists, :add_rule(id, _, _)) => not @lacks_rule(id)
+    (:unknown_rule, :add_rule(_, _, before)) => @lacks_rule(before)
+    (:unknown_rule, :move_rule(id, before)) => @lacks_rule(id) or @lacks_rule(before)
+    (:unknown_rule, :replace_rule(id, _) | :remove_rule(id)) => @lacks_rule(id)
+    (:unknown_property, :add_rule(_, rule, _) | :replace_rule(_, rule)) => not @understands(rule)
+    else => false
+  }
+}
+
+fn Model.apply(edit self, change: Edit) {
   match change {
-    :add_element(id, parent, tag) => {
-      if @nodes.has(id) or (parent is some(above) and not @nodes.has(above)) { return false }
-      @nodes[id] = Node { parent, tag }
-    }
-    :set_tag(id, tag) => {
-      edit node = @nodes.get(id) else return false
-      node.tag = tag
-    }
-    :move_element(id, parent) => {
-      if not @nodes.has(id) { return false }
-      if parent is some(above) and (not @nodes.has(above) or @is_within(above, id)) { return false }
-      @nodes[id].parent = parent
-    }
-    :remove_element(id) => {
-      if not @nodes.has(id) { return false }
-      @nodes = @nodes.filter((other, _) => not @is_within(other, id))
-    }
-    :add_rule(id, rule, before) => {
-      if @place_of(id) is not none or not @understands(rule) { return false }
-      place = @place_before(before) else return false
-      @rules.insert(place, (id, rule))
-    }
-    :replace_rule(id, rule) => {
-      place = @place_of(id) else return false
-      if not @understands(rule) { return false }
-      @rules[place] = (id, rule)
-    }
+    :add_element(id, parent, tag) => @nodes[id] = Node { parent, tag }
+    :set_tag(id, tag) => @nodes[id].tag = tag
+    :move_element(id, parent) => @nodes[id].parent = parent
+    :remove_element(id) => @nodes = @nodes.filter((other, _) => not @is_within(other, id))
+    :add_rule(id, rule, before) => @rules.insert(@place(before), (id, rule))
+    :replace_rule(id, rule) => @rules[@place(id)] = (id, rule)
     :move_rule(id, before) => {
-      origin = @place_of(id) else return false
-      place = @place_before(before) else return false
+      (origin, place) = (@place(id), @place(before))
       moved = @rules.remove(origin)
       @rules.insert(if place > origin { place - 1 } else { place }, moved)
     }
-    :remove_rule(id) => {
-      place = @place_of(id) else return false
-      @rules.remove(place)
-    }
+    :remove_rule(id) => _ = @rules.remove(@place(id))
   }
+}
 
-  true
+fn Page.refusal(edit self, change: Edit) -> Problem? {
+  _ = @apply(change) catch problem { return problem }
+  none
 }
 
 fn verdict(contender: Contender, reason: Reason?) -> Verdict {
@@ -198,12 +201,14 @@ fn run_session(seed: u64) {
   var page = Page.new(css.properties()), model = Model { properties: css.properties() }
   var before = model.all_values()
   for change in edits {
-    var reached = Set.of(model.reach(change))
-    if not model.apply(change) {
-      expect page.apply(change) fails _
+    problems = Problem.all.filter(problem => model.is_wrong(change, problem))
+    if not problems.is_empty() {
+      expect page.refusal(change) is some(problem) and problems.has(problem)
       continue
     }
 
+    var reached = Set.of(model.reach(change))
+    model.apply(change)
     changes = page.apply(change)
     after = model.all_values()
     changed = after.keys().filter(id => after.get(id) != before.get(id)).sorted()
