@@ -61,14 +61,22 @@ pub fn Model.all_values(self) -> Map<Int, List<Value>> {
 }
 
 // One declaration's part in an explanation. The winner has no reason.
-pub data Verdict { rule: Int, line: Int, element: Int, value: Value, reason: Reason? }
+pub data Verdict {
+  rule: Int,
+  line: Int,
+  weight: Int,
+  element: Int,
+  distance: Int,
+  value: Value,
+  reason: Reason?,
+}
 
 // Strongest first. This walks up from the element, and at each level from the heaviest rule down.
 pub fn Model.verdicts(self, id: Int, property: Property) -> List<Verdict> {
   levels = if property.is_inherited { [id] + @ancestors(id) } else { [id] }
   var waiting = @rules.sorted_by(rule => weight(rule.1)).reversed()
   var verdicts = List<Verdict>(), winning_weight = 0
-  for element in levels {
+  for distance, element in levels {
     for (rule, contents) in waiting.filter(rule => @applies(rule.1, element)) {
       for line, declaration in reverse contents.declarations {
         if declaration.property != property.name { continue }
@@ -81,7 +89,15 @@ pub fn Model.verdicts(self, id: Int, property: Property) -> List<Verdict> {
           else => if weight(contents) < winning_weight { :less_specific } else { :earlier }
         }
 
-        verdicts.push(Verdict { rule, line, element, value: declaration.value, reason })
+        verdicts.push(Verdict {
+          rule,
+          line,
+          weight: weight(contents),
+          element,
+          distance,
+          value: declaration.value,
+          reason,
+        })
       }
     }
 

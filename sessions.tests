@@ -164,8 +164,16 @@ fn Page.refusal(edit self, change: Edit) -> Problem? {
 }
 
 fn verdict(contender: Contender, reason: Reason?) -> Verdict {
-  Contender { rule, element, rank, value, .. } = contender
-  Verdict { rule: Int(rule), line: rank.line, element: Int(element), value, reason }
+  Contender { rule, element, distance, rank, value } = contender
+  Verdict {
+    rule: Int(rule),
+    line: rank.line,
+    weight: 100 * rank.specificity.classes + rank.specificity.kinds,
+    element: Int(element),
+    distance,
+    value,
+    reason,
+  }
 }
 
 fn compare_explanations(page: Page, model: Model, id: Int) {
@@ -217,7 +225,10 @@ fn run_session(seed: u64) {
     expect changes.removed.map(id => Int(id)) == removed
     for id, values in after {
       expect page.values(ElementId(id)).map(line => line.value) == values
+      compare_explanations(page, model, id)
     }
+
+    for id in removed { expect page.values(ElementId(id)) fails :unknown_element }
 
     reached.extend(model.reach(change))
     for id, node in model.nodes {
@@ -227,8 +238,6 @@ fn run_session(seed: u64) {
     expect changed.size <= changes.restyled <= reached.size
     before = after
   }
-
-  for id, _ in model.nodes { compare_explanations(page, model, id) }
 }
 
 test "values, changed lists and explanations are those of a fresh page" (seed: u64) {
