@@ -92,6 +92,11 @@ test "a class that no rule looks for restyles only its own element" {
   expect changes.changed.is_empty() and changes.restyled == 1
 }
 
+test "a new class doesn't restyle the descendants of a step that fits anything" {
+  var page = fan_page(["* > em: border=thin", "* p: border=thin"])
+  expect page.retag(1, "body.home").restyled == 1
+}
+
 test "a descendant isn't changed if it loses a rule and inherits the same value" {
   var page = fan_page([".title em: color=red", "h2: color=red"])
   expect ids(page.retag(3, "h2").changed) == [3]

@@ -2,12 +2,13 @@
 
 import random { Rng }
 import ./cascade { Page }
+import ./contest { Value }
 import ./css
 import ./explain { Contender, Reason }
 import ./model { Model, Node, Verdict }
 import ./problem { Problem }
 import ./restyle { Changes }
-import ./selector { Tag }
+import ./selector { Pattern, Tag }
 import ./sheet { Rule, RuleId }
 import ./tree { ElementId }
 
@@ -187,17 +188,47 @@ fn compare_explanations(page: Page, model: Model, id: Int) {
   }
 }
 
-// The elements that an edit reaches in this version of the page, before anything is inherited.
+// Whether the pattern names a kind or a class that only one of the tags has.
+fn tells_apart(pattern: Pattern, a: Tag, b: Tag) -> Bool {
+  (pattern.kind == a.kind) != (pattern.kind == b.kind)
+    or pattern.classes.any(class => a.classes.has(class) != b.classes.has(class))
+}
+
+// Whether the pattern names the tag's kind or one of its classes, or is `*`.
+fn notices(pattern: Pattern, tag: Tag) -> Bool {
+  pattern.kind == tag.kind
+    or pattern.classes.any(class => tag.classes.has(class))
+    or (pattern.kind.is_empty() and pattern.classes.is_empty())
+}
+
+fn Model.selected(self, rule: Rule) -> List<Int> { @nodes.keys().filter(id => @applies(rule, id)) }
+
+// The elements that an edit of this page could affect, before anything is inherited.
 fn Model.reach(self, change: Edit) -> List<Int> {
   match change {
-    :add_element(id, _, _) | :set_tag(id, _) | :move_element(id, _) =>
-      @nodes.keys().filter(other => @is_within(other, id))
-    :remove_element(_) => []
-    :add_rule(id, _, _) | :replace_rule(id, _) | :move_rule(id, _) | :remove_rule(id) => {
-      place = @place_of(id) else return []
-      @nodes.keys().filter(element => @applies(@rules[place].1, element))
+    :add_element(id, _, _) => [id]
+    :set_tag(id, tag) =>
+      [id] + @descendants_watching(id, pattern => tells_apart(pattern, @nodes[id].tag, tag))
+    :move_element(id, parent) => {
+      var above = @ancestors(id)
+      if parent is some(nearest) { above += [nearest] + @ancestors(nearest) }
+      tags = above.map(ancestor => @nodes[ancestor].tag)
+      [id] + @descendants_watching(id, pattern => tags.any(tag => notices(pattern, tag)))
     }
+    :remove_element(_) => []
+    :add_rule(_, rule, _) => @selected(rule)
+    :replace_rule(id, rule) => @selected(@rules[@place(id)].1) + @selected(rule)
+    :move_rule(id, _) | :remove_rule(id) => @selected(@rules[@place(id)].1)
   }
+}
+
+fn Model.passed_down(self, values: [Value]) -> List<Value> {
+  var inherited = List<Value>()
+  for number, property in @properties {
+    if property.is_inherited { inherited.push(values[number]) }
+  }
+
+  inherited
 }
 
 fn run_session(seed: u64) {
@@ -230,9 +261,9 @@ fn run_session(seed: u64) {
 
     for id in removed { expect page.values(ElementId(id)) fails :unknown_element }
 
-    reached.extend(model.reach(change))
     for id, node in model.nodes {
-      if node.parent is some(parent) and changed.has(parent) { reached.add(id) }
+      parent = node.parent else continue
+      if model.passed_down(before[parent]) != model.passed_down(after[parent]) { reached.add(id) }
     }
 
     expect changed.size <= changes.restyled <= reached.size
