@@ -5,7 +5,31 @@ import ./selector { Name, Pattern, Selector, Tag }
 // Every element has the mark `anything`.
 pub type Mark = anything | kind(Name) | class(Name)
 
+pub spec fn has_mark(tag: Tag, mark: Mark) -> Bool {
+  match mark {
+    :anything => true
+    :kind(name) => name == tag.kind
+    :class(name) => tag.classes.has(name)
+  }
+}
+
+// A pattern only asks for `anything` if it asks for nothing else.
+pub spec fn asks_for(pattern: Pattern, mark: Mark) -> Bool {
+  match mark {
+    :anything => pattern.kind.size == 0 and pattern.classes.size == 0
+    :kind(name) => name.size > 0 and name == pattern.kind
+    :class(name) => pattern.classes.has(name)
+  }
+}
+
+// Whether one of the selector's steps asks for the mark.
+pub spec fn looks_above_for(selector: Selector, mark: Mark) -> Bool {
+  any step in selector.steps { asks_for(step.pattern, mark) }
+}
+
 pub fn marks_of(tag: Tag) -> List<Mark> {
+  claim every mark: Mark { result.has(mark) == has_mark(tag, mark) }
+
   var marks = tag.classes.map(class => Mark.class(class))
   marks.push(:kind(tag.kind))
   marks.push(:anything)
@@ -14,18 +38,34 @@ pub fn marks_of(tag: Tag) -> List<Mark> {
 
 // Returns one mark that every element which fits the pattern has. A class is usually the rarest.
 pub fn main_mark(pattern: Pattern) -> Mark {
+  claim asks_for(pattern, result)
+
   if pattern.classes.first() is some(class) { return :class(class) }
   if pattern.kind.is_empty() { :anything } else { :kind(pattern.kind) }
 }
 
 // Returns the marks that the selector's steps look for on an element's ancestors.
 pub fn step_marks(selector: Selector) -> List<Mark> {
+  claim every mark: Mark { result.has(mark) == looks_above_for(selector, mark) }
+
   var marks = List<Mark>()
-  for step in selector.steps {
+  for at, step in selector.steps {
+    invariant every mark: Mark {
+      marks.has(mark) == any seen in 0..at { asks_for(selector.steps[seen].pattern, mark) }
+    }
+
     Pattern { kind, classes } = step.pattern
     if kind.is_empty() and classes.is_empty() { marks.push(:anything) }
     if not kind.is_empty() { marks.push(:kind(kind)) }
-    for class in classes { marks.push(:class(class)) }
+    spec before = marks
+    for added, class in classes {
+      invariant every mark: Mark {
+        marks.has(mark)
+          == (before.has(mark) or (mark is :class(name) and classes[..added].has(name)))
+      }
+
+      marks.push(:class(class))
+    }
   }
 
   marks
@@ -33,6 +73,8 @@ pub fn step_marks(selector: Selector) -> List<Mark> {
 
 // Returns the marks that only one of the tags has.
 pub fn differing_marks(a: Tag, b: Tag) -> List<Mark> {
+  claim every mark: Mark { result.has(mark) == (has_mark(a, mark) != has_mark(b, mark)) }
+
   marks_of_a = Set.of(marks_of(a))
   marks_of_b = Set.of(marks_of(b))
   marks_of_a.difference(marks_of_b).union(marks_of_b.difference(marks_of_a)).into_list()
@@ -46,24 +88,71 @@ pub proof fn main_mark_finds_all(pattern: Pattern, tag: Tag) {
 
 pub type Index<Id: Key + Copy + Owned> { ids: Map<Mark, Set<Id>> }
 
-pub fn Index.new() -> Index<Id> { Index { ids: Map() } }
+pub spec fn Index.lists(self, id: Id, mark: Mark) -> Bool {
+  @ids.get(mark) is some(ids) and ids.has(id)
+}
+
+pub fn Index.new() -> Index<Id> {
+  claim every id: Id {
+    every mark: Mark { not result.lists(id, mark) }
+  }
+
+  Index { ids: Map() }
+}
 
 pub fn Index.add(edit self, id: Id, marks: [Mark]) {
-  for mark in marks { @ids.get_or_insert(mark, Set()).add(id) }
+  claim every other: Id {
+    every mark: Mark {
+      @lists(other, mark) == ((old self).lists(other, mark) or (other == id and marks.has(mark)))
+    }
+  }
+
+  for at, added in marks {
+    invariant every other: Id {
+      every mark: Mark {
+        @lists(other, mark)
+          == ((old self).lists(other, mark) or (other == id and marks[..at].has(mark)))
+      }
+    }
+
+    @ids.get_or_insert(added, Set()).add(id)
+  }
 }
 
 pub fn Index.remove(edit self, id: Id, marks: [Mark]) {
-  for mark in marks {
-    edit ids = @ids.get(mark) else continue  // A mark can be listed twice.
+  claim every other: Id {
+    every mark: Mark {
+      @lists(other, mark)
+        == ((old self).lists(other, mark) and not (other == id and marks.has(mark)))
+    }
+  }
+
+  for at, removed in marks {
+    invariant every other: Id {
+      every mark: Mark {
+        @lists(other, mark)
+          == ((old self).lists(other, mark) and not (other == id and marks[..at].has(mark)))
+      }
+    }
+
+    edit ids = @ids.get(removed) else continue  // A mark can be listed twice.
     ids.swap_remove(id)
-    if ids.is_empty() { @ids.swap_remove(mark) }
+    if ids.is_empty() { @ids.swap_remove(removed) }
   }
 }
 
 // Returns the ids that are under any of the marks.
 pub fn Index.find(self, marks: [Mark]) -> Set<Id> {
+  claim every id: Id {
+    result.has(id) == any mark in marks { @lists(id, mark) }
+  }
+
   var found = Set<Id>()
-  for mark in marks {
+  for at, mark in marks {
+    invariant every id: Id {
+      found.has(id) == any seen in 0..at { @lists(id, marks[seen]) }
+    }
+
     if @ids.get(mark) is some(ids) { found.add_all(ids) }
   }
 
