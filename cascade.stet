@@ -53,6 +53,8 @@ export fn Page.remove_element(edit self, id: ElementId) -> Changes fails Problem
 // Returns the element, and each descendant whose rules may differ now that these marks have come,
 // gone or moved above it.
 fn Page.stale_from(self, id: ElementId, marks: [Mark]) -> List<ElementId> {
+  proved require @tree.has(id)
+
   [id] + @tree.descendants_like(id, @sheet.subjects_under(marks))
 }
 

@@ -39,12 +39,16 @@ spec fn is_true(reason: Reason, winner: Contender, loser: Contender) -> Bool {
 }
 
 pub fn explain(tree: Tree, sheet: Sheet, id: ElementId, property: Size) -> Explanation {
+  proved require tree.has(id)
+
   judge(find_contenders(tree, sheet, id, property), sheet.properties[property].initial)
 }
 
 // A rule that matches at several levels only contends from the nearest. Otherwise a rule for `*`
 // would be listed as losing to itself.
 fn find_contenders(tree: Tree, sheet: Sheet, id: ElementId, property: Size) -> List<Contender> {
+  proved require tree.has(id)
+
   path = tree.path(id)
   var contenders = List<Contender>(), seen = Set<RuleId>()
   for distance, element in tree.lineage(id) {

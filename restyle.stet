@@ -25,6 +25,7 @@ fn is_shallower(a: Pending, b: Pending) -> Bool { a.depth < b.depth }
 // `stale` has every element whose own rules or parent may have changed. Their children follow only
 // if there's something new to inherit.
 pub fn restyle(edit styles: Styles, tree: Tree, sheet: Sheet, stale: [ElementId]) -> Changes {
+  proved require every id in stale { tree.has(id) }
   claim is_exact(result, old styles, styles)
 
   // Going down level by level means that a parent is settled before its children.
@@ -35,6 +36,7 @@ pub fn restyle(edit styles: Styles, tree: Tree, sheet: Sheet, stale: [ElementId]
       changed.has(other) == (styles.get(other) != (old styles).get(other))
     }
 
+    invariant every item in pending.items() { tree.has(item.id) }
     invariant every other in changed { done.has(other) and styles.has(other) }
 
     if not done.add(id) { continue }
@@ -76,6 +78,8 @@ pub fn forget(edit styles: Styles, branch: [ElementId]) -> Changes {
 }
 
 fn style_of(id: ElementId, styles: Styles, tree: Tree, sheet: Sheet) -> Style {
+  proved require tree.has(id)
+
   offers = sheet.offers(sheet.matching(tree.path(id)))
   parent = if tree.at(id).parent is some(above) { styles[above] } else { sheet.initial }
   resolve(sheet.properties, sheet.initial, parent, offers)

@@ -35,7 +35,7 @@ pub fn Selector.specificity(self) -> Specificity {
   }
 }
 
-spec fn describes(pattern: Pattern, tag: Tag) -> Bool {
+pub spec fn describes(pattern: Pattern, tag: Tag) -> Bool {
   (pattern.kind.size == 0 or pattern.kind == tag.kind)
     and every class in pattern.classes { tag.classes.has(class) }
 }
@@ -59,9 +59,15 @@ spec fn can_meet(steps: [Step], left: Int, path: [read Tag], at: Int) -> Bool {
 }
 
 // `path` has the element's own tag, then its parent's, and so on up to the root's.
+pub spec fn selects(selector: Selector, path: [read Tag]) -> Bool {
+  path.size > 0
+    and describes(selector.subject, path[0])
+    and can_meet(selector.steps, selector.steps.size, path, 1)
+}
+
 pub fn Selector.matches(self, path: [read Tag]) -> Bool {
   require path.size > 0
-  claim result == (describes(@subject, path[0]) and can_meet(@steps, @steps.size, path, 1))
+  claim result == selects(self, path)
 
   if not @subject.fits(path[0]) { return false }
 

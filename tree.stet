@@ -1,26 +1,126 @@
 // The page's elements. Nothing here recurses, so a deep page can't overflow the caller's stack.
 
-import ./index { Index, Mark, main_mark, marks_of }
+import ./depths { Depths }
+import ./index { Index, Mark, has_mark, main_mark, marks_of }
 import ./problem { Problem }
-import ./selector { Pattern, Selector, Tag }
+import ./selector { Pattern, Selector, Tag, describes, selects }
 
 // The builder chooses each element's id.
 pub type ElementId = distinct Int
 
 pub data Element { tag: Tag, parent: ElementId?, children: Set<ElementId> }
 
-pub type Tree { elements: Map<ElementId, Element>, by_mark: Index<ElementId> }
+pub type Tree {
+  elements: Map<ElementId, Element>,
+  by_mark: Index<ElementId>,
+  depths: ProofOnly<Depths>,
+}
+  // Each element is one level below its parent, so there are no cycles.
+  claim every id, element in @elements {
+    @depths.of(id) >= 0
+      and if element.parent is some(above) {
+        @elements.has(above) and @depths.of(id) == @depths.of(above) + 1
+      } else {
+        @depths.of(id) == 0
+      }
+  }
+  // The children and the index agree with the parents and the tags.
+  claim every id, element in @elements {
+    every child: ElementId {
+      element.children.has(child) == (@elements.get(child) is some(below) and below.parent == id)
+    }
+  }
+  claim every id: ElementId {
+    every mark: Mark {
+      @by_mark.lists(id, mark)
+        == (@elements.get(id) is some(element) and has_mark(element.tag, mark))
+    }
+  }
 
-pub fn Tree.new() -> Tree { Tree { elements: Map(), by_mark: Index.new() } }
+pub spec fn Tree.tag_of(self, id: ElementId) -> Tag? { @elements.get(id)?.tag }
+
+pub spec fn Tree.parent_of(self, id: ElementId) -> ElementId? {
+  if @elements.get(id) is some(element) { element.parent } else { none }
+}
+
+pub spec fn Tree.depth_of(self, id: ElementId) -> Int {
+  if @has(id) { @depths.of(id) } else { 0 }
+}
+
+// Whether the element is `top` or one of its descendants.
+pub spec fn Tree.is_within(self, id: ElementId, top: ElementId) -> Bool {
+  decreases @depth_of(id)
+  claim if result {
+    @has(id) and @has(top) and (id == top or @depth_of(top) < @depth_of(id))
+  }
+
+  @has(id) and (id == top or (@parent_of(id) is some(above) and @is_within(above, top)))
+}
+
+// The element, then its parent, and so on up to the root.
+pub spec fn Tree.lineage_of(self, id: ElementId?) -> [ElementId] {
+  decreases if id is some(first) { @depth_of(first) + 1 } else { 0 }
+  claim result.size == if id is some(first) and @has(first) { @depth_of(first) + 1 } else { 0 }
+  claim every top: ElementId {
+    result.has(top) == (id is some(first) and @is_within(first, top))
+  }
+
+  if id is some(first) and @has(first) { [first] + @lineage_of(@parent_of(first)) } else { [] }
+}
+
+// The tags of the element's lineage, which are all that a selector can see of it.
+pub spec fn Tree.path_of(self, id: ElementId?) -> [Tag] {
+  decreases @lineage_of(id).size
+  claim result.size == @lineage_of(id).size
+  claim every at, member in @lineage_of(id) { @tag_of(member) == result[at] }
+
+  if id is some(first) and @tag_of(first) is some(tag) {
+    [tag] + @path_of(@parent_of(first))
+  } else {
+    []
+  }
+}
+
+// Whether the element is in both trees with the same tag and parent, or is in neither.
+pub spec fn Tree.agrees_with(self, other: Tree, id: ElementId) -> Bool {
+  @tag_of(id) == other.tag_of(id) and @parent_of(id) == other.parent_of(id)
+}
+
+pub spec fn Tree.differs_only_at(self, other: Tree, id: ElementId) -> Bool {
+  every rest: ElementId { rest == id or @agrees_with(other, rest) }
+}
+
+pub fn Tree.new() -> Tree {
+  claim every id: ElementId { not result.has(id) }
+
+  Tree { elements: Map(), by_mark: Index.new(), depths: proof_only(Depths.new()) }
+}
 
 pub fn Tree.has(self, id: ElementId) -> Bool { @elements.has(id) }
 
-pub fn Tree.at(self, id: ElementId) -> read Element { @elements[id] }
+pub fn Tree.at(self, id: ElementId) -> read Element {
+  proved require @has(id)
+
+  @elements[id]
+}
 
 pub fn Tree.add(edit self, id: ElementId, parent: ElementId?, tag: Tag) fails Problem {
+  spec is_orphan = parent is some(above) and not (old self).has(above)
+  claim if succeeds {
+    not (old self).has(id)
+      and not is_orphan
+      and @tag_of(id) == tag
+      and @parent_of(id) == parent
+      and @differs_only_at(old self, id)
+  } else {
+    identical(self, old self)
+      and ((fails :element_exists and @has(id)) or (fails :unknown_parent and is_orphan))
+  }
+
   if @has(id) { fail :element_exists }
   if parent is some(above) and not @has(above) { fail :unknown_parent }
 
+  @depths = proof_only(@depths.shifted([id], @lineage_of(parent).size - @depths.of(id)))
   @elements[id] = Element { tag, parent, children: Set() }
   @by_mark.add(id, marks_of(tag))
   if parent is some(above) { @elements[above].children.add(id) }
@@ -28,6 +128,16 @@ pub fn Tree.add(edit self, id: ElementId, parent: ElementId?, tag: Tag) fails Pr
 
 // Returns the tag that the element had before.
 pub fn Tree.set_tag(edit self, id: ElementId, tag: Tag) -> Tag fails Problem {
+  claim if (old self).has(id) {
+    succeeds
+      and result == (old self).tag_of(id)
+      and @tag_of(id) == tag
+      and @parent_of(id) == (old self).parent_of(id)
+      and @differs_only_at(old self, id)
+  } else {
+    fails :unknown_element and identical(self, old self)
+  }
+
   edit element = @elements.get(id) else fail :unknown_element
   before = replace(edit element.tag, tag)
   @by_mark.remove(id, marks_of(before))
@@ -37,24 +147,77 @@ pub fn Tree.set_tag(edit self, id: ElementId, tag: Tag) -> Tag fails Problem {
 
 // Returns the parent that the element had before.
 pub fn Tree.move(edit self, id: ElementId, parent: ElementId?) -> ElementId? fails Problem {
+  spec is_orphan = parent is some(above) and not (old self).has(above)
+  spec is_cycle = parent is some(above) and (old self).is_within(above, id)
+  claim if succeeds {
+    (old self).has(id)
+      and not is_orphan
+      and not is_cycle
+      and result == (old self).parent_of(id)
+      and @tag_of(id) == (old self).tag_of(id)
+      and @parent_of(id) == parent
+      and @differs_only_at(old self, id)
+  } else {
+    identical(self, old self)
+      and ((fails :unknown_element and not @has(id))
+        or (fails :unknown_parent and is_orphan)
+        or (fails :inside_itself and is_cycle))
+  }
+
   if not @has(id) { fail :unknown_element }
   if parent is some(above) and not @has(above) { fail :unknown_parent }
   if @lineage(parent).has(id) { fail :inside_itself }
 
+  @depths = proof_only(@depths.shifted(@branch_of(id), @lineage_of(parent).size - @depths.of(id)))
   before = replace(edit @elements[id].parent, parent)
   if before is some(above) { @elements[above].children.swap_remove(id) }
   if parent is some(above) { @elements[above].children.add(id) }
   before
 }
 
+spec fn Tree.branch_of(self, top: ElementId) -> [ElementId] {
+  claim every id: ElementId { result.has(id) == @is_within(id, top) }
+
+  @elements.entry_list().map(entry => entry.key).filter(id => @is_within(id, top))
+}
+
 // Removes the element and all its descendants, and returns their ids.
 pub fn Tree.remove(edit self, id: ElementId) -> List<ElementId> fails Problem {
+  claim if (old self).has(id) {
+    succeeds
+  } else {
+    fails :unknown_element and identical(self, old self)
+  }
+
+  claim if succeeds {
+    result.all_distinct(gone => gone) and every other: ElementId {
+      result.has(other) == (old self).is_within(other, id)
+        and if result.has(other) { not @has(other) } else { @agrees_with(old self, other) }
+    }
+  }
+
   if not @has(id) { fail :unknown_element }
 
   removed = @branch(id)
   if @at(id).parent is some(above) { @elements[above].children.swap_remove(id) }
-  for gone in removed {
-    @by_mark.remove(gone, marks_of(@at(gone).tag))
+  spec detached = @elements
+  for at, gone in removed {
+    invariant every other: ElementId {
+      if removed[..at].has(other) {
+        not @elements.has(other)
+      } else {
+        identical(@elements.get(other), detached.get(other))
+      }
+    }
+
+    invariant every other: ElementId {
+      every mark: Mark {
+        @by_mark.lists(other, mark)
+          == (@elements.get(other) is some(element) and has_mark(element.tag, mark))
+      }
+    }
+
+    @by_mark.remove(gone, marks_of(@elements[gone].tag))
     @elements.swap_remove(gone)
   }
 
@@ -63,25 +226,94 @@ pub fn Tree.remove(edit self, id: ElementId) -> List<ElementId> fails Problem {
 
 // Returns the element and all its descendants.
 fn Tree.branch(self, id: ElementId) -> List<ElementId> {
+  proved require @has(id)
+  claim result.first() == id and result.all_distinct(below => below)
+  claim every below: ElementId { result.has(below) == @is_within(below, id) }
+
   var found: List<ElementId> = [id], next = 0
   while next < found.size {
-    for child in @at(found[next]).children { found.push(child) }
+    invariant next <= found.size and found.first() == id and found.all_distinct(below => below)
+    invariant every below in found { @is_within(below, id) }
+    invariant every below: ElementId {
+      found.has(below)
+        == (below == id or (@parent_of(below) is some(above) and found[..next].has(above)))
+    }
+
+    spec before = found
+    children = @at(found[next]).children
+    for child in children {
+      invariant before.is_prefix_of(found) and found.all_distinct(below => below)
+      invariant every below: ElementId {
+        found.has(below) == (before.has(below) or (children.has(below) and not _rest.has(below)))
+      }
+
+      found.push(child)
+    }
+
     next += 1
+  }
+
+  prove every below: ElementId {
+    if @is_within(below, id) { found.has(below) }
+  } by {
+    holds_the_branch(self, found, id, below)
   }
 
   found
 }
 
+// A list that has an element, and the children of all that it has, has the whole branch.
+proof fn holds_the_branch(tree: Tree, ids: [ElementId], top: ElementId, id: ElementId) {
+  require ids.has(top)
+  require every below: ElementId {
+    if tree.parent_of(below) is some(above) and ids.has(above) { ids.has(below) }
+  }
+
+  decreases tree.depth_of(id)
+  claim if tree.is_within(id, top) { ids.has(id) }
+
+  if tree.parent_of(id) is some(above) { holds_the_branch(tree, ids, top, above) }
+}
+
 // Returns the element's descendants that fit any of the patterns.
 pub fn Tree.descendants_like(self, id: ElementId, patterns: [Pattern]) -> List<ElementId> {
+  proved require @has(id)
+  claim every below: ElementId {
+    result.has(below)
+      == (below != id
+        and @is_within(below, id)
+        and @tag_of(below) is some(tag)
+        and any pattern in patterns { describes(pattern, tag) })
+  }
+
   if patterns.is_empty() { return [] }  // Most edits needn't visit the branch at all.
-  @branch(id)[1..].filter(below => patterns.any(pattern => pattern.fits(@at(below).tag)))
+  branch = @branch(id)
+  var like = List<ElementId>()
+  for at, below in branch {
+    invariant every other: ElementId {
+      like.has(other)
+        == (other != id
+          and branch[..at].has(other)
+          and @tag_of(other) is some(tag)
+          and any pattern in patterns { describes(pattern, tag) })
+    }
+
+    if below != id and patterns.any(pattern => pattern.fits(@at(below).tag)) { like.push(below) }
+  }
+
+  like
 }
 
 // Returns the element, then its parent, and so on up to the root.
 pub fn Tree.lineage(self, id: ElementId?) -> List<ElementId> {
+  proved require if id is some(first) { @has(first) }
+  claim result == @lineage_of(id)
+
   var lineage = List<ElementId>(), next = id
   while next is some(current) {
+    invariant if next is some(member) { @has(member) }
+    invariant lineage + @lineage_of(next) == @lineage_of(id)
+
     lineage.push(current)
     next = @at(current).parent
   }
@@ -91,6 +323,9 @@ pub fn Tree.lineage(self, id: ElementId?) -> List<ElementId> {
 
 // Returns the tags of the element's lineage.
 pub fn Tree.path(self, id: ElementId) -> List<read Tag> {
+  proved require @has(id)
+  claim result == @path_of(id)
+
   var path = List<read Tag>()
   for member in @lineage(id) { path.push(@at(member).tag) }
   path
@@ -98,11 +333,42 @@ pub fn Tree.path(self, id: ElementId) -> List<read Tag> {
 
 // Returns the marks that a child of `parent` has above it.
 pub fn Tree.marks_over(self, parent: ElementId?) -> List<Mark> {
-  Set.of(@lineage(parent).flat_map(member => marks_of(@at(member).tag))).into_list()
+  proved require if parent is some(first) { @has(first) }
+  claim every mark: Mark {
+    result.has(mark) == any tag in @path_of(parent) { has_mark(tag, mark) }
+  }
+
+  var marks = Set<Mark>()
+  lineage = @lineage(parent)
+  for at, member in lineage {
+    invariant every mark: Mark {
+      marks.has(mark) == any seen in 0..at { has_mark(@path_of(parent)[seen], mark) }
+    }
+
+    prove @path_of(parent)[at] == @elements[member].tag
+    marks.extend(marks_of(@at(member).tag))
+  }
+
+  marks.into_list()
 }
 
 // Returns the elements that a selector matches.
 pub fn Tree.select(self, selector: Selector) -> List<ElementId> {
+  claim every id: ElementId { result.has(id) == selects(selector, @path_of(id)) }
+
   candidates = @by_mark.find([main_mark(selector.subject)])
-  candidates.into_list().filter(id => selector.matches(@path(id)))
+  prove every id: ElementId {
+    if selects(selector, @path_of(id)) { candidates.has(id) }
+  }
+
+  var selected = List<ElementId>()
+  for id in candidates {
+    invariant every other: ElementId {
+      selected.has(other) == (selects(selector, @path_of(other)) and not _rest.has(other))
+    }
+
+    if selector.matches(@path(id)) { selected.push(id) }
+  }
+
+  selected
 }
