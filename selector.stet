@@ -23,10 +23,16 @@ pub data Selector { steps: List<Step>, subject: Pattern }
 // How many classes and kinds a selector names. Classes are compared first.
 pub data Specificity { classes: Int, kinds: Int }
 
+pub spec fn class_count(selector: Selector) -> Int {
+  selector.subject.classes.size + selector.steps.sum(step => step.pattern.classes.size)
+}
+
+pub spec fn kind_count(selector: Selector) -> Int {
+  Int(selector.subject.kind.size > 0) + selector.steps.count(step => step.pattern.kind.size > 0)
+}
+
 pub fn Selector.specificity(self) -> Specificity {
-  claim result.classes == @subject.classes.size + @steps.sum(step => step.pattern.classes.size)
-  claim result.kinds
-    == Int(@subject.kind.size > 0) + @steps.count(step => step.pattern.kind.size > 0)
+  claim result.classes == class_count(self) and result.kinds == kind_count(self)
 
   Specificity {
     classes: @subject.classes.size + @steps.sum(step => step.pattern.classes.size),

@@ -1,9 +1,9 @@
 // The page's properties, and its rules in their order.
 
 import ./contest { Offer, Property, Rank, Style, Value }
-import ./index { Index, Mark, main_mark, marks_of, step_marks }
+import ./index { Index, Mark, looks_above_for, main_mark, marks_of, step_marks }
 import ./problem { Problem }
-import ./selector { Name, Pattern, Selector, Specificity, Tag }
+import ./selector { Name, Pattern, Selector, Specificity, Tag, class_count, kind_count, selects }
 
 // The builder chooses each rule's id. It has no bearing on the rules' order.
 pub type RuleId = distinct Int
@@ -28,10 +28,114 @@ pub type Sheet {
   by_steps: Index<RuleId> = Index.new(),
   next_position: Int = 0,
 }
+  // Each property has one number, which is its place in the list.
+  claim @initial.size == @properties.size
+  claim every number, property in @properties {
+    @numbers.get(property.name) == number and @initial[number].value == property.initial
+  }
+  claim every name, number in @numbers {
+    number < @properties.size and @properties[number].name == name
+  }
+  claim every _, entry in @rules {
+    entry.specificity.classes == class_count(entry.selector)
+      and entry.specificity.kinds == kind_count(entry.selector)
+      and entry.position < @next_position
+      and every setting in entry.settings { setting.property < @properties.size }
+  }
+  // No two rules share a position.
+  claim every a, first in @rules {
+    every b, second in @rules { a == b or first.position != second.position }
+  }
+  // The indexes agree with the selectors.
+  claim every id: RuleId {
+    every mark: Mark {
+      @by_subject.lists(id, mark)
+        == (@rules.get(id) is some(entry) and mark == main_mark(entry.selector.subject))
+    }
+  }
+  claim every id: RuleId {
+    every mark: Mark {
+      @by_steps.lists(id, mark)
+        == (@rules.get(id) is some(entry) and looks_above_for(entry.selector, mark))
+    }
+  }
+
+// Names one declaration, by its rule and its index there.
+pub data Line { rule: RuleId, index: Int }
+
+pub spec fn Sheet.has(self, id: RuleId) -> Bool { @rules.has(id) }
+
+pub spec fn Sheet.selector_of(self, id: RuleId) -> Selector? { @rules.get(id)?.selector }
+
+pub spec fn Sheet.declaration_at(self, line: Line) -> Declaration? {
+  if @rules.get(line.rule) is some(entry) and entry.settings.get(line.index) is some(setting) {
+    Declaration { property: @properties[setting.property].name, value: setting.value.value }
+  } else {
+    none
+  }
+}
+
+// The rules' order. It's total, since no two share a position.
+pub spec fn Sheet.is_before(self, a: RuleId, b: RuleId) -> Bool {
+  @rules.get(a) is some(first)
+    and @rules.get(b) is some(second)
+    and first.position < second.position
+}
+
+// Whether the rule with this id is the one that the builder gave.
+pub spec fn Sheet.holds(self, id: RuleId, rule: Rule) -> Bool {
+  @selector_of(id) == rule.selector and every index: Int {
+    @declaration_at(Line { rule: id, index }) == rule.declarations.get(index)
+  }
+}
+
+// Whether the rule says the same in both sheets, or is in neither.
+pub spec fn Sheet.agrees_with(self, other: Sheet, id: RuleId) -> Bool {
+  @selector_of(id) == other.selector_of(id) and every line: Line {
+    line.rule != id or @declaration_at(line) == other.declaration_at(line)
+  }
+}
+
+// Whether all the other rules say the same in both sheets, and in the same order.
+pub spec fn Sheet.differs_only_at(self, other: Sheet, id: RuleId) -> Bool {
+  @properties == other.properties and every a: RuleId {
+    a == id
+      or (@agrees_with(other, a)
+        and every b: RuleId { b == id or @is_before(a, b) == other.is_before(a, b) })
+  }
+}
+
+// Whether the rule comes after just those that `next` came after in `was`, or with none, last.
+pub spec fn Sheet.has_placed(self, id: RuleId, next: RuleId?, was: Sheet) -> Bool {
+  every other: RuleId {
+    other == id
+      or @is_before(other, id)
+        == if next is some(after) { was.is_before(other, after) } else { was.has(other) }
+  }
+}
+
+pub spec fn Sheet.knows(self, name: [u8]) -> Bool {
+  any property in @properties { property.name == name }
+}
+
+pub spec fn Sheet.understands(self, rule: Rule) -> Bool {
+  every declaration in rule.declarations { @knows(declaration.property) }
+}
+
+pub spec fn Sheet.lacks(self, id: RuleId?) -> Bool { id is some(named) and not @has(named) }
 
 pub fn Sheet.new(properties: [Property]) -> Sheet fails Problem {
+  claim if properties.all_distinct(property => property.name) {
+    succeeds and result.properties == properties and every id: RuleId { not result.has(id) }
+  } else {
+    fails :repeated_property
+  }
+
   var numbers = Map<Name, Size>()
   for number, property in properties {
+    invariant every seen in 0..number { numbers.get(properties[seen].name) == seen }
+    invariant every name, seen in numbers { seen < number and properties[seen].name == name }
+
     if numbers.has(property.name) { fail :repeated_property }
     numbers[property.name] = number
   }
@@ -41,11 +145,31 @@ pub fn Sheet.new(properties: [Property]) -> Sheet fails Problem {
 
 // Returns a property's place in `properties` and in each style.
 pub fn Sheet.number_of(self, property: [u8]) -> Size fails Problem {
+  claim if @knows(property) {
+    succeeds and result < @properties.size and @properties[result].name == property
+  } else {
+    fails :unknown_property
+  }
+
   @numbers.get(property) else fail :unknown_property
 }
 
 // Adds a rule just before another, or with none after all the others.
 pub fn Sheet.add(edit self, id: RuleId, rule: Rule, before: RuleId? = none) fails Problem {
+  claim if succeeds {
+    not (old self).has(id)
+      and (old self).understands(rule)
+      and not (old self).lacks(before)
+      and @holds(id, rule)
+      and @has_placed(id, before, old self)
+      and @differs_only_at(old self, id)
+  } else {
+    identical(self, old self)
+      and ((fails :rule_exists and @has(id))
+        or (fails :unknown_property and not @understands(rule))
+        or (fails :unknown_rule and @lacks(before)))
+  }
+
   if @rules.has(id) { fail :rule_exists }
   settings = @settings_of(rule)
   position = @make_room(before)
@@ -54,6 +178,18 @@ pub fn Sheet.add(edit self, id: RuleId, rule: Rule, before: RuleId? = none) fail
 
 // Gives a rule new contents in the same place, and returns the selector that it had before.
 pub fn Sheet.replace(edit self, id: RuleId, rule: Rule) -> Selector fails Problem {
+  claim if succeeds {
+    result == (old self).selector_of(id)
+      and (old self).understands(rule)
+      and @holds(id, rule)
+      and @has_placed(id, id, old self)
+      and @differs_only_at(old self, id)
+  } else {
+    identical(self, old self)
+      and ((fails :unknown_rule and not @has(id))
+        or (fails :unknown_property and not @understands(rule)))
+  }
+
   position = @position_of(id)
   settings = @settings_of(rule)
   before = @remove(id)
@@ -63,6 +199,16 @@ pub fn Sheet.replace(edit self, id: RuleId, rule: Rule) -> Selector fails Proble
 
 // Moves a rule to just before another, or with none to the end. Returns its selector.
 pub fn Sheet.move(edit self, id: RuleId, before: RuleId?) -> Selector fails Problem {
+  claim if (old self).has(id) and not (old self).lacks(before) {
+    succeeds
+      and result == @selector_of(id)
+      and @agrees_with(old self, id)
+      and @has_placed(id, before, old self)
+      and @differs_only_at(old self, id)
+  } else {
+    fails :unknown_rule and identical(self, old self)
+  }
+
   if not @rules.has(id) { fail :unknown_rule }
   position = @make_room(before)
   @rules[id].position = position
@@ -71,12 +217,30 @@ pub fn Sheet.move(edit self, id: RuleId, before: RuleId?) -> Selector fails Prob
 
 // Removes a rule, and returns its selector.
 pub fn Sheet.remove(edit self, id: RuleId) -> Selector fails Problem {
+  claim if (old self).has(id) {
+    succeeds
+      and result == (old self).selector_of(id)
+      and not @has(id)
+      and @differs_only_at(old self, id)
+  } else {
+    fails :unknown_rule and identical(self, old self)
+  }
+
+  claim @next_position == old @next_position
+  claim every other: RuleId {
+    other == id or identical(@rules.get(other), (old @rules).get(other))
+  }
+
   if not @rules.has(id) { fail :unknown_rule }
   selector = @rules[id].selector
   @by_subject.remove(id, [main_mark(selector.subject)])
   @by_steps.remove(id, step_marks(selector))
   @rules.swap_remove(id)
   selector
+}
+
+spec fn Sheet.is_free(self, position: Int) -> Bool {
+  position < @next_position and every _, entry in @rules { entry.position != position }
 }
 
 fn Sheet.store(
@@ -86,6 +250,16 @@ fn Sheet.store(
   position: Int,
   take settings: List<Setting>,
 ) {
+  proved require not @has(id) and @is_free(position)
+  proved require every setting in settings { setting.property < @properties.size }
+  claim @rules.get(id) is some(entry)
+    and entry.selector == selector
+    and entry.position == position
+    and identical(entry.settings, settings)
+  claim every other: RuleId {
+    other == id or identical(@rules.get(other), (old @rules).get(other))
+  }
+
   @rules[id] = Entry { selector, specificity: selector.specificity(), position, settings }
   @by_subject.add(id, [main_mark(selector.subject)])
   @by_steps.add(id, step_marks(selector))
@@ -98,6 +272,16 @@ fn Sheet.position_of(self, id: RuleId) -> Int fails Problem {
 // Returns a free position just before a rule, or with none at the end. The rules keep their order,
 // so no style is affected.
 fn Sheet.make_room(edit self, before: RuleId?) -> Int fails Problem {
+  claim if (old self).lacks(before) {
+    fails :unknown_rule and identical(self, old self)
+  } else {
+    succeeds
+      and @is_free(result)
+      and is_shifted(old @rules, @rules, result)
+      and result
+        == if before is some(next) { (old @rules)[next].position } else { old @next_position }
+  }
+
   var position = @next_position
   if before is some(next) {
     position = @position_of(next)
@@ -110,34 +294,116 @@ fn Sheet.make_room(edit self, before: RuleId?) -> Int fails Problem {
   position
 }
 
+spec fn is_shifted(before: Map<RuleId, Entry>, after: Map<RuleId, Entry>, from: Int) -> Bool {
+  every id: RuleId {
+    if before.get(id) is some(was) {
+      after.get(id) is some(now)
+        and identical(now, Entry { ..was, position: now.position })
+        and now.position == was.position + Int(was.position >= from)
+    } else {
+      not after.has(id)
+    }
+  }
+}
+
 fn Sheet.settings_of(self, rule: Rule) -> List<Setting> fails Problem {
+  claim if @understands(rule) { succeeds } else { fails :unknown_property }
+  claim if succeeds {
+    result.size == rule.declarations.size and every at, setting in result {
+      setting.property < @properties.size
+        and @properties[setting.property].name == rule.declarations[at].property
+        and setting.value.value == rule.declarations[at].value
+    }
+  }
+
   rule.declarations.map(line => Setting {
     property: @number_of(line.property),
     value: Frozen.of(line.value),
   })
 }
 
+pub spec fn Sheet.applies(self, id: RuleId, path: [read Tag]) -> Bool {
+  @selector_of(id) is some(selector) and selects(selector, path)
+}
+
 // Returns the rules that match the element whose path this is.
 pub fn Sheet.matching(self, path: [read Tag]) -> List<RuleId> {
+  proved require path.size > 0
+  claim every id: RuleId { result.has(id) == @applies(id, path) }
+
   candidates = @by_subject.find(marks_of(path[0]))
+  prove every id: RuleId {
+    if @applies(id, path) { candidates.has(id) }
+  }
+
   candidates.into_list().filter(id => @rules[id].selector.matches(path))
 }
 
 // Returns the subjects of the rules that look for one of these marks on a parent or an ancestor.
 pub fn Sheet.subjects_under(self, marks: [Mark]) -> List<Pattern> {
+  claim every id: RuleId {
+    if @selector_of(id) is some(selector)
+        and any mark in marks { looks_above_for(selector, mark) } {
+      result.has(selector.subject)
+    }
+  }
+
   Set.of(@by_steps.find(marks).map(id => @rules[id].selector.subject)).into_list()
+}
+
+// Whether the offer is this declaration, with its rule's specificity and position.
+pub spec fn Sheet.is_offer(self, offer: Offer, line: Line) -> Bool {
+  @rules.get(line.rule) is some(entry)
+    and entry.settings.get(line.index) is some(setting)
+    and offer.property == setting.property
+    and offer.value == setting.value
+    and offer.rank
+      == Rank { specificity: entry.specificity, position: entry.position, line: line.index }
 }
 
 // Returns each declaration of these rules, with its rank.
 pub fn Sheet.offers(self, rules: [RuleId]) -> List<Offer> {
   from self
+  proved require every id in rules { @has(id) }
+  claim every offer in result {
+    any rule in rules { @is_offer(offer, Line { rule, index: offer.rank.line }) }
+  }
+
+  claim every line: Line {
+    if rules.has(line.rule) and @declaration_at(line) is not none {
+      any offer in result { @is_offer(offer, line) }
+    }
+  }
 
   var offers = List<Offer>()
-  for id in rules {
+  for at, id in rules {
+    invariant every offer in offers {
+      any rule in rules { @is_offer(offer, Line { rule, index: offer.rank.line }) }
+    }
+
+    invariant every line: Line {
+      if rules[..at].has(line.rule) and @declaration_at(line) is not none {
+        any offer in offers { @is_offer(offer, line) }
+      }
+    }
+
     entry = @rules[id]
+    spec before = offers
     for line, setting in entry.settings {
+      invariant offers.size == before.size + line
+        and every seen in 0..before.size { identical(offers[seen], before[seen]) }
+      invariant every seen in before.size..offers.size {
+        @is_offer(offers[seen], Line { rule: id, index: seen - before.size })
+      }
+
       rank = Rank { specificity: entry.specificity, position: entry.position, line }
       offers.push(Offer { property: setting.property, value: setting.value, rank })
+    }
+
+    prove every line: Line {
+      if line.rule == id and @declaration_at(line) is not none {
+        @is_offer(offers[before.size + line.index], line)
+      }
     }
   }
 
