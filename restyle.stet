@@ -1,6 +1,8 @@
 // Brings the stored styles up to date after an edit, and reports what changed.
 
-import ./contest { Property, Style, resolve }
+import ./contest { Property, Style, beats, resolve }
+import ./meaning { direct_value, winner }
+import ./selector { Tag }
 import ./sheet { Sheet }
 import ./tree { ElementId, Tree }
 
@@ -80,9 +82,48 @@ pub fn forget(edit styles: Styles, branch: [ElementId]) -> Changes {
 fn style_of(id: ElementId, styles: Styles, tree: Tree, sheet: Sheet) -> Style {
   proved require tree.has(id)
 
-  offers = sheet.offers(sheet.matching(tree.path(id)))
   parent = if tree.at(id).parent is some(above) { styles[above] } else { sheet.initial }
-  resolve(sheet.properties, sheet.initial, parent, offers)
+  style_under(parent, tree.path(id), sheet)
+}
+
+// Whether each value is the one that the rules give directly, or else is inherited or initial.
+pub spec fn follows_from(style: Style, parent: Style, path: [Tag], sheet: Sheet) -> Bool {
+  style.size == sheet.properties.size
+    and parent.size == style.size
+    and every number, property in sheet.properties {
+      style[number].value
+        == (direct_value(sheet, path, property)
+          else if property.is_inherited { parent[number].value } else { property.initial })
+    }
+}
+
+// Works out the style of the element with this path. For a root, `parent` is the initial style.
+fn style_under(parent: Style, path: [read Tag], sheet: Sheet) -> Style {
+  require parent.size == sheet.properties.size
+  proved require path.size > 0
+  claim follows_from(result, parent, path, sheet)
+
+  offers = sheet.offers(sheet.matching(path))
+  style = resolve(sheet.properties, sheet.initial, parent, offers)
+  prove every number, property in sheet.properties {
+    if winner(sheet, path, property) is some(line) {
+      any offer in offers { sheet.is_offer(offer, line) and offer.property == number }
+    } else {
+      not offers.any(offer => offer.property == number)
+    }
+  }
+
+  prove every number, property in sheet.properties {
+    if winner(sheet, path, property) is some(line) {
+      every offer in offers {
+        offer.property != number
+          or sheet.is_offer(offer, line)
+          or any best in offers { best.property == number and beats(best.rank, offer.rank) }
+      }
+    }
+  }
+
+  style
 }
 
 fn passes_down_the_same(properties: [Property], a: Style, b: Style) -> Bool {

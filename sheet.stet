@@ -75,6 +75,36 @@ pub spec fn Sheet.declaration_at(self, line: Line) -> Declaration? {
   }
 }
 
+pub spec fn Sheet.lines(self) -> [Line] {
+  opaque
+
+  claim every line: Line { result.has(line) == (@declaration_at(line) is not none) }
+
+  prove every line: Line {
+    if @rules.get(line.rule) is some(entry) and 0 <= line.index < entry.settings.size {
+      lines_of(line.rule, entry).has(line)
+    }
+  }
+
+  @rules.entry_list().flat_map(pair => lines_of(pair.key, pair.value))
+}
+
+spec fn lines_of(rule: RuleId, entry: Entry) -> [Line] {
+  opaque
+
+  claim result.size == entry.settings.size
+    and every index, line in result { line == Line { rule, index } }
+  claim every line: Line {
+    result.has(line) == (line.rule == rule and 0 <= line.index < entry.settings.size)
+  } by {
+    prove if line.rule == rule and 0 <= line.index < entry.settings.size {
+      result[line.index] == line
+    }
+  }
+
+  range_list(0, entry.settings.size).map(index => Line { rule, index })
+}
+
 // The rules' order. It's total, since no two share a position.
 pub spec fn Sheet.is_before(self, a: RuleId, b: RuleId) -> Bool {
   @rules.get(a) is some(first)

@@ -1,0 +1,66 @@
+// What a page should show, in the spec's words. None of this runs, and it knows nothing of stored
+// styles, indexes or positions. The claims in cascade.stet hold the library to it.
+
+import ./contest { Property, Value }
+import ./selector { Tag, class_count, kind_count }
+import ./sheet { Line, Sheet }
+import ./tree { ElementId, Tree }
+
+// Whether the declaration sets the property, and its rule matches the element with this path.
+pub spec fn competes(sheet: Sheet, line: Line, path: [Tag], property: Property) -> Bool {
+  sheet.applies(line.rule, path)
+    and sheet.declaration_at(line) is some(declaration)
+    and declaration.property == property.name
+}
+
+// The more specific rule wins, and the later rule wins a tie.
+pub spec fn overrules(sheet: Sheet, a: Line, b: Line) -> Bool {
+  first = sheet.selector_of(a.rule) else return false
+  second = sheet.selector_of(b.rule) else return false
+  if class_count(first) != class_count(second) { return class_count(first) > class_count(second) }
+  if kind_count(first) != kind_count(second) { return kind_count(first) > kind_count(second) }
+  if a.rule == b.rule { a.index > b.index } else { sheet.is_before(b.rule, a.rule) }
+}
+
+// The declaration that overrules all the others that compete, if any do.
+pub spec fn winner(sheet: Sheet, path: [Tag], property: Property) -> Line? {
+  opaque
+
+  claim if result is some(best) { competes(sheet, best, path, property) }
+  claim every line: Line {
+    if competes(sheet, line, path, property) {
+      result is some(best) and (best == line or overrules(sheet, best, line))
+    }
+  }
+
+  strongest(sheet, sheet.lines().filter(line => competes(sheet, line, path, property)))
+}
+
+spec fn strongest(sheet: Sheet, lines: [Line]) -> Line? {
+  require every line in lines { sheet.has(line.rule) }
+  claim if result is some(best) { lines.has(best) }
+  claim every line in lines {
+    result is some(best) and (best == line or overrules(sheet, best, line))
+  }
+
+  last = lines.last() else return none
+  best = strongest(sheet, lines[..lines.size - 1]) else return last
+  if overrules(sheet, last, best) { last } else { best }
+}
+
+// The value that the rules give an element directly, if they give it one.
+pub spec fn direct_value(sheet: Sheet, path: [Tag], property: Property) -> Value? {
+  if winner(sheet, path, property) is some(line) { sheet.declaration_at(line)?.value } else { none }
+}
+
+// An inherited value is only used if no rule sets the property directly.
+pub spec fn final_value(tree: Tree, sheet: Sheet, id: ElementId, property: Property) -> Value {
+  decreases tree.depth_of(id)
+
+  if direct_value(sheet, tree.path_of(id), property) is some(value) { return value }
+  if property.is_inherited and tree.parent_of(id) is some(parent) {
+    return final_value(tree, sheet, parent, property)
+  }
+
+  property.initial
+}
