@@ -4,13 +4,15 @@ import ./contest { Property }
 import ./explain { Explanation, explain }
 import ./index { Mark, differing_marks }
 import ./problem { Problem }
-import ./restyle { Changes, Styles, forget, is_exact, restyle }
+import ./reach
+import ./restyle { Changes, Styles, forget, is_current, is_exact, is_settled, restyle }
 import ./selector { Tag }
 import ./sheet { Declaration, Rule, RuleId, Sheet }
 import ./tree { ElementId, Tree }
 
 // A tree of elements, a list of rules, and each element's final values.
 pub type Page { tree: Tree, sheet: Sheet, styles: Styles }
+  claim is_current(@styles, @tree, @sheet)
 
 // Makes an empty page, whose rules can set these properties.
 export fn Page.new(properties: [Property]) -> Page fails Problem {
@@ -23,6 +25,7 @@ export fn Page.add_element(edit self, id: ElementId, parent: ElementId?, tag: Ta
   claim if succeeds { is_exact(result, old @styles, @styles) } else { identical(self, old self) }
 
   @tree.add(id, parent, tag)
+  proof reach.after_adding(@styles, old @tree, @tree, @sheet, id)
   restyle(edit @styles, @tree, @sheet, [id])
 }
 
@@ -31,7 +34,11 @@ export fn Page.set_tag(edit self, id: ElementId, tag: Tag) -> Changes fails Prob
   claim if succeeds { is_exact(result, old @styles, @styles) } else { identical(self, old self) }
 
   before = @tree.set_tag(id, tag)
-  restyle(edit @styles, @tree, @sheet, @stale_from(id, differing_marks(before, tag)))
+  marks = differing_marks(before, tag)
+  proof reach.what_a_retag_touches(old @tree, @tree, id, marks)
+  proof reach.after_branch_edit(@styles, old @tree, @tree, @sheet, id)
+  proof reach.below_an_edit(@styles, old @tree, @tree, @sheet, id, marks)
+  restyle(edit @styles, @tree, @sheet, stale_from(@tree, @sheet, id, marks))
 }
 
 // Moves an element and its descendants to another parent, or with none makes it a root.
@@ -40,22 +47,33 @@ export fn Page.move_element(edit self, id: ElementId, parent: ElementId?) -> Cha
 
   before = @tree.move(id, parent)
   marks = @tree.marks_over(before) + @tree.marks_over(parent)
-  restyle(edit @styles, @tree, @sheet, @stale_from(id, marks))
+  proof reach.what_a_move_touches(old @tree, @tree, id, marks)
+  proof reach.after_branch_edit(@styles, old @tree, @tree, @sheet, id)
+  proof reach.below_an_edit(@styles, old @tree, @tree, @sheet, id, marks)
+  restyle(edit @styles, @tree, @sheet, stale_from(@tree, @sheet, id, marks))
 }
 
 // Removes an element and its descendants. Their ids can then be used again.
 export fn Page.remove_element(edit self, id: ElementId) -> Changes fails Problem {
   claim if succeeds { is_exact(result, old @styles, @styles) } else { identical(self, old self) }
 
-  forget(edit @styles, @tree.remove(id))
+  branch = @tree.remove(id)
+  proof reach.after_branch_edit(@styles, old @tree, @tree, @sheet, id)
+  forget(edit @styles, branch)
 }
 
 // Returns the element, and each descendant whose rules may differ now that these marks have come,
 // gone or moved above it.
-fn Page.stale_from(self, id: ElementId, marks: [Mark]) -> List<ElementId> {
-  proved require @tree.has(id)
+fn stale_from(tree: Tree, sheet: Sheet, id: ElementId, marks: [Mark]) -> List<ElementId> {
+  proved require tree.has(id)
+  claim result.has(id) and every other in result { tree.has(other) }
+  claim every below: ElementId {
+    if tree.is_within(below, id) and reach.is_watching(tree, sheet, below, marks) {
+      result.has(below)
+    }
+  }
 
-  [id] + @tree.descendants_like(id, @sheet.subjects_under(marks))
+  [id] + tree.descendants_like(id, sheet.subjects_under(marks))
 }
 
 // Adds a rule, under an id of the caller's choice. It goes just before the rule `before`, or with
@@ -65,6 +83,7 @@ export fn Page.add_rule(edit self, id: RuleId, rule: Rule, before: RuleId?) -> C
   claim if succeeds { is_exact(result, old @styles, @styles) } else { identical(self, old self) }
 
   @sheet.add(id, rule, before)
+  proof reach.after_rule_edit(@styles, @tree, old @sheet, @sheet, id)
   restyle(edit @styles, @tree, @sheet, @tree.select(rule.selector))
 }
 
@@ -73,6 +92,7 @@ export fn Page.replace_rule(edit self, id: RuleId, rule: Rule) -> Changes fails 
   claim if succeeds { is_exact(result, old @styles, @styles) } else { identical(self, old self) }
 
   before = @sheet.replace(id, rule)
+  proof reach.after_rule_edit(@styles, @tree, old @sheet, @sheet, id)
   restyle(edit @styles, @tree, @sheet, @tree.select(before) + @tree.select(rule.selector))
 }
 
@@ -81,6 +101,7 @@ export fn Page.move_rule(edit self, id: RuleId, before: RuleId?) -> Changes fail
   claim if succeeds { is_exact(result, old @styles, @styles) } else { identical(self, old self) }
 
   selector = @sheet.move(id, before)
+  proof reach.after_rule_edit(@styles, @tree, old @sheet, @sheet, id)
   restyle(edit @styles, @tree, @sheet, @tree.select(selector))
 }
 
@@ -89,6 +110,7 @@ export fn Page.remove_rule(edit self, id: RuleId) -> Changes fails Problem {
   claim if succeeds { is_exact(result, old @styles, @styles) } else { identical(self, old self) }
 
   selector = @sheet.remove(id)
+  proof reach.after_rule_edit(@styles, @tree, old @sheet, @sheet, id)
   restyle(edit @styles, @tree, @sheet, @tree.select(selector))
 }
 

@@ -2,6 +2,7 @@
 
 import ./contest { Property, Style, beats, resolve }
 import ./meaning { direct_value, winner }
+import ./queue { Queue }
 import ./selector { Tag }
 import ./sheet { Sheet }
 import ./tree { ElementId, Tree }
@@ -20,39 +21,74 @@ pub spec fn is_exact(changes: Changes, before: Styles, after: Styles) -> Bool {
   }
 }
 
-type Pending { depth: Size, id: ElementId }
+// Whether the element's style follows from its rules, and from its parent's stored style.
+pub spec fn is_settled(id: ElementId, styles: Styles, tree: Tree, sheet: Sheet) -> Bool {
+  style = styles.get(id) else return false
+  above = tree.parent_of(id) else return follows_from(style, sheet.initial, tree.path_of(id), sheet)
+  styles.get(above) is some(parent) and follows_from(style, parent, tree.path_of(id), sheet)
+}
 
-fn is_shallower(a: Pending, b: Pending) -> Bool { a.depth < b.depth }
+// Whether every element has a style that's settled, and nothing else has one.
+pub spec fn is_current(styles: Styles, tree: Tree, sheet: Sheet) -> Bool {
+  every id: ElementId {
+    if tree.has(id) { is_settled(id, styles, tree, sheet) } else { not styles.has(id) }
+  }
+}
+
+// Whether each style is an element's and is the right size, and each parent has one.
+spec fn has_shape(styles: Styles, tree: Tree, sheet: Sheet) -> Bool {
+  every id: ElementId {
+    (if styles.get(id) is some(style) { tree.has(id) and style.size == sheet.properties.size })
+      and if tree.parent_of(id) is some(above) { styles.has(above) }
+  }
+}
 
 // `stale` has every element whose own rules or parent may have changed. Their children follow only
 // if there's something new to inherit.
 pub fn restyle(edit styles: Styles, tree: Tree, sheet: Sheet, stale: [ElementId]) -> Changes {
   proved require every id in stale { tree.has(id) }
+  proved require has_shape(styles, tree, sheet)
+  proved require every id: ElementId {
+    if tree.has(id) { stale.has(id) or is_settled(id, styles, tree, sheet) }
+  }
+
+  claim is_current(styles, tree, sheet)
   claim is_exact(result, old styles, styles)
 
-  // Going down level by level means that a parent is settled before its children.
-  var pending = Heap.of(stale.map(id => Pending { depth: tree.lineage(id).size, id }), is_shallower)
-  var done = Set<ElementId>(), changed = List<ElementId>()
-  while pending.pop(is_shallower) is some(Pending { depth, id }) {
+  var queue = Queue.of(stale, tree), done = Set<ElementId>(), changed = List<ElementId>()
+  spec var level = 0
+  while queue.pop(proof_only(tree)) is some(next) {
     invariant every other: ElementId {
       changed.has(other) == (styles.get(other) != (old styles).get(other))
     }
 
-    invariant every item in pending.items() { tree.has(item.id) }
     invariant every other in changed { done.has(other) and styles.has(other) }
+    invariant has_shape(styles, tree, sheet) and queue.is_for(tree)
+    invariant every other: ElementId {
+      if queue.has(other) { level <= tree.depth_of(other) }
+    }
 
+    invariant every other in done { tree.has(other) and tree.depth_of(other) <= level }
+    invariant every other: ElementId {
+      if tree.has(other) {
+        is_settled(other, styles, tree, sheet) or (queue.has(other) and not done.has(other))
+      }
+    }
+
+    id = next.id
+    spec level = tree.depth_of(id)
     if not done.add(id) { continue }
     style = style_of(id, styles, tree, sheet)
     if styles.get(id) is some(before) {
       if before == style { continue }
       if not passes_down_the_same(sheet.properties, before, style) {
-        for child in tree.at(id).children {
-          pending.push(Pending { depth: depth + 1, id: child }, is_shallower)
-        }
+        queue.add_children(next, tree)
       }
     }
 
+    spec was = styles
     styles[id] = style
+    proof after_one_style(was, styles, tree, sheet, id)
     changed.push(id)
   }
 
@@ -60,9 +96,31 @@ pub fn restyle(edit styles: Styles, tree: Tree, sheet: Sheet, stale: [ElementId]
   Changes { changed, removed: [], restyled: done.size }
 }
 
+spec fn inherits_the_same(properties: [Property], a: Style, b: Style) -> Bool {
+  every number, property in properties {
+    not property.is_inherited or a.get(number) == b.get(number)
+  }
+}
+
+// A new style can only unsettle the element's children, and only with something new to inherit.
+proof fn after_one_style(was: Styles, styles: Styles, tree: Tree, sheet: Sheet, id: ElementId) {
+  require styles.get(id) is some(style) and style.size == sheet.properties.size
+  require every other: ElementId { other == id or styles.get(other) == was.get(other) }
+  claim every other: ElementId {
+    if other != id and is_settled(other, was, tree, sheet) {
+      is_settled(other, styles, tree, sheet)
+        or (tree.parent_of(other) == id
+          and not inherits_the_same(sheet.properties, was[id], styles[id]))
+    }
+  }
+}
+
 // Drops the styles of a removed branch. Selectors only look upward, so nothing else can change.
 pub fn forget(edit styles: Styles, branch: [ElementId]) -> Changes {
   claim is_exact(result, old styles, styles)
+  claim every id: ElementId {
+    styles.get(id) == if branch.has(id) { none } else { (old styles).get(id) }
+  }
 
   for at, id in branch {
     invariant every other: ElementId {
@@ -80,7 +138,13 @@ pub fn forget(edit styles: Styles, branch: [ElementId]) -> Changes {
 }
 
 fn style_of(id: ElementId, styles: Styles, tree: Tree, sheet: Sheet) -> Style {
-  proved require tree.has(id)
+  proved require tree.has(id) and has_shape(styles, tree, sheet)
+  claim follows_from(
+    result,
+    if tree.parent_of(id) is some(above) { styles[above] } else { sheet.initial },
+    tree.path_of(id),
+    sheet,
+  )
 
   parent = if tree.at(id).parent is some(above) { styles[above] } else { sheet.initial }
   style_under(parent, tree.path(id), sheet)
@@ -99,8 +163,7 @@ pub spec fn follows_from(style: Style, parent: Style, path: [Tag], sheet: Sheet)
 
 // Works out the style of the element with this path. For a root, `parent` is the initial style.
 fn style_under(parent: Style, path: [read Tag], sheet: Sheet) -> Style {
-  require parent.size == sheet.properties.size
-  proved require path.size > 0
+  proved require path.size > 0 and parent.size == sheet.properties.size
   claim follows_from(result, parent, path, sheet)
 
   offers = sheet.offers(sheet.matching(path))
@@ -127,6 +190,9 @@ fn style_under(parent: Style, path: [read Tag], sheet: Sheet) -> Style {
 }
 
 fn passes_down_the_same(properties: [Property], a: Style, b: Style) -> Bool {
+  proved require a.size == properties.size and b.size == properties.size
+  claim result == inherits_the_same(properties, a, b)
+
   for number, property in properties {
     if property.is_inherited and a[number] != b[number] { return false }
   }

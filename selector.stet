@@ -136,3 +136,31 @@ proof fn passes_through(
     can_meet(steps, later_left, path, later_at)
   }
 }
+
+spec fn is_at(pattern: Pattern, path: [Tag], at: Int) -> Bool {
+  0 <= at < path.size and describes(pattern, path[at])
+}
+
+// Whether the pattern fits the same places in both paths, which may differ in length.
+pub spec fn looks_the_same(pattern: Pattern, a: [Tag], b: [Tag]) -> Bool {
+  every at in 0..max(a.size, b.size) { is_at(pattern, a, at) == is_at(pattern, b, at) }
+}
+
+pub proof fn same_steps_same_match(selector: Selector, a: [Tag], b: [Tag]) {
+  require a.first() == b.first(),
+    every step in selector.steps { looks_the_same(step.pattern, a, b) }
+  claim selects(selector, a) == selects(selector, b)
+
+  meets_both(selector.steps, selector.steps.size, a, b, 1)
+}
+
+proof fn meets_both(steps: [Step], left: Int, a: [Tag], b: [Tag], at: Int) {
+  require at >= 0, every step in steps { looks_the_same(step.pattern, a, b) }
+  decreases max(a.size, b.size) - at
+  claim can_meet(steps, left, a, at) == can_meet(steps, left, b, at)
+
+  if 0 < left <= steps.size and at < max(a.size, b.size) {
+    meets_both(steps, left - 1, a, b, at + 1)
+    meets_both(steps, left, a, b, at + 1)
+  }
+}

@@ -1,0 +1,224 @@
+// Proves that an edit leaves alone the elements that the library doesn't restyle.
+
+import ./index { Mark, asks_for, has_mark, looks_above_for, main_mark }
+import ./meaning { competes, direct_value, overrules, winner }
+import ./restyle { Styles, is_current, is_settled }
+import ./selector {
+  Pattern, Selector, Tag, describes, looks_the_same, same_steps_same_match, selects,
+}
+import ./sheet { Line, RuleId, Sheet }
+import ./tree { ElementId, Tree }
+
+// An element's direct values depend only on the rules that match it, and on their order.
+proof fn same_rules_same_values(was: Sheet, old_path: [Tag], sheet: Sheet, path: [Tag]) {
+  require every id: RuleId { was.applies(id, old_path) == sheet.applies(id, path) }
+  require every a: RuleId {
+    if sheet.applies(a, path) {
+      sheet.agrees_with(was, a) and every b: RuleId {
+        if sheet.applies(b, path) { sheet.is_before(a, b) == was.is_before(a, b) }
+      }
+    }
+  }
+
+  claim every property in sheet.properties {
+    direct_value(sheet, path, property) == direct_value(was, old_path, property)
+  } by {
+    prove every line: Line {
+      competes(sheet, line, path, property) == competes(was, line, old_path, property)
+    }
+
+    prove winner(sheet, path, property) == winner(was, old_path, property)
+  }
+}
+
+// Editing a rule leaves alone each element that it neither matches nor matched.
+pub proof fn after_rule_edit(styles: Styles, tree: Tree, was: Sheet, sheet: Sheet, rule: RuleId) {
+  require is_current(styles, tree, was), sheet.differs_only_at(was, rule)
+  claim every id: ElementId {
+    if tree.has(id)
+        and not was.applies(rule, tree.path_of(id))
+        and not sheet.applies(rule, tree.path_of(id)) {
+      is_settled(id, styles, tree, sheet)
+    }
+  } by {
+    same_rules_same_values(was, tree.path_of(id), sheet, tree.path_of(id))
+  }
+}
+
+// Editing elements leaves alone each one that has the same tag and parent, all the way up.
+pub proof fn after_branch_edit(
+  styles: Styles,
+  was: Tree,
+  tree: Tree,
+  sheet: Sheet,
+  top: ElementId,
+) {
+  require is_current(styles, was, sheet), agree_outside(was, tree, top)
+  claim every id: ElementId {
+    if tree.has(id) and not tree.is_within(id, top) { is_settled(id, styles, tree, sheet) }
+  } by {
+    same_path_outside(was, tree, top, id)
+  }
+}
+
+// A new element has no descendants.
+pub proof fn is_alone(tree: Tree, top: ElementId, id: ElementId) {
+  require every other: ElementId { tree.parent_of(other) != top }
+  decreases tree.depth_of(id)
+  claim id == top or not tree.is_within(id, top)
+
+  if tree.parent_of(id) is some(above) { is_alone(tree, top, above) }
+}
+
+pub proof fn after_adding(styles: Styles, was: Tree, tree: Tree, sheet: Sheet, top: ElementId) {
+  require is_current(styles, was, sheet), tree.differs_only_at(was, top), not was.has(top)
+  claim every id: ElementId {
+    if id != top and tree.has(id) { is_settled(id, styles, tree, sheet) }
+  } by {
+    is_alone(tree, top, id)
+    after_branch_edit(styles, was, tree, sheet, top)
+  }
+}
+
+spec fn agree_outside(was: Tree, tree: Tree, top: ElementId) -> Bool {
+  every id: ElementId { id == top or not tree.has(id) or tree.agrees_with(was, id) }
+}
+
+proof fn same_path_outside(was: Tree, tree: Tree, top: ElementId, id: ElementId) {
+  require agree_outside(was, tree, top)
+  decreases tree.depth_of(id)
+  claim if tree.has(id) and not tree.is_within(id, top) { tree.path_of(id) == was.path_of(id) }
+
+  if tree.parent_of(id) is some(above) { same_path_outside(was, tree, top, above) }
+}
+
+// Whether only a pattern that asks for one of the marks can tell the paths apart.
+pub spec fn differ_only_by(marks: [Mark], a: [Tag], b: [Tag]) -> Bool {
+  every pattern: Pattern {
+    looks_the_same(pattern, a, b) or any mark in marks { asks_for(pattern, mark) }
+  }
+}
+
+// Whether a rule that could match the element looks above it for one of the marks.
+pub spec fn is_watching(tree: Tree, sheet: Sheet, id: ElementId, marks: [Mark]) -> Bool {
+  any rule: RuleId {
+    sheet.selector_of(rule) is some(selector)
+      and tree.tag_of(id) is some(tag)
+      and describes(selector.subject, tag)
+      and any mark in marks { looks_above_for(selector, mark) }
+  }
+}
+
+// Retagging or moving `top` leaves alone each descendant that isn't watching for what differs.
+pub proof fn below_an_edit(
+  styles: Styles,
+  was: Tree,
+  tree: Tree,
+  sheet: Sheet,
+  top: ElementId,
+  marks: [Mark],
+) {
+  require is_current(styles, was, sheet), tree.differs_only_at(was, top)
+  require differ_only_by(marks, was.path_of(top), tree.path_of(top))
+  claim every id: ElementId {
+    if id != top and tree.is_within(id, top) and not is_watching(tree, sheet, id, marks) {
+      is_settled(id, styles, tree, sheet)
+    }
+  } by {
+    prove every rule: RuleId {
+      sheet.applies(rule, was.path_of(id)) == sheet.applies(rule, tree.path_of(id))
+    } by {
+      if sheet.selector_of(rule) is some(selector)
+          and tree.tag_of(id) is some(tag)
+          and describes(selector.subject, tag) {
+        prove every step in selector.steps {
+          looks_the_same(step.pattern, was.path_of(id), tree.path_of(id))
+        } by {
+          same_look_below(was, tree, top, id, step.pattern)
+        }
+
+        same_steps_same_match(selector, was.path_of(id), tree.path_of(id))
+      }
+    }
+
+    same_rules_same_values(sheet, was.path_of(id), sheet, tree.path_of(id))
+  }
+}
+
+proof fn same_look_below(was: Tree, tree: Tree, top: ElementId, id: ElementId, pattern: Pattern) {
+  require tree.differs_only_at(was, top), tree.is_within(id, top)
+  require looks_the_same(pattern, was.path_of(top), tree.path_of(top))
+  decreases tree.depth_of(id)
+  claim looks_the_same(pattern, was.path_of(id), tree.path_of(id))
+
+  if id != top and tree.parent_of(id) is some(above) and tree.tag_of(id) is some(tag) {
+    same_look_below(was, tree, top, above, pattern)
+    same_look_under(pattern, tag, was.path_of(above), tree.path_of(above))
+  }
+}
+
+proof fn same_look_under(pattern: Pattern, tag: Tag, a: [Tag], b: [Tag]) {
+  require looks_the_same(pattern, a, b)
+  claim looks_the_same(pattern, [tag] + a, [tag] + b)
+}
+
+// A new tag only shows in the marks that came or went.
+pub proof fn what_a_retag_touches(was: Tree, tree: Tree, top: ElementId, marks: [Mark]) {
+  require tree.differs_only_at(was, top), tree.parent_of(top) == was.parent_of(top)
+  require was.tag_of(top) is some(a)
+    and tree.tag_of(top) is some(b)
+    and every mark: Mark { marks.has(mark) or has_mark(a, mark) == has_mark(b, mark) }
+  claim differ_only_by(marks, was.path_of(top), tree.path_of(top))
+
+  if tree.parent_of(top) is some(above) { same_path_outside(was, tree, top, above) }
+  if was.tag_of(top) is some(a) and tree.tag_of(top) is some(b) {
+    prove every pattern: Pattern {
+      describes(pattern, a) == describes(pattern, b)
+        or any mark in marks { asks_for(pattern, mark) }
+    } by {
+      same_marks_same_fit(pattern, a, b)
+    }
+  }
+}
+
+proof fn same_marks_same_fit(pattern: Pattern, a: Tag, b: Tag) {
+  require every mark: Mark {
+    if asks_for(pattern, mark) { has_mark(a, mark) == has_mark(b, mark) }
+  }
+
+  claim describes(pattern, a) == describes(pattern, b)
+
+  prove pattern.kind.size == 0
+    or has_mark(a, :kind(pattern.kind)) == has_mark(b, :kind(pattern.kind))
+  prove every class in pattern.classes { has_mark(a, :class(class)) == has_mark(b, :class(class)) }
+}
+
+// A move only shows in the marks of the old ancestors and the new.
+pub proof fn what_a_move_touches(was: Tree, tree: Tree, top: ElementId, marks: [Mark]) {
+  require tree.differs_only_at(was, top), tree.has(top), tree.tag_of(top) == was.tag_of(top)
+  require every mark: Mark {
+    if (any tag in tree.path_of(was.parent_of(top)) { has_mark(tag, mark) })
+        or (any tag in tree.path_of(tree.parent_of(top)) { has_mark(tag, mark) }) {
+      marks.has(mark)
+    }
+  }
+
+  claim differ_only_by(marks, was.path_of(top), tree.path_of(top))
+
+  if was.parent_of(top) is some(above) { same_path_outside(tree, was, top, above) }
+  prove was.path_of(was.parent_of(top)) == tree.path_of(was.parent_of(top))
+  prove every pattern: Pattern {
+    marks.has(main_mark(pattern)) or looks_the_same(pattern, was.path_of(top), tree.path_of(top))
+  } by {
+    prove every tag in was.path_of(was.parent_of(top)) { not describes(pattern, tag) }
+    prove every tag in tree.path_of(tree.parent_of(top)) { not describes(pattern, tag) }
+    if tree.tag_of(top) is some(tag) {
+      same_look_under(
+        pattern,
+        tag,
+        was.path_of(was.parent_of(top)),
+        tree.path_of(tree.parent_of(top)),
+      )
+    }
+  }
+}
