@@ -16,6 +16,18 @@ pub type Page { tree: Tree, sheet: Sheet, styles: Styles }
 
 // Makes an empty page, whose rules can set these properties.
 export fn Page.new(properties: [Property]) -> Page fails Problem {
+  claim if properties.all_distinct(property => property.name) {
+    succeeds
+  } else {
+    fails :repeated_property
+  }
+
+  claim if succeeds {
+    result.sheet.properties == properties
+      and (every id: ElementId { not result.tree.has(id) })
+      and every id: RuleId { not result.sheet.has(id) }
+  }
+
   Page { tree: Tree.new(), sheet: Sheet.new(properties), styles: Map() }
 }
 
@@ -23,6 +35,15 @@ export fn Page.new(properties: [Property]) -> Page fails Problem {
 export fn Page.add_element(edit self, id: ElementId, parent: ElementId?, tag: Tag) -> Changes
     fails Problem {
   claim if succeeds { is_exact(result, old @styles, @styles) } else { identical(self, old self) }
+  claim succeeds == not ((old @tree).has(id) or (old @tree).lacks(parent))
+  claim if succeeds {
+    @tree.tag_of(id) == tag
+      and @tree.parent_of(id) == parent
+      and @tree.differs_only_at(old @tree, id)
+      and identical(@sheet, old @sheet)
+  } else {
+    (fails :element_exists and @tree.has(id)) or (fails :unknown_parent and @tree.lacks(parent))
+  }
 
   @tree.add(id, parent, tag)
   proof reach.after_adding(@styles, old @tree, @tree, @sheet, id)
@@ -32,6 +53,13 @@ export fn Page.add_element(edit self, id: ElementId, parent: ElementId?, tag: Ta
 // Replaces an element's kind and classes.
 export fn Page.set_tag(edit self, id: ElementId, tag: Tag) -> Changes fails Problem {
   claim if succeeds { is_exact(result, old @styles, @styles) } else { identical(self, old self) }
+  claim if (old @tree).has(id) { succeeds } else { fails :unknown_element }
+  claim if succeeds {
+    @tree.tag_of(id) == tag
+      and @tree.parent_of(id) == (old @tree).parent_of(id)
+      and @tree.differs_only_at(old @tree, id)
+      and identical(@sheet, old @sheet)
+  }
 
   before = @tree.set_tag(id, tag)
   marks = differing_marks(before, tag)
@@ -44,6 +72,18 @@ export fn Page.set_tag(edit self, id: ElementId, tag: Tag) -> Changes fails Prob
 // Moves an element and its descendants to another parent, or with none makes it a root.
 export fn Page.move_element(edit self, id: ElementId, parent: ElementId?) -> Changes fails Problem {
   claim if succeeds { is_exact(result, old @styles, @styles) } else { identical(self, old self) }
+  spec is_cycle = parent is some(above) and (old @tree).is_within(above, id)
+  claim succeeds == not ((old @tree).lacks(id) or (old @tree).lacks(parent) or is_cycle)
+  claim if succeeds {
+    @tree.tag_of(id) == (old @tree).tag_of(id)
+      and @tree.parent_of(id) == parent
+      and @tree.differs_only_at(old @tree, id)
+      and identical(@sheet, old @sheet)
+  } else {
+    (fails :unknown_element and @tree.lacks(id))
+      or (fails :unknown_parent and @tree.lacks(parent))
+      or (fails :inside_itself and is_cycle)
+  }
 
   before = @tree.move(id, parent)
   marks = @tree.marks_over(before) + @tree.marks_over(parent)
@@ -56,6 +96,14 @@ export fn Page.move_element(edit self, id: ElementId, parent: ElementId?) -> Cha
 // Removes an element and its descendants. Their ids can then be used again.
 export fn Page.remove_element(edit self, id: ElementId) -> Changes fails Problem {
   claim if succeeds { is_exact(result, old @styles, @styles) } else { identical(self, old self) }
+  claim if (old @tree).has(id) { succeeds } else { fails :unknown_element }
+  claim identical(@sheet, old @sheet) and every other: ElementId {
+    if (old @tree).is_within(other, id) {
+      not @tree.has(other)
+    } else {
+      @tree.agrees_with(old @tree, other)
+    }
+  }
 
   branch = @tree.remove(id)
   proof reach.after_branch_edit(@styles, old @tree, @tree, @sheet, id)
@@ -81,6 +129,18 @@ fn stale_from(tree: Tree, sheet: Sheet, id: ElementId, marks: [Mark]) -> List<El
 export fn Page.add_rule(edit self, id: RuleId, rule: Rule, before: RuleId?) -> Changes
     fails Problem {
   claim if succeeds { is_exact(result, old @styles, @styles) } else { identical(self, old self) }
+  claim succeeds
+    == (not (old @sheet).has(id) and @sheet.understands(rule) and not (old @sheet).lacks(before))
+  claim if succeeds {
+    @sheet.holds(id, rule)
+      and @sheet.has_placed(id, before, old @sheet)
+      and @sheet.differs_only_at(old @sheet, id)
+      and identical(@tree, old @tree)
+  } else {
+    (fails :rule_exists and @sheet.has(id))
+      or (fails :unknown_property and not @sheet.understands(rule))
+      or (fails :unknown_rule and @sheet.lacks(before))
+  }
 
   @sheet.add(id, rule, before)
   proof reach.after_rule_edit(@styles, @tree, old @sheet, @sheet, id)
@@ -90,6 +150,16 @@ export fn Page.add_rule(edit self, id: RuleId, rule: Rule, before: RuleId?) -> C
 // Replaces a rule's selector and declarations. It keeps its place among the others.
 export fn Page.replace_rule(edit self, id: RuleId, rule: Rule) -> Changes fails Problem {
   claim if succeeds { is_exact(result, old @styles, @styles) } else { identical(self, old self) }
+  claim succeeds == ((old @sheet).has(id) and @sheet.understands(rule))
+  claim if succeeds {
+    @sheet.holds(id, rule)
+      and @sheet.has_placed(id, id, old @sheet)
+      and @sheet.differs_only_at(old @sheet, id)
+      and identical(@tree, old @tree)
+  } else {
+    (fails :unknown_rule and @sheet.lacks(id))
+      or (fails :unknown_property and not @sheet.understands(rule))
+  }
 
   before = @sheet.replace(id, rule)
   proof reach.after_rule_edit(@styles, @tree, old @sheet, @sheet, id)
@@ -99,6 +169,18 @@ export fn Page.replace_rule(edit self, id: RuleId, rule: Rule) -> Changes fails 
 // Moves a rule to just before the rule `before`, or with none to the end.
 export fn Page.move_rule(edit self, id: RuleId, before: RuleId?) -> Changes fails Problem {
   claim if succeeds { is_exact(result, old @styles, @styles) } else { identical(self, old self) }
+  claim if (old @sheet).lacks(id) or (old @sheet).lacks(before) {
+    fails :unknown_rule
+  } else {
+    succeeds
+  }
+
+  claim if succeeds {
+    @sheet.agrees_with(old @sheet, id)
+      and @sheet.has_placed(id, before, old @sheet)
+      and @sheet.differs_only_at(old @sheet, id)
+      and identical(@tree, old @tree)
+  }
 
   selector = @sheet.move(id, before)
   proof reach.after_rule_edit(@styles, @tree, old @sheet, @sheet, id)
@@ -108,6 +190,10 @@ export fn Page.move_rule(edit self, id: RuleId, before: RuleId?) -> Changes fail
 // Removes a rule. Its id can then be used again.
 export fn Page.remove_rule(edit self, id: RuleId) -> Changes fails Problem {
   claim if succeeds { is_exact(result, old @styles, @styles) } else { identical(self, old self) }
+  claim if (old @sheet).has(id) { succeeds } else { fails :unknown_rule }
+  claim not @sheet.has(id)
+    and @sheet.differs_only_at(old @sheet, id)
+    and identical(@tree, old @tree)
 
   selector = @sheet.remove(id)
   proof reach.after_rule_edit(@styles, @tree, old @sheet, @sheet, id)

@@ -37,6 +37,8 @@ pub type Tree {
     }
   }
 
+pub spec fn Tree.lacks(self, id: ElementId?) -> Bool { id is some(named) and not @has(named) }
+
 pub spec fn Tree.tag_of(self, id: ElementId) -> Tag? { @elements.get(id)?.tag }
 
 pub spec fn Tree.parent_of(self, id: ElementId) -> ElementId? {
@@ -105,16 +107,16 @@ pub fn Tree.at(self, id: ElementId) -> read Element {
 }
 
 pub fn Tree.add(edit self, id: ElementId, parent: ElementId?, tag: Tag) fails Problem {
-  spec is_orphan = parent is some(above) and not (old self).has(above)
   claim if succeeds {
     not (old self).has(id)
-      and not is_orphan
+      and not (old self).lacks(parent)
       and @tag_of(id) == tag
       and @parent_of(id) == parent
       and @differs_only_at(old self, id)
   } else {
     identical(self, old self)
-      and ((fails :element_exists and @has(id)) or (fails :unknown_parent and is_orphan))
+      and ((fails :element_exists and @has(id))
+        or (fails :unknown_parent and (old self).lacks(parent)))
   }
 
   if @has(id) { fail :element_exists }
@@ -147,11 +149,10 @@ pub fn Tree.set_tag(edit self, id: ElementId, tag: Tag) -> Tag fails Problem {
 
 // Returns the parent that the element had before.
 pub fn Tree.move(edit self, id: ElementId, parent: ElementId?) -> ElementId? fails Problem {
-  spec is_orphan = parent is some(above) and not (old self).has(above)
   spec is_cycle = parent is some(above) and (old self).is_within(above, id)
   claim if succeeds {
     (old self).has(id)
-      and not is_orphan
+      and not (old self).lacks(parent)
       and not is_cycle
       and result == (old self).parent_of(id)
       and @tag_of(id) == (old self).tag_of(id)
@@ -160,7 +161,7 @@ pub fn Tree.move(edit self, id: ElementId, parent: ElementId?) -> ElementId? fai
   } else {
     identical(self, old self)
       and ((fails :unknown_element and not @has(id))
-        or (fails :unknown_parent and is_orphan)
+        or (fails :unknown_parent and (old self).lacks(parent))
         or (fails :inside_itself and is_cycle))
   }
 
@@ -306,7 +307,7 @@ pub fn Tree.descendants_like(self, id: ElementId, patterns: [Pattern]) -> List<E
 
 // Returns the element, then its parent, and so on up to the root.
 pub fn Tree.lineage(self, id: ElementId?) -> List<ElementId> {
-  proved require if id is some(first) { @has(first) }
+  proved require not @lacks(id)
   claim result == @lineage_of(id)
 
   var lineage = List<ElementId>(), next = id
@@ -333,7 +334,7 @@ pub fn Tree.path(self, id: ElementId) -> List<read Tag> {
 
 // Returns the marks that a child of `parent` has above it.
 pub fn Tree.marks_over(self, parent: ElementId?) -> List<Mark> {
-  proved require if parent is some(first) { @has(first) }
+  proved require not @lacks(parent)
   claim every mark: Mark {
     result.has(mark) == any tag in @path_of(parent) { has_mark(tag, mark) }
   }
