@@ -3,16 +3,46 @@
 import ./contest { Property }
 import ./explain { Explanation, explain }
 import ./index { Mark, differing_marks }
+import ./meaning { final_value }
 import ./problem { Problem }
 import ./reach
-import ./restyle { Changes, Styles, forget, is_current, is_exact, is_settled, restyle }
+import ./restyle {
+  Changes, Styles, forget, holds_final_values, is_current, is_exact, is_rising, restyle,
+}
 import ./selector { Tag }
 import ./sheet { Declaration, Rule, RuleId, Sheet }
 import ./tree { ElementId, Tree }
 
 // A tree of elements, a list of rules, and each element's final values.
 pub type Page { tree: Tree, sheet: Sheet, styles: Styles }
+  // No stored value is ever stale.
   claim is_current(@styles, @tree, @sheet)
+
+// The changed list has exactly the elements that are new or whose final values differ, and the
+// removed list exactly those that are gone. Each is in order of id, with no repeats.
+spec fn reports_exactly(changes: Changes, was: Page, page: Page) -> Bool {
+  is_rising(changes.changed) and is_rising(changes.removed) and every id: ElementId {
+    differs = any property in page.sheet.properties {
+      final_value(page.tree, page.sheet, id, property)
+        != final_value(was.tree, was.sheet, id, property)
+    }
+
+    changes.changed.has(id) == (page.tree.has(id) and (not was.tree.has(id) or differs))
+      and changes.removed.has(id) == (was.tree.has(id) and not page.tree.has(id))
+  }
+}
+
+// Comparing stored styles is the same as comparing final values.
+proof fn exact_in_final_values(changes: Changes, was: Page, page: Page) {
+  about reports_exactly(changes, was, page)
+
+  require is_exact(changes, was.styles, page.styles), page.sheet.properties == was.sheet.properties
+
+  claim reports_exactly(changes, was, page)
+
+  holds_final_values(was.styles, was.tree, was.sheet)
+  holds_final_values(page.styles, page.tree, page.sheet)
+}
 
 // Makes an empty page, whose rules can set these properties.
 export fn Page.new(properties: [Property]) -> Page fails Problem {
@@ -34,7 +64,7 @@ export fn Page.new(properties: [Property]) -> Page fails Problem {
 // Adds an element, under an id of the caller's choice. With no parent, it's a root.
 export fn Page.add_element(edit self, id: ElementId, parent: ElementId?, tag: Tag) -> Changes
     fails Problem {
-  claim if succeeds { is_exact(result, old @styles, @styles) } else { identical(self, old self) }
+  claim if succeeds { reports_exactly(result, old self, self) } else { identical(self, old self) }
   claim succeeds == not ((old @tree).has(id) or (old @tree).lacks(parent))
   claim if succeeds {
     @tree.tag_of(id) == tag
@@ -52,7 +82,7 @@ export fn Page.add_element(edit self, id: ElementId, parent: ElementId?, tag: Ta
 
 // Replaces an element's kind and classes.
 export fn Page.set_tag(edit self, id: ElementId, tag: Tag) -> Changes fails Problem {
-  claim if succeeds { is_exact(result, old @styles, @styles) } else { identical(self, old self) }
+  claim if succeeds { reports_exactly(result, old self, self) } else { identical(self, old self) }
   claim if (old @tree).has(id) { succeeds } else { fails :unknown_element }
   claim if succeeds {
     @tree.tag_of(id) == tag
@@ -71,7 +101,7 @@ export fn Page.set_tag(edit self, id: ElementId, tag: Tag) -> Changes fails Prob
 
 // Moves an element and its descendants to another parent, or with none makes it a root.
 export fn Page.move_element(edit self, id: ElementId, parent: ElementId?) -> Changes fails Problem {
-  claim if succeeds { is_exact(result, old @styles, @styles) } else { identical(self, old self) }
+  claim if succeeds { reports_exactly(result, old self, self) } else { identical(self, old self) }
   spec is_cycle = parent is some(above) and (old @tree).is_within(above, id)
   claim succeeds == not ((old @tree).lacks(id) or (old @tree).lacks(parent) or is_cycle)
   claim if succeeds {
@@ -95,7 +125,7 @@ export fn Page.move_element(edit self, id: ElementId, parent: ElementId?) -> Cha
 
 // Removes an element and its descendants. Their ids can then be used again.
 export fn Page.remove_element(edit self, id: ElementId) -> Changes fails Problem {
-  claim if succeeds { is_exact(result, old @styles, @styles) } else { identical(self, old self) }
+  claim if succeeds { reports_exactly(result, old self, self) } else { identical(self, old self) }
   claim if (old @tree).has(id) { succeeds } else { fails :unknown_element }
   claim identical(@sheet, old @sheet) and every other: ElementId {
     if (old @tree).is_within(other, id) {
@@ -128,7 +158,7 @@ fn stale_from(tree: Tree, sheet: Sheet, id: ElementId, marks: [Mark]) -> List<El
 // none after all the others.
 export fn Page.add_rule(edit self, id: RuleId, rule: Rule, before: RuleId?) -> Changes
     fails Problem {
-  claim if succeeds { is_exact(result, old @styles, @styles) } else { identical(self, old self) }
+  claim if succeeds { reports_exactly(result, old self, self) } else { identical(self, old self) }
   claim succeeds
     == (not (old @sheet).has(id) and @sheet.understands(rule) and not (old @sheet).lacks(before))
   claim if succeeds {
@@ -149,7 +179,7 @@ export fn Page.add_rule(edit self, id: RuleId, rule: Rule, before: RuleId?) -> C
 
 // Replaces a rule's selector and declarations. It keeps its place among the others.
 export fn Page.replace_rule(edit self, id: RuleId, rule: Rule) -> Changes fails Problem {
-  claim if succeeds { is_exact(result, old @styles, @styles) } else { identical(self, old self) }
+  claim if succeeds { reports_exactly(result, old self, self) } else { identical(self, old self) }
   claim succeeds == ((old @sheet).has(id) and @sheet.understands(rule))
   claim if succeeds {
     @sheet.holds(id, rule)
@@ -168,7 +198,7 @@ export fn Page.replace_rule(edit self, id: RuleId, rule: Rule) -> Changes fails 
 
 // Moves a rule to just before the rule `before`, or with none to the end.
 export fn Page.move_rule(edit self, id: RuleId, before: RuleId?) -> Changes fails Problem {
-  claim if succeeds { is_exact(result, old @styles, @styles) } else { identical(self, old self) }
+  claim if succeeds { reports_exactly(result, old self, self) } else { identical(self, old self) }
   claim if (old @sheet).lacks(id) or (old @sheet).lacks(before) {
     fails :unknown_rule
   } else {
@@ -189,7 +219,7 @@ export fn Page.move_rule(edit self, id: RuleId, before: RuleId?) -> Changes fail
 
 // Removes a rule. Its id can then be used again.
 export fn Page.remove_rule(edit self, id: RuleId) -> Changes fails Problem {
-  claim if succeeds { is_exact(result, old @styles, @styles) } else { identical(self, old self) }
+  claim if succeeds { reports_exactly(result, old self, self) } else { identical(self, old self) }
   claim if (old @sheet).has(id) { succeeds } else { fails :unknown_rule }
   claim not @sheet.has(id)
     and @sheet.differs_only_at(old @sheet, id)
@@ -203,20 +233,32 @@ export fn Page.remove_rule(edit self, id: RuleId) -> Changes fails Problem {
 // Returns an element's final value for one property. It's borrowed until the page's next edit.
 export fn Page.value(self, id: ElementId, property: [u8]) -> [u8] fails Problem {
   from self
-  claim succeeds == (@styles.has(id) and @sheet.number_of(property) returns _)
-  claim if succeeds { result == @styles[id][@sheet.number_of(property)].value }
+  claim succeeds == (@tree.has(id) and @sheet.knows(property))
+  claim if succeeds {
+    every known in @sheet.properties {
+      known.name != property or result == final_value(@tree, @sheet, id, known)
+    }
+  } else {
+    (fails :unknown_element and @tree.lacks(id))
+      or (fails :unknown_property and not @sheet.knows(property))
+  }
 
+  proof holds_final_values(@styles, @tree, @sheet)
   style = @styles.get(id) else fail :unknown_element
   style[@sheet.number_of(property)].value
 }
 
 // Returns all of an element's final values, in the order that the page was given its properties.
 export fn Page.values(self, id: ElementId) -> List<Declaration> fails Problem {
-  claim succeeds == @styles.has(id)
+  claim if @tree.has(id) { succeeds } else { fails :unknown_element }
   claim if succeeds {
-    result.map(line => line.value) == @styles[id].map(shared => shared.value)
+    result.size == @sheet.properties.size and every number, property in @sheet.properties {
+      result[number].property == property.name
+        and result[number].value == final_value(@tree, @sheet, id, property)
+    }
   }
 
+  proof holds_final_values(@styles, @tree, @sheet)
   style = @styles.get(id) else fail :unknown_element
   List.filled_by(style.size, number => Declaration {
     property: @sheet.properties[number].name,

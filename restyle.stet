@@ -1,7 +1,7 @@
 // Brings the stored styles up to date after an edit, and reports what changed.
 
 import ./contest { Property, Style, beats, resolve }
-import ./meaning { direct_value, winner }
+import ./meaning { direct_value, final_value, winner }
 import ./queue { Queue }
 import ./selector { Tag }
 import ./sheet { Sheet }
@@ -14,8 +14,12 @@ pub type Styles = Map<ElementId, Style>
 // values were worked out again, whether or not they changed.
 pub data Changes { changed: List<ElementId>, removed: List<ElementId>, restyled: Int }
 
+pub spec fn is_rising(ids: [ElementId]) -> Bool {
+  every at in 1..ids.size { ids[at - 1] < ids[at] }
+}
+
 pub spec fn is_exact(changes: Changes, before: Styles, after: Styles) -> Bool {
-  every id: ElementId {
+  is_rising(changes.changed) and is_rising(changes.removed) and every id: ElementId {
     changes.changed.has(id) == (after.has(id) and after.get(id) != before.get(id))
       and changes.removed.has(id) == (before.has(id) and not after.has(id))
   }
@@ -33,6 +37,28 @@ pub spec fn is_current(styles: Styles, tree: Tree, sheet: Sheet) -> Bool {
   every id: ElementId {
     if tree.has(id) { is_settled(id, styles, tree, sheet) } else { not styles.has(id) }
   }
+}
+
+// If every style follows from its parent's, then each value is the final one.
+pub proof fn holds_final_values(styles: Styles, tree: Tree, sheet: Sheet) {
+  require is_current(styles, tree, sheet)
+  claim every id, style in styles {
+    style.size == sheet.properties.size and every number, property in sheet.properties {
+      style[number].value == final_value(tree, sheet, id, property)
+    }
+  } by {
+    is_final(id, styles, tree, sheet)
+  }
+}
+
+proof fn is_final(id: ElementId, styles: Styles, tree: Tree, sheet: Sheet) {
+  require is_current(styles, tree, sheet), tree.has(id)
+  decreases tree.depth_of(id)
+  claim every number, property in sheet.properties {
+    styles[id][number].value == final_value(tree, sheet, id, property)
+  }
+
+  if tree.parent_of(id) is some(above) { is_final(above, styles, tree, sheet) }
 }
 
 // Whether each style is an element's and is the right size, and each parent has one.
@@ -62,6 +88,7 @@ pub fn restyle(edit styles: Styles, tree: Tree, sheet: Sheet, stale: [ElementId]
       changed.has(other) == (styles.get(other) != (old styles).get(other))
     }
 
+    invariant changed.all_distinct(other => other)
     invariant every other in changed { done.has(other) and styles.has(other) }
     invariant has_shape(styles, tree, sheet) and queue.is_for(tree)
     invariant every other: ElementId {
@@ -117,6 +144,7 @@ proof fn after_one_style(was: Styles, styles: Styles, tree: Tree, sheet: Sheet, 
 
 // Drops the styles of a removed branch. Selectors only look upward, so nothing else can change.
 pub fn forget(edit styles: Styles, branch: [ElementId]) -> Changes {
+  proved require branch.all_distinct(id => id)
   claim is_exact(result, old styles, styles)
   claim every id: ElementId {
     styles.get(id) == if branch.has(id) { none } else { (old styles).get(id) }
