@@ -1,7 +1,7 @@
 // Keeps the final style of each element of a page current, and explains why one rule beat another.
 
 import ./contest { Property }
-import ./explain { Explanation, explain }
+import ./explain { Explanation, explain, explains }
 import ./index { Mark, differing_marks }
 import ./meaning { final_value }
 import ./problem { Problem }
@@ -268,6 +268,16 @@ export fn Page.values(self, id: ElementId) -> List<Declaration> fails Problem {
 
 // Says where an element's value for a property came from, and why each other rule for it lost.
 export fn Page.explain(self, id: ElementId, property: [u8]) -> Explanation fails Problem {
+  claim succeeds == (@tree.has(id) and @sheet.knows(property))
+  claim if succeeds {
+    result.value == @value(id, property) and every known in @sheet.properties {
+      known.name != property or explains(result, @tree, @sheet, id, known)
+    }
+  } else {
+    (fails :unknown_element and @tree.lacks(id))
+      or (fails :unknown_property and not @sheet.knows(property))
+  }
+
   if not @tree.has(id) { fail :unknown_element }
   explain(@tree, @sheet, id, @sheet.number_of(property))
 }

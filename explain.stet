@@ -1,8 +1,12 @@
 // Says which declaration gave an element a value, and why each of the others lost to it.
 
-import ./contest { Rank, Value, beats, is_more_specific }
-import ./sheet { RuleId, Sheet }
-import ./tree { ElementId, Tree }
+part proofs/explain
+
+import ./contest { Property, Rank, Value, beats, is_more_specific }
+import ./meaning { competes, final_value }
+import ./selector { class_count, kind_count }
+import ./sheet { Line, RuleId, Sheet }
+import ./tree { ElementId, Tree, path_from }
 
 // A declaration that could give an element its value. Its rule matches `element`, which is
 // `distance` levels further up, so 0 means a direct match and more means inheritance.
@@ -38,35 +42,223 @@ spec fn is_true(reason: Reason, winner: Contender, loser: Contender) -> Bool {
   }
 }
 
-pub fn explain(tree: Tree, sheet: Sheet, id: ElementId, property: Size) -> Explanation {
-  proved require tree.has(id)
+spec fn Contender.line(self) -> Line { Line { rule: @rule, index: @rank.line } }
 
-  judge(find_contenders(tree, sheet, id, property), sheet.properties[property].initial)
+spec fn Explanation.contenders(self) -> [Contender] {
+  losers = @losers.map(loser => loser.contender)
+  if @winner is some(winner) { [winner] + losers } else { losers }
+}
+
+// The elements whose rules can give this one its value, nearest first.
+spec fn sources(tree: Tree, id: ElementId, property: Property) -> [ElementId] {
+  if property.is_inherited { tree.lineage_of(id) } else { [id] }
+}
+
+// Whether the contender is a declaration of the property, with its real value and rank.
+spec fn is_declared(contender: Contender, sheet: Sheet, property: Property) -> Bool {
+  sheet.declaration_at(contender.line()) is some(declaration)
+    and declaration.property == property.name
+    and declaration.value == contender.value
+    and sheet.rank_of(contender.line()) == contender.rank
+}
+
+// Whether the contender names the nearest of the sources that its rule matches.
+spec fn is_nearest(contender: Contender, tree: Tree, sheet: Sheet, sources: [ElementId]) -> Bool {
+  sources.get(contender.distance) == contender.element
+    and sheet.applies(contender.rule, tree.path_of(contender.element))
+    and every nearer in 0..contender.distance {
+      not sheet.applies(contender.rule, tree.path_of(sources[nearer]))
+    }
+}
+
+spec fn lists(contenders: [Contender], line: Line) -> Bool {
+  any contender in contenders { contender.line() == line }
+}
+
+// Whether these are just the declarations that compete at one of the sources, once each.
+spec fn are_all_found(
+  contenders: [Contender],
+  tree: Tree,
+  sheet: Sheet,
+  sources: [ElementId],
+  property: Property,
+) -> Bool {
+  contenders.all_distinct(contender => contender.line())
+    and (every contender in contenders {
+      is_declared(contender, sheet, property) and is_nearest(contender, tree, sheet, sources)
+    })
+    and every source in sources {
+      every line: Line {
+        if competes(sheet, line, tree.path_of(source), property) { lists(contenders, line) }
+      }
+    }
+}
+
+// Whether each rank has its rule's specificity, and the positions are in the rules' order.
+spec fn have_true_ranks(contenders: [Contender], sheet: Sheet) -> Bool {
+  every a in contenders {
+    sheet.selector_of(a.rule) is some(selector)
+      and a.rank.specificity.classes == class_count(selector)
+      and a.rank.specificity.kinds == kind_count(selector)
+      and every b in contenders {
+        (a.rank.position < b.rank.position) == sheet.is_before(a.rule, b.rule)
+          and (a.rank.position == b.rank.position) == (a.rule == b.rule)
+      }
+  }
+}
+
+spec fn come_strongest_first(contenders: [Contender]) -> Bool {
+  every at, later in contenders {
+    every earlier in contenders[..at] {
+      earlier.distance < later.distance
+        or (earlier.distance == later.distance and not beats(later.rank, earlier.rank))
+    }
+  }
+}
+
+// Whether the explanation has the element's final value, the rule that gave it, and each rule that
+// lost, with a true reason.
+pub spec fn explains(
+  explanation: Explanation,
+  tree: Tree,
+  sheet: Sheet,
+  id: ElementId,
+  property: Property,
+) -> Bool {
+  explanation.value == final_value(tree, sheet, id, property)
+    and are_all_found(explanation.contenders(), tree, sheet, sources(tree, id, property), property)
+    and have_true_ranks(explanation.contenders(), sheet)
+    and come_strongest_first(explanation.contenders())
+    and if explanation.winner is some(winner) {
+      winner.value == explanation.value
+        and meaning.winner(sheet, tree.path_of(winner.element), property) == winner.line()
+        and every loser in explanation.losers { is_true(loser.reason, winner, loser.contender) }
+    } else {
+      explanation.losers.is_empty()
+    }
+}
+
+pub fn explain(tree: Tree, sheet: Sheet, id: ElementId, property: Size) -> Explanation {
+  proved require tree.has(id) and property < sheet.properties.size
+  claim explains(result, tree, sheet, id, sheet.properties[property])
+
+  contenders = find_contenders(tree, sheet, id, property)
+  explanation = judge(contenders, sheet.properties[property].initial)
+  proof found_in_any_order(
+    contenders,
+    explanation.contenders(),
+    tree,
+    sheet,
+    sources(tree, id, sheet.properties[property]),
+    sheet.properties[property],
+  )
+  proof the_strongest_shows(explanation.contenders(), tree, sheet, id, sheet.properties[property])
+  explanation
+}
+
+// Whether the contenders are each declaration of the property in these rules, once.
+spec fn are_from(
+  contenders: [Contender],
+  rules: Set<RuleId>,
+  sheet: Sheet,
+  property: Property,
+) -> Bool {
+  contenders.all_distinct(contender => contender.line())
+    and (every contender in contenders {
+      rules.has(contender.rule) and is_declared(contender, sheet, property)
+    })
+    and every line: Line {
+      if rules.has(line.rule) and sheet.declaration_at(line)?.property == property.name {
+        lists(contenders, line)
+      }
+    }
 }
 
 // A rule that matches at several levels only contends from the nearest. Otherwise a rule for `*`
 // would be listed as losing to itself.
 fn find_contenders(tree: Tree, sheet: Sheet, id: ElementId, property: Size) -> List<Contender> {
-  proved require tree.has(id)
+  spec wanted = sheet.properties[property]
+  proved require tree.has(id) and property < sheet.properties.size
+  claim are_all_found(result, tree, sheet, sources(tree, id, wanted), wanted)
 
   path = tree.path(id)
+  levels = if sheet.properties[property].is_inherited { tree.lineage(id) } else { [id] }
   var contenders = List<Contender>(), seen = Set<RuleId>()
-  for distance, element in tree.lineage(id) {
-    for rule in sheet.matching(path[distance..]) {
-      if not seen.add(rule) { continue }
-      for offer in sheet.offers([rule]) {
-        if offer.property != property { continue }
-        contenders.push(Contender {
-          rule,
-          element,
-          distance,
-          rank: offer.rank,
-          value: offer.value.value,
-        })
-      }
+  for distance, element in levels {
+    invariant are_from(contenders, seen, sheet, wanted)
+    invariant every contender in contenders { is_nearest(contender, tree, sheet, levels) }
+    invariant every rule: RuleId {
+      seen.has(rule)
+        == any nearer in 0..distance { sheet.applies(rule, tree.path_of(levels[nearer])) }
     }
 
-    if not sheet.properties[property].is_inherited { break }
+    proof path_from(tree, id, distance)
+    prove path[distance..] == tree.path_of(element)
+    rules = sheet.matching(path[distance..])
+    spec seen_nearer = seen
+    for at, rule in rules {
+      invariant are_from(contenders, seen, sheet, wanted)
+      invariant every contender in contenders { is_nearest(contender, tree, sheet, levels) }
+      invariant every other: RuleId {
+        seen.has(other) == (seen_nearer.has(other) or rules[..at].has(other))
+      }
+
+      if not seen.add(rule) { continue }
+      contenders.append(contenders_in(sheet, rule, property, element, distance))
+    }
+  }
+
+  contenders
+}
+
+// Returns the rule's declarations of the property.
+fn contenders_in(
+  sheet: Sheet,
+  rule: RuleId,
+  property: Size,
+  element: ElementId,
+  distance: Size,
+) -> List<Contender> {
+  spec wanted = sheet.properties[property]
+  proved require sheet.has(rule) and property < sheet.properties.size
+  claim result.all_distinct(contender => contender.line())
+  claim every contender in result {
+    contender.rule == rule
+      and contender.element == element
+      and contender.distance == distance
+      and is_declared(contender, sheet, wanted)
+  }
+
+  claim every line: Line {
+    if line.rule == rule and sheet.declaration_at(line)?.property == wanted.name {
+      lists(result, line)
+    }
+  }
+
+  offers = sheet.offers([rule])
+  var contenders = List<Contender>()
+  for at, offer in offers {
+    invariant contenders.all_distinct(contender => contender.line())
+    invariant every contender in contenders {
+      contender.rank.line < at
+        and contender.rule == rule
+        and contender.element == element
+        and contender.distance == distance
+        and is_declared(contender, sheet, wanted)
+    }
+
+    invariant every seen in 0..at {
+      offers[seen].property != property or lists(contenders, Line { rule, index: seen })
+    }
+
+    if offer.property != property { continue }
+    contenders.push(Contender {
+      rule,
+      element,
+      distance,
+      rank: offer.rank,
+      value: offer.value.value,
+    })
   }
 
   contenders
@@ -83,6 +275,8 @@ fn judge(contenders: [Contender], initial: Value) -> Explanation {
   claim if result.winner is some(winner) {
     every loser in result.losers { is_true(loser.reason, winner, loser.contender) }
   }
+
+  claim come_strongest_first(result.contenders())
 
   var ranked = copy contenders
   ranked.sort_with(is_stronger)

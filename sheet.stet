@@ -381,14 +381,18 @@ pub fn Sheet.subjects_under(self, marks: [Mark]) -> List<Pattern> {
   Set.of(@by_steps.find(marks).map(id => @rules[id].selector.subject)).into_list()
 }
 
+pub spec fn Sheet.rank_of(self, line: Line) -> Rank? {
+  entry = @rules.get(line.rule) else return none
+  Rank { specificity: entry.specificity, position: entry.position, line: line.index }
+}
+
 // Whether the offer is this declaration, with its rule's specificity and position.
 pub spec fn Sheet.is_offer(self, offer: Offer, line: Line) -> Bool {
   @rules.get(line.rule) is some(entry)
     and entry.settings.get(line.index) is some(setting)
     and offer.property == setting.property
     and offer.value == setting.value
-    and offer.rank
-      == Rank { specificity: entry.specificity, position: entry.position, line: line.index }
+    and offer.rank == @rank_of(line)
 }
 
 // Returns each declaration of these rules, with its rank.
@@ -405,8 +409,16 @@ pub fn Sheet.offers(self, rules: [RuleId]) -> List<Offer> {
     }
   }
 
+  claim if rules.size == 1 {
+    every at, offer in result { offer.rank.line == at }
+  }
+
   var offers = List<Offer>()
   for at, id in rules {
+    invariant if at <= 1 {
+      every seen, offer in offers { at == 1 and offer.rank.line == seen }
+    }
+
     invariant every offer in offers {
       any rule in rules { @is_offer(offer, Line { rule, index: offer.rank.line }) }
     }

@@ -83,6 +83,15 @@ pub spec fn Tree.path_of(self, id: ElementId?) -> [Tag] {
   }
 }
 
+// An ancestor's path is the rest of the element's.
+pub proof fn path_from(tree: Tree, id: ElementId, distance: Int) {
+  require 0 <= distance < tree.lineage_of(id).size
+  decreases distance
+  claim tree.path_of(id)[distance..] == tree.path_of(tree.lineage_of(id)[distance])
+
+  if distance > 0 and tree.parent_of(id) is some(above) { path_from(tree, above, distance - 1) }
+}
+
 // Whether the element is in both trees with the same tag and parent, or is in neither.
 pub spec fn Tree.agrees_with(self, other: Tree, id: ElementId) -> Bool {
   @tag_of(id) == other.tag_of(id) and @parent_of(id) == other.parent_of(id)

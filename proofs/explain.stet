@@ -1,0 +1,84 @@
+// Why the strongest contender is the one that gives the element its value.
+
+part of explain
+
+proof fn found_in_any_order(
+  a: [Contender],
+  b: [Contender],
+  tree: Tree,
+  sheet: Sheet,
+  sources: [ElementId],
+  property: Property,
+) {
+  require are_all_found(a, tree, sheet, sources, property), is_permutation(b, a)
+  claim are_all_found(b, tree, sheet, sources, property)
+
+  prove every contender in a { b.has(contender) }
+  prove every contender in b { a.has(contender) }
+  prove b.all_distinct(contender => contender.line())
+}
+
+// The first contender gives the element its value, if none of the others is stronger.
+proof fn the_strongest_shows(
+  ranked: [Contender],
+  tree: Tree,
+  sheet: Sheet,
+  id: ElementId,
+  property: Property,
+) {
+  require tree.has(id), are_all_found(ranked, tree, sheet, sources(tree, id, property), property)
+  require come_strongest_first(ranked)
+  claim if ranked.first() is some(best) {
+    meaning.winner(sheet, tree.path_of(best.element), property) == best.line()
+      and final_value(tree, sheet, id, property) == best.value
+  } else {
+    final_value(tree, sheet, id, property) == property.initial
+  }
+
+  levels = sources(tree, id, property)
+  distance = ranked.first()?.distance else levels.size
+  prove every nearer in 0..distance {
+    meaning.winner(sheet, tree.path_of(levels[nearer]), property) is none
+  } by {
+    if meaning.winner(sheet, tree.path_of(levels[nearer]), property) is some(line) {
+      prove lists(ranked, line)
+    }
+  }
+
+  if ranked.first() is some(best) {
+    prove competes(sheet, best.line(), tree.path_of(best.element), property)
+    if meaning.winner(sheet, tree.path_of(best.element), property) is some(line) {
+      prove lists(ranked, line)
+      prove line == best.line()
+    }
+  }
+
+  if property.is_inherited { passes_down(tree, sheet, id, property, distance) }
+}
+
+// A value passes down through the levels at which no rule sets it.
+proof fn passes_down(tree: Tree, sheet: Sheet, id: ElementId, property: Property, distance: Int) {
+  require property.is_inherited, tree.has(id), 0 <= distance <= tree.lineage_of(id).size
+  require every nearer in 0..distance {
+    meaning.winner(sheet, tree.path_of(tree.lineage_of(id)[nearer]), property) is none
+  }
+
+  decreases distance
+  claim final_value(tree, sheet, id, property)
+    == if tree.lineage_of(id).get(distance) is some(source) {
+      final_value(tree, sheet, source, property)
+    } else {
+      property.initial
+    }
+
+  if distance > 0 {
+    prove tree.lineage_of(id)[0] == id
+    if tree.parent_of(id) is some(above) {
+      prove every nearer in 0..distance - 1 {
+        tree.lineage_of(above)[nearer] == tree.lineage_of(id)[nearer + 1]
+      }
+
+      passes_down(tree, sheet, above, property, distance - 1)
+    }
+  }
+}
