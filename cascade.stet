@@ -1,10 +1,14 @@
 // Keeps the final style of each element of a page current, and explains why one rule beat another.
 
+// A panic would end the builder's process, with her unsaved page. This line covers every index and
+// lookup, and each export's `never panics` covers the rest.
+must only panic explicitly
+
 import ./contest { Property }
 import ./explain { Explanation, explain, explains }
 import ./index { Mark, differing_marks }
 import ./meaning { final_value }
-import ./problem { Problem }
+import ./problem { Problem, count_is_full }
 import ./reach
 import ./restyle {
   Changes, Styles, forget, holds_final_values, is_current, is_exact, is_rising, restyle,
@@ -46,6 +50,7 @@ proof fn exact_in_final_values(changes: Changes, was: Page, page: Page) {
 
 // Makes an empty page, whose rules can set these properties.
 export fn Page.new(properties: [Property]) -> Page fails Problem {
+  claim never panics
   claim if properties.all_distinct(property => property.name) {
     succeeds
   } else {
@@ -64,6 +69,7 @@ export fn Page.new(properties: [Property]) -> Page fails Problem {
 // Adds an element, under an id of the caller's choice. With no parent, it's a root.
 export fn Page.add_element(edit self, id: ElementId, parent: ElementId?, tag: Tag) -> Changes
     fails Problem {
+  claim never panics
   claim if succeeds { reports_exactly(result, old self, self) } else { identical(self, old self) }
   claim succeeds == not ((old @tree).has(id) or (old @tree).lacks(parent))
   claim if succeeds {
@@ -82,6 +88,7 @@ export fn Page.add_element(edit self, id: ElementId, parent: ElementId?, tag: Ta
 
 // Replaces an element's kind and classes.
 export fn Page.set_tag(edit self, id: ElementId, tag: Tag) -> Changes fails Problem {
+  claim never panics
   claim if succeeds { reports_exactly(result, old self, self) } else { identical(self, old self) }
   claim if (old @tree).has(id) { succeeds } else { fails :unknown_element }
   claim if succeeds {
@@ -101,6 +108,7 @@ export fn Page.set_tag(edit self, id: ElementId, tag: Tag) -> Changes fails Prob
 
 // Moves an element and its descendants to another parent, or with none makes it a root.
 export fn Page.move_element(edit self, id: ElementId, parent: ElementId?) -> Changes fails Problem {
+  claim never panics
   claim if succeeds { reports_exactly(result, old self, self) } else { identical(self, old self) }
   spec is_cycle = parent is some(above) and (old @tree).is_within(above, id)
   claim succeeds == not ((old @tree).lacks(id) or (old @tree).lacks(parent) or is_cycle)
@@ -125,6 +133,7 @@ export fn Page.move_element(edit self, id: ElementId, parent: ElementId?) -> Cha
 
 // Removes an element and its descendants. Their ids can then be used again.
 export fn Page.remove_element(edit self, id: ElementId) -> Changes fails Problem {
+  claim never panics
   claim if succeeds { reports_exactly(result, old self, self) } else { identical(self, old self) }
   claim if (old @tree).has(id) { succeeds } else { fails :unknown_element }
   claim identical(@sheet, old @sheet) and every other: ElementId {
@@ -158,6 +167,7 @@ fn stale_from(tree: Tree, sheet: Sheet, id: ElementId, marks: [Mark]) -> List<El
 // none after all the others.
 export fn Page.add_rule(edit self, id: RuleId, rule: Rule, before: RuleId?) -> Changes
     fails Problem {
+  claim never panics except [count_is_full]
   claim if succeeds { reports_exactly(result, old self, self) } else { identical(self, old self) }
   claim succeeds
     == (not (old @sheet).has(id) and @sheet.understands(rule) and not (old @sheet).lacks(before))
@@ -179,6 +189,7 @@ export fn Page.add_rule(edit self, id: RuleId, rule: Rule, before: RuleId?) -> C
 
 // Replaces a rule's selector and declarations. It keeps its place among the others.
 export fn Page.replace_rule(edit self, id: RuleId, rule: Rule) -> Changes fails Problem {
+  claim never panics except [count_is_full]
   claim if succeeds { reports_exactly(result, old self, self) } else { identical(self, old self) }
   claim succeeds == ((old @sheet).has(id) and @sheet.understands(rule))
   claim if succeeds {
@@ -198,6 +209,7 @@ export fn Page.replace_rule(edit self, id: RuleId, rule: Rule) -> Changes fails 
 
 // Moves a rule to just before the rule `before`, or with none to the end.
 export fn Page.move_rule(edit self, id: RuleId, before: RuleId?) -> Changes fails Problem {
+  claim never panics except [count_is_full]
   claim if succeeds { reports_exactly(result, old self, self) } else { identical(self, old self) }
   claim if (old @sheet).lacks(id) or (old @sheet).lacks(before) {
     fails :unknown_rule
@@ -219,6 +231,7 @@ export fn Page.move_rule(edit self, id: RuleId, before: RuleId?) -> Changes fail
 
 // Removes a rule. Its id can then be used again.
 export fn Page.remove_rule(edit self, id: RuleId) -> Changes fails Problem {
+  claim never panics
   claim if succeeds { reports_exactly(result, old self, self) } else { identical(self, old self) }
   claim if (old @sheet).has(id) { succeeds } else { fails :unknown_rule }
   claim not @sheet.has(id)
@@ -233,6 +246,7 @@ export fn Page.remove_rule(edit self, id: RuleId) -> Changes fails Problem {
 // Returns an element's final value for one property. It's borrowed until the page's next edit.
 export fn Page.value(self, id: ElementId, property: [u8]) -> [u8] fails Problem {
   from self
+  claim never panics
   claim succeeds == (@tree.has(id) and @sheet.knows(property))
   claim if succeeds {
     every known in @sheet.properties {
@@ -250,6 +264,7 @@ export fn Page.value(self, id: ElementId, property: [u8]) -> [u8] fails Problem 
 
 // Returns all of an element's final values, in the order that the page was given its properties.
 export fn Page.values(self, id: ElementId) -> List<Declaration> fails Problem {
+  claim never panics
   claim if @tree.has(id) { succeeds } else { fails :unknown_element }
   claim if succeeds {
     result.size == @sheet.properties.size and every number, property in @sheet.properties {
@@ -268,6 +283,7 @@ export fn Page.values(self, id: ElementId) -> List<Declaration> fails Problem {
 
 // Says where an element's value for a property came from, and why each other rule for it lost.
 export fn Page.explain(self, id: ElementId, property: [u8]) -> Explanation fails Problem {
+  claim never panics
   claim succeeds == (@tree.has(id) and @sheet.knows(property))
   claim if succeeds {
     result.value == @value(id, property) and every known in @sheet.properties {

@@ -21,7 +21,11 @@ pub table Reason | wording: Str {
 }
 
 // Returns in English why a declaration lost.
-export fn Reason.message(self) -> Str { @wording }
+export fn Reason.message(self) -> Str {
+  claim never panics
+
+  @wording
+}
 
 pub data Loser { contender: Contender, reason: Reason }
 

@@ -11,4 +11,12 @@ pub table Problem   | wording: Str {
 }
 
 // Returns the problem in English.
-export fn Problem.message(self) -> Str { @wording }
+export fn Problem.message(self) -> Str {
+  claim never panics
+
+  @wording
+}
+
+// The library's only panic. It takes 2^63 edits of one page's rules, or a selector with that many
+// classes, so no real page gets here.
+pub fn count_is_full() -> never { panic("a count passed 2^63") }

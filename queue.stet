@@ -1,7 +1,7 @@
 // The elements that are waiting to be restyled. They come out level by level, so that a parent is
 // settled before its children.
 
-import ./tree { ElementId, Tree }
+import ./tree { ElementId, Tree, depth_is_limited }
 
 pub data Pending { depth: Size, id: ElementId }
 
@@ -65,6 +65,7 @@ pub fn Queue.add_children(edit self, parent: Pending, tree: Tree) {
     @has(id) == ((old self).has(id) or tree.parent_of(id) == parent.id)
   }
 
+  proof depth_is_limited(tree, parent.id)
   children = tree.at(parent.id).children
   for child in children {
     invariant is_heap(@pending.items(), is_shallower)

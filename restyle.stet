@@ -144,7 +144,7 @@ proof fn after_one_style(was: Styles, styles: Styles, tree: Tree, sheet: Sheet, 
 
 // Drops the styles of a removed branch. Selectors only look upward, so nothing else can change.
 pub fn forget(edit styles: Styles, branch: [ElementId]) -> Changes {
-  proved require branch.all_distinct(id => id)
+  proved require branch.all_distinct(id => id) and every id in branch { styles.has(id) }
   claim is_exact(result, old styles, styles)
   claim every id: ElementId {
     styles.get(id) == if branch.has(id) { none } else { (old styles).get(id) }
@@ -159,7 +159,7 @@ pub fn forget(edit styles: Styles, branch: [ElementId]) -> Changes {
       }
     }
 
-    if styles.swap_remove(id) is none { panic("every element has a style") }
+    styles.swap_remove(id)
   }
 
   Changes { changed: [], removed: branch.sorted(), restyled: 0 }

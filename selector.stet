@@ -1,5 +1,7 @@
 // Selectors: which elements a rule applies to, and how specific it is.
 
+import ./problem { count_is_full }
+
 // A kind, a class or a property. Names are bytes and not Text, because text from C that isn't
 // UTF-8 would stop the builder's whole process.
 pub type Name = List<u8>
@@ -34,8 +36,13 @@ pub spec fn kind_count(selector: Selector) -> Int {
 pub fn Selector.specificity(self) -> Specificity {
   claim result.classes == class_count(self) and result.kinds == kind_count(self)
 
+  var classes: Int = @subject.classes.size
+  for step in @steps {
+    classes = classes.checked_add(step.pattern.classes.size) else count_is_full()
+  }
+
   Specificity {
-    classes: @subject.classes.size + @steps.sum(step => step.pattern.classes.size),
+    classes,
     kinds: Int(not @subject.kind.is_empty())
       + @steps.count(step => not step.pattern.kind.is_empty()),
   }

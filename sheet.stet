@@ -2,7 +2,7 @@
 
 import ./contest { Offer, Property, Rank, Style, Value }
 import ./index { Index, Mark, looks_above_for, main_mark, marks_of, step_marks }
-import ./problem { Problem }
+import ./problem { Problem, count_is_full }
 import ./selector { Name, Pattern, Selector, Specificity, Tag, class_count, kind_count, selects }
 
 // The builder chooses each rule's id. It has no bearing on the rules' order.
@@ -320,7 +320,7 @@ fn Sheet.make_room(edit self, before: RuleId?) -> Int fails Problem {
     }
   }
 
-  @next_position += 1
+  @next_position = @next_position.checked_add(1) else count_is_full()
   position
 }
 

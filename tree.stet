@@ -63,6 +63,7 @@ pub spec fn Tree.is_within(self, id: ElementId, top: ElementId) -> Bool {
 pub spec fn Tree.lineage_of(self, id: ElementId?) -> [ElementId] {
   decreases if id is some(first) { @depth_of(first) + 1 } else { 0 }
   claim result.size == if id is some(first) and @has(first) { @depth_of(first) + 1 } else { 0 }
+  claim result.all_distinct(member => member)
   claim every top: ElementId {
     result.has(top) == (id is some(first) and @is_within(first, top))
   }
@@ -90,6 +91,21 @@ pub proof fn path_from(tree: Tree, id: ElementId, distance: Int) {
   claim tree.path_of(id)[distance..] == tree.path_of(tree.lineage_of(id)[distance])
 
   if distance > 0 and tree.parent_of(id) is some(above) { path_from(tree, above, distance - 1) }
+}
+
+pub spec fn Tree.size(self) -> Int { @elements.size }
+
+pub proof fn fit_in(tree: Tree, ids: [ElementId]) {
+  require ids.all_distinct(id => id), every id in ids { tree.has(id) }
+  claim ids.size <= tree.size()
+
+  pigeonhole(ids, id => id, tree.elements.entry_list().map(entry => entry.key))
+}
+
+pub proof fn depth_is_limited(tree: Tree, id: ElementId) {
+  claim tree.lineage_of(id).size <= tree.size()
+
+  fit_in(tree, tree.lineage_of(id))
 }
 
 // Whether the element is in both trees with the same tag and parent, or is in neither.
