@@ -3,6 +3,7 @@
 // A panic would end the builder's process, with her unsaved page. This line covers every index and
 // lookup, and each export's `never panics` covers the rest.
 must only panic explicitly
+must terminate
 
 import ./contest { Property }
 import ./explain { Explanation, explain, explains }

@@ -5,7 +5,7 @@ import ./meaning { direct_value, final_value, winner }
 import ./queue { Queue }
 import ./selector { Tag }
 import ./sheet { Sheet }
-import ./tree { ElementId, Tree }
+import ./tree { ElementId, Tree, fit_in }
 
 pub type Styles = Map<ElementId, Style>
 
@@ -102,9 +102,12 @@ pub fn restyle(edit styles: Styles, tree: Tree, sheet: Sheet, stale: [ElementId]
       }
     }
 
+    decreases (tree.size() - done.size, queue.size())
+
     id = next.id
     spec level = tree.depth_of(id)
     if not done.add(id) { continue }
+    proof fit_in(tree, done.keys())
     style = style_of(id, styles, tree, sheet)
     if styles.get(id) is some(before) {
       if before == style { continue }

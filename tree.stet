@@ -265,6 +265,9 @@ fn Tree.branch(self, id: ElementId) -> List<ElementId> {
         == (below == id or (@parent_of(below) is some(above) and found[..next].has(above)))
     }
 
+    decreases @size() - next
+
+    proof fit_in(self, found)
     spec before = found
     children = @at(found[next]).children
     for child in children {
@@ -339,6 +342,7 @@ pub fn Tree.lineage(self, id: ElementId?) -> List<ElementId> {
   while next is some(current) {
     invariant if next is some(member) { @has(member) }
     invariant lineage + @lineage_of(next) == @lineage_of(id)
+    decreases @lineage_of(next).size
 
     lineage.push(current)
     next = @at(current).parent
