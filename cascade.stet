@@ -15,7 +15,7 @@ import ./restyle {
   Changes, Styles, forget, holds_final_values, is_current, is_exact, is_rising, restyle,
 }
 import ./selector { Tag }
-import ./sheet { Declaration, Rule, RuleId, Sheet }
+import ./sheet { Declaration, Line, Rule, RuleId, Sheet }
 import ./tree { ElementId, Tree }
 
 // A tree of elements, a list of rules, and each element's final values.
@@ -297,4 +297,35 @@ export fn Page.explain(self, id: ElementId, property: [u8]) -> Explanation fails
 
   if not @tree.has(id) { fail :unknown_element }
   explain(@tree, @sheet, id, @sheet.number_of(property))
+}
+
+// The harm that a stale style does: she undoes an edit, or reloads her page, and it looks
+// different. Pages with the same elements and rules show the same values, whatever edits made them.
+pub proof fn history_never_shows(a: Page, b: Page, id: ElementId, property: [u8]) {
+  require a.sheet.properties == b.sheet.properties
+  require every element: ElementId { a.tree.agrees_with(b.tree, element) }
+  require every rule: RuleId {
+    a.sheet.agrees_with(b.sheet, rule) and every other: RuleId {
+      a.sheet.is_before(rule, other) == b.sheet.is_before(rule, other)
+    }
+  }
+
+  claim if a.value(id, property) returns shown { b.value(id, property) == shown }
+
+  reach.same_page_same_values(a.tree, a.sheet, b.tree, b.sheet, id)
+}
+
+// Her heading refuses to turn purple, though every rule that matches it and sets its color says so.
+// That can't happen, whatever its ancestors have.
+pub proof fn her_own_rule_shows(page: Page, id: ElementId, hers: Line, wish: Declaration) {
+  spec path = page.tree.path_of(id)
+
+  require page.sheet.declaration_at(hers) == wish, page.sheet.applies(hers.rule, path)
+  require every rival: Line {
+    if page.sheet.applies(rival.rule, path) and page.sheet.declaration_at(rival) is some(other) {
+      other.property != wish.property or other.value == wish.value
+    }
+  }
+
+  claim page.value(id, wish.property) == wish.value
 }

@@ -1,7 +1,7 @@
 // Proves that an edit leaves alone the elements that the library doesn't restyle.
 
 import ./index { Mark, asks_for, has_mark, looks_above_for, main_mark }
-import ./meaning { competes, direct_value, overrules, winner }
+import ./meaning { competes, direct_value, final_value, winner }
 import ./restyle { Styles, is_current, is_settled }
 import ./selector {
   Pattern, Selector, Tag, describes, looks_the_same, same_steps_same_match, selects,
@@ -29,6 +29,34 @@ proof fn same_rules_same_values(was: Sheet, old_path: [Tag], sheet: Sheet, path:
 
     prove winner(sheet, path, property) == winner(was, old_path, property)
   }
+}
+
+// An element's final values depend only on the elements, the rules and the rules' order.
+pub proof fn same_page_same_values(
+  tree: Tree,
+  sheet: Sheet,
+  other_tree: Tree,
+  other_sheet: Sheet,
+  id: ElementId,
+) {
+  require every element: ElementId { tree.agrees_with(other_tree, element) }
+  require every a: RuleId {
+    sheet.agrees_with(other_sheet, a)
+      and every b: RuleId { sheet.is_before(a, b) == other_sheet.is_before(a, b) }
+  }
+
+  decreases tree.depth_of(id)
+  claim tree.path_of(id) == other_tree.path_of(id)
+  claim every property in sheet.properties {
+    final_value(tree, sheet, id, property) == final_value(other_tree, other_sheet, id, property)
+  }
+
+  if tree.parent_of(id) is some(above) {
+    same_page_same_values(tree, sheet, other_tree, other_sheet, above)
+  }
+
+  prove tree.path_of(id) == other_tree.path_of(id)
+  same_rules_same_values(other_sheet, tree.path_of(id), sheet, tree.path_of(id))
 }
 
 // Editing a rule leaves alone each element that it neither matches nor matched.
