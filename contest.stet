@@ -90,7 +90,7 @@ fn find_winners(offers: [Offer], property_count: Size) -> List<Size?> {
 
   var winners = List<Size?>.filled(property_count, none)
   for at, offer in offers {
-    invariant winners.size == property_count
+    // Each winner so far is an earlier offer for its own property.
     invariant every number, winner in winners {
       if winner is some(best) { best < at and offers[best].property == number }
     }

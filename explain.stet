@@ -242,7 +242,6 @@ fn contenders_in(
   offers = sheet.offers([rule])
   var contenders = List<Contender>()
   for at, offer in offers {
-    invariant contenders.all_distinct(contender => contender.line())
     invariant every contender in contenders {
       contender.rank.line < at
         and contender.rule == rule

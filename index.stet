@@ -49,23 +49,11 @@ pub fn step_marks(selector: Selector) -> List<Mark> {
   claim every mark: Mark { result.has(mark) == looks_above_for(selector, mark) }
 
   var marks = List<Mark>()
-  for at, step in selector.steps {
-    invariant every mark: Mark {
-      marks.has(mark) == any seen in 0..at { asks_for(selector.steps[seen].pattern, mark) }
-    }
-
+  for step in selector.steps {
     Pattern { kind, classes } = step.pattern
     if kind.is_empty() and classes.is_empty() { marks.push(:anything) }
     if not kind.is_empty() { marks.push(:kind(kind)) }
-    spec before = marks
-    for added, class in classes {
-      invariant every mark: Mark {
-        marks.has(mark)
-          == (before.has(mark) or (mark is :class(name) and classes[..added].has(name)))
-      }
-
-      marks.push(:class(class))
-    }
+    for class in classes { marks.push(:class(class)) }
   }
 
   marks

@@ -26,8 +26,6 @@ proof fn same_rules_same_values(was: Sheet, old_path: [Tag], sheet: Sheet, path:
     prove every line: Line {
       competes(sheet, line, path, property) == competes(was, line, old_path, property)
     }
-
-    prove winner(sheet, path, property) == winner(was, old_path, property)
   }
 }
 
@@ -55,7 +53,6 @@ pub proof fn same_page_same_values(
     same_page_same_values(tree, sheet, other_tree, other_sheet, above)
   }
 
-  prove tree.path_of(id) == other_tree.path_of(id)
   same_rules_same_values(other_sheet, tree.path_of(id), sheet, tree.path_of(id))
 }
 
@@ -235,18 +232,9 @@ pub proof fn what_a_move_touches(was: Tree, tree: Tree, top: ElementId, marks: [
 
   if was.parent_of(top) is some(above) { same_path_outside(tree, was, top, above) }
   prove was.path_of(was.parent_of(top)) == tree.path_of(was.parent_of(top))
+
+  // A pattern whose main mark no ancestor has fits none of them, before the move or after it.
   prove every pattern: Pattern {
     marks.has(main_mark(pattern)) or looks_the_same(pattern, was.path_of(top), tree.path_of(top))
-  } by {
-    prove every tag in was.path_of(was.parent_of(top)) { not describes(pattern, tag) }
-    prove every tag in tree.path_of(tree.parent_of(top)) { not describes(pattern, tag) }
-    if tree.tag_of(top) is some(tag) {
-      same_look_under(
-        pattern,
-        tag,
-        was.path_of(was.parent_of(top)),
-        tree.path_of(tree.parent_of(top)),
-      )
-    }
   }
 }

@@ -91,11 +91,15 @@ pub fn restyle(edit styles: Styles, tree: Tree, sheet: Sheet, stale: [ElementId]
     invariant changed.all_distinct(other => other)
     invariant every other in changed { done.has(other) and styles.has(other) }
     invariant has_shape(styles, tree, sheet) and queue.is_for(tree)
+
+    // The work only goes downward, so a child is never done before its parent.
     invariant every other: ElementId {
       if queue.has(other) { level <= tree.depth_of(other) }
     }
 
     invariant every other in done { tree.has(other) and tree.depth_of(other) <= level }
+
+    // Whatever isn't settled will still get its turn.
     invariant every other: ElementId {
       if tree.has(other) {
         is_settled(other, styles, tree, sheet) or (queue.has(other) and not done.has(other))

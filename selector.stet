@@ -99,7 +99,6 @@ pub fn Selector.matches(self, path: [read Tag]) -> Bool {
       == (can_meet(@steps, left, path, at)
         or (retry_left > 0 and can_meet(@steps, retry_left, path, retry_at)))
 
-    invariant retry_at <= min(at, path.size) and (retry_left > 0 or retry_at == 0)
     decreases (path.size - retry_at, Int(left != retry_left), left)
 
     proof needs_room(@steps, retry_left, path, retry_at)

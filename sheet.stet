@@ -419,16 +419,6 @@ pub fn Sheet.offers(self, rules: [RuleId]) -> List<Offer> {
       every seen, offer in offers { at == 1 and offer.rank.line == seen }
     }
 
-    invariant every offer in offers {
-      any rule in rules { @is_offer(offer, Line { rule, index: offer.rank.line }) }
-    }
-
-    invariant every line: Line {
-      if rules[..at].has(line.rule) and @declaration_at(line) is not none {
-        any offer in offers { @is_offer(offer, line) }
-      }
-    }
-
     entry = @rules[id]
     spec before = offers
     for line, setting in entry.settings {
@@ -440,12 +430,6 @@ pub fn Sheet.offers(self, rules: [RuleId]) -> List<Offer> {
 
       rank = Rank { specificity: entry.specificity, position: entry.position, line }
       offers.push(Offer { property: setting.property, value: setting.value, rank })
-    }
-
-    prove every line: Line {
-      if line.rule == id and @declaration_at(line) is not none {
-        @is_offer(offers[before.size + line.index], line)
-      }
     }
   }
 

@@ -13,8 +13,6 @@ proof fn found_in_any_order(
   require are_all_found(a, tree, sheet, sources, property), is_permutation(b, a)
   claim are_all_found(b, tree, sheet, sources, property)
 
-  prove every contender in a { b.has(contender) }
-  prove every contender in b { a.has(contender) }
   prove b.all_distinct(contender => contender.line())
 }
 
@@ -72,13 +70,6 @@ proof fn passes_down(tree: Tree, sheet: Sheet, id: ElementId, property: Property
     }
 
   if distance > 0 {
-    prove tree.lineage_of(id)[0] == id
-    if tree.parent_of(id) is some(above) {
-      prove every nearer in 0..distance - 1 {
-        tree.lineage_of(above)[nearer] == tree.lineage_of(id)[nearer + 1]
-      }
-
-      passes_down(tree, sheet, above, property, distance - 1)
-    }
+    if tree.parent_of(id) is some(above) { passes_down(tree, sheet, above, property, distance - 1) }
   }
 }
