@@ -47,7 +47,7 @@ spec fn is_unbeaten(offer: Offer, offers: [Offer]) -> Bool {
 // Works out an element's style. For a root, `parent` is the initial style.
 pub fn resolve(properties: [Property], initial: Style, parent: Style, offers: [Offer]) -> Style {
   require initial.size == properties.size, parent.size == properties.size
-  require every offer in offers { offer.property < properties.size }
+  proved require every offer in offers { offer.property < properties.size }
   claim result.size == properties.size
 
   // A property that any rule sets directly has the value of an unbeaten one, whatever the parent's.
@@ -79,7 +79,7 @@ pub fn resolve(properties: [Property], initial: Style, parent: Style, offers: [O
 
 // Returns the position of the best offer for each property that has one.
 fn find_winners(offers: [Offer], property_count: Size) -> List<Size?> {
-  require every offer in offers { offer.property < property_count }
+  proved require every offer in offers { offer.property < property_count }
   claim result.size == property_count
   claim every offer in offers { result[offer.property] is not none }
   claim every number, winner in result {
