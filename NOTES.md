@@ -20,12 +20,14 @@
 3. The changed list has exactly the elements whose final values differ after an edit.
 4. What I see is never stale: after any edits, each value is what a fresh page would give.
 5. An explanation names the rule that I really see, and each rule that lost, with a true reason.
-6. An edit that's refused changes nothing.
+6. An edit is only refused for something that's really wrong with it, and then changes nothing.
 7. An edit restyles only what it could affect.
+8. No call crashes or hangs the builder, which would lose my unsaved page.
 
 ## Other rules that a user would notice
 - A rule that names a property which the page doesn't have is refused whole. If it was to replace
   another, the old one stays in force.
+- If several things are wrong with a call, the refusal may name any one of them.
 - A rule that sets a property twice means the second, and the first is explained as a loser.
 - A rule keeps its place when it's replaced, and its id has no bearing on the order.
 - A class that a selector repeats counts each time toward its specificity, as in CSS.

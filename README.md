@@ -35,8 +35,8 @@ dist/c/cascade.h documents each type and function. These all begin with `cascade
 - Leave `capacity` 0 in the lists that you pass. The library copies what it keeps.
 - What `value` returns lasts until the page's next edit, so copy it before you pass it to one.
 - Use a page from one thread at a time.
-- Running out of memory, or passing a `relation` that's neither constant, aborts the process. Inside
-  `cascade_TRY` (see cascade_rt.h), it only loses the page.
+- Running out of memory, or passing a relation, a reason or a problem that's none of its constants,
+  aborts the process. Inside `cascade_TRY` (see cascade_rt.h), it only loses the page.
 
 ## Speed
 The library sets no limit on a page's size. With 100,000 elements, 2,000 rules and 50 properties, a
@@ -45,23 +45,39 @@ Restyling an element takes time in proportion to its depth, so recoloring a chai
 elements also takes over a second. hosts/c/large.c measures these.
 
 ## What's proved
-These hold for every call that returns. It isn't proved that no call panics.
-- **Who wins.** Among the declarations that were found for an element, the more specific wins, and
-  the later wins a tie. An inherited value is used only if none of them sets the property.
-- **What a selector means.** Given an element's tag and its ancestors' tags, a selector matches
-  exactly when some choice of ancestors fits it. Its specificity is its count of classes and kinds.
-- **The changed list.** After any edit, it has exactly the elements whose stored values differ or are
-  new, and the removed list exactly those that are gone. `value` and `values` return those values.
-- **Refusals.** An edit that's refused changes nothing.
-- **Reasons.** Each declaration that was found for an explanation is in it once, as the winner or as
-  a loser, and each loser's reason is true.
+These hold for every page, after any edits. meaning.stet says what an element's final value is, and
+the claims on the exports in cascade.stet hold the library to that.
+- **Who wins.** `value` and `values` return the final values, and never stale ones. Among all the
+  rules that match an element, the more specific wins, and the later wins a tie. An inherited value
+  is used only if none of them sets the property. Two pages with the same properties, elements and
+  rules show the same values, whatever edits made them.
+- **What a selector means.** It matches exactly when its subject fits the element, and some choice
+  of the element's ancestors fits its steps. Its specificity is its count of classes and kinds.
+- **What an edit does.** It makes the change that was asked for, and no other element's tag or
+  parent, or rule's contents or order, changes. A rule goes just where it was asked to.
+- **The changed list.** It has exactly the elements that are new or whose final values differ, and
+  the removed list exactly those that are gone. Each is in order of id, with no repeats.
+- **Refusals.** Every valid call succeeds. Any other is refused with a problem that's true of it,
+  and changes nothing.
+- **Explanations.** One has the element's value, and its winner is the declaration that gave it.
+  Each other declaration of the property that matches the element, or an ancestor if it's inherited,
+  is there once as a loser, strongest first, with a true reason. Nothing else is. Each has its real
+  value, specificity and order, and the nearest element that it matches, with the distance to it.
+- **No call panics or runs forever,** unless a count passes 2^63. That would take that many edits of
+  one page's rules, or a selector with that many classes. Those two counts are checked at run time.
+
+The proofs are about the Stet source, and suppose that memory and stack don't run out. They don't
+cover what C passes in. The library checks a relation, a reason or a problem at run time, and has to
+trust pointers and sizes.
 
 ## What's only tested
-- That stored values are never stale. That covers finding an element's rules and ancestors, keeping
-  the rules' order, and choosing what to restyle.
-- That an explanation finds every rule, and agrees with the element's value.
-- That an edit restyles no more than it could affect, and that only invalid edits are refused.
+- That an edit restyles no more than it could affect (NOTES.md says what that means), and its
+  `restyled` count. That it restyles enough is proved.
+- The English of each reason and each problem.
+- Calling it from C, its speed, and that a deep page needs no deep stack. test/hosts.sh runs the C
+  callers, and checks the demo and hosts/c/tests.c for leaks.
 
-For these, random editing sessions are compared with a slow model (sessions.tests and model.tests),
-and cascade.tests has examples. test/hosts.sh runs the C callers, and checks the demo and
-hosts/c/tests.c for leaks.
+A proof would share a mistake in meaning.stet, or in what selector.stet says a selector means. So
+random editing sessions are also compared with a slow model that uses neither (sessions.tests and
+model.tests). They check each refusal. After each edit that succeeds, they check its lists, how much
+it restyled, and all the values and explanations. cascade.tests has examples.

@@ -3,6 +3,7 @@
 
 import ./tree { ElementId, Tree, depth_is_limited }
 
+// A root's `depth` is 1.
 pub data Pending { depth: Size, id: ElementId }
 
 fn is_shallower(a: Pending, b: Pending) -> Bool { a.depth < b.depth }

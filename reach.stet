@@ -86,8 +86,8 @@ pub proof fn after_branch_edit(
   }
 }
 
-// A new element has no descendants.
-pub proof fn is_alone(tree: Tree, top: ElementId, id: ElementId) {
+// An element with no children has no descendants.
+proof fn is_alone(tree: Tree, top: ElementId, id: ElementId) {
   require every other: ElementId { tree.parent_of(other) != top }
   decreases tree.depth_of(id)
   claim id == top or not tree.is_within(id, top)
@@ -95,6 +95,7 @@ pub proof fn is_alone(tree: Tree, top: ElementId, id: ElementId) {
   if tree.parent_of(id) is some(above) { is_alone(tree, top, above) }
 }
 
+// Adding an element leaves all the others alone.
 pub proof fn after_adding(styles: Styles, was: Tree, tree: Tree, sheet: Sheet, top: ElementId) {
   require is_current(styles, was, sheet), tree.differs_only_at(was, top), not was.has(top)
   claim every id: ElementId {

@@ -155,6 +155,7 @@ pub spec fn looks_the_same(pattern: Pattern, a: [Tag], b: [Tag]) -> Bool {
   every at in 0..max(a.size, b.size) { is_at(pattern, a, at) == is_at(pattern, b, at) }
 }
 
+// A selector can't tell two elements with the same tag apart, if none of its steps can.
 pub proof fn same_steps_same_match(selector: Selector, a: [Tag], b: [Tag]) {
   require a.first() == b.first(),
     every step in selector.steps { looks_the_same(step.pattern, a, b) }

@@ -95,6 +95,7 @@ pub proof fn path_from(tree: Tree, id: ElementId, distance: Int) {
 
 pub spec fn Tree.size(self) -> Int { @elements.size }
 
+// A list of different elements is no longer than the tree, so a walk that never repeats one ends.
 pub proof fn fit_in(tree: Tree, ids: [ElementId]) {
   require ids.all_distinct(id => id), every id in ids { tree.has(id) }
   claim ids.size <= tree.size()
