@@ -119,6 +119,18 @@ test "a move doesn't restyle descendants that it can't affect" {
   expect changes.changed.is_empty() and changes.restyled == 1
 }
 
+test "a move that keeps a descendant under the same rules doesn't restyle it" {
+  var page = fan_page(["body em: color=red"])
+  changes = page.move(3, each(2, 1, 5))  // 2 is the parent that it has already.
+  expect changes.changed.is_empty() and changes.restyled == 1
+}
+
+test "a new class doesn't restyle the descendants of a rule that still doesn't match them" {
+  var page = fan_page([each("nav.open em", ".open > em", ".open p em") + ": color=red"])
+  changes = page.retag(2, "div.banner.open")
+  expect changes.changed.is_empty() and changes.restyled == 1
+}
+
 test "an element can't be moved into itself" {
   var page = fan_page([])
   expect page.move(2, each(2, 3, 4)) fails :inside_itself
