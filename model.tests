@@ -34,16 +34,6 @@ pub fn Model.applies(self, rule: Rule, id: Int) -> Bool {
   @is_selected(id, rule.selector.steps, rule.selector.subject)
 }
 
-// Returns the element's descendants that fit the subject of a rule with a step that passes the
-// test.
-pub fn Model.descendants_watching(self, id: Int, is_watched: fn(Pattern) -> Bool) -> List<Int> {
-  watching = @rules.filter(rule => rule.1.selector.steps.any(step => is_watched(step.pattern)))
-  @nodes.keys().filter(below => {
-    @ancestors(below).has(id)
-      and watching.any(rule => @is_selected(below, [], rule.1.selector.subject))
-  })
-}
-
 // Tests never name 100 kinds in a selector.
 fn weight(rule: Rule) -> Int {
   patterns = rule.selector.steps.map(step => step.pattern) + [rule.selector.subject]

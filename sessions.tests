@@ -8,7 +8,7 @@ import ./explain { Contender, Reason }
 import ./model { Model, Node, Verdict }
 import ./problem { Problem }
 import ./restyle { Changes }
-import ./selector { Pattern, Tag }
+import ./selector { Tag }
 import ./sheet { Rule, RuleId }
 import ./tree { ElementId }
 
@@ -188,33 +188,20 @@ fn compare_explanations(page: Page, model: Model, id: Int) {
   }
 }
 
-// Whether the pattern names a kind or a class that only one of the tags has.
-fn tells_apart(pattern: Pattern, a: Tag, b: Tag) -> Bool {
-  (pattern.kind == a.kind) != (pattern.kind == b.kind)
-    or pattern.classes.any(class => a.classes.has(class) != b.classes.has(class))
-}
-
-// Whether the pattern names the tag's kind or one of its classes, or is `*`.
-fn notices(pattern: Pattern, tag: Tag) -> Bool {
-  pattern.kind == tag.kind
-    or pattern.classes.any(class => tag.classes.has(class))
-    or (pattern.kind.is_empty() and pattern.classes.is_empty())
-}
-
 fn Model.selected(self, rule: Rule) -> List<Int> { @nodes.keys().filter(id => @applies(rule, id)) }
+
+// The elements that some rule would start or stop matching, after a retag or a move.
+fn Model.rematched(self, change: Edit) -> List<Int> {
+  var after = copy self
+  after.apply(change)
+  @nodes.keys().filter(id => @rules.any(rule => @applies(rule.1, id) != after.applies(rule.1, id)))
+}
 
 // The elements that an edit of this page could affect, before anything is inherited.
 fn Model.reach(self, change: Edit) -> List<Int> {
   match change {
     :add_element(id, _, _) => [id]
-    :set_tag(id, tag) =>
-      [id] + @descendants_watching(id, pattern => tells_apart(pattern, @nodes[id].tag, tag))
-    :move_element(id, parent) => {
-      var above = @ancestors(id)
-      if parent is some(nearest) { above += [nearest] + @ancestors(nearest) }
-      tags = above.map(ancestor => @nodes[ancestor].tag)
-      [id] + @descendants_watching(id, pattern => tags.any(tag => notices(pattern, tag)))
-    }
+    :set_tag(id, _) | :move_element(id, _) => [id] + @rematched(change)
     :remove_element(_) => []
     :add_rule(_, rule, _) => @selected(rule)
     :replace_rule(id, rule) => @selected(@rules[@place(id)].1) + @selected(rule)
