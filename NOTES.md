@@ -8,11 +8,10 @@
   more kinds, counted over the whole selector. A parent counts no more than an ancestor.
 - **Which values are inherited?** The builder says so when it makes a page, for each property,
   along with the value that the property has if no rule sets it.
-- **What could an edit affect?** For a rule, it's the elements that the rule matches or matched. For
-  an element, it's the element, and each descendant that fits the subject of a rule which looks
-  above for something that the edit touched: a kind or class that came or went, or for a move, one
-  that any old or new ancestor has (a `*` counts too). Children follow only if they have a new value
-  to inherit. So an edit may restyle an element whose values then turn out the same.
+- **What could an edit affect?** For an element, it's the element, and each descendant that a rule
+  starts or stops matching. For a rule, it's the elements that the rule matches or matched, even if
+  it loses there or is sent again unchanged. Children follow only if they have a new value to
+  inherit. So an edit may restyle an element whose values then turn out the same.
 
 ## Rules that always hold
 1. The more specific rule wins, and the later rule wins a tie.

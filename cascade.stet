@@ -7,7 +7,7 @@ must terminate
 
 import ./contest { Property }
 import ./explain { Explanation, explain, explains }
-import ./index { Mark, differing_marks }
+import ./index { differing_marks }
 import ./meaning { final_value }
 import ./problem { Problem, count_is_full }
 import ./reach
@@ -16,6 +16,7 @@ import ./restyle {
 }
 import ./selector { Tag }
 import ./sheet { Declaration, Line, Rule, RuleId, Sheet }
+import ./stale { stale_from }
 import ./tree { ElementId, Tree }
 
 // A tree of elements, a list of rules, and each element's final values.
@@ -100,11 +101,12 @@ export fn Page.set_tag(edit self, id: ElementId, tag: Tag) -> Changes fails Prob
   }
 
   before = @tree.set_tag(id, tag)
+  old_path = @tree.path_under(@tree.at(id).parent, before)
   marks = differing_marks(before, tag)
   proof reach.what_a_retag_touches(old @tree, @tree, id, marks)
-  proof reach.after_branch_edit(@styles, old @tree, @tree, @sheet, id)
-  proof reach.below_an_edit(@styles, old @tree, @tree, @sheet, id, marks)
-  restyle(edit @styles, @tree, @sheet, stale_from(@tree, @sheet, id, marks))
+  proof reach.after_retag_or_move(@styles, old @tree, @tree, @sheet, id)
+  stale = stale_from(@tree, @sheet, id, old_path, marks, proof_only(old @tree))
+  restyle(edit @styles, @tree, @sheet, stale)
 }
 
 // Moves an element and its descendants to another parent, or with none makes it a root.
@@ -125,11 +127,12 @@ export fn Page.move_element(edit self, id: ElementId, parent: ElementId?) -> Cha
   }
 
   before = @tree.move(id, parent)
+  old_path = @tree.path_under(before, @tree.at(id).tag)
   marks = @tree.marks_over(before) + @tree.marks_over(parent)
   proof reach.what_a_move_touches(old @tree, @tree, id, marks)
-  proof reach.after_branch_edit(@styles, old @tree, @tree, @sheet, id)
-  proof reach.below_an_edit(@styles, old @tree, @tree, @sheet, id, marks)
-  restyle(edit @styles, @tree, @sheet, stale_from(@tree, @sheet, id, marks))
+  proof reach.after_retag_or_move(@styles, old @tree, @tree, @sheet, id)
+  stale = stale_from(@tree, @sheet, id, old_path, marks, proof_only(old @tree))
+  restyle(edit @styles, @tree, @sheet, stale)
 }
 
 // Removes an element and its descendants. Their ids can then be used again.
@@ -148,20 +151,6 @@ export fn Page.remove_element(edit self, id: ElementId) -> Changes fails Problem
   branch = @tree.remove(id)
   proof reach.after_branch_edit(@styles, old @tree, @tree, @sheet, id)
   forget(edit @styles, branch)
-}
-
-// Returns the element, and each descendant whose rules may differ now that these marks have come,
-// gone or moved above it.
-fn stale_from(tree: Tree, sheet: Sheet, id: ElementId, marks: [Mark]) -> List<ElementId> {
-  proved require tree.has(id)
-  claim result.has(id) and every other in result { tree.has(other) }
-  claim every below: ElementId {
-    if tree.is_within(below, id) and reach.is_watching(tree, sheet, below, marks) {
-      result.has(below)
-    }
-  }
-
-  [id] + tree.descendants_like(id, sheet.subjects_under(marks))
 }
 
 // Adds a rule, under an id of the caller's choice. It goes just before the rule `before`, or with

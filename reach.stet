@@ -1,10 +1,10 @@
 // Proves that an edit leaves alone the elements that the library doesn't restyle.
 
-import ./index { Mark, asks_for, has_mark, looks_above_for, main_mark }
+import ./index { Mark, asks_for, has_mark, main_mark }
 import ./meaning { competes, direct_value, final_value, winner }
 import ./restyle { Styles, is_current, is_settled }
 import ./selector {
-  Pattern, Selector, Tag, describes, looks_the_same, same_steps_same_match, selects,
+  Pattern, Selector, Tag, describes, leads_the_same, looks_the_same, same_lead_same_match, selects,
 }
 import ./sheet { Line, RuleId, Sheet }
 import ./tree { ElementId, Tree }
@@ -106,11 +106,11 @@ pub proof fn after_adding(styles: Styles, was: Tree, tree: Tree, sheet: Sheet, t
   }
 }
 
-spec fn agree_outside(was: Tree, tree: Tree, top: ElementId) -> Bool {
+pub spec fn agree_outside(was: Tree, tree: Tree, top: ElementId) -> Bool {
   every id: ElementId { id == top or not tree.has(id) or tree.agrees_with(was, id) }
 }
 
-proof fn same_path_outside(was: Tree, tree: Tree, top: ElementId, id: ElementId) {
+pub proof fn same_path_outside(was: Tree, tree: Tree, top: ElementId, id: ElementId) {
   require agree_outside(was, tree, top)
   decreases tree.depth_of(id)
   claim if tree.has(id) and not tree.is_within(id, top) { tree.path_of(id) == was.path_of(id) }
@@ -125,67 +125,66 @@ pub spec fn differ_only_by(marks: [Mark], a: [Tag], b: [Tag]) -> Bool {
   }
 }
 
-// Whether a rule that could match the element looks above it for one of the marks.
-pub spec fn is_watching(tree: Tree, sheet: Sheet, id: ElementId, marks: [Mark]) -> Bool {
+// Whether some rule matches the element in just one of the trees.
+pub spec fn is_rematched(id: ElementId, was: Tree, tree: Tree, sheet: Sheet) -> Bool {
   any rule: RuleId {
-    sheet.selector_of(rule) is some(selector)
-      and tree.tag_of(id) is some(tag)
-      and describes(selector.subject, tag)
-      and any mark in marks { looks_above_for(selector, mark) }
+    sheet.applies(rule, was.path_of(id)) != sheet.applies(rule, tree.path_of(id))
   }
 }
 
-// Retagging or moving `top` leaves alone each descendant that isn't watching for what differs.
-pub proof fn below_an_edit(
+// Retagging or moving `top` leaves alone each other element that the same rules still match.
+pub proof fn after_retag_or_move(
   styles: Styles,
   was: Tree,
   tree: Tree,
   sheet: Sheet,
   top: ElementId,
-  marks: [Mark],
 ) {
-  require is_current(styles, was, sheet), tree.differs_only_at(was, top)
-  require differ_only_by(marks, was.path_of(top), tree.path_of(top))
+  require is_current(styles, was, sheet), tree.differs_only_at(was, top), tree.has(top)
   claim every id: ElementId {
-    if id != top and tree.is_within(id, top) and not is_watching(tree, sheet, id, marks) {
+    if id != top and tree.has(id) and not is_rematched(id, was, tree, sheet) {
       is_settled(id, styles, tree, sheet)
     }
   } by {
-    prove every rule: RuleId {
-      sheet.applies(rule, was.path_of(id)) == sheet.applies(rule, tree.path_of(id))
-    } by {
-      if sheet.selector_of(rule) is some(selector)
-          and tree.tag_of(id) is some(tag)
-          and describes(selector.subject, tag) {
-        prove every step in selector.steps {
-          looks_the_same(step.pattern, was.path_of(id), tree.path_of(id))
-        } by {
-          same_look_below(was, tree, top, id, step.pattern)
-        }
-
-        same_steps_same_match(selector, was.path_of(id), tree.path_of(id))
-      }
-    }
-
     same_rules_same_values(sheet, was.path_of(id), sheet, tree.path_of(id))
   }
 }
 
-proof fn same_look_below(was: Tree, tree: Tree, top: ElementId, id: ElementId, pattern: Pattern) {
-  require tree.differs_only_at(was, top), tree.is_within(id, top)
-  require looks_the_same(pattern, was.path_of(top), tree.path_of(top))
+// The part of an element's path that's below `top`.
+pub spec fn path_below(tree: Tree, id: ElementId, top: ElementId) -> [Tag] {
   decreases tree.depth_of(id)
-  claim looks_the_same(pattern, was.path_of(id), tree.path_of(id))
 
-  if id != top and tree.parent_of(id) is some(above) and tree.tag_of(id) is some(tag) {
-    same_look_below(was, tree, top, above, pattern)
-    same_look_under(pattern, tag, was.path_of(above), tree.path_of(above))
+  if id != top and tree.tag_of(id) is some(tag) and tree.parent_of(id) is some(above) {
+    [tag] + path_below(tree, above, top)
+  } else {
+    []
   }
 }
 
-proof fn same_look_under(pattern: Pattern, tag: Tag, a: [Tag], b: [Tag]) {
-  require looks_the_same(pattern, a, b)
-  claim looks_the_same(pattern, [tag] + a, [tag] + b)
+// Retagging or moving `top` only replaces the end of each path in its branch.
+pub proof fn same_path_below(was: Tree, tree: Tree, top: ElementId, id: ElementId) {
+  require tree.differs_only_at(was, top), tree.is_within(id, top)
+  decreases tree.depth_of(id)
+  claim tree.path_of(id) == path_below(tree, id, top) + tree.path_of(top)
+  claim was.path_of(id) == path_below(tree, id, top) + was.path_of(top)
+  claim id == top or path_below(tree, id, top).size > 0
+
+  if id != top and tree.parent_of(id) is some(above) { same_path_below(was, tree, top, above) }
+}
+
+// A rule that can't tell the old path of `top` from the new matches the same other elements.
+pub proof fn same_lead_same_elements(was: Tree, tree: Tree, top: ElementId, selector: Selector) {
+  require tree.differs_only_at(was, top), tree.has(top)
+  require leads_the_same(selector, was.path_of(top), tree.path_of(top))
+  claim every id: ElementId {
+    id == top or selects(selector, was.path_of(id)) == selects(selector, tree.path_of(id))
+  } by {
+    same_path_outside(was, tree, top, id)
+    if id != top and tree.is_within(id, top) {
+      same_path_below(was, tree, top, id)
+      same_lead_same_match(selector, path_below(tree, id, top), was.path_of(top), tree.path_of(top))
+    }
+  }
 }
 
 // A new tag only shows in the marks that came or went.
@@ -195,6 +194,7 @@ pub proof fn what_a_retag_touches(was: Tree, tree: Tree, top: ElementId, marks: 
     and tree.tag_of(top) is some(b)
     and every mark: Mark { marks.has(mark) or has_mark(a, mark) == has_mark(b, mark) }
   claim differ_only_by(marks, was.path_of(top), tree.path_of(top))
+  claim was.path_of(was.parent_of(top)) == tree.path_of(was.parent_of(top))
 
   if tree.parent_of(top) is some(above) { same_path_outside(was, tree, top, above) }
   if was.tag_of(top) is some(a) and tree.tag_of(top) is some(b) {
@@ -230,6 +230,7 @@ pub proof fn what_a_move_touches(was: Tree, tree: Tree, top: ElementId, marks: [
   }
 
   claim differ_only_by(marks, was.path_of(top), tree.path_of(top))
+  claim was.path_of(was.parent_of(top)) == tree.path_of(was.parent_of(top))
 
   if was.parent_of(top) is some(above) { same_path_outside(tree, was, top, above) }
   prove was.path_of(was.parent_of(top)) == tree.path_of(was.parent_of(top))

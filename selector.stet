@@ -82,30 +82,36 @@ pub fn Selector.matches(self, path: [read Tag]) -> Bool {
   require path.size > 0
   claim result == selects(self, path)
 
-  if not @subject.fits(path[0]) { return false }
+  @subject.fits(path[0]) and meets(@steps, @steps.size, path, 1)
+}
+
+// Whether the first `count` steps can be met by the tags from `path[start]` outward.
+fn meets(steps: [Step], count: Size, path: [read Tag], start: Size) -> Bool {
+  proved require count <= steps.size
+  claim result == can_meet(steps, count, path, start)
 
   // After a mismatch, only the latest ancestor step needs another try, one level further out.
   // Moving an earlier one outward would just leave fewer tags for the rest.
-  var left = @steps.size, at = 1, retry_left = 0, retry_at = 0
+  var left = count, at = start, retry_left = 0, retry_at = 0
   while left > 0 {
     invariant if retry_left > 0 {
-      @steps[retry_left - 1].relation is :ancestor
+      steps[retry_left - 1].relation is :ancestor
         and retry_at >= 1
         and left <= retry_left
         and at == retry_at + max(retry_left - left - 1, 0)
     }
 
-    invariant can_meet(@steps, @steps.size, path, 1)
-      == (can_meet(@steps, left, path, at)
-        or (retry_left > 0 and can_meet(@steps, retry_left, path, retry_at)))
+    invariant can_meet(steps, count, path, start)
+      == (can_meet(steps, left, path, at)
+        or (retry_left > 0 and can_meet(steps, retry_left, path, retry_at)))
 
     decreases (path.size - retry_at, Int(left != retry_left), left)
 
-    proof needs_room(@steps, retry_left, path, retry_at)
+    proof needs_room(steps, retry_left, path, retry_at)
     if at >= path.size { return false }
-    step = @steps[left - 1]
+    step = steps[left - 1]
     if step.relation is :ancestor {
-      proof passes_through(@steps, retry_left, path, retry_at, left, at)
+      proof passes_through(steps, retry_left, path, retry_at, left, at)
       (retry_left, retry_at) = (left, at + 1)
     }
 
@@ -155,13 +161,35 @@ pub spec fn looks_the_same(pattern: Pattern, a: [Tag], b: [Tag]) -> Bool {
   every at in 0..max(a.size, b.size) { is_at(pattern, a, at) == is_at(pattern, b, at) }
 }
 
-// A selector can't tell two elements with the same tag apart, if none of its steps can.
-pub proof fn same_steps_same_match(selector: Selector, a: [Tag], b: [Tag]) {
-  require a.first() == b.first(),
-    every step in selector.steps { looks_the_same(step.pattern, a, b) }
-  claim selects(selector, a) == selects(selector, b)
+// Whether both paths meet the same first steps of the selector. That's all that it can see of them
+// from an element further down.
+pub spec fn leads_the_same(selector: Selector, a: [Tag], b: [Tag]) -> Bool {
+  every count in 1..=selector.steps.size {
+    can_meet(selector.steps, count, a, 0) == can_meet(selector.steps, count, b, 0)
+  }
+}
 
-  meets_both(selector.steps, selector.steps.size, a, b, 1)
+// Whether the selector might match a descendant under one of these paths, and not under the other.
+pub fn Selector.tells_apart(self, a: [read Tag], b: [read Tag]) -> Bool {
+  claim result != leads_the_same(self, a, b)
+
+  for count in 1..=@steps.size {
+    if meets(@steps, count, a, 0) != meets(@steps, count, b, 0) { return true }
+  }
+
+  false
+}
+
+// A selector can't tell two paths apart, if none of its steps can.
+pub proof fn same_steps_same_lead(selector: Selector, a: [Tag], b: [Tag]) {
+  require every step in selector.steps { looks_the_same(step.pattern, a, b) }
+  claim leads_the_same(selector, a, b)
+
+  prove every count in 1..=selector.steps.size {
+    can_meet(selector.steps, count, a, 0) == can_meet(selector.steps, count, b, 0)
+  } by {
+    meets_both(selector.steps, count, a, b, 0)
+  }
 }
 
 proof fn meets_both(steps: [Step], left: Int, a: [Tag], b: [Tag], at: Int) {
@@ -172,5 +200,39 @@ proof fn meets_both(steps: [Step], left: Int, a: [Tag], b: [Tag], at: Int) {
   if 0 < left <= steps.size and at < max(a.size, b.size) {
     meets_both(steps, left - 1, a, b, at + 1)
     meets_both(steps, left, a, b, at + 1)
+  }
+}
+
+// Paths that lead the same way give the same match, whatever tags come below them.
+pub proof fn same_lead_same_match(selector: Selector, lower: [Tag], a: [Tag], b: [Tag]) {
+  require lower.size > 0, leads_the_same(selector, a, b)
+  claim selects(selector, lower + a) == selects(selector, lower + b)
+
+  meets_below(selector, selector.steps.size, lower, a, b, 1)
+}
+
+proof fn meets_below(selector: Selector, left: Int, lower: [Tag], a: [Tag], b: [Tag], at: Int) {
+  require 0 <= at <= lower.size, leads_the_same(selector, a, b)
+  decreases lower.size - at
+  claim can_meet(selector.steps, left, lower + a, at)
+    == can_meet(selector.steps, left, lower + b, at)
+
+  if at < lower.size {
+    meets_below(selector, left - 1, lower, a, b, at + 1)
+    meets_below(selector, left, lower, a, b, at + 1)
+  } else {
+    never_looks_down(selector.steps, left, lower, a, 0)
+    never_looks_down(selector.steps, left, lower, b, 0)
+  }
+}
+
+proof fn never_looks_down(steps: [Step], left: Int, lower: [Tag], path: [Tag], at: Int) {
+  require at >= 0
+  decreases path.size - at
+  claim can_meet(steps, left, lower + path, lower.size + at) == can_meet(steps, left, path, at)
+
+  if at < path.size {
+    never_looks_down(steps, left - 1, lower, path, at + 1)
+    never_looks_down(steps, left, lower, path, at + 1)
   }
 }

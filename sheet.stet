@@ -3,7 +3,7 @@
 import ./contest { Offer, Property, Rank, Style, Value }
 import ./index { Index, Mark, looks_above_for, main_mark, marks_of, step_marks }
 import ./problem { Problem, count_is_full }
-import ./selector { Name, Pattern, Selector, Specificity, Tag, class_count, kind_count, selects }
+import ./selector { Name, Selector, Specificity, Tag, class_count, kind_count, selects }
 
 // The builder chooses each rule's id. It has no bearing on the rules' order.
 pub type RuleId = distinct Int
@@ -369,16 +369,21 @@ pub fn Sheet.matching(self, path: [read Tag]) -> List<RuleId> {
   candidates.into_list().filter(id => @rules[id].selector.matches(path))
 }
 
-// Returns the subjects of the rules that look for one of these marks on a parent or an ancestor.
-pub fn Sheet.subjects_under(self, marks: [Mark]) -> List<Pattern> {
+pub fn Sheet.selector(self, id: RuleId) -> read Selector {
+  proved require @has(id)
+
+  @rules[id].selector
+}
+
+// Returns the rules that look for one of these marks on a parent or an ancestor.
+pub fn Sheet.looking_above_for(self, marks: [Mark]) -> List<RuleId> {
   claim every id: RuleId {
-    if @selector_of(id) is some(selector)
-        and any mark in marks { looks_above_for(selector, mark) } {
-      result.has(selector.subject)
-    }
+    result.has(id)
+      == (@selector_of(id) is some(selector)
+        and any mark in marks { looks_above_for(selector, mark) })
   }
 
-  Set.of(@by_steps.find(marks).map(id => @rules[id].selector.subject)).into_list()
+  @by_steps.find(marks).into_list()
 }
 
 pub spec fn Sheet.rank_of(self, line: Line) -> Rank? {

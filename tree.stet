@@ -3,7 +3,7 @@
 import ./depths { Depths }
 import ./index { Index, Mark, has_mark, main_mark, marks_of }
 import ./problem { Problem }
-import ./selector { Pattern, Selector, Tag, describes, selects }
+import ./selector { Selector, Tag, selects }
 
 // The builder chooses each element's id.
 pub type ElementId = distinct Int
@@ -252,7 +252,7 @@ pub fn Tree.remove(edit self, id: ElementId) -> List<ElementId> fails Problem {
 }
 
 // Returns the element and all its descendants.
-fn Tree.branch(self, id: ElementId) -> List<ElementId> {
+pub fn Tree.branch(self, id: ElementId) -> List<ElementId> {
   proved require @has(id)
   claim result.first() == id and result.all_distinct(below => below)
   claim every below: ElementId { result.has(below) == @is_within(below, id) }
@@ -305,35 +305,6 @@ proof fn holds_the_branch(tree: Tree, ids: [ElementId], top: ElementId, id: Elem
   if tree.parent_of(id) is some(above) { holds_the_branch(tree, ids, top, above) }
 }
 
-// Returns the element's descendants that fit any of the patterns.
-pub fn Tree.descendants_like(self, id: ElementId, patterns: [Pattern]) -> List<ElementId> {
-  proved require @has(id)
-  claim every below: ElementId {
-    result.has(below)
-      == (below != id
-        and @is_within(below, id)
-        and @tag_of(below) is some(tag)
-        and any pattern in patterns { describes(pattern, tag) })
-  }
-
-  if patterns.is_empty() { return [] }  // Most edits needn't visit the branch at all.
-  branch = @branch(id)
-  var like = List<ElementId>()
-  for at, below in branch {
-    invariant every other: ElementId {
-      like.has(other)
-        == (other != id
-          and branch[..at].has(other)
-          and @tag_of(other) is some(tag)
-          and any pattern in patterns { describes(pattern, tag) })
-    }
-
-    if below != id and patterns.any(pattern => pattern.fits(@at(below).tag)) { like.push(below) }
-  }
-
-  like
-}
-
 // Returns the element, then its parent, and so on up to the root.
 pub fn Tree.lineage(self, id: ElementId?) -> List<ElementId> {
   proved require not @lacks(id)
@@ -359,6 +330,17 @@ pub fn Tree.path(self, id: ElementId) -> List<read Tag> {
 
   var path = List<read Tag>()
   for member in @lineage(id) { path.push(@at(member).tag) }
+  path
+}
+
+// Returns the path that a child of `parent` would have, with this tag.
+pub fn Tree.path_under(self, parent: ElementId?, tag: Tag) -> List<read Tag> {
+  proved require not @lacks(parent)
+  claim result == [tag] + @path_of(parent)
+
+  var path = List<read Tag>()
+  path.push(tag)
+  if parent is some(above) { path.extend(@path(above)) }
   path
 }
 
