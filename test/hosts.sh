@@ -21,3 +21,6 @@ diff hosts/c/fan_page.expected dist/fan_page.out
 
 compile large -O2
 dist/large
+
+compile unused_rules -O2
+dist/unused_rules

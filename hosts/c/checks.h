@@ -23,4 +23,13 @@ static inline bool has_color(const cascade_Page *page, int64_t id, const char *c
   return value.kind == cascade_BytesOrProblem_ok && is_text(value.ok.data, value.ok.size, color);
 }
 
+typedef struct { int64_t changed, removed, restyled; } Counts;
+
+static inline Counts count(cascade_ChangesOrProblem result) {
+  EXPECT(result.kind == cascade_ChangesOrProblem_ok);
+  Counts counts = {result.ok.changed.size, result.ok.removed.size, result.ok.restyled};
+  cascade_drop_Changes(&result.ok);
+  return counts;
+}
+
 #endif

@@ -16,15 +16,6 @@ static void lap(const char *what) {
   last = now;
 }
 
-typedef struct { int64_t changed, removed, restyled; } Counts;
-
-static Counts count(cascade_ChangesOrProblem result) {
-  EXPECT(result.kind == cascade_ChangesOrProblem_ok);
-  Counts counts = {result.ok.changed.size, result.ok.removed.size, result.ok.restyled};
-  cascade_drop_Changes(&result.ok);
-  return counts;
-}
-
 static cascade_U8List numbered(int number) {
   static char names[CLASS_COUNT][16];
   snprintf(names[number], sizeof names[number], "n%d", number);
