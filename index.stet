@@ -88,6 +88,14 @@ pub fn Index.new() -> Index<Id> {
   Index { ids: Map() }
 }
 
+pub fn Index.is_empty(self) -> Bool {
+  claim every id: Id {
+    every mark: Mark { not (result and @lists(id, mark)) }
+  }
+
+  @ids.is_empty()
+}
+
 pub fn Index.add(edit self, id: Id, marks: [Mark]) {
   claim every other: Id {
     every mark: Mark {

@@ -87,7 +87,7 @@ pub proof fn after_branch_edit(
 }
 
 // An element with no children has no descendants.
-proof fn is_alone(tree: Tree, top: ElementId, id: ElementId) {
+pub proof fn is_alone(tree: Tree, top: ElementId, id: ElementId) {
   require every other: ElementId { tree.parent_of(other) != top }
   decreases tree.depth_of(id)
   claim id == top or not tree.is_within(id, top)

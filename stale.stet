@@ -1,8 +1,9 @@
 // Finds the elements whose rules change when one element is retagged or moved.
 
-import ./index { Mark }
+import ./index { Index, Mark, main_mark, marks_of }
 import ./reach {
-  differ_only_by, is_rematched, same_lead_same_elements, same_path_below, same_path_outside,
+  differ_only_by, is_alone, is_rematched, same_lead_same_elements, same_path_below,
+  same_path_outside,
 }
 import ./selector { Tag, leads_the_same, same_steps_same_lead }
 import ./sheet { RuleId, Sheet }
@@ -24,25 +25,33 @@ pub fn stale_from(
     result.has(id) == (id == top or (tree.has(id) and is_rematched(id, was, tree, sheet)))
   }
 
-  top_path = tree.path(top)
-  rules = rules_telling_apart(sheet, old_path, top_path, marks)
-  prove every rule: RuleId {
-    rules.has(rule) or every id: ElementId {
-      id == top or sheet.applies(rule, was.path_of(id)) == sheet.applies(rule, tree.path_of(id))
-    }
-  } by {
-    if not rules.has(rule) and sheet.selector_of(rule) is some(selector) {
-      same_lead_same_elements(was, tree, top, selector)
-    }
-  }
-
-  if rules.is_empty() { return [top] }  // Most edits needn't visit the branch at all.
-
   prove every id: ElementId {
     if tree.has(id) and is_rematched(id, was, tree, sheet) { tree.is_within(id, top) }
   } by {
     same_path_outside(was, tree, top, id)
   }
+
+  if tree.at(top).children.is_empty() {
+    prove every id: ElementId { id == top or not tree.is_within(id, top) } by {
+      is_alone(tree, top, id)
+    }
+
+    return [top]
+  }
+
+  top_path = tree.path(top)
+  rules = rules_telling_apart(sheet, old_path, top_path, marks)
+  prove every rule: RuleId {
+    is_listed(rule, rules, sheet) or every id: ElementId {
+      id == top or sheet.applies(rule, was.path_of(id)) == sheet.applies(rule, tree.path_of(id))
+    }
+  } by {
+    if not is_listed(rule, rules, sheet) and sheet.selector_of(rule) is some(selector) {
+      same_lead_same_elements(was, tree, top, selector)
+    }
+  }
+
+  if rules.is_empty() { return [top] }  // Most edits needn't visit the branch at all.
 
   branch = tree.branch(top)
   var stale: List<ElementId> = [top]
@@ -58,17 +67,31 @@ pub fn stale_from(
     var before = copy after[..after.size - top_path.size]
     before.extend(old_path)
     prove before == was.path_of(id)
-    if any_matches_just_one(sheet, rules, before, after) { stale.push(id) }
+    has_changed = any_matches_just_one(sheet, rules, before, after)
+    prove has_changed == is_rematched(id, was, tree, sheet)
+    if has_changed { stale.push(id) }
   }
 
   stale
 }
 
+spec fn is_listed(rule: RuleId, rules: Index<RuleId>, sheet: Sheet) -> Bool {
+  sheet.selector_of(rule) is some(selector) and rules.lists(rule, main_mark(selector.subject))
+}
+
+spec fn are_in(rules: Index<RuleId>, sheet: Sheet) -> Bool {
+  every rule: RuleId {
+    every mark: Mark { sheet.has(rule) or not rules.lists(rule, mark) }
+  }
+}
+
 // Returns the rules that could match a descendant under one of the paths, and not under the other.
-fn rules_telling_apart(sheet: Sheet, a: [read Tag], b: [read Tag], marks: [Mark]) -> List<RuleId> {
+// They're listed by subject, since a theme may have too many to try on each element.
+fn rules_telling_apart(sheet: Sheet, a: [read Tag], b: [read Tag], marks: [Mark]) -> Index<RuleId> {
   proved require differ_only_by(marks, a, b)
+  claim are_in(result, sheet)
   claim every rule: RuleId {
-    result.has(rule)
+    is_listed(rule, result, sheet)
       == (sheet.selector_of(rule) is some(selector) and not leads_the_same(selector, a, b))
   }
 
@@ -81,24 +104,42 @@ fn rules_telling_apart(sheet: Sheet, a: [read Tag], b: [read Tag], marks: [Mark]
     if sheet.selector_of(rule) is some(selector) { same_steps_same_lead(selector, a, b) }
   }
 
-  var rules = List<RuleId>()
+  var rules = Index<RuleId>.new()
   for at, candidate in candidates {
+    invariant are_in(rules, sheet)
     invariant every rule: RuleId {
-      rules.has(rule)
+      is_listed(rule, rules, sheet)
         == (candidates[..at].has(rule)
           and sheet.selector_of(rule) is some(selector)
           and not leads_the_same(selector, a, b))
     }
 
-    if sheet.selector(candidate).tells_apart(a, b) { rules.push(candidate) }
+    selector = sheet.selector(candidate)
+    if selector.tells_apart(a, b) { rules.add(candidate, [main_mark(selector.subject)]) }
   }
 
   rules
 }
 
-fn any_matches_just_one(sheet: Sheet, rules: [RuleId], a: [read Tag], b: [read Tag]) -> Bool {
-  proved require a.size > 0 and b.size > 0 and every rule in rules { sheet.has(rule) }
-  claim result == any rule in rules { sheet.applies(rule, a) != sheet.applies(rule, b) }
+// Whether a rule matches an element by one of these paths, and not by the other. Any such rule has
+// to be among `rules`.
+fn any_matches_just_one(sheet: Sheet, rules: Index<RuleId>, a: [read Tag], b: [read Tag]) -> Bool {
+  proved require a.size > 0 and b.size > 0 and a[0] == b[0] and are_in(rules, sheet)
+  proved require every rule: RuleId {
+    is_listed(rule, rules, sheet) or sheet.applies(rule, a) == sheet.applies(rule, b)
+  }
 
-  rules.any(rule => sheet.selector(rule).matches(a) != sheet.selector(rule).matches(b))
+  claim result == any rule: RuleId { sheet.applies(rule, a) != sheet.applies(rule, b) }
+
+  candidates = rules.find(marks_of(a[0]))
+  prove every rule: RuleId {
+    if sheet.applies(rule, a) != sheet.applies(rule, b) { candidates.has(rule) }
+  }
+
+  for rule in candidates {
+    selector = sheet.selector(rule)
+    if selector.matches(a) != selector.matches(b) { return true }
+  }
+
+  false
 }
