@@ -19,4 +19,9 @@ export fn Problem.message(self) -> Str {
 
 // The library's only panic. It takes 2^63 edits of one page's rules, or a selector with that many
 // classes, so no real page gets here.
-pub fn count_is_full() -> never { panic("a count passed 2^63") }
+pub fn count_is_full(count: Int, added: Int) -> never {
+  // The exports' claims allow this panic, so a caller has to prove that it has no choice.
+  proved require count + added > Int.max_value()
+
+  panic("a count passed 2^63")
+}

@@ -38,7 +38,8 @@ pub fn Selector.specificity(self) -> Specificity {
 
   var classes: Int = @subject.classes.size
   for step in @steps {
-    classes = classes.checked_add(step.pattern.classes.size) else count_is_full()
+    added = step.pattern.classes.size
+    classes = classes.checked_add(added) else count_is_full(classes, added)
   }
 
   Specificity {

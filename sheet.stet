@@ -307,6 +307,7 @@ fn Sheet.make_room(edit self, before: RuleId?) -> Int fails Problem {
   } else {
     succeeds
       and @is_free(result)
+      and @next_position == old @next_position + 1
       and is_shifted(old @rules, @rules, result)
       and result
         == if before is some(next) { (old @rules)[next].position } else { old @next_position }
@@ -320,7 +321,7 @@ fn Sheet.make_room(edit self, before: RuleId?) -> Int fails Problem {
     }
   }
 
-  @next_position = @next_position.checked_add(1) else count_is_full()
+  @next_position = @next_position.checked_add(1) else count_is_full(@next_position, 1)
   position
 }
 
