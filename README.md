@@ -36,7 +36,10 @@ dist/c/cascade.h documents each type and function. These all begin with `cascade
 - What `value` returns lasts until the page's next edit, so copy it before you pass it to one.
 - Use a page from one thread at a time.
 - Running out of memory, or passing a relation, a reason or a problem that's none of its constants,
-  aborts the process. Inside `cascade_TRY` (see cascade_rt.h), it only loses the page.
+  aborts the process. To carry on instead, give the page a `cascade_Heap` of its own, and make every
+  call for it inside `cascade_TRY` with that heap, from `new` to each `drop` (see cascade_rt.h). A
+  call that stops then frees the page **and every result that you still hold from it**, so don't
+  read or drop those.
 
 ## Speed
 The library sets no limit on a page's size. With 100,000 elements, 2,000 rules and 50 properties, a

@@ -12,7 +12,7 @@ compile() {
 }
 
 # The sanitizer fails the run if anything leaks, or is freed twice.
-compile tests -g -fsanitize=address
+compile tests -g -fsanitize=address dist/c/cascade_try.c
 dist/tests
 
 compile fan_page -g -fsanitize=address

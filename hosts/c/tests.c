@@ -134,6 +134,35 @@ static void test_refusals(cascade_Page *page) {
   EXPECT(is_text((const uint8_t *)message.data, message.size, "the page has no property of that name"));
 }
 
+// Fills a page in a heap of its own, and then gives it a rule. Returns the first status that's bad.
+static cascade_TryStatus try_page(cascade_Heap *heap, int64_t size, cascade_Relation relation) {
+  cascade_Property color = {name("color"), true, name("black")};
+  cascade_Tag tag = {.kind = name("p")};
+  cascade_Rule rule = {.selector.steps = STEPS({.relation = relation})};
+  cascade_PageOrProblem made;
+  cascade_ChangesOrProblem edit;
+
+  cascade_TryStatus status = cascade_try_Page_new(heap, (cascade_PropertySlice){&color, 1}, &made);
+  for (int64_t id = 0; id < size && status == cascade_RETURNED; id++) {
+    status = cascade_try_Page_add_element(heap, &made.ok, id, NO_ID, &tag, &edit);
+    if (status == cascade_RETURNED) status = cascade_try_drop_Changes(heap, &edit.ok);
+  }
+  if (status == cascade_RETURNED) status = cascade_try_Page_add_rule(heap, &made.ok, 1, &rule, NO_ID, &edit);
+  if (status == cascade_RETURNED) status = cascade_try_drop_Changes(heap, &edit.ok);
+  if (status == cascade_RETURNED) status = cascade_try_drop_Page(heap, &made.ok);
+  return status;
+}
+
+// This is README.md's way to survive a call that stops. Nothing leaks, and `page` isn't harmed.
+static void test_a_stop_only_loses_its_heap(cascade_Page *page) {
+  cascade_Heap roomy = {0}, tight = {.limit = 20000}, misused = {0};
+  EXPECT(try_page(&roomy, 1000, cascade_Relation_parent) == cascade_RETURNED);
+  EXPECT(try_page(&tight, 1000, cascade_Relation_parent) == cascade_OUT_OF_MEMORY);
+  EXPECT(try_page(&misused, 1000, 7) == cascade_PANICKED);
+  cascade_free_heap(&roomy);
+  EXPECT(changes(paint(page, 1, "h1", "purple"), IDS(HEADING, EMPHASIS)));
+}
+
 int main(void) {
   void (*tests[])(cascade_Page *) = {
     test_values,
@@ -143,6 +172,7 @@ int main(void) {
     test_rule_edits,
     test_explanations,
     test_refusals,
+    test_a_stop_only_loses_its_heap,
   };
 
   for (size_t i = 0; i < COUNT(tests); i++) {
