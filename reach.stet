@@ -233,7 +233,6 @@ pub proof fn what_a_move_touches(was: Tree, tree: Tree, top: ElementId, marks: [
   claim was.path_of(was.parent_of(top)) == tree.path_of(was.parent_of(top))
 
   if was.parent_of(top) is some(above) { same_path_outside(tree, was, top, above) }
-  prove was.path_of(was.parent_of(top)) == tree.path_of(was.parent_of(top))
 
   // A pattern whose main mark no ancestor has fits none of them, before the move or after it.
   prove every pattern: Pattern {

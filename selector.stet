@@ -223,7 +223,7 @@ proof fn meets_below(selector: Selector, left: Int, lower: [Tag], a: [Tag], b: [
     meets_below(selector, left, lower, a, b, at + 1)
   } else {
     never_looks_down(selector.steps, left, lower, a, 0)
-    never_looks_down(selector.steps, left, lower, b, 0)
+    never_looks_down(selector.steps, left, lower, b, 0)  // Each side is now about its own path.
   }
 }
 
