@@ -12,6 +12,10 @@
   starts or stops matching. For a rule, it's the elements that the rule matches or matched, even if
   it loses there or is sent again unchanged. Children follow only if they have a new value to
   inherit. So an edit may restyle an element whose values then turn out the same.
+- **How deep can a real page be?** There's no limit, and an edit's time grows with the square of the
+  depth: milliseconds at 500 levels, but half a minute at 32,000. If the builder's parser can nest
+  that far, as with unclosed tags, either it needs a limit or the library has to store more for
+  each element.
 
 ## Rules that always hold
 1. The more specific rule wins, and the later rule wins a tie.

@@ -43,9 +43,13 @@ dist/c/cascade.h documents each type and function. These all begin with `cascade
 
 ## Speed
 The library sets no limit on a page's size. With 100,000 elements, 2,000 rules and 50 properties, a
-small edit took under 0.1 ms, recoloring every element took 1 s, and the program used 92 MB.
-Restyling an element takes time in proportion to its depth, so recoloring a chain of 10,000 nested
-elements also takes over a second. hosts/c/large.c measures these.
+small edit took under 0.1 ms, recoloring every element took under 1 s, and the program used 92 MB.
+hosts/c/large.c measures these. Two things cost more:
+- Restyling an element takes time in proportion to its depth. Recoloring a chain of 2,000 nested
+  elements takes 0.1 s, and a chain of 10,000 takes 3 s.
+- A rule is tried on each element that has its subject's first class, or else its kind. So adding
+  `.sidebar div` or `.btn.primary` takes 20 to 40 ms if 100,000 elements are `div` or `.btn`, however
+  few of them match. If you can, list a subject's rarest class first.
 
 ## What's proved
 These hold for every page, after any edits. meaning.stet says what an element's final value is, and
@@ -76,6 +80,8 @@ trust pointers and sizes.
 ## What's only tested
 - That an edit restyles no more than it could affect (NOTES.md says what that means), and its
   `restyled` count. That it restyles enough is proved.
+- That a theme's rules for classes which no element has aren't tried on every element.
+  hosts/c/unused_rules.c times each kind of call with them and without.
 - The English of each reason and each problem.
 - Calling it from C, its speed, and that a deep page needs no deep stack. test/hosts.sh runs the C
   callers, and checks the demo and hosts/c/tests.c for leaks.
