@@ -1,42 +1,59 @@
 # Notes
 
 ## Open questions
-- **Is an element that's added or removed "changed"?** It has final values on only one side of the
-  edit. A new element is in the changed list, since the preview has to draw it. Removed elements
-  come in a list of their own, so that the builder can look up every id in the changed list.
-- **What is "more specific"?** The spec doesn't say, so it's as in CSS: more classes win, and then
-  more kinds, counted over the whole selector. A parent counts no more than an ancestor.
-- **Which values are inherited?** The builder says so when it makes a page, for each property,
-  along with the value that the property has if no rule sets it.
-- **What could an edit affect?** For an element, it's the element, and each descendant that a rule
-  starts or stops matching. For a rule, it's the elements that the rule matches or matched, even if
-  it loses there or is sent again unchanged. Children follow only if they have a new value to
-  inherit. So an edit may restyle an element whose values then turn out the same.
-- **How deep can a real page be?** There's no limit, and an edit's time grows with the square of the
-  depth: milliseconds at 500 levels, but half a minute at 32,000. If the builder's parser can nest
-  that far, as with unclosed tags, either it needs a limit or the library has to store more for
-  each element.
+- **Should the older reasons' English mention inline styles?** Three of them say "rule" where that
+  can now be an inline style, as in "the same rule sets this property again further down". They're
+  unchanged, since a builder that uses nothing new is to get the same answers.
 
 ## Rules that always hold
-1. The more specific rule wins, and the later rule wins a tie.
-2. An inherited value never beats a rule that matches the element directly.
-3. The changed list has exactly the elements whose final values differ after an edit.
+1. What I see is the strongest declaration that applies directly. From the strongest down, the levels
+   are: important in a browser default, important inline, important in a page's rule, inline, in a
+   page's rule, and in a browser default. Within a level the more specific wins, then the later
+   rule, then the later declaration.
+2. An inherited value, even an important or inline one, never beats one that applies directly.
+3. The changed list has exactly the elements whose final values differ after an edit. The same value
+   from a different source isn't a change.
 4. What I see is never stale: after any edits, each value is what a fresh page would give.
-5. An explanation names the rule that I really see, and each rule that lost, with a true reason.
+5. An explanation names what I really see, and every declaration that lost, once, with the first
+   reason that's true of it.
 6. An edit is only refused for something that's really wrong with it, and then changes nothing.
 7. An edit restyles only what it could affect.
 8. No call crashes or hangs the builder, which would lose my unsaved page.
 
 ## Other rules that a user would notice
-- A rule that names a property which the page doesn't have is refused whole. If it was to replace
-  another, the old one stays in force.
+- A new element is in the changed list, since the preview has to draw it. Removed elements come in a
+  list of their own, so that the builder can look up every id in the changed list.
+- More HTML ids are more specific, then more classes, then more kinds, counted over the whole
+  selector. A parent counts no more than an ancestor, and a repeated name counts each time.
+- The builder says which properties are inherited when it makes a page, along with the value that
+  each has if nothing sets it.
+- Adding, retagging or moving an element could affect it, and each descendant that a rule starts or
+  stops matching. An inline edit could affect just its element. A rule edit could affect the elements
+  that the rule matches or matched, even if it loses there or is sent again unchanged. Children
+  follow only if they have a new value to inherit. So an edit may restyle an element whose values
+  then turn out the same.
+- Limiting a page's depth is the builder's job. The library sets no limit, and an edit's time grows
+  with the square of the depth: milliseconds at 500 levels, but half a minute at 32,000.
+- Inline styles on other elements, and rules for HTML ids that no element has, don't slow an edit.
+- An HTML id is compared exactly, and is unrelated to the element's number. Empty means none.
+  Elements may share one, and then all match. A retag replaces it along with the kind and classes.
+- An inline edit replaces the element's whole list, and an empty list clears it. The style survives
+  retags and moves, and goes when its element is removed.
+- A rule or an inline style that names a property which the page doesn't have is refused whole. If it
+  was to replace another, the old one stays in force.
 - If several things are wrong with a call, the refusal may name any one of them.
-- A rule that sets a property twice means the second, and the first is explained as a loser.
-- A rule keeps its place when it's replaced, and its id has no bearing on the order.
-- A class that a selector repeats counts each time toward its specificity, as in CSS.
-- A rule that gives a property the value that it already had doesn't change the element, even if
-  that's the initial value.
+- A rule or an inline style that sets a property twice means the second, unless only the first is
+  important. The other is explained as a loser.
+- Browser defaults and the page's rules share one set of ids and one order. A rule keeps its place
+  when it's replaced, even if that changes which it is, and its id has no bearing on the order.
+- A declaration that gives a property the value that it already had doesn't change the element, even
+  if that's the initial value.
 - An explanation lists a rule once for each time that it sets the property, at the nearest element
-  that it matches. Rules on ancestors are left out if the property isn't inherited.
+  that it matches. Ancestors' rules and inline styles are left out if the property isn't inherited.
+  Losers come nearest element first, and then strongest first.
+- A loser from further up than the winner is only inherited, or further up if the winner is inherited
+  too. Any other gets the first of these that's true: the winner is important and it isn't; it's a
+  browser default and the winner isn't; the winner is an important browser default and it isn't a
+  default; the winner is inline and it's in a rule; it's less specific; it's earlier; it's set again.
 - A page may have several roots. The order of siblings isn't kept, since no selector can see it.
 - Removing an element removes its descendants. A removed element's or rule's id can be used again.
