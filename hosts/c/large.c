@@ -33,18 +33,18 @@ static cascade_Page new_page(void) {
 // Adds `.dark { color: white }` and `.dark > div p { color: pink }`.
 static void add_dark_theme(cascade_Page *page) {
   cascade_Pattern dark = {.classes = CLASSES(name("dark"))}, div = {.kind = name("div")};
-  cascade_Rule white = {.selector.subject = dark, .declarations = DECLARATIONS({name("color"), name("white")})};
+  cascade_Rule white = {.selector.subject = dark, .declarations = DECLARATIONS(declare("color", "white"))};
   cascade_Rule pink = {
     .selector.steps = STEPS({dark, cascade_Relation_parent}, {div, cascade_Relation_ancestor}),
     .selector.subject.kind = name("p"),
-    .declarations = DECLARATIONS({name("color"), name("pink")}),
+    .declarations = DECLARATIONS(declare("color", "pink")),
   };
   count(cascade_Page_add_rule(page, -1, &white, NO_ID));
   count(cascade_Page_add_rule(page, -2, &pink, NO_ID));
 }
 
 static Counts set_class(cascade_Page *page, int64_t id, const char *class_name) {
-  return count(cascade_Page_set_tag(page, id, &(cascade_Tag){name("div"), CLASSES(name(class_name))}));
+  return count(cascade_Page_set_tag(page, id, &(cascade_Tag){.kind = name("div"), .classes = CLASSES(name(class_name))}));
 }
 
 // Each element has `width` children, and the last is a <p>.
@@ -56,7 +56,7 @@ static void edit_page(int64_t size, int64_t width, int64_t rule_count) {
   lap(NULL);
 
   for (int64_t id = 0; id < size; id++) {
-    cascade_Tag tag = {name(id == last ? "p" : "div"), CLASSES(numbered(id % CLASS_COUNT))};
+    cascade_Tag tag = {.kind = name(id == last ? "p" : "div"), .classes = CLASSES(numbered(id % CLASS_COUNT))};
     EXPECT(count(cascade_Page_add_element(&page, id, id == 0 ? NO_ID : id_of((id - 1) / width), &tag)).restyled == 1);
   }
   lap("add the elements");
@@ -65,7 +65,7 @@ static void edit_page(int64_t size, int64_t width, int64_t rule_count) {
     cascade_Rule rule = {
       .selector.steps = STEPS({.pattern.classes = CLASSES(numbered(id % 7)), .relation = cascade_Relation_ancestor}),
       .selector.subject.classes = CLASSES(numbered(id % CLASS_COUNT)),
-      .declarations = DECLARATIONS({numbered(1 + id % (PROPERTIES - 1)), numbered(id % 100)}),
+      .declarations = DECLARATIONS({.property = numbered(1 + id % (PROPERTIES - 1)), .value = numbered(id % 100)}),
     };
     count(cascade_Page_add_rule(&page, id, &rule, NO_ID));
   }

@@ -15,6 +15,10 @@ static inline cascade_Bytes bytes(const char *text) {
   return (cascade_Bytes){(const uint8_t *)text, strlen(text)};
 }
 
+static inline cascade_Declaration declare(const char *property, const char *value) {
+  return (cascade_Declaration){.property = name(property), .value = name(value)};
+}
+
 static inline cascade_IntOrNone id_of(int64_t id) { return (cascade_IntOrNone){true, id}; }
 
 #define NO_ID ((cascade_IntOrNone){false, 0})

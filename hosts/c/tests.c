@@ -44,7 +44,7 @@ static cascade_Page new_page(void) {
 static cascade_ChangesOrProblem paint(cascade_Page *page, int64_t id, const char *kind, const char *color) {
   cascade_Rule rule = {
     .selector.subject.kind = name(kind),
-    .declarations = DECLARATIONS({name("color"), name(color)}),
+    .declarations = DECLARATIONS(declare("color", color)),
   };
   return cascade_Page_add_rule(page, id, &rule, NO_ID);
 }
@@ -53,7 +53,7 @@ static void test_values(cascade_Page *page) {
   cascade_Rule rule = {
     .selector.steps = STEPS({.pattern.kind = name("body"), .relation = cascade_Relation_parent}),
     .selector.subject.classes = CLASSES(name("title")),
-    .declarations = DECLARATIONS({name("color"), name("red")}, {name("border"), name("thin")}),
+    .declarations = DECLARATIONS(declare("color", "red"), declare("border", "thin")),
   };
   EXPECT(changes(cascade_Page_add_rule(page, 1, &rule, NO_ID), IDS(HEADING, EMPHASIS)));
   EXPECT(changes(paint(page, 2, "h1", "purple"), NO_IDS));
@@ -98,7 +98,7 @@ static void test_element_edits(cascade_Page *page) {
 }
 
 static void test_rule_edits(cascade_Page *page) {
-  cascade_Rule pink = {.selector.subject.kind = name("em"), .declarations = DECLARATIONS({name("color"), name("pink")})};
+  cascade_Rule pink = {.selector.subject.kind = name("em"), .declarations = DECLARATIONS(declare("color", "pink"))};
   EXPECT(changes(paint(page, 1, "em", "red"), IDS(EMPHASIS)));
   EXPECT(changes(cascade_Page_add_rule(page, 2, &pink, id_of(1)), NO_IDS));
   EXPECT(changes(cascade_Page_move_rule(page, 2, NO_ID), IDS(EMPHASIS)));
@@ -126,7 +126,7 @@ static void test_explanations(cascade_Page *page) {
 }
 
 static void test_refusals(cascade_Page *page) {
-  cascade_Rule typo = {.declarations = DECLARATIONS({name("color"), name("red")}, {name("colour"), name("red")})};
+  cascade_Rule typo = {.declarations = DECLARATIONS(declare("color", "red"), declare("colour", "red"))};
   EXPECT(is_refused(cascade_Page_add_rule(page, 1, &typo, NO_ID), cascade_Problem_unknown_property));
   EXPECT(has_color(page, BODY, "black"));
 

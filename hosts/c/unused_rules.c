@@ -13,7 +13,7 @@ static void add_dark_rule(cascade_Page *page, int64_t id, const char *class_name
   cascade_Rule rule = {
     .selector.steps = STEPS({.pattern.classes = CLASSES(name("dark")), .relation = cascade_Relation_ancestor}),
     .selector.subject.classes = CLASSES(name(class_name)),
-    .declarations = DECLARATIONS({name("color"), name("white")}),
+    .declarations = DECLARATIONS(declare("color", "white")),
   };
   count(cascade_Page_add_rule(page, id, &rule, NO_ID));
 }
@@ -21,7 +21,7 @@ static void add_dark_rule(cascade_Page *page, int64_t id, const char *class_name
 static cascade_IntOrNone parent_of(int64_t id) { return id_of((id + 6) / 8); }
 
 static void add_branch(cascade_Page *page) {
-  cascade_Tag text = {name("div"), CLASSES(name("text"))};
+  cascade_Tag text = {.kind = name("div"), .classes = CLASSES(name("text"))};
   for (int64_t id = MAIN; id <= ELEMENTS; id++) count(cascade_Page_add_element(page, id, parent_of(id), &text));
 }
 
@@ -31,7 +31,7 @@ static cascade_Page new_page(int unused_rules) {
   cascade_PageOrProblem made = cascade_Page_new((cascade_PropertySlice){&color, 1});
   EXPECT(made.kind == cascade_PageOrProblem_ok);
 
-  count(cascade_Page_add_element(&made.ok, BODY, NO_ID, &(cascade_Tag){name("body"), CLASSES(name("dark"))}));
+  count(cascade_Page_add_element(&made.ok, BODY, NO_ID, &(cascade_Tag){.kind = name("body"), .classes = CLASSES(name("dark"))}));
   add_branch(&made.ok);
 
   for (int id = 0; id < unused_rules; id++) {
@@ -47,7 +47,7 @@ static void recolors_all(cascade_ChangesOrProblem result) { EXPECT(count(result)
 
 static void switch_theme(cascade_Page *page) {
   recolors_all(cascade_Page_set_tag(page, BODY, &(cascade_Tag){.kind = name("body")}));
-  recolors_all(cascade_Page_set_tag(page, BODY, &(cascade_Tag){name("body"), CLASSES(name("dark"))}));
+  recolors_all(cascade_Page_set_tag(page, BODY, &(cascade_Tag){.kind = name("body"), .classes = CLASSES(name("dark"))}));
 }
 
 static void move_branch(cascade_Page *page) {
@@ -61,19 +61,19 @@ static void rebuild_branch(cascade_Page *page) {
 }
 
 static void edit_each_leaf(cascade_Page *page) {
-  cascade_Tag dark = {name("div"), CLASSES(name("text"), name("dark"))};
+  cascade_Tag dark = {.kind = name("div"), .classes = CLASSES(name("text"), name("dark"))};
   for (int64_t id = ELEMENTS / 2; id <= ELEMENTS; id++) {
     count(cascade_Page_set_tag(page, id, &dark));
     count(cascade_Page_move_element(page, id, id_of(BODY)));
     count(cascade_Page_move_element(page, id, parent_of(id)));
-    count(cascade_Page_set_tag(page, id, &(cascade_Tag){name("div"), CLASSES(name("text"))}));
+    count(cascade_Page_set_tag(page, id, &(cascade_Tag){.kind = name("div"), .classes = CLASSES(name("text"))}));
   }
 }
 
 static void edit_rule(cascade_Page *page) {
   cascade_Rule pink = {
     .selector.subject.classes = CLASSES(name("text"), name("text")),
-    .declarations = DECLARATIONS({name("color"), name("pink")}),
+    .declarations = DECLARATIONS(declare("color", "pink")),
   };
   recolors_all(cascade_Page_add_rule(page, HER_RULE, &pink, NO_ID));
   recolors_all(cascade_Page_move_rule(page, HER_RULE, id_of(THEME_RULE)));
