@@ -88,7 +88,7 @@ export fn Page.add_element(edit self, id: ElementId, parent: ElementId?, tag: Ta
   restyle(edit @styles, @tree, @sheet, [id])
 }
 
-// Replaces an element's kind and classes.
+// Replaces an element's kind, classes and HTML id.
 export fn Page.set_tag(edit self, id: ElementId, tag: Tag) -> Changes fails Problem {
   claim never panics
   claim if succeeds { reports_exactly(result, old self, self) } else { identical(self, old self) }

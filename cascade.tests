@@ -1,4 +1,5 @@
 import ./css
+import ./selector { Specificity }
 
 fn Page.put(edit self, id: Int, parent: Int?, tag: Str) -> Changes {
   @add_element(ElementId(id), parent.map(number => ElementId(number)), css.tag(tag))
@@ -250,4 +251,33 @@ test "each reason's message says what happened to the rule that lost" {
     == "it's only inherited, and the winning rule matches the element directly"
   expect why_not_purple(["h1: color=red", ".banner: color=purple"], id: 4)
     == "the winning rule is inherited from a nearer ancestor"
+}
+
+// 1 body
+//   2 div#header.banner
+//     3 h1.title
+//       4 a
+fn themed_page() -> Page {
+  var page = Page.new([
+    Property { name: css.name("color"), is_inherited: true, initial: css.name("black") },
+    Property { name: css.name("margin"), is_inherited: false, initial: css.name("0") },
+  ])
+  _ = page.put(1, none, "body")
+  _ = page.put(2, 1, "div#header.banner")
+  _ = page.put(3, 2, "h1.title")
+  _ = page.put(4, 3, "a")
+  page
+}
+
+test "an HTML id beats any number of classes, for as long as an ancestor has it" {
+  var page = themed_page()
+  expect ids(page.write(1, "#header h1: color=red").changed) == [3, 4]
+  expect page.write(2, "body .banner h1.title: color=purple").changed.is_empty()
+  expect page.why(3) == "red from 1@3, 2@3 less_specific"
+  expect page.explain(ElementId(3), "color").winner?.rank.specificity
+    == Specificity { html_ids: 1, classes: 0, kinds: 1 }
+
+  expect ids(page.retag(2, "div.banner.header").changed) == [3, 4] and page.shown(4) == "purple"
+  expect page.retag(1, "body#Header").changed.is_empty()
+  expect ids(page.retag(1, "body#header").changed) == [3, 4] and page.shown(4) == "red"
 }

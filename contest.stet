@@ -20,9 +20,10 @@ pub data Rank { specificity: Specificity, position: Int, line: Int }
 pub data Offer { property: Size, value: read Frozen<Value>, rank: Rank }
 
 pub spec fn is_more_specific(a: Rank, b: Rank) -> Bool {
-  a.specificity.classes > b.specificity.classes
-    or (a.specificity.classes == b.specificity.classes
-      and a.specificity.kinds > b.specificity.kinds)
+  (first, second) = (a.specificity, b.specificity)
+  if first.html_ids != second.html_ids { return first.html_ids > second.html_ids }
+  if first.classes != second.classes { return first.classes > second.classes }
+  first.kinds > second.kinds
 }
 
 // The more specific rule wins, and the later rule wins a tie.
@@ -34,8 +35,9 @@ pub spec fn beats(a: Rank, b: Rank) -> Bool {
 pub fn Rank.outranks(self, other: Rank) -> Bool {
   claim result == beats(self, other)
 
-  (@specificity.classes, @specificity.kinds, @position, @line)
-    > (other.specificity.classes, other.specificity.kinds, other.position, other.line)
+  (ours, theirs) = (@specificity, other.specificity)
+  (ours.html_ids, ours.classes, ours.kinds, @position, @line)
+    > (theirs.html_ids, theirs.classes, theirs.kinds, other.position, other.line)
 }
 
 spec fn is_unbeaten(offer: Offer, offers: [Offer]) -> Bool {

@@ -8,15 +8,20 @@ pub fn name(text: Str) -> Name { copy text.bytes }
 
 pub fn text(bytes: [u8]) -> Text { bytes.utf8_lossy() }
 
-// Reads `h1.title.big`.
+// Reads `h1#top.title.big`. An HTML id has to come before the classes.
 pub fn tag(source: Str) -> Tag {
-  names = source.split('.').map(part => name(part))
-  Tag { kind: names[0], classes: names[1..] }
+  parts = source.split('.').list()
+  (kind, html_id) = parts[0].cut('#')
+  Tag {
+    kind: name(kind),
+    classes: parts[1..].map(part => name(part)),
+    html_id: name(html_id else ""),
+  }
 }
 
 fn pattern(source: Str) -> Pattern {
-  Tag { kind, classes } = tag(source.trim_prefix("*"))
-  Pattern { kind, classes }
+  Tag { kind, classes, html_id } = tag(source.trim_prefix("*"))
+  Pattern { kind, classes, html_id }
 }
 
 // Reads `nav > * a.big`. A `>` needs a space on each side.

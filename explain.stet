@@ -4,7 +4,7 @@ part proofs/explain
 
 import ./contest { Property, Rank, Value, beats, is_more_specific }
 import ./meaning { competes, final_value }
-import ./selector { class_count, kind_count }
+import ./selector { class_count, html_id_count, kind_count }
 import ./sheet { Line, RuleId, Sheet }
 import ./tree { ElementId, Tree, path_from }
 
@@ -102,6 +102,7 @@ spec fn are_all_found(
 spec fn have_true_ranks(contenders: [Contender], sheet: Sheet) -> Bool {
   every a in contenders {
     sheet.selector_of(a.rule) is some(selector)
+      and a.rank.specificity.html_ids == html_id_count(selector)
       and a.rank.specificity.classes == class_count(selector)
       and a.rank.specificity.kinds == kind_count(selector)
       and every b in contenders {

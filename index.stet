@@ -3,22 +3,24 @@
 import ./selector { Name, Pattern, Selector, Tag }
 
 // Every element has the mark `anything`.
-pub type Mark = anything | kind(Name) | class(Name)
+pub type Mark = anything | kind(Name) | class(Name) | html_id(Name)
 
 pub spec fn has_mark(tag: Tag, mark: Mark) -> Bool {
   match mark {
     :anything => true
     :kind(name) => name == tag.kind
     :class(name) => tag.classes.has(name)
+    :html_id(name) => name.size > 0 and name == tag.html_id
   }
 }
 
 // A pattern only asks for `anything` if it asks for nothing else.
 pub spec fn asks_for(pattern: Pattern, mark: Mark) -> Bool {
   match mark {
-    :anything => pattern.kind.size == 0 and pattern.classes.size == 0
+    :anything => pattern.kind.size == 0 and pattern.classes.size == 0 and pattern.html_id.size == 0
     :kind(name) => name.size > 0 and name == pattern.kind
     :class(name) => pattern.classes.has(name)
+    :html_id(name) => name.size > 0 and name == pattern.html_id
   }
 }
 
@@ -31,15 +33,18 @@ pub fn marks_of(tag: Tag) -> List<Mark> {
   claim every mark: Mark { result.has(mark) == has_mark(tag, mark) }
 
   var marks = tag.classes.map(class => Mark.class(class))
+  if not tag.html_id.is_empty() { marks.push(:html_id(tag.html_id)) }
   marks.push(:kind(tag.kind))
   marks.push(:anything)
   marks
 }
 
-// Returns one mark that every element which fits the pattern has. A class is usually the rarest.
+// Returns one mark that every element which fits the pattern has, of the sort that's usually
+// rarest.
 pub fn main_mark(pattern: Pattern) -> Mark {
   claim asks_for(pattern, result)
 
+  if not pattern.html_id.is_empty() { return :html_id(pattern.html_id) }
   if pattern.classes.first() is some(class) { return :class(class) }
   if pattern.kind.is_empty() { :anything } else { :kind(pattern.kind) }
 }
@@ -50,8 +55,9 @@ pub fn step_marks(selector: Selector) -> List<Mark> {
 
   var marks = List<Mark>()
   for step in selector.steps {
-    Pattern { kind, classes } = step.pattern
-    if kind.is_empty() and classes.is_empty() { marks.push(:anything) }
+    Pattern { kind, classes, html_id } = step.pattern
+    if kind.is_empty() and classes.is_empty() and html_id.is_empty() { marks.push(:anything) }
+    if not html_id.is_empty() { marks.push(:html_id(html_id)) }
     if not kind.is_empty() { marks.push(:kind(kind)) }
     for class in classes { marks.push(:class(class)) }
   }

@@ -2,7 +2,7 @@
 // styles, indexes or positions. The claims in cascade.stet hold the library to it.
 
 import ./contest { Property, Value }
-import ./selector { Tag, class_count, kind_count }
+import ./selector { Tag, class_count, html_id_count, kind_count }
 import ./sheet { Line, Sheet }
 import ./tree { ElementId, Tree }
 
@@ -17,6 +17,10 @@ pub spec fn competes(sheet: Sheet, line: Line, path: [Tag], property: Property) 
 pub spec fn overrules(sheet: Sheet, a: Line, b: Line) -> Bool {
   first = sheet.selector_of(a.rule) else return false
   second = sheet.selector_of(b.rule) else return false
+  if html_id_count(first) != html_id_count(second) {
+    return html_id_count(first) > html_id_count(second)
+  }
+
   if class_count(first) != class_count(second) { return class_count(first) > class_count(second) }
   if kind_count(first) != kind_count(second) { return kind_count(first) > kind_count(second) }
   if a.rule == b.rule { a.index > b.index } else { sheet.is_before(b.rule, a.rule) }

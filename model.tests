@@ -23,6 +23,7 @@ pub fn Model.ancestors(self, id: Int) -> List<Int> {
 fn Model.is_selected(self, id: Int, steps: [Step], subject: Pattern) -> Bool {
   tag = @nodes[id].tag
   if subject.kind.size > 0 and subject.kind != tag.kind { return false }
+  if subject.html_id.size > 0 and subject.html_id != tag.html_id { return false }
   if not Set.of(tag.classes).has_all(Set.of(subject.classes)) { return false }
   step = steps.last() else return true
   ancestors = @ancestors(id)
@@ -34,10 +35,14 @@ pub fn Model.applies(self, rule: Rule, id: Int) -> Bool {
   @is_selected(id, rule.selector.steps, rule.selector.subject)
 }
 
-// Tests never name 100 kinds in a selector.
+// Tests never name 100 kinds or classes in a selector.
 fn weight(rule: Rule) -> Int {
   patterns = rule.selector.steps.map(step => step.pattern) + [rule.selector.subject]
-  patterns.sum(pattern => 100 * pattern.classes.size + min(pattern.kind.size, 1))
+  patterns.sum(
+    pattern => 10_000 * min(pattern.html_id.size, 1)
+      + 100 * pattern.classes.size
+      + min(pattern.kind.size, 1)
+  )
 }
 
 pub fn Model.value(self, id: Int, property: Property) -> Value {

@@ -2,16 +2,17 @@
 
 import ./problem { count_is_full }
 
-// A kind, a class or a property. Names are bytes and not Text, because text from C that isn't
-// UTF-8 would stop the builder's whole process.
+// A kind, a class, an HTML id or a property. Names are bytes and not Text, because text from C that
+// isn't UTF-8 would stop the builder's whole process.
 pub type Name = List<u8>
 
-// What a selector can see of one element, such as the kind `h1` and the class `title`.
-pub data Tag { kind: Name, classes: List<Name> }
+// What a selector can see of one element, such as the kind `h1` and the class `title`. An empty
+// `html_id` means that it has none. Elements may share one.
+pub data Tag { kind: Name, classes: List<Name>, html_id: Name }
 
-// A test of one element, such as `h1.title`. The element needs every class that's listed, and the
-// kind too unless that's empty.
-pub data Pattern { kind: Name, classes: List<Name> }
+// A test of one element, such as `h1#top.title`. The element needs every class that's listed. It
+// needs the kind and the HTML id too, unless they're empty.
+pub data Pattern { kind: Name, classes: List<Name>, html_id: Name }
 
 pub type Relation = parent | ancestor
 
@@ -22,8 +23,13 @@ pub data Step { pattern: Pattern, relation: Relation }
 // and (ul, ancestor), and the subject `a`.
 pub data Selector { steps: List<Step>, subject: Pattern }
 
-// How many classes and kinds a selector names. Classes are compared first.
-pub data Specificity { classes: Int, kinds: Int }
+// How many of each a selector names. HTML ids are compared first, then classes, and then kinds.
+pub data Specificity { classes: Int, kinds: Int, html_ids: Int }
+
+pub spec fn html_id_count(selector: Selector) -> Int {
+  Int(selector.subject.html_id.size > 0)
+    + selector.steps.count(step => step.pattern.html_id.size > 0)
+}
 
 pub spec fn class_count(selector: Selector) -> Int {
   selector.subject.classes.size + selector.steps.sum(step => step.pattern.classes.size)
@@ -35,6 +41,7 @@ pub spec fn kind_count(selector: Selector) -> Int {
 
 pub fn Selector.specificity(self) -> Specificity {
   claim result.classes == class_count(self) and result.kinds == kind_count(self)
+  claim result.html_ids == html_id_count(self)
 
   var classes: Int = @subject.classes.size
   for step in @steps {
@@ -46,18 +53,23 @@ pub fn Selector.specificity(self) -> Specificity {
     classes,
     kinds: Int(not @subject.kind.is_empty())
       + @steps.count(step => not step.pattern.kind.is_empty()),
+    html_ids: Int(not @subject.html_id.is_empty())
+      + @steps.count(step => not step.pattern.html_id.is_empty()),
   }
 }
 
 pub spec fn describes(pattern: Pattern, tag: Tag) -> Bool {
   (pattern.kind.size == 0 or pattern.kind == tag.kind)
+    and (pattern.html_id.size == 0 or pattern.html_id == tag.html_id)
     and every class in pattern.classes { tag.classes.has(class) }
 }
 
 pub fn Pattern.fits(self, tag: Tag) -> Bool {
   claim result == describes(self, tag)
 
-  (@kind.is_empty() or @kind == tag.kind) and @classes.all(class => tag.classes.has(class))
+  (@kind.is_empty() or @kind == tag.kind)
+    and (@html_id.is_empty() or @html_id == tag.html_id)
+    and @classes.all(class => tag.classes.has(class))
 }
 
 // Whether the first `left` steps can be met by the tags from `path[at]` outward. This tries every

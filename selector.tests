@@ -15,6 +15,12 @@ test "a pattern needs its kind and all of its classes" {
   expect picks("*", "p") and not picks("h1", "H1")
 }
 
+test "any part of a selector may ask for an HTML id, which is compared exactly" {
+  expect picks("#a", "p#a") and picks("p", "p#a") and not picks("#a", each("p", "p#A", "a.a"))
+  expect picks("p#a.b", "p#a.b") and not picks("p#a.b", each("p#a", "p.b", "h1#a.b"))
+  expect picks("#a > #b i", "p#a p#b b i") and not picks("#a > #b i", "p#b p#a b i")
+}
+
 test "a parent is one level up, and an ancestor any number" {
   expect picks("ul > li", "body ul li") and not picks("body > li", "body ul li")
   expect picks("ul li", "body ul li") and picks("body li", "body ul li")
@@ -37,6 +43,9 @@ test "a long selector that nearly matches doesn't try every choice of ancestors"
 }
 
 test "specificity counts the whole selector" {
-  expect css.selector("*").specificity() == Specificity { classes: 0, kinds: 0 }
-  expect css.selector("nav.top > * .a.a b").specificity() == Specificity { classes: 3, kinds: 2 }
+  expect css.selector("*").specificity() == Specificity { classes: 0, kinds: 0, html_ids: 0 }
+  expect css.selector("nav.top > * .a.a b").specificity()
+    == Specificity { classes: 3, kinds: 2, html_ids: 0 }
+  expect css.selector("#a > #a p#b.c").specificity()
+    == Specificity { classes: 1, kinds: 1, html_ids: 3 }
 }

@@ -22,8 +22,8 @@ type Edit =
   | move_rule(Int, Int?)
   | remove_rule(Int)
 
-// There are few names, values and ids, so that rules often match and tie. `a` is both a kind and a
-// class, and some values are the initial ones.
+// There are few names, values and ids, so that rules often match and tie. `a` is a kind, a class
+// and an HTML id, and some values are the initial ones.
 const element_ids = 10
 
 // Sessions differ in how many rules they have. With many there are contests, but with few, one
@@ -37,10 +37,15 @@ fn Dice.pick(edit self, choices: Str) -> Text {
   words[@below(words.size)]
 }
 
-fn Dice.tag(edit self) -> Tag { css.tag(@pick("a p a.a p.a p.b a.a.b p.b.a a.b.b")) }
+// HTML ids are rare enough that a page often gains its first of one, or loses its last.
+fn Dice.tag(edit self) -> Tag {
+  var tag = css.tag(@pick("a p a.a p.a p.b a.a.b p.b.a a.b.b"))
+  if @below(3) == 0 { tag.html_id = css.name(@pick("a a b")) }
+  tag
+}
 
 fn Dice.rule(edit self) -> Rule {
-  patterns = "* * a p .a .b p.a .b.a"
+  patterns = "* * a p .a .b p.a .b.a" + if @below(2) == 0 { " #a #a #b #b p#a #a.b" } else { "" }
   var source = ""
   for _ in 0..@below(3) + @below(2) {
     source += @pick(patterns) + if @below(2) == 0 { " > " } else { " " }
@@ -169,7 +174,9 @@ fn verdict(contender: Contender, reason: Reason?) -> Verdict {
   Verdict {
     rule: Int(rule),
     line: rank.line,
-    weight: 100 * rank.specificity.classes + rank.specificity.kinds,
+    weight: 10_000 * rank.specificity.html_ids
+      + 100 * rank.specificity.classes
+      + rank.specificity.kinds,
     element: Int(element),
     distance,
     value,

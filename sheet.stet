@@ -3,7 +3,9 @@
 import ./contest { Offer, Property, Rank, Style, Value }
 import ./index { Index, Mark, looks_above_for, main_mark, marks_of, step_marks }
 import ./problem { Problem, count_is_full }
-import ./selector { Name, Selector, Specificity, Tag, class_count, kind_count, selects }
+import ./selector {
+  Name, Selector, Specificity, Tag, class_count, html_id_count, kind_count, selects,
+}
 
 // The builder chooses each rule's id. It has no bearing on the rules' order.
 pub type RuleId = distinct Int
@@ -39,6 +41,7 @@ pub type Sheet {
   claim every _, entry in @rules {
     entry.specificity.classes == class_count(entry.selector)
       and entry.specificity.kinds == kind_count(entry.selector)
+      and entry.specificity.html_ids == html_id_count(entry.selector)
       and entry.position < @next_position
       and every setting in entry.settings { setting.property < @properties.size }
   }
