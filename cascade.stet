@@ -253,6 +253,7 @@ export fn Page.value(self, id: ElementId, property: [u8]) -> [u8] fails Problem 
 }
 
 // Returns all of an element's final values, in the order that the page was given its properties.
+// None is marked important, since a final value has no level. `explain` has the winner's.
 export fn Page.values(self, id: ElementId) -> List<Declaration> fails Problem {
   claim never panics
   claim if @tree.has(id) { succeeds } else { fails :unknown_element }
@@ -260,6 +261,7 @@ export fn Page.values(self, id: ElementId) -> List<Declaration> fails Problem {
     result.size == @sheet.properties.size and every number, property in @sheet.properties {
       result[number].property == property.name
         and result[number].value == final_value(@tree, @sheet, id, property)
+        and not result[number].is_important
     }
   }
 
@@ -268,6 +270,7 @@ export fn Page.values(self, id: ElementId) -> List<Declaration> fails Problem {
   List.filled_by(style.size, number => Declaration {
     property: @sheet.properties[number].name,
     value: style[number].value,
+    is_important: false,
   })
 }
 

@@ -251,6 +251,8 @@ test "each reason's message says what happened to the rule that lost" {
     == "it's only inherited, and the winning rule matches the element directly"
   expect why_not_purple(["h1: color=red", ".banner: color=purple"], id: 4)
     == "the winning rule is inherited from a nearer ancestor"
+  expect why_not_purple(["h1: color=red!", ".title: color=purple"])
+    == "the winner is marked !important, and this isn't"
 }
 
 // 1 body
@@ -280,4 +282,13 @@ test "an HTML id beats any number of classes, for as long as an ancestor has it"
   expect ids(page.retag(2, "div.banner.header").changed) == [3, 4] and page.shown(4) == "purple"
   expect page.retag(1, "body#Header").changed.is_empty()
   expect ids(page.retag(1, "body#header").changed) == [3, 4] and page.shown(4) == "red"
+}
+
+test "importance belongs to one declaration, and isn't inherited" {
+  var page = themed_page()
+  _ = page.write(1, "h1: color=red! color=green margin=1px")
+  _ = page.write(2, "#header h1: color=purple margin=2px")
+  expect page.why(3) == "red from 1@3, 2@3 not_important, 1@3 not_important"
+  expect page.values(ElementId(3)) == css.declarations("color=red margin=2px")
+  expect ids(page.write(3, "a: color=blue").changed) == [4]
 }

@@ -14,7 +14,7 @@ pub type Style = List<Frozen<Value>>
 
 // A later rule has a higher `position`, though positions have gaps and change as rules are edited.
 // `line` is the declaration's index in its rule.
-pub data Rank { specificity: Specificity, position: Int, line: Int }
+pub data Rank { specificity: Specificity, position: Int, line: Int, is_important: Bool }
 
 // One declaration of a rule that matches the element.
 pub data Offer { property: Size, value: read Frozen<Value>, rank: Rank }
@@ -26,8 +26,9 @@ pub spec fn is_more_specific(a: Rank, b: Rank) -> Bool {
   first.kinds > second.kinds
 }
 
-// The more specific rule wins, and the later rule wins a tie.
+// An important declaration wins. Otherwise the more specific does, and the later wins a tie.
 pub spec fn beats(a: Rank, b: Rank) -> Bool {
+  if a.is_important != b.is_important { return a.is_important }
   is_later = a.position > b.position or (a.position == b.position and a.line > b.line)
   is_more_specific(a, b) or (a.specificity == b.specificity and is_later)
 }
@@ -35,6 +36,7 @@ pub spec fn beats(a: Rank, b: Rank) -> Bool {
 pub fn Rank.outranks(self, other: Rank) -> Bool {
   claim result == beats(self, other)
 
+  if @is_important != other.is_important { return @is_important }
   (ours, theirs) = (@specificity, other.specificity)
   (ours.html_ids, ours.classes, ours.kinds, @position, @line)
     > (theirs.html_ids, theirs.classes, theirs.kinds, other.position, other.line)

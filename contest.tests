@@ -3,7 +3,12 @@ import ./css
 fn style(values: Str) -> Style { values.words().map(word => Frozen.of(css.name(word))) }
 
 fn rank(classes: Int, kinds: Int, position: Int, line: Int = 0) -> Rank {
-  Rank { specificity: Specificity { classes, kinds, html_ids: 0 }, position, line }
+  Rank {
+    specificity: Specificity { classes, kinds, html_ids: 0 },
+    position,
+    line,
+    is_important: false,
+  }
 }
 
 // The style of an element whose parent is green and dotted, given one color for each rank.

@@ -39,15 +39,22 @@ pub fn selector(source: Str) -> Selector {
   Selector { steps, subject: pattern(words[words.size - 1]) }
 }
 
+// Reads `color=red! border=thin`, where `!` means important.
+pub fn declarations(source: Str) -> List<Declaration> {
+  source.words().map(word => {
+    (property, value) = word.trim_suffix("!").cut('=')
+    Declaration {
+      property: name(property),
+      value: name(value else ""),
+      is_important: word.ends_with("!"),
+    }
+  })
+}
+
 // Reads `nav a: color=red border=thin`.
 pub fn rule(source: Str) -> Rule {
   (before, after) = source.cut(':')
-  declarations = (after else "").words().map(word => {
-    (property, value) = word.cut('=')
-    Declaration { property: name(property), value: name(value else "") }
-  })
-
-  Rule { selector: selector(before), declarations }
+  Rule { selector: selector(before), declarations: declarations(after else "") }
 }
 
 pub fn properties() -> List<Property> {

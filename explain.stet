@@ -18,6 +18,7 @@ pub table Reason | wording: Str {
   set_again      | "the same rule sets this property again further down"
   only_inherited | "it's only inherited, and the winning rule matches the element directly"
   further_up     | "the winning rule is inherited from a nearer ancestor"
+  not_important  | "the winner is marked !important, and this isn't"
 }
 
 // Returns in English why a declaration lost.
@@ -34,7 +35,8 @@ pub data Explanation { value: Value, winner: Contender?, losers: List<Loser> }
 
 // What each reason tells the user.
 spec fn is_true(reason: Reason, winner: Contender, loser: Contender) -> Bool {
-  is_level = winner.distance == loser.distance
+  is_as_near = winner.distance == loser.distance
+  is_level = is_as_near and winner.rank.is_important == loser.rank.is_important
   is_tie = is_level and winner.rank.specificity == loser.rank.specificity
   match reason {
     :less_specific => is_level and is_more_specific(winner.rank, loser.rank)
@@ -43,6 +45,7 @@ spec fn is_true(reason: Reason, winner: Contender, loser: Contender) -> Bool {
       is_tie and loser.rank.position == winner.rank.position and not beats(loser.rank, winner.rank)
     :only_inherited => winner.distance == 0 and loser.distance > 0
     :further_up => 0 < winner.distance < loser.distance
+    :not_important => is_as_near and winner.rank.is_important and not loser.rank.is_important
   }
 }
 
@@ -296,6 +299,8 @@ fn is_stronger(a: Contender, b: Contender) -> Bool {
 fn reason_for(winner: Contender, loser: Contender) -> Reason {
   if loser.distance != winner.distance {
     if winner.distance == 0 { :only_inherited } else { :further_up }
+  } else if winner.rank.is_important and not loser.rank.is_important {
+    :not_important
   } else if loser.rank.specificity != winner.rank.specificity {
     :less_specific
   } else if loser.rank.position != winner.rank.position {

@@ -13,8 +13,9 @@ pub spec fn competes(sheet: Sheet, line: Line, path: [Tag], property: Property) 
     and declaration.property == property.name
 }
 
-// The more specific rule wins, and the later rule wins a tie.
+// An important declaration wins. Otherwise the more specific does, and the later wins a tie.
 pub spec fn overrules(sheet: Sheet, a: Line, b: Line) -> Bool {
+  if sheet.is_important(a) != sheet.is_important(b) { return sheet.is_important(a) }
   first = sheet.selector_of(a.rule) else return false
   second = sheet.selector_of(b.rule) else return false
   if html_id_count(first) != html_id_count(second) {

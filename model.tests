@@ -46,12 +46,13 @@ fn weight(rule: Rule) -> Int {
 }
 
 pub fn Model.value(self, id: Int, property: Property) -> Value {
-  var best: Value? = none, best_weight = 0
+  var best: Value? = none, best_strength = (false, 0)
   for (_, rule) in @rules {
     if not @applies(rule, id) { continue }
     for declaration in rule.declarations {
-      if declaration.property == property.name and weight(rule) >= best_weight {
-        (best, best_weight) = (declaration.value, weight(rule))
+      strength = (declaration.is_important, weight(rule))
+      if declaration.property == property.name and strength >= best_strength {
+        (best, best_strength) = (declaration.value, strength)
       }
     }
   }
@@ -70,44 +71,56 @@ pub data Verdict {
   rule: Int,
   line: Int,
   weight: Int,
+  is_important: Bool,
   element: Int,
   distance: Int,
   value: Value,
   reason: Reason?,
 }
 
-// Strongest first. This walks up from the element, and at each level from the heaviest rule down.
+// Nearest first, and then strongest first.
 pub fn Model.verdicts(self, id: Int, property: Property) -> List<Verdict> {
-  levels = if property.is_inherited { [id] + @ancestors(id) } else { [id] }
-  var waiting = @rules.sorted_by(rule => weight(rule.1)).reversed()
-  var verdicts = List<Verdict>(), winning_weight = 0
-  for distance, element in levels {
-    for (rule, contents) in waiting.filter(rule => @applies(rule.1, element)) {
-      for line, declaration in reverse contents.declarations {
-        if declaration.property != property.name { continue }
-        if verdicts.is_empty() { winning_weight = weight(contents) }
-        reason: Reason? = match verdicts.first() {
-          none => none
-          some(winner) if winner.rule == rule => :set_again
-          some(winner) if winner.element == id and element != id => :only_inherited
-          some(winner) if winner.element != element => :further_up
-          else => if weight(contents) < winning_weight { :less_specific } else { :earlier }
-        }
-
-        verdicts.push(Verdict {
-          rule,
-          line,
-          weight: weight(contents),
-          element,
-          distance,
-          value: declaration.value,
-          reason,
-        })
-      }
-    }
-
-    waiting.retain(rule => not @applies(rule.1, element))
+  elements = if property.is_inherited { [id] + @ancestors(id) } else { [id] }
+  var verdicts = List<Verdict>()
+  for distance, element in elements {
+    fresh = @candidates(element, distance, property)
+      .filter(candidate => not verdicts.any(nearer => nearer.rule == candidate.rule))
+    verdicts.append(fresh.sorted_by(verdict => (verdict.is_important, verdict.weight)).reversed())
   }
 
+  for at in 1..verdicts.size { verdicts[at].reason = why_it_lost(verdicts[at], verdicts[0]) }
   verdicts
+}
+
+// The property's declarations that apply directly to the element, in the order they're written.
+fn Model.candidates(self, element: Int, distance: Int, property: Property) -> List<Verdict> {
+  var candidates = List<Verdict>()
+  for (rule, contents) in @rules {
+    if not @applies(contents, element) { continue }
+    for line, declaration in contents.declarations {
+      if declaration.property != property.name { continue }
+      candidates.push(Verdict {
+        rule,
+        line,
+        weight: weight(contents),
+        is_important: declaration.is_important,
+        element,
+        distance,
+        value: declaration.value,
+        reason: none,
+      })
+    }
+  }
+
+  candidates
+}
+
+fn why_it_lost(loser: Verdict, winner: Verdict) -> Reason {
+  if loser.element != winner.element {
+    return if winner.distance == 0 { :only_inherited } else { :further_up }
+  }
+
+  if winner.is_important and not loser.is_important { return :not_important }
+  if loser.rule == winner.rule { return :set_again }
+  if loser.weight < winner.weight { :less_specific } else { :earlier }
 }

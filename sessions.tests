@@ -54,6 +54,7 @@ fn Dice.rule(edit self) -> Rule {
   source += @pick(patterns) + ":"
   for _ in 0..1 + @below(3) {
     source += " " + @pick("color=red color=blue color=black font=mono border=red border=thin")
+    if @below(4) == 0 { source += "!" }
   }
 
   if @below(20) == 0 { source += " colour=red" }
@@ -177,6 +178,7 @@ fn verdict(contender: Contender, reason: Reason?) -> Verdict {
     weight: 10_000 * rank.specificity.html_ids
       + 100 * rank.specificity.classes
       + rank.specificity.kinds,
+    is_important: rank.is_important,
     element: Int(element),
     distance,
     value,

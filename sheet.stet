@@ -10,13 +10,13 @@ import ./selector {
 // The builder chooses each rule's id. It has no bearing on the rules' order.
 pub type RuleId = distinct Int
 
-// One line of a rule, such as `color: purple`.
-pub data Declaration { property: Name, value: Value }
+// One line of a rule, such as `color: purple`, or `color: purple !important`.
+pub data Declaration { property: Name, value: Value, is_important: Bool }
 
 pub data Rule { selector: Selector, declarations: List<Declaration> }
 
 // A declaration whose property has been looked up.
-type Setting { property: Size, value: Frozen<Value> }
+type Setting { property: Size, value: Frozen<Value>, is_important: Bool }
 
 // A rule as it's stored. A later rule has a higher position.
 type Entry { selector: Selector, specificity: Specificity, position: Int, settings: List<Setting> }
@@ -72,10 +72,18 @@ pub spec fn Sheet.selector_of(self, id: RuleId) -> Selector? { @rules.get(id)?.s
 
 pub spec fn Sheet.declaration_at(self, line: Line) -> Declaration? {
   if @rules.get(line.rule) is some(entry) and entry.settings.get(line.index) is some(setting) {
-    Declaration { property: @properties[setting.property].name, value: setting.value.value }
+    Declaration {
+      property: @properties[setting.property].name,
+      value: setting.value.value,
+      is_important: setting.is_important,
+    }
   } else {
     none
   }
+}
+
+pub spec fn Sheet.is_important(self, line: Line) -> Bool {
+  @declaration_at(line) is some(declaration) and declaration.is_important
 }
 
 pub spec fn Sheet.lines(self) -> [Line] {
@@ -347,12 +355,14 @@ fn Sheet.settings_of(self, rule: Rule) -> List<Setting> fails Problem {
       setting.property < @properties.size
         and @properties[setting.property].name == rule.declarations[at].property
         and setting.value.value == rule.declarations[at].value
+        and setting.is_important == rule.declarations[at].is_important
     }
   }
 
   rule.declarations.map(line => Setting {
     property: @number_of(line.property),
     value: Frozen.of(line.value),
+    is_important: line.is_important,
   })
 }
 
@@ -392,7 +402,12 @@ pub fn Sheet.looking_above_for(self, marks: [Mark]) -> List<RuleId> {
 
 pub spec fn Sheet.rank_of(self, line: Line) -> Rank? {
   entry = @rules.get(line.rule) else return none
-  Rank { specificity: entry.specificity, position: entry.position, line: line.index }
+  Rank {
+    specificity: entry.specificity,
+    position: entry.position,
+    line: line.index,
+    is_important: @is_important(line),
+  }
 }
 
 // Whether the offer is this declaration, with its rule's specificity and position.
@@ -437,7 +452,13 @@ pub fn Sheet.offers(self, rules: [RuleId]) -> List<Offer> {
         @is_offer(offers[seen], Line { rule: id, index: seen - before.size })
       }
 
-      rank = Rank { specificity: entry.specificity, position: entry.position, line }
+      rank = Rank {
+        specificity: entry.specificity,
+        position: entry.position,
+        line,
+        is_important: setting.is_important,
+      }
+
       offers.push(Offer { property: setting.property, value: setting.value, rank })
     }
   }
