@@ -253,6 +253,10 @@ test "each reason's message says what happened to the rule that lost" {
     == "the winning rule is inherited from a nearer ancestor"
   expect why_not_purple(["h1: color=red!", ".title: color=purple"])
     == "the winner is marked !important, and this isn't"
+  expect why_not_purple(["h1: color=red", "default .title: color=purple"])
+    == "it's only a browser default, and the page's own styles come first"
+  expect why_not_purple(["default h1: color=red!", ".title: color=purple!"])
+    == "the winner is a browser default marked !important, which no page can override"
 }
 
 // 1 body
@@ -291,4 +295,13 @@ test "importance belongs to one declaration, and isn't inherited" {
   expect page.why(3) == "red from 1@3, 2@3 not_important, 1@3 not_important"
   expect page.values(ElementId(3)) == css.declarations("color=red margin=2px")
   expect ids(page.write(3, "a: color=blue").changed) == [4]
+}
+
+test "a browser default loses to her weakest rule, until it's replaced by one of the page's" {
+  var page = themed_page()
+  expect page.write(1, "*: margin=0").changed.is_empty()
+  expect page.write(2, "default h1: margin=21px").changed.is_empty()
+  expect page.why(3, "margin") == "0 from 1@3, 2@3 only_default"
+  expect ids(page.replace_rule(RuleId(2), css.rule("h1: margin=21px")).changed) == [3]
+  expect page.why(3, "margin") == "21px from 2@3, 1@3 less_specific"
 }

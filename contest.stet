@@ -12,9 +12,18 @@ pub data Property { name: Name, is_inherited: Bool, initial: Value }
 // An element's final value for each property, by the property's number. Elements share the values.
 pub type Style = List<Frozen<Value>>
 
+// Where a declaration is written.
+pub type Origin = page_rule | browser_default
+
 // A later rule has a higher `position`, though positions have gaps and change as rules are edited.
 // `line` is the declaration's index in its rule.
-pub data Rank { specificity: Specificity, position: Int, line: Int, is_important: Bool }
+pub data Rank {
+  specificity: Specificity,
+  position: Int,
+  line: Int,
+  is_important: Bool,
+  origin: Origin,
+}
 
 // One declaration of a rule that matches the element.
 pub data Offer { property: Size, value: read Frozen<Value>, rank: Rank }
@@ -26,9 +35,19 @@ pub spec fn is_more_specific(a: Rank, b: Rank) -> Bool {
   first.kinds > second.kinds
 }
 
-// An important declaration wins. Otherwise the more specific does, and the later wins a tie.
+// Level 1 is the strongest.
+table level(is_important: Bool, origin: Origin) -> Int {
+  true  | :browser_default => 1
+  true  | :page_rule       => 2
+  false | :page_rule       => 3
+  false | :browser_default => 4
+}
+
+fn Rank.level(self) -> Int { level(@is_important, @origin) }
+
+// The stronger level wins. Within a level the more specific does, and the later wins a tie.
 pub spec fn beats(a: Rank, b: Rank) -> Bool {
-  if a.is_important != b.is_important { return a.is_important }
+  if a.level() != b.level() { return a.level() < b.level() }
   is_later = a.position > b.position or (a.position == b.position and a.line > b.line)
   is_more_specific(a, b) or (a.specificity == b.specificity and is_later)
 }
@@ -36,7 +55,7 @@ pub spec fn beats(a: Rank, b: Rank) -> Bool {
 pub fn Rank.outranks(self, other: Rank) -> Bool {
   claim result == beats(self, other)
 
-  if @is_important != other.is_important { return @is_important }
+  if @level() != other.level() { return @level() < other.level() }
   (ours, theirs) = (@specificity, other.specificity)
   (ours.html_ids, ours.classes, ours.kinds, @position, @line)
     > (theirs.html_ids, theirs.classes, theirs.kinds, other.position, other.line)

@@ -8,6 +8,7 @@ fn rank(classes: Int, kinds: Int, position: Int, line: Int = 0) -> Rank {
     position,
     line,
     is_important: false,
+    origin: :page_rule,
   }
 }
 

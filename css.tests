@@ -51,10 +51,14 @@ pub fn declarations(source: Str) -> List<Declaration> {
   })
 }
 
-// Reads `nav a: color=red border=thin`.
+// Reads `nav a: color=red border=thin`. With `default` before it, it's a browser default.
 pub fn rule(source: Str) -> Rule {
-  (before, after) = source.cut(':')
-  Rule { selector: selector(before), declarations: declarations(after else "") }
+  (before, after) = source.trim_prefix("default ").cut(':')
+  Rule {
+    selector: selector(before),
+    declarations: declarations(after else ""),
+    is_default: source.starts_with("default "),
+  }
 }
 
 pub fn properties() -> List<Property> {

@@ -12,13 +12,15 @@ import ./tree { ElementId, Tree, path_from }
 // `distance` levels further up, so 0 means a direct match and more means inheritance.
 pub data Contender { rule: RuleId, element: ElementId, distance: Size, rank: Rank, value: Value }
 
-pub table Reason | wording: Str {
-  less_specific  | "the winning rule is more specific"
-  earlier        | "the winning rule is just as specific, and comes later"
-  set_again      | "the same rule sets this property again further down"
-  only_inherited | "it's only inherited, and the winning rule matches the element directly"
-  further_up     | "the winning rule is inherited from a nearer ancestor"
-  not_important  | "the winner is marked !important, and this isn't"
+pub table Reason    | wording: Str {
+  less_specific     | "the winning rule is more specific"
+  earlier           | "the winning rule is just as specific, and comes later"
+  set_again         | "the same rule sets this property again further down"
+  only_inherited    | "it's only inherited, and the winning rule matches the element directly"
+  further_up        | "the winning rule is inherited from a nearer ancestor"
+  not_important     | "the winner is marked !important, and this isn't"
+  only_default      | "it's only a browser default, and the page's own styles come first"
+  locked_by_browser | "the winner is a browser default marked !important, which no page can override"
 }
 
 // Returns in English why a declaration lost.
@@ -35,17 +37,38 @@ pub data Explanation { value: Value, winner: Contender?, losers: List<Loser> }
 
 // What each reason tells the user.
 spec fn is_true(reason: Reason, winner: Contender, loser: Contender) -> Bool {
-  is_as_near = winner.distance == loser.distance
-  is_level = is_as_near and winner.rank.is_important == loser.rank.is_important
-  is_tie = is_level and winner.rank.specificity == loser.rank.specificity
+  (won, lost) = (winner.rank, loser.rank)
+  is_level = winner.distance == loser.distance
+    and won.is_important == lost.is_important
+    and won.origin == lost.origin
+  is_tie = is_level and won.specificity == lost.specificity
   match reason {
-    :less_specific => is_level and is_more_specific(winner.rank, loser.rank)
-    :earlier => is_tie and loser.rank.position < winner.rank.position
-    :set_again =>
-      is_tie and loser.rank.position == winner.rank.position and not beats(loser.rank, winner.rank)
     :only_inherited => winner.distance == 0 and loser.distance > 0
     :further_up => 0 < winner.distance < loser.distance
-    :not_important => is_as_near and winner.rank.is_important and not loser.rank.is_important
+    :not_important => won.is_important and not lost.is_important
+    :only_default => lost.origin is :browser_default and won.origin is not :browser_default
+    :locked_by_browser =>
+      won.is_important and won.origin is :browser_default and lost.origin is not :browser_default
+    :less_specific => is_level and is_more_specific(won, lost)
+    :earlier => is_tie and lost.position < won.position
+    :set_again => is_tie and lost.position == won.position and not beats(lost, won)
+  }
+}
+
+// If several reasons are true, the user gets the one that's lowest here.
+spec fn precedence(reason: Reason) -> Int {
+  match reason {
+    :only_inherited | :further_up => 0
+    :not_important => 1
+    :only_default => 2
+    :locked_by_browser => 3
+    :less_specific | :earlier | :set_again => 4
+  }
+}
+
+spec fn has_first_true_reason(loser: Loser, winner: Contender) -> Bool {
+  is_true(loser.reason, winner, loser.contender) and every other: Reason {
+    if precedence(other) < precedence(loser.reason) { not is_true(other, winner, loser.contender) }
   }
 }
 
@@ -125,7 +148,7 @@ spec fn come_strongest_first(contenders: [Contender]) -> Bool {
 }
 
 // Whether the explanation has the element's final value, the rule that gave it, and each rule that
-// lost, with a true reason.
+// lost, with the first reason that's true.
 pub spec fn explains(
   explanation: Explanation,
   tree: Tree,
@@ -140,7 +163,7 @@ pub spec fn explains(
     and if explanation.winner is some(winner) {
       winner.value == explanation.value
         and meaning.winner(sheet, tree.path_of(winner.element), property) == winner.line()
-        and every loser in explanation.losers { is_true(loser.reason, winner, loser.contender) }
+        and every loser in explanation.losers { has_first_true_reason(loser, winner) }
     } else {
       explanation.losers.is_empty()
     }
@@ -280,7 +303,7 @@ fn judge(contenders: [Contender], initial: Value) -> Explanation {
   }
 
   claim if result.winner is some(winner) {
-    every loser in result.losers { is_true(loser.reason, winner, loser.contender) }
+    every loser in result.losers { has_first_true_reason(loser, winner) }
   }
 
   claim come_strongest_first(result.contenders())
@@ -301,6 +324,10 @@ fn reason_for(winner: Contender, loser: Contender) -> Reason {
     if winner.distance == 0 { :only_inherited } else { :further_up }
   } else if winner.rank.is_important and not loser.rank.is_important {
     :not_important
+  } else if loser.rank.origin is :browser_default and winner.rank.origin is not :browser_default {
+    :only_default
+  } else if winner.rank.origin is :browser_default and loser.rank.origin is not :browser_default {
+    :locked_by_browser  // A default can only have won by being important.
   } else if loser.rank.specificity != winner.rank.specificity {
     :less_specific
   } else if loser.rank.position != winner.rank.position {

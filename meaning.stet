@@ -13,9 +13,18 @@ pub spec fn competes(sheet: Sheet, line: Line, path: [Tag], property: Property) 
     and declaration.property == property.name
 }
 
-// An important declaration wins. Otherwise the more specific does, and the later wins a tie.
+// Level 1 is the strongest.
+spec fn level_of(sheet: Sheet, line: Line) -> Int {
+  if sheet.is_important(line) {
+    if sheet.is_default(line.rule) { 1 } else { 2 }
+  } else {
+    if sheet.is_default(line.rule) { 4 } else { 3 }
+  }
+}
+
+// The stronger level wins. Within a level the more specific does, and the later wins a tie.
 pub spec fn overrules(sheet: Sheet, a: Line, b: Line) -> Bool {
-  if sheet.is_important(a) != sheet.is_important(b) { return sheet.is_important(a) }
+  if level_of(sheet, a) != level_of(sheet, b) { return level_of(sheet, a) < level_of(sheet, b) }
   first = sheet.selector_of(a.rule) else return false
   second = sheet.selector_of(b.rule) else return false
   if html_id_count(first) != html_id_count(second) {

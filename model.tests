@@ -1,7 +1,7 @@
 // A slow page, written from the spec's words. It keeps no styles, works each value out when it's
 // asked, and calls none of the library's code.
 
-import ./contest { Property, Value }
+import ./contest { Origin, Property, Value }
 import ./explain { Reason }
 import ./selector { Pattern, Step, Tag }
 import ./sheet { Rule }
@@ -45,19 +45,26 @@ fn weight(rule: Rule) -> Int {
   )
 }
 
-pub fn Model.value(self, id: Int, property: Property) -> Value {
-  var best: Value? = none, best_strength = (false, 0)
-  for (_, rule) in @rules {
-    if not @applies(rule, id) { continue }
-    for declaration in rule.declarations {
-      strength = (declaration.is_important, weight(rule))
-      if declaration.property == property.name and strength >= best_strength {
-        (best, best_strength) = (declaration.value, strength)
-      }
-    }
-  }
+fn origin(rule: Rule) -> Origin {
+  if rule.is_default { :browser_default } else { :page_rule }
+}
 
-  if best is some(value) { return value }
+// Whether a declaration is important, and where it's written, strongest first.
+const levels: List<(Bool, Origin)> = [
+  (true, :browser_default),
+  (true, :page_rule),
+  (false, :page_rule),
+  (false, :browser_default),
+]
+
+fn strength(verdict: Verdict) -> (Int, Int) {
+  level = levels.find((verdict.is_important, verdict.origin)) else panic("each level is listed")
+  (-level, verdict.weight)
+}
+
+pub fn Model.value(self, id: Int, property: Property) -> Value {
+  ranked = @candidates(id, 0, property).sorted_by(strength)
+  if ranked.last() is some(best) { return best.value }
   if property.is_inherited and @nodes[id].parent is some(parent) { return @value(parent, property) }
   property.initial
 }
@@ -72,6 +79,7 @@ pub data Verdict {
   line: Int,
   weight: Int,
   is_important: Bool,
+  origin: Origin,
   element: Int,
   distance: Int,
   value: Value,
@@ -85,7 +93,7 @@ pub fn Model.verdicts(self, id: Int, property: Property) -> List<Verdict> {
   for distance, element in elements {
     fresh = @candidates(element, distance, property)
       .filter(candidate => not verdicts.any(nearer => nearer.rule == candidate.rule))
-    verdicts.append(fresh.sorted_by(verdict => (verdict.is_important, verdict.weight)).reversed())
+    verdicts.append(fresh.sorted_by(strength).reversed())
   }
 
   for at in 1..verdicts.size { verdicts[at].reason = why_it_lost(verdicts[at], verdicts[0]) }
@@ -104,6 +112,7 @@ fn Model.candidates(self, element: Int, distance: Int, property: Property) -> Li
         line,
         weight: weight(contents),
         is_important: declaration.is_important,
+        origin: origin(contents),
         element,
         distance,
         value: declaration.value,
@@ -121,6 +130,10 @@ fn why_it_lost(loser: Verdict, winner: Verdict) -> Reason {
   }
 
   if winner.is_important and not loser.is_important { return :not_important }
+  (is_default, is_winner_default) =
+    (loser.origin is :browser_default, winner.origin is :browser_default)
+  if is_default and not is_winner_default { return :only_default }
+  if winner.is_important and is_winner_default and not is_default { return :locked_by_browser }
   if loser.rule == winner.rule { return :set_again }
   if loser.weight < winner.weight { :less_specific } else { :earlier }
 }

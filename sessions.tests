@@ -47,6 +47,7 @@ fn Dice.tag(edit self) -> Tag {
 fn Dice.rule(edit self) -> Rule {
   patterns = "* * a p .a .b p.a .b.a" + if @below(2) == 0 { " #a #a #b #b p#a #a.b" } else { "" }
   var source = ""
+  if @below(4) == 0 { source += "default " }
   for _ in 0..@below(3) + @below(2) {
     source += @pick(patterns) + if @below(2) == 0 { " > " } else { " " }
   }
@@ -179,6 +180,7 @@ fn verdict(contender: Contender, reason: Reason?) -> Verdict {
       + 100 * rank.specificity.classes
       + rank.specificity.kinds,
     is_important: rank.is_important,
+    origin: rank.origin,
     element: Int(element),
     distance,
     value,

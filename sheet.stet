@@ -1,6 +1,6 @@
 // The page's properties, and its rules in their order.
 
-import ./contest { Offer, Property, Rank, Style, Value }
+import ./contest { Offer, Origin, Property, Rank, Style, Value }
 import ./index { Index, Mark, looks_above_for, main_mark, marks_of, step_marks }
 import ./problem { Problem, count_is_full }
 import ./selector {
@@ -13,13 +13,24 @@ pub type RuleId = distinct Int
 // One line of a rule, such as `color: purple`, or `color: purple !important`.
 pub data Declaration { property: Name, value: Value, is_important: Bool }
 
-pub data Rule { selector: Selector, declarations: List<Declaration> }
+// A rule is either a browser default or the page's own.
+pub data Rule { selector: Selector, declarations: List<Declaration>, is_default: Bool }
 
 // A declaration whose property has been looked up.
 type Setting { property: Size, value: Frozen<Value>, is_important: Bool }
 
 // A rule as it's stored. A later rule has a higher position.
-type Entry { selector: Selector, specificity: Specificity, position: Int, settings: List<Setting> }
+type Entry {
+  selector: Selector,
+  is_default: Bool,
+  specificity: Specificity,
+  position: Int,
+  settings: List<Setting>,
+}
+
+fn Entry.origin(self) -> Origin {
+  if @is_default { :browser_default } else { :page_rule }
+}
 
 pub type Sheet {
   pub readonly properties: List<Property>,
@@ -69,6 +80,10 @@ pub data Line { rule: RuleId, index: Int }
 pub spec fn Sheet.has(self, id: RuleId) -> Bool { @rules.has(id) }
 
 pub spec fn Sheet.selector_of(self, id: RuleId) -> Selector? { @rules.get(id)?.selector }
+
+pub spec fn Sheet.is_default(self, id: RuleId) -> Bool {
+  @rules.get(id) is some(entry) and entry.is_default
+}
 
 pub spec fn Sheet.declaration_at(self, line: Line) -> Declaration? {
   if @rules.get(line.rule) is some(entry) and entry.settings.get(line.index) is some(setting) {
@@ -125,16 +140,18 @@ pub spec fn Sheet.is_before(self, a: RuleId, b: RuleId) -> Bool {
 
 // Whether the rule with this id is the one that the builder gave.
 pub spec fn Sheet.holds(self, id: RuleId, rule: Rule) -> Bool {
-  @selector_of(id) == rule.selector and every index: Int {
+  @selector_of(id) == rule.selector and @is_default(id) == rule.is_default and every index: Int {
     @declaration_at(Line { rule: id, index }) == rule.declarations.get(index)
   }
 }
 
 // Whether the rule says the same in both sheets, or is in neither.
 pub spec fn Sheet.agrees_with(self, other: Sheet, id: RuleId) -> Bool {
-  @selector_of(id) == other.selector_of(id) and every line: Line {
-    line.rule != id or @declaration_at(line) == other.declaration_at(line)
-  }
+  @selector_of(id) == other.selector_of(id)
+    and @is_default(id) == other.is_default(id)
+    and every line: Line {
+      line.rule != id or @declaration_at(line) == other.declaration_at(line)
+    }
 }
 
 // Whether all the other rules say the same in both sheets, and in the same order.
@@ -214,7 +231,7 @@ pub fn Sheet.add(edit self, id: RuleId, rule: Rule, before: RuleId? = none) fail
   if @rules.has(id) { fail :rule_exists }
   settings = @settings_of(rule)
   position = @make_room(before)
-  @store(id, rule.selector, position, settings)
+  @store(id, rule, position, settings)
 }
 
 // Gives a rule new contents in the same place, and returns the selector that it had before.
@@ -234,7 +251,7 @@ pub fn Sheet.replace(edit self, id: RuleId, rule: Rule) -> Selector fails Proble
   position = @position_of(id)
   settings = @settings_of(rule)
   before = @remove(id)
-  @store(id, rule.selector, position, settings)
+  @store(id, rule, position, settings)
   before
 }
 
@@ -284,24 +301,27 @@ spec fn Sheet.is_free(self, position: Int) -> Bool {
   position < @next_position and every _, entry in @rules { entry.position != position }
 }
 
-fn Sheet.store(
-  edit self,
-  id: RuleId,
-  selector: Selector,
-  position: Int,
-  take settings: List<Setting>,
-) {
+fn Sheet.store(edit self, id: RuleId, rule: Rule, position: Int, take settings: List<Setting>) {
   proved require not @has(id) and @is_free(position)
   proved require every setting in settings { setting.property < @properties.size }
   claim @rules.get(id) is some(entry)
-    and entry.selector == selector
+    and entry.selector == rule.selector
+    and entry.is_default == rule.is_default
     and entry.position == position
     and identical(entry.settings, settings)
   claim every other: RuleId {
     other == id or identical(@rules.get(other), (old @rules).get(other))
   }
 
-  @rules[id] = Entry { selector, specificity: selector.specificity(), position, settings }
+  Rule { selector, is_default, .. } = rule
+  @rules[id] = Entry {
+    selector,
+    is_default,
+    specificity: selector.specificity(),
+    position,
+    settings,
+  }
+
   @by_subject.add(id, [main_mark(selector.subject)])
   @by_steps.add(id, step_marks(selector))
 }
@@ -407,6 +427,7 @@ pub spec fn Sheet.rank_of(self, line: Line) -> Rank? {
     position: entry.position,
     line: line.index,
     is_important: @is_important(line),
+    origin: entry.origin(),
   }
 }
 
@@ -457,6 +478,7 @@ pub fn Sheet.offers(self, rules: [RuleId]) -> List<Offer> {
         position: entry.position,
         line,
         is_important: setting.is_important,
+        origin: entry.origin(),
       }
 
       offers.push(Offer { property: setting.property, value: setting.value, rank })
