@@ -19,10 +19,12 @@ import ./sheet { Declaration, Line, Rule, RuleId, Sheet }
 import ./stale { stale_from }
 import ./tree { ElementId, Tree }
 
-// A tree of elements, a list of rules, and each element's final values.
+// A tree of elements, their rules and inline styles, and each element's final values.
 pub type Page { tree: Tree, sheet: Sheet, styles: Styles }
   // No stored value is ever stale.
   claim is_current(@styles, @tree, @sheet)
+  // No inline style outlives its element.
+  claim every id: ElementId { @tree.has(id) or @sheet.declares(:inline_style(id), []) }
 
 // The changed list has exactly the elements that are new or whose final values differ, and the
 // removed list exactly those that are gone. Each is in order of id, with no repeats.
@@ -79,6 +81,7 @@ export fn Page.add_element(edit self, id: ElementId, parent: ElementId?, tag: Ta
       and @tree.parent_of(id) == parent
       and @tree.differs_only_at(old @tree, id)
       and identical(@sheet, old @sheet)
+      and @sheet.declares(:inline_style(id), [])
   } else {
     (fails :element_exists and @tree.has(id)) or (fails :unknown_parent and @tree.lacks(parent))
   }
@@ -109,6 +112,29 @@ export fn Page.set_tag(edit self, id: ElementId, tag: Tag) -> Changes fails Prob
   restyle(edit @styles, @tree, @sheet, stale)
 }
 
+// Replaces an element's own declarations, as in `style="color: purple"`. An empty list clears them.
+export fn Page.set_inline_style(edit self, id: ElementId, declarations: [Declaration]) -> Changes
+    fails Problem {
+  claim never panics
+  claim if succeeds { reports_exactly(result, old self, self) } else { identical(self, old self) }
+  claim succeeds == (@tree.has(id) and @sheet.understands(declarations))
+  claim if succeeds {
+    @sheet.declares(:inline_style(id), declarations)
+      and @sheet.has_same_rules(old @sheet)
+      and identical(@tree, old @tree)
+      and every other: ElementId {
+        other == id or @sheet.declares_the_same(old @sheet, :inline_style(other))
+      }
+  } else {
+    (fails :unknown_element and @tree.lacks(id))
+      or (fails :unknown_property and not @sheet.understands(declarations))
+  }
+
+  if not @tree.has(id) { fail :unknown_element }
+  @sheet.set_inline_style(id, declarations)
+  restyle(edit @styles, @tree, @sheet, [id])
+}
+
 // Moves an element and its descendants to another parent, or with none makes it a root.
 export fn Page.move_element(edit self, id: ElementId, parent: ElementId?) -> Changes fails Problem {
   claim never panics
@@ -135,21 +161,24 @@ export fn Page.move_element(edit self, id: ElementId, parent: ElementId?) -> Cha
   restyle(edit @styles, @tree, @sheet, stale)
 }
 
-// Removes an element and its descendants. Their ids can then be used again.
+// Removes an element and its descendants, with their inline styles. Their ids can then be used
+// again.
 export fn Page.remove_element(edit self, id: ElementId) -> Changes fails Problem {
   claim never panics
   claim if succeeds { reports_exactly(result, old self, self) } else { identical(self, old self) }
   claim if (old @tree).has(id) { succeeds } else { fails :unknown_element }
-  claim identical(@sheet, old @sheet) and every other: ElementId {
+  claim @sheet.has_same_rules(old @sheet) and every other: ElementId {
     if (old @tree).is_within(other, id) {
       not @tree.has(other)
     } else {
       @tree.agrees_with(old @tree, other)
+        and @sheet.declares_the_same(old @sheet, :inline_style(other))
     }
   }
 
   branch = @tree.remove(id)
   proof reach.after_branch_edit(@styles, old @tree, @tree, @sheet, id)
+  @sheet.clear_inline_styles(branch)
   forget(edit @styles, branch)
 }
 
@@ -160,7 +189,9 @@ export fn Page.add_rule(edit self, id: RuleId, rule: Rule, before: RuleId?) -> C
   claim never panics except [count_is_full]
   claim if succeeds { reports_exactly(result, old self, self) } else { identical(self, old self) }
   claim succeeds
-    == (not (old @sheet).has(id) and @sheet.understands(rule) and not (old @sheet).lacks(before))
+    == (not (old @sheet).has(id)
+      and @sheet.understands(rule.declarations)
+      and not (old @sheet).lacks(before))
   claim if succeeds {
     @sheet.holds(id, rule)
       and @sheet.has_placed(id, before, old @sheet)
@@ -168,7 +199,7 @@ export fn Page.add_rule(edit self, id: RuleId, rule: Rule, before: RuleId?) -> C
       and identical(@tree, old @tree)
   } else {
     (fails :rule_exists and @sheet.has(id))
-      or (fails :unknown_property and not @sheet.understands(rule))
+      or (fails :unknown_property and not @sheet.understands(rule.declarations))
       or (fails :unknown_rule and @sheet.lacks(before))
   }
 
@@ -181,7 +212,7 @@ export fn Page.add_rule(edit self, id: RuleId, rule: Rule, before: RuleId?) -> C
 export fn Page.replace_rule(edit self, id: RuleId, rule: Rule) -> Changes fails Problem {
   claim never panics except [count_is_full]
   claim if succeeds { reports_exactly(result, old self, self) } else { identical(self, old self) }
-  claim succeeds == ((old @sheet).has(id) and @sheet.understands(rule))
+  claim succeeds == ((old @sheet).has(id) and @sheet.understands(rule.declarations))
   claim if succeeds {
     @sheet.holds(id, rule)
       and @sheet.has_placed(id, id, old @sheet)
@@ -189,7 +220,7 @@ export fn Page.replace_rule(edit self, id: RuleId, rule: Rule) -> Changes fails 
       and identical(@tree, old @tree)
   } else {
     (fails :unknown_rule and @sheet.lacks(id))
-      or (fails :unknown_property and not @sheet.understands(rule))
+      or (fails :unknown_property and not @sheet.understands(rule.declarations))
   }
 
   before = @sheet.replace(id, rule)
@@ -274,7 +305,7 @@ export fn Page.values(self, id: ElementId) -> List<Declaration> fails Problem {
   })
 }
 
-// Says where an element's value for a property came from, and why each other rule for it lost.
+// Says where an element's value for a property came from, and why each other declaration lost.
 export fn Page.explain(self, id: ElementId, property: [u8]) -> Explanation fails Problem {
   claim never panics
   claim succeeds == (@tree.has(id) and @sheet.knows(property))
@@ -292,10 +323,15 @@ export fn Page.explain(self, id: ElementId, property: [u8]) -> Explanation fails
 }
 
 // The harm that a stale style does: she undoes an edit, or reloads her page, and it looks
-// different. Pages with the same elements and rules show the same values, whatever edits made them.
+// different. Pages with the same elements, inline styles and rules show the same values, whatever
+// edits made them.
 pub proof fn history_never_shows(a: Page, b: Page, id: ElementId, property: [u8]) {
   require a.sheet.properties == b.sheet.properties
-  require every element: ElementId { a.tree.agrees_with(b.tree, element) }
+  require every element: ElementId {
+    a.tree.agrees_with(b.tree, element)
+      and a.sheet.declares_the_same(b.sheet, :inline_style(element))
+  }
+
   require every rule: RuleId {
     a.sheet.agrees_with(b.sheet, rule) and every other: RuleId {
       a.sheet.is_before(rule, other) == b.sheet.is_before(rule, other)
@@ -307,14 +343,15 @@ pub proof fn history_never_shows(a: Page, b: Page, id: ElementId, property: [u8]
   reach.same_page_same_values(a.tree, a.sheet, b.tree, b.sheet, id)
 }
 
-// Her heading refuses to turn purple, though every rule that matches it and sets its color says so.
+// Her heading refuses to turn purple, though every color that applies directly to it says so.
 // That can't happen, whatever its ancestors have.
 pub proof fn her_own_rule_shows(page: Page, id: ElementId, hers: Line, wish: Declaration) {
   spec path = page.tree.path_of(id)
 
-  require page.sheet.declaration_at(hers) == wish, page.sheet.applies(hers.rule, path)
+  require page.sheet.declaration_at(hers) == wish, page.sheet.reaches(hers.source, id, path)
   require every rival: Line {
-    if page.sheet.applies(rival.rule, path) and page.sheet.declaration_at(rival) is some(other) {
+    if page.sheet.reaches(rival.source, id, path)
+        and page.sheet.declaration_at(rival) is some(other) {
       other.property != wish.property or other.value == wish.value
     }
   }

@@ -1,4 +1,5 @@
 import ./css
+import ./explain { Contender }
 import ./selector { Specificity }
 
 fn Page.put(edit self, id: Int, parent: Int?, tag: Str) -> Changes {
@@ -10,6 +11,10 @@ fn Page.write(edit self, id: Int, rule: Str) -> Changes {
 }
 
 fn Page.retag(edit self, id: Int, tag: Str) -> Changes { @set_tag(ElementId(id), css.tag(tag)) }
+
+fn Page.style(edit self, id: Int, style: Str) -> Changes {
+  @set_inline_style(ElementId(id), css.declarations(style))
+}
 
 fn Page.move(edit self, id: Int, parent: Int?) -> Changes {
   @move_element(ElementId(id), parent.map(number => ElementId(number)))
@@ -182,14 +187,19 @@ test "a typo in a rule's new text leaves the old rule in force" {
   expect ids(page.put(6, 5, "h1").changed) == [6] and page.shown(6) == "red"
 }
 
-// Lists the winner and then the losers, each as RULE@ELEMENT.
+fn place(contender: Contender) -> Text {
+  match contender.source {
+    :rule(id) => "{Int(id)}@{Int(contender.element)}"
+    :inline_style(id) => "inline@{Int(id)}"
+  }
+}
+
+// Lists the winner and then the losers, each as RULE@ELEMENT or inline@ELEMENT.
 fn Page.why(self, id: Int, property: Str = "color") -> Text {
   explanation = @explain(ElementId(id), property)
   var text = css.text(explanation.value)
-  if explanation.winner is some(winner) { text += " from {Int(winner.rule)}@{Int(winner.element)}" }
-  for loser in explanation.losers {
-    text += ", {Int(loser.contender.rule)}@{Int(loser.contender.element)} {loser.reason.name}"
-  }
+  if explanation.winner is some(winner) { text += " from {place(winner)}" }
+  for loser in explanation.losers { text += ", {place(loser.contender)} {loser.reason.name}" }
 
   text
 }
@@ -304,4 +314,18 @@ test "a browser default loses to her weakest rule, until it's replaced by one of
   expect page.why(3, "margin") == "0 from 1@3, 2@3 only_default"
   expect ids(page.replace_rule(RuleId(2), css.rule("h1: margin=21px")).changed) == [3]
   expect page.why(3, "margin") == "21px from 2@3, 1@3 less_specific"
+}
+
+test "an inline style beats a rule, and is replaced or refused whole" {
+  var page = themed_page()
+  _ = page.write(1, "#header h1: color=red")
+  expect ids(page.style(3, "color=green color=purple").changed) == [3, 4]
+  expect page.why(3) == "purple from inline@3, inline@3 set_again, 1@3 not_inline"
+  expect page.explain(ElementId(3), "color").losers[1].reason.message()
+    == `the winner is in the element's own style="...", which beats a rule`
+
+  expect page.style(3, "color=pink colour=pink") fails :unknown_property
+  expect page.shown(3) == "purple" and page.shown(4) == "purple"
+  expect ids(page.style(3, "color=red").changed) == [3, 4]
+  expect page.style(3, "").changed.is_empty() and page.why(3) == "red from 1@3"
 }

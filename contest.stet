@@ -13,10 +13,11 @@ pub data Property { name: Name, is_inherited: Bool, initial: Value }
 pub type Style = List<Frozen<Value>>
 
 // Where a declaration is written.
-pub type Origin = page_rule | browser_default
+pub type Origin = page_rule | browser_default | inline_style
 
 // A later rule has a higher `position`, though positions have gaps and change as rules are edited.
-// `line` is the declaration's index in its rule.
+// `line` is the declaration's index in its rule or inline style. An inline style has no selector
+// and no place among the rules, so its specificity and position are 0.
 pub data Rank {
   specificity: Specificity,
   position: Int,
@@ -25,7 +26,7 @@ pub data Rank {
   origin: Origin,
 }
 
-// One declaration of a rule that matches the element.
+// One declaration that applies directly to the element.
 pub data Offer { property: Size, value: read Frozen<Value>, rank: Rank }
 
 pub spec fn is_more_specific(a: Rank, b: Rank) -> Bool {
@@ -38,9 +39,11 @@ pub spec fn is_more_specific(a: Rank, b: Rank) -> Bool {
 // Level 1 is the strongest.
 table level(is_important: Bool, origin: Origin) -> Int {
   true  | :browser_default => 1
-  true  | :page_rule       => 2
-  false | :page_rule       => 3
-  false | :browser_default => 4
+  true  | :inline_style    => 2
+  true  | :page_rule       => 3
+  false | :inline_style    => 4
+  false | :page_rule       => 5
+  false | :browser_default => 6
 }
 
 fn Rank.level(self) -> Int { level(@is_important, @origin) }
@@ -73,7 +76,7 @@ pub fn resolve(properties: [Property], initial: Style, parent: Style, offers: [O
   proved require every offer in offers { offer.property < properties.size }
   claim result.size == properties.size
 
-  // A property that any rule sets directly has the value of an unbeaten one, whatever the parent's.
+  // A property that's set directly has the value of an unbeaten one, whatever the parent's.
   claim every offer in offers {
     any winner in offers {
       winner.property == offer.property

@@ -4,13 +4,13 @@ part proofs/explain
 
 import ./contest { Property, Rank, Value, beats, is_more_specific }
 import ./meaning { competes, final_value }
-import ./selector { class_count, html_id_count, kind_count }
-import ./sheet { Line, RuleId, Sheet }
+import ./selector { Specificity, class_count, html_id_count, kind_count }
+import ./sheet { Line, Sheet, Source }
 import ./tree { ElementId, Tree, path_from }
 
-// A declaration that could give an element its value. Its rule matches `element`, which is
-// `distance` levels further up, so 0 means a direct match and more means inheritance.
-pub data Contender { rule: RuleId, element: ElementId, distance: Size, rank: Rank, value: Value }
+// A declaration that could give an element its value. It applies directly to `element`, which is
+// `distance` levels further up, so 0 means the element itself and more means inheritance.
+pub data Contender { source: Source, element: ElementId, distance: Size, rank: Rank, value: Value }
 
 pub table Reason    | wording: Str {
   less_specific     | "the winning rule is more specific"
@@ -21,6 +21,7 @@ pub table Reason    | wording: Str {
   not_important     | "the winner is marked !important, and this isn't"
   only_default      | "it's only a browser default, and the page's own styles come first"
   locked_by_browser | "the winner is a browser default marked !important, which no page can override"
+  not_inline        | "the winner is in the element's own style=\"...\", which beats a rule"
 }
 
 // Returns in English why a declaration lost.
@@ -49,6 +50,7 @@ spec fn is_true(reason: Reason, winner: Contender, loser: Contender) -> Bool {
     :only_default => lost.origin is :browser_default and won.origin is not :browser_default
     :locked_by_browser =>
       won.is_important and won.origin is :browser_default and lost.origin is not :browser_default
+    :not_inline => won.origin is :inline_style and lost.origin is not :inline_style
     :less_specific => is_level and is_more_specific(won, lost)
     :earlier => is_tie and lost.position < won.position
     :set_again => is_tie and lost.position == won.position and not beats(lost, won)
@@ -62,7 +64,8 @@ spec fn precedence(reason: Reason) -> Int {
     :not_important => 1
     :only_default => 2
     :locked_by_browser => 3
-    :less_specific | :earlier | :set_again => 4
+    :not_inline => 4
+    :less_specific | :earlier | :set_again => 5
   }
 }
 
@@ -72,15 +75,15 @@ spec fn has_first_true_reason(loser: Loser, winner: Contender) -> Bool {
   }
 }
 
-spec fn Contender.line(self) -> Line { Line { rule: @rule, index: @rank.line } }
+spec fn Contender.line(self) -> Line { Line { source: @source, index: @rank.line } }
 
 spec fn Explanation.contenders(self) -> [Contender] {
   losers = @losers.map(loser => loser.contender)
   if @winner is some(winner) { [winner] + losers } else { losers }
 }
 
-// The elements whose rules can give this one its value, nearest first.
-spec fn sources(tree: Tree, id: ElementId, property: Property) -> [ElementId] {
+// The elements whose declarations can give this one its value, nearest first.
+spec fn donors(tree: Tree, id: ElementId, property: Property) -> [ElementId] {
   if property.is_inherited { tree.lineage_of(id) } else { [id] }
 }
 
@@ -92,12 +95,12 @@ spec fn is_declared(contender: Contender, sheet: Sheet, property: Property) -> B
     and sheet.rank_of(contender.line()) == contender.rank
 }
 
-// Whether the contender names the nearest of the sources that its rule matches.
-spec fn is_nearest(contender: Contender, tree: Tree, sheet: Sheet, sources: [ElementId]) -> Bool {
-  sources.get(contender.distance) == contender.element
-    and sheet.applies(contender.rule, tree.path_of(contender.element))
+// Whether the contender names the nearest of the donors that it applies to.
+spec fn is_nearest(contender: Contender, tree: Tree, sheet: Sheet, donors: [ElementId]) -> Bool {
+  donors.get(contender.distance) == contender.element
+    and sheet.reaches(contender.source, contender.element, tree.path_of(contender.element))
     and every nearer in 0..contender.distance {
-      not sheet.applies(contender.rule, tree.path_of(sources[nearer]))
+      not sheet.reaches(contender.source, donors[nearer], tree.path_of(donors[nearer]))
     }
 }
 
@@ -105,36 +108,50 @@ spec fn lists(contenders: [Contender], line: Line) -> Bool {
   any contender in contenders { contender.line() == line }
 }
 
-// Whether these are just the declarations that compete at one of the sources, once each.
+// Whether these are just the declarations that compete at one of the donors, once each.
 spec fn are_all_found(
   contenders: [Contender],
   tree: Tree,
   sheet: Sheet,
-  sources: [ElementId],
+  donors: [ElementId],
   property: Property,
 ) -> Bool {
   contenders.all_distinct(contender => contender.line())
     and (every contender in contenders {
-      is_declared(contender, sheet, property) and is_nearest(contender, tree, sheet, sources)
+      is_declared(contender, sheet, property) and is_nearest(contender, tree, sheet, donors)
     })
-    and every source in sources {
+    and every donor in donors {
       every line: Line {
-        if competes(sheet, line, tree.path_of(source), property) { lists(contenders, line) }
+        if competes(sheet, line, donor, tree.path_of(donor), property) { lists(contenders, line) }
       }
     }
 }
 
-// Whether each rank has its rule's specificity, and the positions are in the rules' order.
+// Whether each rank has its declaration's importance, origin and specificity, and the positions are
+// in the rules' order.
 spec fn have_true_ranks(contenders: [Contender], sheet: Sheet) -> Bool {
   every a in contenders {
-    sheet.selector_of(a.rule) is some(selector)
-      and a.rank.specificity.html_ids == html_id_count(selector)
-      and a.rank.specificity.classes == class_count(selector)
-      and a.rank.specificity.kinds == kind_count(selector)
+    a.rank.is_important == sheet.is_important(a.line())
+      and describes_source(a.rank, a.source, sheet)
       and every b in contenders {
-        (a.rank.position < b.rank.position) == sheet.is_before(a.rule, b.rule)
-          and (a.rank.position == b.rank.position) == (a.rule == b.rule)
+        if a.source is :rule(first) and b.source is :rule(second) {
+          (a.rank.position < b.rank.position) == sheet.is_before(first, second)
+            and (a.rank.position == b.rank.position) == (first == second)
+        }
       }
+  }
+}
+
+spec fn describes_source(rank: Rank, source: Source, sheet: Sheet) -> Bool {
+  Specificity { html_ids, classes, kinds } = rank.specificity
+  match source {
+    :rule(id) => sheet.selector_of(id) is some(selector)
+      and rank.origin == (if sheet.is_default(id) { :browser_default } else { :page_rule })
+      and html_ids == html_id_count(selector)
+      and classes == class_count(selector)
+      and kinds == kind_count(selector)
+    :inline_style(_) =>
+      rank.origin is :inline_style and (html_ids, classes, kinds, rank.position) == (0, 0, 0, 0)
   }
 }
 
@@ -147,8 +164,8 @@ spec fn come_strongest_first(contenders: [Contender]) -> Bool {
   }
 }
 
-// Whether the explanation has the element's final value, the rule that gave it, and each rule that
-// lost, with the first reason that's true.
+// Whether the explanation has the element's final value, the declaration that gave it, and each
+// that lost, with the first reason that's true.
 pub spec fn explains(
   explanation: Explanation,
   tree: Tree,
@@ -157,12 +174,13 @@ pub spec fn explains(
   property: Property,
 ) -> Bool {
   explanation.value == final_value(tree, sheet, id, property)
-    and are_all_found(explanation.contenders(), tree, sheet, sources(tree, id, property), property)
+    and are_all_found(explanation.contenders(), tree, sheet, donors(tree, id, property), property)
     and have_true_ranks(explanation.contenders(), sheet)
     and come_strongest_first(explanation.contenders())
     and if explanation.winner is some(winner) {
       winner.value == explanation.value
-        and meaning.winner(sheet, tree.path_of(winner.element), property) == winner.line()
+        and meaning.winner(sheet, winner.element, tree.path_of(winner.element), property)
+          == winner.line()
         and every loser in explanation.losers { has_first_true_reason(loser, winner) }
     } else {
       explanation.losers.is_empty()
@@ -180,26 +198,26 @@ pub fn explain(tree: Tree, sheet: Sheet, id: ElementId, property: Size) -> Expla
     explanation.contenders(),
     tree,
     sheet,
-    sources(tree, id, sheet.properties[property]),
+    donors(tree, id, sheet.properties[property]),
     sheet.properties[property],
   )
   proof the_strongest_shows(explanation.contenders(), tree, sheet, id, sheet.properties[property])
   explanation
 }
 
-// Whether the contenders are each declaration of the property in these rules, once.
+// Whether the contenders are each declaration of the property in these sources, once.
 spec fn are_from(
   contenders: [Contender],
-  rules: Set<RuleId>,
+  sources: Set<Source>,
   sheet: Sheet,
   property: Property,
 ) -> Bool {
   contenders.all_distinct(contender => contender.line())
     and (every contender in contenders {
-      rules.has(contender.rule) and is_declared(contender, sheet, property)
+      sources.has(contender.source) and is_declared(contender, sheet, property)
     })
     and every line: Line {
-      if rules.has(line.rule) and sheet.declaration_at(line)?.property == property.name {
+      if sources.has(line.source) and sheet.declaration_at(line)?.property == property.name {
         lists(contenders, line)
       }
     }
@@ -210,80 +228,81 @@ spec fn are_from(
 fn find_contenders(tree: Tree, sheet: Sheet, id: ElementId, property: Size) -> List<Contender> {
   spec wanted = sheet.properties[property]
   proved require tree.has(id) and property < sheet.properties.size
-  claim are_all_found(result, tree, sheet, sources(tree, id, wanted), wanted)
+  claim are_all_found(result, tree, sheet, donors(tree, id, wanted), wanted)
 
   path = tree.path(id)
   levels = if sheet.properties[property].is_inherited { tree.lineage(id) } else { [id] }
-  var contenders = List<Contender>(), seen = Set<RuleId>()
+  var contenders = List<Contender>(), seen = Set<Source>()
   for distance, element in levels {
     invariant are_from(contenders, seen, sheet, wanted)
     invariant every contender in contenders { is_nearest(contender, tree, sheet, levels) }
-    invariant every rule: RuleId {
-      seen.has(rule)
-        == any nearer in 0..distance { sheet.applies(rule, tree.path_of(levels[nearer])) }
+    invariant every source: Source {
+      seen.has(source) == any nearer in 0..distance {
+        sheet.reaches(source, levels[nearer], tree.path_of(levels[nearer]))
+      }
     }
 
     proof path_from(tree, id, distance)
     prove path[distance..] == tree.path_of(element)
-    rules = sheet.matching(path[distance..])
+    sources = sheet.sources(element, path[distance..])
     spec seen_nearer = seen
-    for at, rule in rules {
+    for at, source in sources {
       invariant are_from(contenders, seen, sheet, wanted)
       invariant every contender in contenders { is_nearest(contender, tree, sheet, levels) }
-      invariant every other: RuleId {
-        seen.has(other) == (seen_nearer.has(other) or rules[..at].has(other))
+      invariant every other: Source {
+        seen.has(other) == (seen_nearer.has(other) or sources[..at].has(other))
       }
 
-      if not seen.add(rule) { continue }
-      contenders.append(contenders_in(sheet, rule, property, element, distance))
+      if not seen.add(source) { continue }
+      contenders.append(contenders_in(sheet, source, property, element, distance))
     }
   }
 
   contenders
 }
 
-// Returns the rule's declarations of the property.
+// Returns the source's declarations of the property.
 fn contenders_in(
   sheet: Sheet,
-  rule: RuleId,
+  source: Source,
   property: Size,
   element: ElementId,
   distance: Size,
 ) -> List<Contender> {
   spec wanted = sheet.properties[property]
-  proved require sheet.has(rule) and property < sheet.properties.size
+  proved require sheet.has_source(source) and property < sheet.properties.size
   claim result.all_distinct(contender => contender.line())
   claim every contender in result {
-    contender.rule == rule
+    contender.source == source
       and contender.element == element
       and contender.distance == distance
       and is_declared(contender, sheet, wanted)
   }
 
   claim every line: Line {
-    if line.rule == rule and sheet.declaration_at(line)?.property == wanted.name {
+    if line.source == source and sheet.declaration_at(line)?.property == wanted.name {
       lists(result, line)
     }
   }
 
-  offers = sheet.offers([rule])
+  offers = sheet.offers([source])
   var contenders = List<Contender>()
   for at, offer in offers {
     invariant every contender in contenders {
       contender.rank.line < at
-        and contender.rule == rule
+        and contender.source == source
         and contender.element == element
         and contender.distance == distance
         and is_declared(contender, sheet, wanted)
     }
 
     invariant every seen in 0..at {
-      offers[seen].property != property or lists(contenders, Line { rule, index: seen })
+      offers[seen].property != property or lists(contenders, Line { source, index: seen })
     }
 
     if offer.property != property { continue }
     contenders.push(Contender {
-      rule,
+      source,
       element,
       distance,
       rank: offer.rank,
@@ -328,6 +347,8 @@ fn reason_for(winner: Contender, loser: Contender) -> Reason {
     :only_default
   } else if winner.rank.origin is :browser_default and loser.rank.origin is not :browser_default {
     :locked_by_browser  // A default can only have won by being important.
+  } else if winner.rank.origin is :inline_style and loser.rank.origin is not :inline_style {
+    :not_inline
   } else if loser.rank.specificity != winner.rank.specificity {
     :less_specific
   } else if loser.rank.position != winner.rank.position {

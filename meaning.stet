@@ -3,55 +3,71 @@
 
 import ./contest { Property, Value }
 import ./selector { Tag, class_count, html_id_count, kind_count }
-import ./sheet { Line, Sheet }
+import ./sheet { Line, RuleId, Sheet }
 import ./tree { ElementId, Tree }
 
-// Whether the declaration sets the property, and its rule matches the element with this path.
-pub spec fn competes(sheet: Sheet, line: Line, path: [Tag], property: Property) -> Bool {
-  sheet.applies(line.rule, path)
+// Whether the declaration sets the property, and applies directly to the element with this path.
+pub spec fn competes(
+  sheet: Sheet,
+  line: Line,
+  id: ElementId,
+  path: [Tag],
+  property: Property,
+) -> Bool {
+  sheet.reaches(line.source, id, path)
     and sheet.declaration_at(line) is some(declaration)
     and declaration.property == property.name
 }
 
 // Level 1 is the strongest.
 spec fn level_of(sheet: Sheet, line: Line) -> Int {
-  if sheet.is_important(line) {
-    if sheet.is_default(line.rule) { 1 } else { 2 }
-  } else {
-    if sheet.is_default(line.rule) { 4 } else { 3 }
+  is_important = sheet.is_important(line)
+  match line.source {
+    :rule(rule) if sheet.is_default(rule) => if is_important { 1 } else { 6 }
+    :inline_style(_) => if is_important { 2 } else { 4 }
+    :rule(_) => if is_important { 3 } else { 5 }
   }
 }
 
-// The stronger level wins. Within a level the more specific does, and the later wins a tie.
+// The stronger level wins. Within a level the more specific rule does, then the later rule, and
+// then the later declaration.
 pub spec fn overrules(sheet: Sheet, a: Line, b: Line) -> Bool {
   if level_of(sheet, a) != level_of(sheet, b) { return level_of(sheet, a) < level_of(sheet, b) }
-  first = sheet.selector_of(a.rule) else return false
-  second = sheet.selector_of(b.rule) else return false
+  if a.source is :rule(first) and b.source is :rule(second) and first != second {
+    return is_preferred(sheet, first, second)
+  }
+
+  a.index > b.index
+}
+
+spec fn is_preferred(sheet: Sheet, a: RuleId, b: RuleId) -> Bool {
+  first = sheet.selector_of(a) else return false
+  second = sheet.selector_of(b) else return false
   if html_id_count(first) != html_id_count(second) {
     return html_id_count(first) > html_id_count(second)
   }
 
   if class_count(first) != class_count(second) { return class_count(first) > class_count(second) }
   if kind_count(first) != kind_count(second) { return kind_count(first) > kind_count(second) }
-  if a.rule == b.rule { a.index > b.index } else { sheet.is_before(b.rule, a.rule) }
+  sheet.is_before(b, a)
 }
 
 // The declaration that overrules all the others that compete, if any do.
-pub spec fn winner(sheet: Sheet, path: [Tag], property: Property) -> Line? {
+pub spec fn winner(sheet: Sheet, id: ElementId, path: [Tag], property: Property) -> Line? {
   opaque
 
-  claim if result is some(best) { competes(sheet, best, path, property) }
+  claim if result is some(best) { competes(sheet, best, id, path, property) }
   claim every line: Line {
-    if competes(sheet, line, path, property) {
+    if competes(sheet, line, id, path, property) {
       result is some(best) and (best == line or overrules(sheet, best, line))
     }
   }
 
-  strongest(sheet, sheet.lines().filter(line => competes(sheet, line, path, property)))
+  strongest(sheet, sheet.lines().filter(line => competes(sheet, line, id, path, property)))
 }
 
 spec fn strongest(sheet: Sheet, lines: [Line]) -> Line? {
-  require every line in lines { sheet.has(line.rule) }
+  require every line in lines { sheet.declaration_at(line) is not none }
   claim if result is some(best) { lines.has(best) }
   claim every line in lines {
     result is some(best) and (best == line or overrules(sheet, best, line))
@@ -62,16 +78,20 @@ spec fn strongest(sheet: Sheet, lines: [Line]) -> Line? {
   if overrules(sheet, last, best) { last } else { best }
 }
 
-// The value that the rules give an element directly, if they give it one.
-pub spec fn direct_value(sheet: Sheet, path: [Tag], property: Property) -> Value? {
-  if winner(sheet, path, property) is some(line) { sheet.declaration_at(line)?.value } else { none }
+// The value that an element is given directly, if it's given one.
+pub spec fn direct_value(sheet: Sheet, id: ElementId, path: [Tag], property: Property) -> Value? {
+  if winner(sheet, id, path, property) is some(line) {
+    sheet.declaration_at(line)?.value
+  } else {
+    none
+  }
 }
 
-// An inherited value is only used if no rule sets the property directly.
+// An inherited value is only used if nothing sets the property directly.
 pub spec fn final_value(tree: Tree, sheet: Sheet, id: ElementId, property: Property) -> Value {
   decreases tree.depth_of(id)
 
-  if direct_value(sheet, tree.path_of(id), property) is some(value) { return value }
+  if direct_value(sheet, id, tree.path_of(id), property) is some(value) { return value }
   if property.is_inherited and tree.parent_of(id) is some(parent) {
     return final_value(tree, sheet, parent, property)
   }

@@ -4,9 +4,10 @@
 import ./contest { Origin, Property, Value }
 import ./explain { Reason }
 import ./selector { Pattern, Step, Tag }
-import ./sheet { Rule }
+import ./sheet { Declaration, Rule, RuleId, Source }
+import ./tree { ElementId }
 
-pub data Node { parent: Int?, tag: Tag }
+pub data Node { parent: Int?, tag: Tag, style: List<Declaration> = [] }
 
 pub data Model {
   properties: List<Property>,
@@ -52,7 +53,9 @@ fn origin(rule: Rule) -> Origin {
 // Whether a declaration is important, and where it's written, strongest first.
 const levels: List<(Bool, Origin)> = [
   (true, :browser_default),
+  (true, :inline_style),
   (true, :page_rule),
+  (false, :inline_style),
   (false, :page_rule),
   (false, :browser_default),
 ]
@@ -75,7 +78,7 @@ pub fn Model.all_values(self) -> Map<Int, List<Value>> {
 
 // One declaration's part in an explanation. The winner has no reason.
 pub data Verdict {
-  rule: Int,
+  source: Source,
   line: Int,
   weight: Int,
   is_important: Bool,
@@ -92,7 +95,7 @@ pub fn Model.verdicts(self, id: Int, property: Property) -> List<Verdict> {
   var verdicts = List<Verdict>()
   for distance, element in elements {
     fresh = @candidates(element, distance, property)
-      .filter(candidate => not verdicts.any(nearer => nearer.rule == candidate.rule))
+      .filter(candidate => not verdicts.any(nearer => nearer.source == candidate.source))
     verdicts.append(fresh.sorted_by(strength).reversed())
   }
 
@@ -100,19 +103,39 @@ pub fn Model.verdicts(self, id: Int, property: Property) -> List<Verdict> {
   verdicts
 }
 
+// A rule or an inline style.
+type Block { source: Source, origin: Origin, weight: Int, declarations: [Declaration] }
+
 // The property's declarations that apply directly to the element, in the order they're written.
 fn Model.candidates(self, element: Int, distance: Int, property: Property) -> List<Verdict> {
+  var blocks: List<Block> = [
+    Block {
+      source: :inline_style(ElementId(element)),
+      origin: :inline_style,
+      weight: 0,
+      declarations: @nodes[element].style,
+    },
+  ]
+  for (id, rule) in @rules {
+    if not @applies(rule, element) { continue }
+    blocks.push(Block {
+      source: :rule(RuleId(id)),
+      origin: origin(rule),
+      weight: weight(rule),
+      declarations: rule.declarations,
+    })
+  }
+
   var candidates = List<Verdict>()
-  for (rule, contents) in @rules {
-    if not @applies(contents, element) { continue }
-    for line, declaration in contents.declarations {
+  for block in blocks {
+    for line, declaration in block.declarations {
       if declaration.property != property.name { continue }
       candidates.push(Verdict {
-        rule,
+        source: block.source,
         line,
-        weight: weight(contents),
+        weight: block.weight,
         is_important: declaration.is_important,
-        origin: origin(contents),
+        origin: block.origin,
         element,
         distance,
         value: declaration.value,
@@ -134,6 +157,7 @@ fn why_it_lost(loser: Verdict, winner: Verdict) -> Reason {
     (loser.origin is :browser_default, winner.origin is :browser_default)
   if is_default and not is_winner_default { return :only_default }
   if winner.is_important and is_winner_default and not is_default { return :locked_by_browser }
-  if loser.rule == winner.rule { return :set_again }
+  if winner.source is :inline_style(_) and loser.source is :rule(_) { return :not_inline }
+  if loser.source == winner.source { return :set_again }
   if loser.weight < winner.weight { :less_specific } else { :earlier }
 }

@@ -9,9 +9,17 @@ import ./selector {
 import ./sheet { Line, RuleId, Sheet }
 import ./tree { ElementId, Tree }
 
-// An element's direct values depend only on the rules that match it, and on their order.
-proof fn same_rules_same_values(was: Sheet, old_path: [Tag], sheet: Sheet, path: [Tag]) {
-  require every id: RuleId { was.applies(id, old_path) == sheet.applies(id, path) }
+// An element's direct values depend only on its inline style, the rules that match it and their
+// order.
+proof fn same_rules_same_values(
+  was: Sheet,
+  old_path: [Tag],
+  sheet: Sheet,
+  path: [Tag],
+  id: ElementId,
+) {
+  require sheet.declares_the_same(was, :inline_style(id))
+  require every rule: RuleId { was.applies(rule, old_path) == sheet.applies(rule, path) }
   require every a: RuleId {
     if sheet.applies(a, path) {
       sheet.agrees_with(was, a) and every b: RuleId {
@@ -21,15 +29,16 @@ proof fn same_rules_same_values(was: Sheet, old_path: [Tag], sheet: Sheet, path:
   }
 
   claim every property in sheet.properties {
-    direct_value(sheet, path, property) == direct_value(was, old_path, property)
+    direct_value(sheet, id, path, property) == direct_value(was, id, old_path, property)
   } by {
     prove every line: Line {
-      competes(sheet, line, path, property) == competes(was, line, old_path, property)
+      competes(sheet, line, id, path, property) == competes(was, line, id, old_path, property)
     }
   }
 }
 
-// An element's final values depend only on the elements, the rules and the rules' order.
+// An element's final values depend only on the elements, their styles, the rules and the rules'
+// order.
 pub proof fn same_page_same_values(
   tree: Tree,
   sheet: Sheet,
@@ -37,7 +46,11 @@ pub proof fn same_page_same_values(
   other_sheet: Sheet,
   id: ElementId,
 ) {
-  require every element: ElementId { tree.agrees_with(other_tree, element) }
+  require every element: ElementId {
+    tree.agrees_with(other_tree, element)
+      and sheet.declares_the_same(other_sheet, :inline_style(element))
+  }
+
   require every a: RuleId {
     sheet.agrees_with(other_sheet, a)
       and every b: RuleId { sheet.is_before(a, b) == other_sheet.is_before(a, b) }
@@ -53,7 +66,7 @@ pub proof fn same_page_same_values(
     same_page_same_values(tree, sheet, other_tree, other_sheet, above)
   }
 
-  same_rules_same_values(other_sheet, tree.path_of(id), sheet, tree.path_of(id))
+  same_rules_same_values(other_sheet, tree.path_of(id), sheet, tree.path_of(id), id)
 }
 
 // Editing a rule leaves alone each element that it neither matches nor matched.
@@ -66,7 +79,7 @@ pub proof fn after_rule_edit(styles: Styles, tree: Tree, was: Sheet, sheet: Shee
       is_settled(id, styles, tree, sheet)
     }
   } by {
-    same_rules_same_values(was, tree.path_of(id), sheet, tree.path_of(id))
+    same_rules_same_values(was, tree.path_of(id), sheet, tree.path_of(id), id)
   }
 }
 
@@ -146,7 +159,7 @@ pub proof fn after_retag_or_move(
       is_settled(id, styles, tree, sheet)
     }
   } by {
-    same_rules_same_values(sheet, was.path_of(id), sheet, tree.path_of(id))
+    same_rules_same_values(sheet, was.path_of(id), sheet, tree.path_of(id), id)
   }
 }
 

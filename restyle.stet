@@ -25,11 +25,12 @@ pub spec fn is_exact(changes: Changes, before: Styles, after: Styles) -> Bool {
   }
 }
 
-// Whether the element's style follows from its rules, and from its parent's stored style.
+// Whether the element's style follows from its declarations, and from its parent's stored style.
 pub spec fn is_settled(id: ElementId, styles: Styles, tree: Tree, sheet: Sheet) -> Bool {
   style = styles.get(id) else return false
-  above = tree.parent_of(id) else return follows_from(style, sheet.initial, tree.path_of(id), sheet)
-  styles.get(above) is some(parent) and follows_from(style, parent, tree.path_of(id), sheet)
+  above =
+    tree.parent_of(id) else return follows_from(style, sheet.initial, id, tree.path_of(id), sheet)
+  styles.get(above) is some(parent) and follows_from(style, parent, id, tree.path_of(id), sheet)
 }
 
 // Whether every element has a style that's settled, and nothing else has one.
@@ -69,8 +70,8 @@ spec fn has_shape(styles: Styles, tree: Tree, sheet: Sheet) -> Bool {
   }
 }
 
-// `stale` has every element whose own rules or parent may have changed. Their children follow only
-// if there's something new to inherit.
+// `stale` has every element whose own declarations or parent may have changed. Their children
+// follow only if there's something new to inherit.
 pub fn restyle(edit styles: Styles, tree: Tree, sheet: Sheet, stale: [ElementId]) -> Changes {
   proved require every id in stale { tree.has(id) }
   proved require has_shape(styles, tree, sheet)
@@ -177,34 +178,41 @@ fn style_of(id: ElementId, styles: Styles, tree: Tree, sheet: Sheet) -> Style {
   claim follows_from(
     result,
     if tree.parent_of(id) is some(above) { styles[above] } else { sheet.initial },
+    id,
     tree.path_of(id),
     sheet,
   )
 
   parent = if tree.at(id).parent is some(above) { styles[above] } else { sheet.initial }
-  style_under(parent, tree.path(id), sheet)
+  style_under(parent, id, tree.path(id), sheet)
 }
 
-// Whether each value is the one that the rules give directly, or else is inherited or initial.
-pub spec fn follows_from(style: Style, parent: Style, path: [Tag], sheet: Sheet) -> Bool {
+// Whether each value is the one that's given directly, or else is inherited or initial.
+pub spec fn follows_from(
+  style: Style,
+  parent: Style,
+  id: ElementId,
+  path: [Tag],
+  sheet: Sheet,
+) -> Bool {
   style.size == sheet.properties.size
     and parent.size == style.size
     and every number, property in sheet.properties {
       style[number].value
-        == (direct_value(sheet, path, property)
+        == (direct_value(sheet, id, path, property)
           else if property.is_inherited { parent[number].value } else { property.initial })
     }
 }
 
 // Works out the style of the element with this path. For a root, `parent` is the initial style.
-fn style_under(parent: Style, path: [read Tag], sheet: Sheet) -> Style {
+fn style_under(parent: Style, id: ElementId, path: [read Tag], sheet: Sheet) -> Style {
   proved require path.size > 0 and parent.size == sheet.properties.size
-  claim follows_from(result, parent, path, sheet)
+  claim follows_from(result, parent, id, path, sheet)
 
-  offers = sheet.offers(sheet.matching(path))
+  offers = sheet.offers(sheet.sources(id, path))
   style = resolve(sheet.properties, sheet.initial, parent, offers)
   prove every number, property in sheet.properties {
-    if winner(sheet, path, property) is some(line) {
+    if winner(sheet, id, path, property) is some(line) {
       any offer in offers { sheet.is_offer(offer, line) and offer.property == number }
     } else {
       not offers.any(offer => offer.property == number)
@@ -212,7 +220,7 @@ fn style_under(parent: Style, path: [read Tag], sheet: Sheet) -> Style {
   }
 
   prove every number, property in sheet.properties {
-    if winner(sheet, path, property) is some(line) {
+    if winner(sheet, id, path, property) is some(line) {
       every offer in offers {
         offer.property != number
           or sheet.is_offer(offer, line)

@@ -9,12 +9,13 @@ import ./model { Model, Node, Verdict }
 import ./problem { Problem }
 import ./restyle { Changes }
 import ./selector { Tag }
-import ./sheet { Rule, RuleId }
+import ./sheet { Declaration, Rule, RuleId }
 import ./tree { ElementId }
 
 type Edit =
   | add_element(Int, Int?, Tag)
   | set_tag(Int, Tag)
+  | set_inline_style(Int, List<Declaration>)
   | move_element(Int, Int?)
   | remove_element(Int)
   | add_rule(Int, Rule, Int?)
@@ -52,14 +53,18 @@ fn Dice.rule(edit self) -> Rule {
     source += @pick(patterns) + if @below(2) == 0 { " > " } else { " " }
   }
 
-  source += @pick(patterns) + ":"
-  for _ in 0..1 + @below(3) {
+  css.rule(source + @pick(patterns) + ":" + @declarations(1 + @below(3)))
+}
+
+fn Dice.declarations(edit self, count: Int) -> Text {
+  var source = ""
+  for _ in 0..count {
     source += " " + @pick("color=red color=blue color=black font=mono border=red border=thin")
     if @below(4) == 0 { source += "!" }
   }
 
   if @below(20) == 0 { source += " colour=red" }
-  css.rule(source)
+  source
 }
 
 fn Dice.parent(edit self) -> Int? {
@@ -87,7 +92,7 @@ fn Dice.opening(edit self) -> List<Edit> {
 fn Dice.next_edit(edit self) -> Edit {
   element = @below(element_ids)
   rule = @below(@rule_ids)
-  match @below(30) {
+  match @below(35) {
     0..=5 => :add_element(element, @parent(), @tag())
     6..=12 => :set_tag(element, @tag())
     13..=20 => :move_element(element, @parent())
@@ -95,7 +100,8 @@ fn Dice.next_edit(edit self) -> Edit {
     22..=24 => :add_rule(rule, @rule(), @next_rule())
     25 | 26 => :replace_rule(rule, @rule())
     27 | 28 => :move_rule(rule, @next_rule())
-    else => :remove_rule(rule)
+    29 => :remove_rule(rule)
+    else => :set_inline_style(element, css.declarations(@declarations(@below(4))))
   }
 }
 
@@ -103,6 +109,7 @@ fn Page.apply(edit self, change: Edit) -> Changes {
   match change {
     :add_element(id, parent, tag) => @add_element(ElementId(id), parent.map(n => ElementId(n)), tag)
     :set_tag(id, tag) => @set_tag(ElementId(id), tag)
+    :set_inline_style(id, style) => @set_inline_style(ElementId(id), style)
     :move_element(id, parent) => @move_element(ElementId(id), parent.map(n => ElementId(n)))
     :remove_element(id) => @remove_element(ElementId(id))
     :add_rule(id, rule, before) => @add_rule(RuleId(id), rule, before.map(n => RuleId(n)))
@@ -126,8 +133,8 @@ fn Model.place(self, id: Int?) -> Int {
 
 fn Model.is_within(self, id: Int, top: Int) -> Bool { id == top or @ancestors(id).has(top) }
 
-fn Model.understands(self, rule: Rule) -> Bool {
-  rule.declarations.all(line => @properties.any(property => property.name == line.property))
+fn Model.understands(self, declarations: [Declaration]) -> Bool {
+  declarations.all(line => @properties.any(property => property.name == line.property))
 }
 
 // Whether this is wrong with the edit. If several things are, a refusal may name any of them.
@@ -144,7 +151,10 @@ fn Model.is_wrong(self, change: Edit, problem: Problem) -> Bool {
     (:unknown_rule, :add_rule(_, _, before)) => @lacks_rule(before)
     (:unknown_rule, :move_rule(id, before)) => @lacks_rule(id) or @lacks_rule(before)
     (:unknown_rule, :replace_rule(id, _) | :remove_rule(id)) => @lacks_rule(id)
-    (:unknown_property, :add_rule(_, rule, _) | :replace_rule(_, rule)) => not @understands(rule)
+    (:unknown_property, :add_rule(_, rule, _) | :replace_rule(_, rule)) =>
+      not @understands(rule.declarations)
+    (:unknown_element, :set_inline_style(id, _)) => @lacks_element(id)
+    (:unknown_property, :set_inline_style(_, style)) => not @understands(style)
     else => false
   }
 }
@@ -153,6 +163,7 @@ fn Model.apply(edit self, change: Edit) {
   match change {
     :add_element(id, parent, tag) => @nodes[id] = Node { parent, tag }
     :set_tag(id, tag) => @nodes[id].tag = tag
+    :set_inline_style(id, style) => @nodes[id].style = style
     :move_element(id, parent) => @nodes[id].parent = parent
     :remove_element(id) => @nodes = @nodes.filter((other, _) => not @is_within(other, id))
     :add_rule(id, rule, before) => @rules.insert(@place(before), (id, rule))
@@ -172,9 +183,9 @@ fn Page.refusal(edit self, change: Edit) -> Problem? {
 }
 
 fn verdict(contender: Contender, reason: Reason?) -> Verdict {
-  Contender { rule, element, distance, rank, value } = contender
+  Contender { source, element, distance, rank, value } = contender
   Verdict {
-    rule: Int(rule),
+    source,
     line: rank.line,
     weight: 10_000 * rank.specificity.html_ids
       + 100 * rank.specificity.classes
@@ -211,7 +222,7 @@ fn Model.rematched(self, change: Edit) -> List<Int> {
 // The elements that an edit of this page could affect, before anything is inherited.
 fn Model.reach(self, change: Edit) -> List<Int> {
   match change {
-    :add_element(id, _, _) => [id]
+    :add_element(id, _, _) | :set_inline_style(id, _) => [id]
     :set_tag(id, _) | :move_element(id, _) => [id] + @rematched(change)
     :remove_element(_) => []
     :add_rule(_, rule, _) => @selected(rule)
@@ -233,7 +244,7 @@ fn run_session(seed: u64) {
   var rng = random.new(seed)
   var dice = Dice { rule_ids: 1 + rng.below(3) * rng.below(5), rng }
   var edits = dice.opening()
-  for _ in 0..40 { edits.push(dice.next_edit()) }
+  for _ in 0..47 { edits.push(dice.next_edit()) }
 
   var page = Page.new(css.properties()), model = Model { properties: css.properties() }
   var before = model.all_values()

@@ -1,4 +1,4 @@
-// The page's properties, and its rules in their order.
+// The page's properties, its rules in their order, and its elements' inline styles.
 
 import ./contest { Offer, Origin, Property, Rank, Style, Value }
 import ./index { Index, Mark, looks_above_for, main_mark, marks_of, step_marks }
@@ -6,11 +6,12 @@ import ./problem { Problem, count_is_full }
 import ./selector {
   Name, Selector, Specificity, Tag, class_count, html_id_count, kind_count, selects,
 }
+import ./tree { ElementId }
 
 // The builder chooses each rule's id. It has no bearing on the rules' order.
 pub type RuleId = distinct Int
 
-// One line of a rule, such as `color: purple`, or `color: purple !important`.
+// One line of a rule or an inline style, such as `color: purple`, or `color: purple !important`.
 pub data Declaration { property: Name, value: Value, is_important: Bool }
 
 // A rule is either a browser default or the page's own.
@@ -28,10 +29,6 @@ type Entry {
   settings: List<Setting>,
 }
 
-fn Entry.origin(self) -> Origin {
-  if @is_default { :browser_default } else { :page_rule }
-}
-
 pub type Sheet {
   pub readonly properties: List<Property>,
   pub readonly initial: Style,
@@ -40,6 +37,7 @@ pub type Sheet {
   by_subject: Index<RuleId> = Index.new(),
   by_steps: Index<RuleId> = Index.new(),
   next_position: Int = 0,
+  inline_styles: Map<ElementId, List<Setting>> = Map(),
 }
   // Each property has one number, which is its place in the list.
   claim @initial.size == @properties.size
@@ -55,6 +53,9 @@ pub type Sheet {
       and entry.specificity.html_ids == html_id_count(entry.selector)
       and entry.position < @next_position
       and every setting in entry.settings { setting.property < @properties.size }
+  }
+  claim every _, settings in @inline_styles {
+    every setting in settings { setting.property < @properties.size }
   }
   // No two rules share a position.
   claim every a, first in @rules {
@@ -74,10 +75,18 @@ pub type Sheet {
     }
   }
 
-// Names one declaration, by its rule and its index there.
-pub data Line { rule: RuleId, index: Int }
+// What a declaration is part of: a rule, or an element's inline style.
+pub type Source = rule(RuleId) | inline_style(ElementId)
+
+// Names one declaration, by its source and its index there.
+pub data Line { source: Source, index: Int }
 
 pub spec fn Sheet.has(self, id: RuleId) -> Bool { @rules.has(id) }
+
+// Any element has an inline style, though it may be empty.
+pub spec fn Sheet.has_source(self, source: Source) -> Bool {
+  if source is :rule(id) { @has(id) } else { true }
+}
 
 pub spec fn Sheet.selector_of(self, id: RuleId) -> Selector? { @rules.get(id)?.selector }
 
@@ -85,8 +94,15 @@ pub spec fn Sheet.is_default(self, id: RuleId) -> Bool {
   @rules.get(id) is some(entry) and entry.is_default
 }
 
+fn Sheet.settings_in(self, source: Source) -> [Setting] {
+  match source {
+    :rule(id) => if @rules.get(id) is some(entry) { entry.settings[..] } else { [] }
+    :inline_style(id) => if @inline_styles.get(id) is some(settings) { settings[..] } else { [] }
+  }
+}
+
 pub spec fn Sheet.declaration_at(self, line: Line) -> Declaration? {
-  if @rules.get(line.rule) is some(entry) and entry.settings.get(line.index) is some(setting) {
+  if @settings_in(line.source).get(line.index) is some(setting) {
     Declaration {
       property: @properties[setting.property].name,
       value: setting.value.value,
@@ -107,28 +123,26 @@ pub spec fn Sheet.lines(self) -> [Line] {
   claim every line: Line { result.has(line) == (@declaration_at(line) is not none) }
 
   prove every line: Line {
-    if @rules.get(line.rule) is some(entry) and 0 <= line.index < entry.settings.size {
-      lines_of(line.rule, entry).has(line)
-    }
+    if @declaration_at(line) is not none { @lines_of(line.source).has(line) }
   }
 
-  @rules.entry_list().flat_map(pair => lines_of(pair.key, pair.value))
+  sources = @rules.entry_list().map(pair => Source.rule(pair.key))
+    + @inline_styles.entry_list().map(pair => Source.inline_style(pair.key))
+  sources.flat_map(source => @lines_of(source))
 }
 
-spec fn lines_of(rule: RuleId, entry: Entry) -> [Line] {
+spec fn Sheet.lines_of(self, source: Source) -> [Line] {
   opaque
 
-  claim result.size == entry.settings.size
-    and every index, line in result { line == Line { rule, index } }
+  spec count = @settings_in(source).size
+  claim result.size == count and every index, line in result { line == Line { source, index } }
   claim every line: Line {
-    result.has(line) == (line.rule == rule and 0 <= line.index < entry.settings.size)
+    result.has(line) == (line.source == source and 0 <= line.index < count)
   } by {
-    prove if line.rule == rule and 0 <= line.index < entry.settings.size {
-      result[line.index] == line
-    }
+    prove if line.source == source and 0 <= line.index < count { result[line.index] == line }
   }
 
-  range_list(0, entry.settings.size).map(index => Line { rule, index })
+  range_list(0, @settings_in(source).size).map(index => Line { source, index })
 }
 
 // The rules' order. It's total, since no two share a position.
@@ -138,29 +152,47 @@ pub spec fn Sheet.is_before(self, a: RuleId, b: RuleId) -> Bool {
     and first.position < second.position
 }
 
+// Whether the source has just these declarations, in this order.
+pub spec fn Sheet.declares(self, source: Source, declarations: [Declaration]) -> Bool {
+  every line: Line {
+    line.source != source or @declaration_at(line) == declarations.get(line.index)
+  }
+}
+
+pub spec fn Sheet.declares_the_same(self, other: Sheet, source: Source) -> Bool {
+  every line: Line {
+    line.source != source or @declaration_at(line) == other.declaration_at(line)
+  }
+}
+
 // Whether the rule with this id is the one that the builder gave.
 pub spec fn Sheet.holds(self, id: RuleId, rule: Rule) -> Bool {
-  @selector_of(id) == rule.selector and @is_default(id) == rule.is_default and every index: Int {
-    @declaration_at(Line { rule: id, index }) == rule.declarations.get(index)
-  }
+  @selector_of(id) == rule.selector
+    and @is_default(id) == rule.is_default
+    and @declares(:rule(id), rule.declarations)
 }
 
 // Whether the rule says the same in both sheets, or is in neither.
 pub spec fn Sheet.agrees_with(self, other: Sheet, id: RuleId) -> Bool {
   @selector_of(id) == other.selector_of(id)
     and @is_default(id) == other.is_default(id)
-    and every line: Line {
-      line.rule != id or @declaration_at(line) == other.declaration_at(line)
+    and @declares_the_same(other, :rule(id))
+}
+
+// Whether both sheets have the same inline styles, and the same other rules in the same order.
+pub spec fn Sheet.differs_only_at(self, other: Sheet, id: RuleId) -> Bool {
+  @properties == other.properties
+    and identical(@inline_styles, other.inline_styles)
+    and every a: RuleId {
+      a == id
+        or (@agrees_with(other, a)
+          and every b: RuleId { b == id or @is_before(a, b) == other.is_before(a, b) })
     }
 }
 
-// Whether all the other rules say the same in both sheets, and in the same order.
-pub spec fn Sheet.differs_only_at(self, other: Sheet, id: RuleId) -> Bool {
-  @properties == other.properties and every a: RuleId {
-    a == id
-      or (@agrees_with(other, a)
-        and every b: RuleId { b == id or @is_before(a, b) == other.is_before(a, b) })
-  }
+// Whether the sheets can only differ in their inline styles.
+pub spec fn Sheet.has_same_rules(self, other: Sheet) -> Bool {
+  @properties == other.properties and identical(@rules, other.rules)
 }
 
 // Whether the rule comes after just those that `next` came after in `was`, or with none, last.
@@ -176,8 +208,8 @@ pub spec fn Sheet.knows(self, name: [u8]) -> Bool {
   any property in @properties { property.name == name }
 }
 
-pub spec fn Sheet.understands(self, rule: Rule) -> Bool {
-  every declaration in rule.declarations { @knows(declaration.property) }
+pub spec fn Sheet.understands(self, declarations: [Declaration]) -> Bool {
+  every declaration in declarations { @knows(declaration.property) }
 }
 
 pub spec fn Sheet.lacks(self, id: RuleId?) -> Bool { id is some(named) and not @has(named) }
@@ -216,7 +248,7 @@ pub fn Sheet.number_of(self, property: [u8]) -> Size fails Problem {
 pub fn Sheet.add(edit self, id: RuleId, rule: Rule, before: RuleId? = none) fails Problem {
   claim if succeeds {
     not (old self).has(id)
-      and (old self).understands(rule)
+      and (old self).understands(rule.declarations)
       and not (old self).lacks(before)
       and @holds(id, rule)
       and @has_placed(id, before, old self)
@@ -224,12 +256,12 @@ pub fn Sheet.add(edit self, id: RuleId, rule: Rule, before: RuleId? = none) fail
   } else {
     identical(self, old self)
       and ((fails :rule_exists and @has(id))
-        or (fails :unknown_property and not @understands(rule))
+        or (fails :unknown_property and not @understands(rule.declarations))
         or (fails :unknown_rule and @lacks(before)))
   }
 
   if @rules.has(id) { fail :rule_exists }
-  settings = @settings_of(rule)
+  settings = @settings_of(rule.declarations)
   position = @make_room(before)
   @store(id, rule, position, settings)
 }
@@ -238,18 +270,18 @@ pub fn Sheet.add(edit self, id: RuleId, rule: Rule, before: RuleId? = none) fail
 pub fn Sheet.replace(edit self, id: RuleId, rule: Rule) -> Selector fails Problem {
   claim if succeeds {
     result == (old self).selector_of(id)
-      and (old self).understands(rule)
+      and (old self).understands(rule.declarations)
       and @holds(id, rule)
       and @has_placed(id, id, old self)
       and @differs_only_at(old self, id)
   } else {
     identical(self, old self)
       and ((fails :unknown_rule and not @has(id))
-        or (fails :unknown_property and not @understands(rule)))
+        or (fails :unknown_property and not @understands(rule.declarations)))
   }
 
   position = @position_of(id)
-  settings = @settings_of(rule)
+  settings = @settings_of(rule.declarations)
   before = @remove(id)
   @store(id, rule, position, settings)
   before
@@ -295,6 +327,34 @@ pub fn Sheet.remove(edit self, id: RuleId) -> Selector fails Problem {
   @by_steps.remove(id, step_marks(selector))
   @rules.swap_remove(id)
   selector
+}
+
+pub fn Sheet.set_inline_style(edit self, id: ElementId, declarations: [Declaration]) fails Problem {
+  claim if (old self).understands(declarations) {
+    succeeds
+      and @declares(:inline_style(id), declarations)
+      and @has_same_rules(old self)
+      and every other: ElementId {
+        other == id or @declares_the_same(old self, :inline_style(other))
+      }
+  } else {
+    fails :unknown_property and identical(self, old self)
+  }
+
+  settings = @settings_of(declarations)
+  if settings.is_empty() { @inline_styles.swap_remove(id) } else { @inline_styles[id] = settings }
+}
+
+pub fn Sheet.clear_inline_styles(edit self, ids: [ElementId]) {
+  claim @has_same_rules(old self) and every id: ElementId {
+    if ids.has(id) {
+      @declares(:inline_style(id), [])
+    } else {
+      @declares_the_same(old self, :inline_style(id))
+    }
+  }
+
+  for id in ids { @inline_styles.swap_remove(id) }
 }
 
 spec fn Sheet.is_free(self, position: Int) -> Bool {
@@ -368,18 +428,18 @@ spec fn is_shifted(before: Map<RuleId, Entry>, after: Map<RuleId, Entry>, from: 
   }
 }
 
-fn Sheet.settings_of(self, rule: Rule) -> List<Setting> fails Problem {
-  claim if @understands(rule) { succeeds } else { fails :unknown_property }
+fn Sheet.settings_of(self, declarations: [Declaration]) -> List<Setting> fails Problem {
+  claim if @understands(declarations) { succeeds } else { fails :unknown_property }
   claim if succeeds {
-    result.size == rule.declarations.size and every at, setting in result {
+    result.size == declarations.size and every at, setting in result {
       setting.property < @properties.size
-        and @properties[setting.property].name == rule.declarations[at].property
-        and setting.value.value == rule.declarations[at].value
-        and setting.is_important == rule.declarations[at].is_important
+        and @properties[setting.property].name == declarations[at].property
+        and setting.value.value == declarations[at].value
+        and setting.is_important == declarations[at].is_important
     }
   }
 
-  rule.declarations.map(line => Setting {
+  declarations.map(line => Setting {
     property: @number_of(line.property),
     value: Frozen.of(line.value),
     is_important: line.is_important,
@@ -388,6 +448,24 @@ fn Sheet.settings_of(self, rule: Rule) -> List<Setting> fails Problem {
 
 pub spec fn Sheet.applies(self, id: RuleId, path: [read Tag]) -> Bool {
   @selector_of(id) is some(selector) and selects(selector, path)
+}
+
+// Whether the source's declarations apply directly to the element, whose path this is.
+pub spec fn Sheet.reaches(self, source: Source, id: ElementId, path: [read Tag]) -> Bool {
+  match source {
+    :rule(rule) => @applies(rule, path)
+    :inline_style(element) => element == id
+  }
+}
+
+// Returns the element's inline style, which may be empty, and the rules that match it.
+pub fn Sheet.sources(self, id: ElementId, path: [read Tag]) -> List<Source> {
+  proved require path.size > 0
+  claim every source: Source { result.has(source) == @reaches(source, id, path) }
+
+  var sources = @matching(path).map(rule => Source.rule(rule))
+  sources.push(:inline_style(id))
+  sources
 }
 
 // Returns the rules that match the element whose path this is.
@@ -420,67 +498,77 @@ pub fn Sheet.looking_above_for(self, marks: [Mark]) -> List<RuleId> {
   @by_steps.find(marks).into_list()
 }
 
-pub spec fn Sheet.rank_of(self, line: Line) -> Rank? {
-  entry = @rules.get(line.rule) else return none
-  Rank {
-    specificity: entry.specificity,
-    position: entry.position,
-    line: line.index,
-    is_important: @is_important(line),
-    origin: entry.origin(),
+// The part of a rank that all of a source's declarations share.
+type Standing { origin: Origin, specificity: Specificity, position: Int }
+
+fn Sheet.standing_of(self, source: Source) -> Standing {
+  proved require @has_source(source)
+
+  match source {
+    :rule(id) => {
+      Entry { is_default, specificity, position, .. } = @rules[id]
+      Standing {
+        origin: if is_default { :browser_default } else { :page_rule },
+        specificity,
+        position,
+      }
+    }
+    :inline_style(_) => Standing {
+      origin: :inline_style,
+      specificity: Specificity { html_ids: 0, classes: 0, kinds: 0 },
+      position: 0,
+    }
   }
 }
 
-// Whether the offer is this declaration, with its rule's specificity and position.
+pub spec fn Sheet.rank_of(self, line: Line) -> Rank? {
+  if not @has_source(line.source) { return none }
+  Standing { origin, specificity, position } = @standing_of(line.source)
+  Rank { specificity, position, line: line.index, is_important: @is_important(line), origin }
+}
+
+// Whether the offer is this declaration, with its rank.
 pub spec fn Sheet.is_offer(self, offer: Offer, line: Line) -> Bool {
-  @rules.get(line.rule) is some(entry)
-    and entry.settings.get(line.index) is some(setting)
+  @settings_in(line.source).get(line.index) is some(setting)
     and offer.property == setting.property
     and offer.value == setting.value
     and offer.rank == @rank_of(line)
 }
 
-// Returns each declaration of these rules, with its rank.
-pub fn Sheet.offers(self, rules: [RuleId]) -> List<Offer> {
+// Returns each declaration of these sources, with its rank.
+pub fn Sheet.offers(self, sources: [Source]) -> List<Offer> {
   from self
-  proved require every id in rules { @has(id) }
+  proved require every source in sources { @has_source(source) }
   claim every offer in result {
-    any rule in rules { @is_offer(offer, Line { rule, index: offer.rank.line }) }
+    any source in sources { @is_offer(offer, Line { source, index: offer.rank.line }) }
   }
 
   claim every line: Line {
-    if rules.has(line.rule) and @declaration_at(line) is not none {
+    if sources.has(line.source) and @declaration_at(line) is not none {
       any offer in result { @is_offer(offer, line) }
     }
   }
 
-  claim if rules.size == 1 {
+  claim if sources.size == 1 {
     every at, offer in result { offer.rank.line == at }
   }
 
   var offers = List<Offer>()
-  for at, id in rules {
+  for at, source in sources {
     invariant if at <= 1 {
       every seen, offer in offers { at == 1 and offer.rank.line == seen }
     }
 
-    entry = @rules[id]
+    Standing { origin, specificity, position } = @standing_of(source)
     spec before = offers
-    for line, setting in entry.settings {
+    for line, setting in @settings_in(source) {
       invariant offers.size == before.size + line
         and every seen in 0..before.size { identical(offers[seen], before[seen]) }
       invariant every seen in before.size..offers.size {
-        @is_offer(offers[seen], Line { rule: id, index: seen - before.size })
+        @is_offer(offers[seen], Line { source, index: seen - before.size })
       }
 
-      rank = Rank {
-        specificity: entry.specificity,
-        position: entry.position,
-        line,
-        is_important: setting.is_important,
-        origin: entry.origin(),
-      }
-
+      rank = Rank { specificity, position, line, is_important: setting.is_important, origin }
       offers.push(Offer { property: setting.property, value: setting.value, rank })
     }
   }

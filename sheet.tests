@@ -20,7 +20,7 @@ test "a rule that's added later ranks higher, whatever its id" {
   var sheet = sheet_of([])
   sheet.add(RuleId(9), css.rule("p: color=red"))
   sheet.add(RuleId(1), css.rule("p: color=blue"))
-  offers = sheet.offers([RuleId(9), RuleId(1)])
+  offers = sheet.offers([:rule(RuleId(9)), :rule(RuleId(1))])
   expect offers.size == 2 and offers[1].rank.outranks(offers[0].rank)
 }
 

@@ -7,11 +7,11 @@ proof fn found_in_any_order(
   b: [Contender],
   tree: Tree,
   sheet: Sheet,
-  sources: [ElementId],
+  donors: [ElementId],
   property: Property,
 ) {
-  require are_all_found(a, tree, sheet, sources, property), is_permutation(b, a)
-  claim are_all_found(b, tree, sheet, sources, property)
+  require are_all_found(a, tree, sheet, donors, property), is_permutation(b, a)
+  claim are_all_found(b, tree, sheet, donors, property)
 
   prove b.all_distinct(contender => contender.line())
 }
@@ -24,28 +24,28 @@ proof fn the_strongest_shows(
   id: ElementId,
   property: Property,
 ) {
-  require tree.has(id), are_all_found(ranked, tree, sheet, sources(tree, id, property), property)
+  require tree.has(id), are_all_found(ranked, tree, sheet, donors(tree, id, property), property)
   require come_strongest_first(ranked)
   claim if ranked.first() is some(best) {
-    meaning.winner(sheet, tree.path_of(best.element), property) == best.line()
+    meaning.winner(sheet, best.element, tree.path_of(best.element), property) == best.line()
       and final_value(tree, sheet, id, property) == best.value
   } else {
     final_value(tree, sheet, id, property) == property.initial
   }
 
-  levels = sources(tree, id, property)
+  levels = donors(tree, id, property)
   distance = ranked.first()?.distance else levels.size
   prove every nearer in 0..distance {
-    meaning.winner(sheet, tree.path_of(levels[nearer]), property) is none
+    meaning.winner(sheet, levels[nearer], tree.path_of(levels[nearer]), property) is none
   } by {
-    if meaning.winner(sheet, tree.path_of(levels[nearer]), property) is some(line) {
+    if meaning.winner(sheet, levels[nearer], tree.path_of(levels[nearer]), property) is some(line) {
       prove lists(ranked, line)
     }
   }
 
   if ranked.first() is some(best) {
-    prove competes(sheet, best.line(), tree.path_of(best.element), property)
-    if meaning.winner(sheet, tree.path_of(best.element), property) is some(line) {
+    prove competes(sheet, best.line(), best.element, tree.path_of(best.element), property)
+    if meaning.winner(sheet, best.element, tree.path_of(best.element), property) is some(line) {
       prove lists(ranked, line)
       prove line == best.line()
     }
@@ -58,7 +58,12 @@ proof fn the_strongest_shows(
 proof fn passes_down(tree: Tree, sheet: Sheet, id: ElementId, property: Property, distance: Int) {
   require property.is_inherited, tree.has(id), 0 <= distance <= tree.lineage_of(id).size
   require every nearer in 0..distance {
-    meaning.winner(sheet, tree.path_of(tree.lineage_of(id)[nearer]), property) is none
+    meaning.winner(
+      sheet,
+      tree.lineage_of(id)[nearer],
+      tree.path_of(tree.lineage_of(id)[nearer]),
+      property,
+    ) is none
   }
 
   decreases distance

@@ -56,7 +56,7 @@ static void write_rule(cascade_Page *page, int64_t id, const char *source, casca
 }
 
 static void print_rule(const cascade_Contender *contender) {
-  printf("  %s { color: %.*s }", rule_source[contender->rule], TEXT(contender->value));
+  printf("  %s { color: %.*s }", rule_source[contender->source.rule], TEXT(contender->value));
   if (contender->distance > 0) printf(" on %s", element_source[contender->element]);
 }
 

@@ -117,10 +117,10 @@ static void test_explanations(cascade_Page *page) {
   // An explanation owns its text, so it outlives the rules that it's about.
   EXPECT(changes(cascade_Page_remove_rule(page, 2), IDS(BODY)));
   cascade_Explanation why = result.ok;
-  EXPECT(why.winner.is_some && why.winner.value.rule == 1 && why.losers.size == 1);
+  EXPECT(why.winner.is_some && why.winner.value.source.rule == 1 && why.losers.size == 1);
   EXPECT(why.losers.data[0].reason == cascade_Reason_only_inherited);
   cascade_Contender loser = why.losers.data[0].contender;
-  EXPECT(loser.rule == 2 && loser.element == BODY && loser.distance == 1);
+  EXPECT(loser.source.rule == 2 && loser.element == BODY && loser.distance == 1);
   EXPECT(is_text(loser.value.data, loser.value.size, "purple"));
   cascade_drop_Explanation(&result.ok);
 }
