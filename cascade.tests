@@ -329,3 +329,71 @@ test "an inline style beats a rule, and is replaced or refused whole" {
   expect ids(page.style(3, "color=red").changed) == [3, 4]
   expect page.style(3, "").changed.is_empty() and page.why(3) == "red from 1@3"
 }
+
+test "an important rule beats an inline style, unless that's important too" {
+  var page = themed_page()
+  _ = page.style(3, "color=purple margin=1px")
+  expect ids(page.write(1, "h1: color=red! color=green margin=2px").changed) == [3, 4]
+  expect page.shown(4) == "red" and page.shown(3, "margin") == "1px"
+  expect page.why(3) == "red from 1@3, inline@3 not_important, 1@3 not_important"
+
+  expect ids(page.style(3, "color=purple!").changed) == [3, 4]
+  expect page.shown(4) == "purple" and page.shown(3, "margin") == "2px"
+  expect page.why(3) == "purple from inline@3, 1@3 not_inline, 1@3 not_important"
+  expect page.losing_values(3) == ["red", "green"]
+}
+
+fn Page.losing_values(self, id: Int, property: Str = "color") -> List<Text> {
+  @explain(ElementId(id), property).losers.map(loser => css.text(loser.contender.value))
+}
+
+test "children inherit a value without its level" {
+  var page = themed_page()
+  _ = page.write(1, "default a: color=blue")
+  expect ids(page.style(1, "color=purple!").changed) == [1, 2, 3] and page.shown(4) == "blue"
+  expect ids(page.style(2, "color=green").changed) == [2, 3] and page.shown(2) == "green"
+  expect page.why(3) == "green from inline@2, inline@1 further_up"
+  expect page.why(4) == "blue from 1@4, inline@2 only_inherited, inline@1 only_inherited"
+}
+
+test "only another important browser default can beat one" {
+  var page = themed_page()
+  expect ids(page.write(1, "default *: margin=5px!").changed) == [1, 2, 3, 4]
+  expect page.write(2, "#header: margin=6px!").changed.is_empty()
+  expect page.style(2, "margin=7px! margin=8px").changed.is_empty()
+  expect page.why(2, "margin")
+    == "5px from 1@2, inline@2 locked_by_browser, 2@2 locked_by_browser, inline@2 not_important"
+  expect page.losing_values(2, "margin") == ["7px", "6px", "8px"]
+
+  expect ids(page.write(3, "default div: margin=9px!").changed) == [2]
+  expect page.why(2, "margin").starts_with("9px from 3@2, 1@2 less_specific, ")
+}
+
+test "an inline style survives a retag and a move, and goes with its element" {
+  var page = themed_page()
+  _ = page.style(3, "color=purple")
+  expect page.retag(3, "h2").changed.is_empty() and page.move(3, 1).changed.is_empty()
+  expect ids(page.remove_element(ElementId(3)).removed) == [3, 4]
+  expect page.style(3, each("color=purple", "")) fails :unknown_element
+
+  _ = page.put(3, 1, "h1#header")
+  expect page.why(3) == "black"
+  expect ids(page.write(1, "#header: margin=4px").changed) == [2, 3]
+}
+
+test "removing an element takes its descendants' inline styles, and no others" {
+  var page = themed_page()
+  _ = page.style(1, "color=pink")
+  _ = page.style(4, "color=purple")
+  _ = page.remove_element(ElementId(2))
+  _ = page.put(4, 1, "a")
+  expect page.why(4) == "pink from inline@1"
+}
+
+test "an inline edit restyles its element, and only descendants with something new to inherit" {
+  var page = themed_page()
+  expect page.style(3, "color=red").restyled == 2
+  expect page.style(1, "margin=1px").restyled == 1
+  expect page.style(1, "color=pink").restyled == 3
+  expect page.style(1, "color=pink!").restyled == 1
+}
