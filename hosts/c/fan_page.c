@@ -42,21 +42,35 @@ static void add_element(cascade_Page *page, int64_t id, cascade_IntOrNone parent
   preview(page, cascade_Page_add_element(page, id, parent, &tag));
 }
 
-// Adds or replaces the rule `SOURCE { color: COLOR }`. `selector` is what a parser makes of `source`.
+static void print_color(cascade_U8List color, bool is_important) {
+  printf("color: %.*s%s", TEXT(color), is_important ? " !important" : "");
+}
+
+// Adds or replaces the rule `SOURCE { COLOR }`. `selector` is what a parser makes of `source`.
 static void write_rule(cascade_Page *page, int64_t id, const char *source, cascade_Selector selector,
-                       const char *color) {
-  cascade_Rule rule = {
-    .selector = selector,
-    .declarations = DECLARATIONS({.property = name("color"), .value = name(color)}),
-  };
+                       cascade_Declaration color) {
+  cascade_Rule rule = {.selector = selector, .declarations = DECLARATIONS(color)};
   bool is_new = rule_source[id] == NULL;
   rule_source[id] = source;
-  printf("%s %s { color: %s }\n", is_new ? "Add" : "Change it to", source, color);
+  printf("%s %s { ", is_new ? "Add" : "Change her rule to", source);
+  print_color(color.value, color.is_important);
+  puts(" }");
   preview(page, is_new ? cascade_Page_add_rule(page, id, &rule, NO_ID) : cascade_Page_replace_rule(page, id, &rule));
 }
 
-static void print_rule(const cascade_Contender *contender) {
-  printf("  %s { color: %.*s }", rule_source[contender->source.rule], TEXT(contender->value));
+static void paste_style(cascade_Page *page, int64_t id, cascade_Declaration color) {
+  printf("Paste style=\"");
+  print_color(color.value, color.is_important);
+  printf("\" into %s\n", element_source[id]);
+  preview(page, cascade_Page_set_inline_style(page, id, (cascade_DeclarationSlice){&color, 1}));
+}
+
+static void print_contender(const cascade_Contender *contender) {
+  bool is_inline = contender->source.kind == cascade_Source_inline_style;
+  if (is_inline) printf("  style=\"");
+  else printf("  %s { ", rule_source[contender->source.rule]);
+  print_color(contender->value, contender->rank.is_important);
+  printf(is_inline ? "\"" : " }");
   if (contender->distance > 0) printf(" on %s", element_source[contender->element]);
 }
 
@@ -67,15 +81,15 @@ static void ask_why(const cascade_Page *page, int64_t id) {
 
   printf("Why is %s %.*s?\n", element_source[id], TEXT(why->value));
   if (why->winner.is_some) {
-    print_rule(&why->winner.value);
+    print_contender(&why->winner.value);
     puts(" wins");
   } else {
-    puts("  no rule gives it a color");
+    puts("  nothing gives it a color");
   }
 
   for (size_t i = 0; i < why->losers.size; i++) {
     cascade_Str reason = cascade_Reason_message(why->losers.data[i].reason);
-    print_rule(&why->losers.data[i].contender);
+    print_contender(&why->losers.data[i].contender);
     printf(" loses: %.*s\n", TEXT(reason));
   }
   cascade_drop_Explanation(why);
@@ -100,12 +114,19 @@ int main(void) {
   cascade_StepList in_banner = STEPS({.pattern.classes = CLASSES(name("banner")), .relation = cascade_Relation_ancestor});
   cascade_Pattern body = {.kind = name("body")}, h1 = {.kind = name("h1")};
   cascade_Pattern title = {.classes = CLASSES(name("title"))};
+  cascade_Selector banner_title = {.steps = in_banner, .subject = title};
+  cascade_Declaration purple = declare("color", "purple");
 
-  write_rule(page, THEME_RULE, ".banner h1", (cascade_Selector){.steps = in_banner, .subject = h1}, "red");
-  write_rule(page, BODY_RULE, "body", (cascade_Selector){.subject = body}, "purple");
-  write_rule(page, HER_RULE, "h1", (cascade_Selector){.subject = h1}, "purple");
+  write_rule(page, THEME_RULE, ".banner h1", (cascade_Selector){.steps = in_banner, .subject = h1}, declare("color", "red"));
+  write_rule(page, BODY_RULE, "body", (cascade_Selector){.subject = body}, purple);
+  write_rule(page, HER_RULE, "h1", (cascade_Selector){.subject = h1}, purple);
   ask_why(page, HEADING);
-  write_rule(page, HER_RULE, ".banner .title", (cascade_Selector){.steps = in_banner, .subject = title}, "purple");
+  write_rule(page, HER_RULE, ".banner .title", banner_title, purple);
+
+  paste_style(page, HEADING, declare("color", "green"));
+  ask_why(page, HEADING);
+  write_rule(page, HER_RULE, ".banner .title", banner_title, important(purple));
+  ask_why(page, HEADING);
 
   cascade_drop_Page(page);
 }

@@ -19,6 +19,11 @@ static inline cascade_Declaration declare(const char *property, const char *valu
   return (cascade_Declaration){.property = name(property), .value = name(value)};
 }
 
+static inline cascade_Declaration important(cascade_Declaration declaration) {
+  declaration.is_important = true;
+  return declaration;
+}
+
 static inline cascade_IntOrNone id_of(int64_t id) { return (cascade_IntOrNone){true, id}; }
 
 #define NO_ID ((cascade_IntOrNone){false, 0})

@@ -125,6 +125,37 @@ static void test_explanations(cascade_Page *page) {
   cascade_drop_Explanation(&result.ok);
 }
 
+static void test_a_real_pages_styles(cascade_Page *page) {
+  cascade_Rule rule = {
+    .selector.subject.html_id = name("top"),
+    .declarations = DECLARATIONS(declare("color", "red")),
+    .is_default = true,
+  };
+  cascade_Tag heading = {.kind = name("h1"), .html_id = name("top")};
+  EXPECT(changes(cascade_Page_add_rule(page, HEADING, &rule, NO_ID), NO_IDS));  // It has its element's number.
+  EXPECT(changes(cascade_Page_set_tag(page, HEADING, &heading), IDS(HEADING, EMPHASIS)));
+
+  char *color = strdup("purple");
+  cascade_Declaration style = important(declare("color", color));
+  EXPECT(changes(cascade_Page_set_inline_style(page, HEADING, (cascade_DeclarationSlice){&style, 1}), IDS(HEADING, EMPHASIS)));
+  color[0] = 'x';
+  free(color);
+  EXPECT(has_color(page, EMPHASIS, "purple"));
+
+  cascade_ExplanationOrProblem result = cascade_Page_explain(page, EMPHASIS, bytes("color"));
+  EXPECT(result.kind == cascade_ExplanationOrProblem_ok && result.ok.winner.is_some && result.ok.losers.size == 1);
+  cascade_Contender winner = result.ok.winner.value, loser = result.ok.losers.data[0].contender;
+  EXPECT(winner.source.kind == cascade_Source_inline_style && winner.source.inline_style == HEADING);
+  EXPECT(winner.rank.is_important && winner.rank.origin == cascade_Origin_inline_style);
+  EXPECT(loser.source.kind == cascade_Source_rule && loser.source.rule == HEADING);
+  EXPECT(!loser.rank.is_important && loser.rank.origin == cascade_Origin_browser_default);
+  EXPECT(winner.rank.specificity.html_ids == 0 && loser.rank.specificity.html_ids == 1);
+  cascade_drop_Explanation(&result.ok);
+
+  EXPECT(changes(cascade_Page_set_inline_style(page, HEADING, (cascade_DeclarationSlice){0}), IDS(HEADING, EMPHASIS)));
+  EXPECT(has_color(page, EMPHASIS, "red"));
+}
+
 static void test_refusals(cascade_Page *page) {
   cascade_Rule typo = {.declarations = DECLARATIONS(declare("color", "red"), declare("colour", "red"))};
   EXPECT(is_refused(cascade_Page_add_rule(page, 1, &typo, NO_ID), cascade_Problem_unknown_property));
@@ -171,6 +202,7 @@ int main(void) {
     test_element_edits,
     test_rule_edits,
     test_explanations,
+    test_a_real_pages_styles,
     test_refusals,
     test_a_stop_only_loses_its_heap,
   };
