@@ -14,15 +14,17 @@ import ./reach
 import ./restyle {
   Changes, Styles, forget, holds_final_values, is_current, is_exact, is_rising, restyle,
 }
+import ./roster { Roster }
 import ./selector { Tag }
 import ./sheet { Declaration, Line, Rule, RuleId, Sheet }
 import ./stale { stale_from }
 import ./tree { ElementId, Tree }
 
 // A tree of elements, their rules and inline styles, and each element's final values.
-pub type Page { tree: Tree, sheet: Sheet, styles: Styles }
+pub type Page { tree: Tree, sheet: Sheet, roster: Roster, styles: Styles }
   // No stored value is ever stale.
   claim is_current(@styles, @tree, @sheet)
+  claim @roster.is_for(@sheet)
   // No inline style outlives its element.
   claim every id: ElementId { @tree.has(id) or @sheet.declares(:inline_style(id), []) }
 
@@ -67,7 +69,7 @@ export fn Page.new(properties: [Property]) -> Page fails Problem {
       and every id: RuleId { not result.sheet.has(id) }
   }
 
-  Page { tree: Tree.new(), sheet: Sheet.new(properties), styles: Map() }
+  Page { tree: Tree.new(), sheet: Sheet.new(properties), roster: Roster.new(), styles: Map() }
 }
 
 // Adds an element, under an id of the caller's choice. With no parent, it's a root.
@@ -88,7 +90,7 @@ export fn Page.add_element(edit self, id: ElementId, parent: ElementId?, tag: Ta
 
   @tree.add(id, parent, tag)
   proof reach.after_adding(@styles, old @tree, @tree, @sheet, id)
-  restyle(edit @styles, @tree, @sheet, [id])
+  restyle(edit @styles, @tree, @sheet, @roster, [id])
 }
 
 // Replaces an element's kind, classes and HTML id.
@@ -108,8 +110,8 @@ export fn Page.set_tag(edit self, id: ElementId, tag: Tag) -> Changes fails Prob
   marks = differing_marks(before, tag)
   proof reach.what_a_retag_touches(old @tree, @tree, id, marks)
   proof reach.after_retag_or_move(@styles, old @tree, @tree, @sheet, id)
-  stale = stale_from(@tree, @sheet, id, old_path, marks, proof_only(old @tree))
-  restyle(edit @styles, @tree, @sheet, stale)
+  stale = stale_from(@tree, @sheet, @roster, id, old_path, marks, proof_only(old @tree))
+  restyle(edit @styles, @tree, @sheet, @roster, stale)
 }
 
 // Replaces an element's own declarations, as in `style="color: purple"`. An empty list clears them.
@@ -132,7 +134,7 @@ export fn Page.set_inline_style(edit self, id: ElementId, declarations: [Declara
 
   if not @tree.has(id) { fail :unknown_element }
   @sheet.set_inline_style(id, declarations)
-  restyle(edit @styles, @tree, @sheet, [id])
+  restyle(edit @styles, @tree, @sheet, @roster, [id])
 }
 
 // Moves an element and its descendants to another parent, or with none makes it a root.
@@ -157,8 +159,8 @@ export fn Page.move_element(edit self, id: ElementId, parent: ElementId?) -> Cha
   marks = @tree.marks_over(before) + @tree.marks_over(parent)
   proof reach.what_a_move_touches(old @tree, @tree, id, marks)
   proof reach.after_retag_or_move(@styles, old @tree, @tree, @sheet, id)
-  stale = stale_from(@tree, @sheet, id, old_path, marks, proof_only(old @tree))
-  restyle(edit @styles, @tree, @sheet, stale)
+  stale = stale_from(@tree, @sheet, @roster, id, old_path, marks, proof_only(old @tree))
+  restyle(edit @styles, @tree, @sheet, @roster, stale)
 }
 
 // Removes an element and its descendants, with their inline styles. Their ids can then be used
@@ -204,8 +206,9 @@ export fn Page.add_rule(edit self, id: RuleId, rule: Rule, before: RuleId?) -> C
   }
 
   @sheet.add(id, rule, before)
+  @roster.add(id, rule.selector)
   proof reach.after_rule_edit(@styles, @tree, old @sheet, @sheet, id)
-  restyle(edit @styles, @tree, @sheet, @tree.select(rule.selector))
+  restyle(edit @styles, @tree, @sheet, @roster, @tree.select(rule.selector))
 }
 
 // Replaces a rule's selector and declarations. It keeps its place among the others.
@@ -224,8 +227,10 @@ export fn Page.replace_rule(edit self, id: RuleId, rule: Rule) -> Changes fails 
   }
 
   before = @sheet.replace(id, rule)
+  @roster.remove(id, before)
+  @roster.add(id, rule.selector)
   proof reach.after_rule_edit(@styles, @tree, old @sheet, @sheet, id)
-  restyle(edit @styles, @tree, @sheet, @tree.select(before) + @tree.select(rule.selector))
+  restyle(edit @styles, @tree, @sheet, @roster, @tree.select(before) + @tree.select(rule.selector))
 }
 
 // Moves a rule to just before the rule `before`, or with none to the end.
@@ -247,7 +252,7 @@ export fn Page.move_rule(edit self, id: RuleId, before: RuleId?) -> Changes fail
 
   selector = @sheet.move(id, before)
   proof reach.after_rule_edit(@styles, @tree, old @sheet, @sheet, id)
-  restyle(edit @styles, @tree, @sheet, @tree.select(selector))
+  restyle(edit @styles, @tree, @sheet, @roster, @tree.select(selector))
 }
 
 // Removes a rule. Its id can then be used again.
@@ -260,8 +265,9 @@ export fn Page.remove_rule(edit self, id: RuleId) -> Changes fails Problem {
     and identical(@tree, old @tree)
 
   selector = @sheet.remove(id)
+  @roster.remove(id, selector)
   proof reach.after_rule_edit(@styles, @tree, old @sheet, @sheet, id)
-  restyle(edit @styles, @tree, @sheet, @tree.select(selector))
+  restyle(edit @styles, @tree, @sheet, @roster, @tree.select(selector))
 }
 
 // Returns an element's final value for one property. It's borrowed until the page's next edit.
@@ -319,7 +325,7 @@ export fn Page.explain(self, id: ElementId, property: [u8]) -> Explanation fails
   }
 
   if not @tree.has(id) { fail :unknown_element }
-  explain(@tree, @sheet, id, @sheet.number_of(property))
+  explain(@tree, @sheet, @roster, id, @sheet.number_of(property))
 }
 
 // The harm that a stale style does: she undoes an edit, or reloads her page, and it looks

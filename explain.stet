@@ -4,6 +4,7 @@ part proofs/explain
 
 import ./contest { Property, Rank, Value, beats, is_more_specific }
 import ./meaning { competes, final_value }
+import ./roster { Roster }
 import ./selector { Specificity, class_count, html_id_count, kind_count }
 import ./sheet { Line, Sheet, Source }
 import ./tree { ElementId, Tree, path_from }
@@ -187,11 +188,17 @@ pub spec fn explains(
     }
 }
 
-pub fn explain(tree: Tree, sheet: Sheet, id: ElementId, property: Size) -> Explanation {
-  proved require tree.has(id) and property < sheet.properties.size
+pub fn explain(
+  tree: Tree,
+  sheet: Sheet,
+  roster: Roster,
+  id: ElementId,
+  property: Size,
+) -> Explanation {
+  proved require roster.is_for(sheet) and tree.has(id) and property < sheet.properties.size
   claim explains(result, tree, sheet, id, sheet.properties[property])
 
-  contenders = find_contenders(tree, sheet, id, property)
+  contenders = find_contenders(tree, sheet, roster, id, property)
   explanation = judge(contenders, sheet.properties[property].initial)
   proof found_in_any_order(
     contenders,
@@ -225,9 +232,15 @@ spec fn are_from(
 
 // A rule that matches at several levels only contends from the nearest. Otherwise a rule for `*`
 // would be listed as losing to itself.
-fn find_contenders(tree: Tree, sheet: Sheet, id: ElementId, property: Size) -> List<Contender> {
+fn find_contenders(
+  tree: Tree,
+  sheet: Sheet,
+  roster: Roster,
+  id: ElementId,
+  property: Size,
+) -> List<Contender> {
   spec wanted = sheet.properties[property]
-  proved require tree.has(id) and property < sheet.properties.size
+  proved require roster.is_for(sheet) and tree.has(id) and property < sheet.properties.size
   claim are_all_found(result, tree, sheet, donors(tree, id, wanted), wanted)
 
   path = tree.path(id)
@@ -244,7 +257,7 @@ fn find_contenders(tree: Tree, sheet: Sheet, id: ElementId, property: Size) -> L
 
     proof path_from(tree, id, distance)
     prove path[distance..] == tree.path_of(element)
-    sources = sheet.sources(element, path[distance..])
+    sources = roster.sources(sheet, element, path[distance..])
     spec seen_nearer = seen
     for at, source in sources {
       invariant are_from(contenders, seen, sheet, wanted)

@@ -3,8 +3,9 @@
 import ./contest { Property, Style, beats, resolve }
 import ./meaning { direct_value, final_value, winner }
 import ./queue { Queue }
+import ./roster { Roster }
 import ./selector { Tag }
-import ./sheet { Sheet }
+import ./sheet { Sheet, Source }
 import ./tree { ElementId, Tree, fit_in }
 
 pub type Styles = Map<ElementId, Style>
@@ -72,7 +73,14 @@ spec fn has_shape(styles: Styles, tree: Tree, sheet: Sheet) -> Bool {
 
 // `stale` has every element whose own declarations or parent may have changed. Their children
 // follow only if there's something new to inherit.
-pub fn restyle(edit styles: Styles, tree: Tree, sheet: Sheet, stale: [ElementId]) -> Changes {
+pub fn restyle(
+  edit styles: Styles,
+  tree: Tree,
+  sheet: Sheet,
+  roster: Roster,
+  stale: [ElementId],
+) -> Changes {
+  proved require roster.is_for(sheet)
   proved require every id in stale { tree.has(id) }
   proved require has_shape(styles, tree, sheet)
   proved require every id: ElementId {
@@ -113,7 +121,7 @@ pub fn restyle(edit styles: Styles, tree: Tree, sheet: Sheet, stale: [ElementId]
     spec level = tree.depth_of(id)
     if not done.add(id) { continue }
     proof fit_in(tree, done.keys())
-    style = style_of(id, styles, tree, sheet)
+    style = style_of(id, styles, tree, sheet, roster)
     if styles.get(id) is some(before) {
       if before == style { continue }
       if not passes_down_the_same(sheet.properties, before, style) {
@@ -173,8 +181,8 @@ pub fn forget(edit styles: Styles, branch: [ElementId]) -> Changes {
   Changes { changed: [], removed: branch.sorted(), restyled: 0 }
 }
 
-fn style_of(id: ElementId, styles: Styles, tree: Tree, sheet: Sheet) -> Style {
-  proved require tree.has(id) and has_shape(styles, tree, sheet)
+fn style_of(id: ElementId, styles: Styles, tree: Tree, sheet: Sheet, roster: Roster) -> Style {
+  proved require roster.is_for(sheet) and tree.has(id) and has_shape(styles, tree, sheet)
   claim follows_from(
     result,
     if tree.parent_of(id) is some(above) { styles[above] } else { sheet.initial },
@@ -184,7 +192,8 @@ fn style_of(id: ElementId, styles: Styles, tree: Tree, sheet: Sheet) -> Style {
   )
 
   parent = if tree.at(id).parent is some(above) { styles[above] } else { sheet.initial }
-  style_under(parent, id, tree.path(id), sheet)
+  path = tree.path(id)
+  style_under(parent, id, path, sheet, roster.sources(sheet, id, path))
 }
 
 // Whether each value is the one that's given directly, or else is inherited or initial.
@@ -205,11 +214,18 @@ pub spec fn follows_from(
 }
 
 // Works out the style of the element with this path. For a root, `parent` is the initial style.
-fn style_under(parent: Style, id: ElementId, path: [read Tag], sheet: Sheet) -> Style {
-  proved require path.size > 0 and parent.size == sheet.properties.size
+fn style_under(
+  parent: Style,
+  id: ElementId,
+  path: [read Tag],
+  sheet: Sheet,
+  sources: [Source],
+) -> Style {
+  proved require parent.size == sheet.properties.size
+  proved require every source: Source { sources.has(source) == sheet.reaches(source, id, path) }
   claim follows_from(result, parent, id, path, sheet)
 
-  offers = sheet.offers(sheet.sources(id, path))
+  offers = sheet.offers(sources)
   style = resolve(sheet.properties, sheet.initial, parent, offers)
   prove every number, property in sheet.properties {
     if winner(sheet, id, path, property) is some(line) {

@@ -1,7 +1,6 @@
 // The page's properties, its rules in their order, and its elements' inline styles.
 
 import ./contest { Offer, Origin, Property, Rank, Style, Value }
-import ./index { Index, Mark, looks_above_for, main_mark, marks_of, step_marks }
 import ./problem { Problem, count_is_full }
 import ./selector {
   Name, Selector, Specificity, Tag, class_count, html_id_count, kind_count, selects,
@@ -34,8 +33,6 @@ pub type Sheet {
   pub readonly initial: Style,
   numbers: Map<Name, Size>,
   rules: Map<RuleId, Entry> = Map(),
-  by_subject: Index<RuleId> = Index.new(),
-  by_steps: Index<RuleId> = Index.new(),
   next_position: Int = 0,
   inline_styles: Map<ElementId, List<Setting>> = Map(),
 }
@@ -60,19 +57,6 @@ pub type Sheet {
   // No two rules share a position.
   claim every a, first in @rules {
     every b, second in @rules { a == b or first.position != second.position }
-  }
-  // The indexes agree with the selectors.
-  claim every id: RuleId {
-    every mark: Mark {
-      @by_subject.lists(id, mark)
-        == (@rules.get(id) is some(entry) and mark == main_mark(entry.selector.subject))
-    }
-  }
-  claim every id: RuleId {
-    every mark: Mark {
-      @by_steps.lists(id, mark)
-        == (@rules.get(id) is some(entry) and looks_above_for(entry.selector, mark))
-    }
   }
 
 // What a declaration is part of: a rule, or an element's inline style.
@@ -323,8 +307,6 @@ pub fn Sheet.remove(edit self, id: RuleId) -> Selector fails Problem {
 
   if not @rules.has(id) { fail :unknown_rule }
   selector = @rules[id].selector
-  @by_subject.remove(id, [main_mark(selector.subject)])
-  @by_steps.remove(id, step_marks(selector))
   @rules.swap_remove(id)
   selector
 }
@@ -381,9 +363,6 @@ fn Sheet.store(edit self, id: RuleId, rule: Rule, position: Int, take settings: 
     position,
     settings,
   }
-
-  @by_subject.add(id, [main_mark(selector.subject)])
-  @by_steps.add(id, step_marks(selector))
 }
 
 fn Sheet.position_of(self, id: RuleId) -> Int fails Problem {
@@ -458,44 +437,10 @@ pub spec fn Sheet.reaches(self, source: Source, id: ElementId, path: [read Tag])
   }
 }
 
-// Returns the element's inline style, which may be empty, and the rules that match it.
-pub fn Sheet.sources(self, id: ElementId, path: [read Tag]) -> List<Source> {
-  proved require path.size > 0
-  claim every source: Source { result.has(source) == @reaches(source, id, path) }
-
-  var sources = @matching(path).map(rule => Source.rule(rule))
-  sources.push(:inline_style(id))
-  sources
-}
-
-// Returns the rules that match the element whose path this is.
-pub fn Sheet.matching(self, path: [read Tag]) -> List<RuleId> {
-  proved require path.size > 0
-  claim every id: RuleId { result.has(id) == @applies(id, path) }
-
-  candidates = @by_subject.find(marks_of(path[0]))
-  prove every id: RuleId {
-    if @applies(id, path) { candidates.has(id) }
-  }
-
-  candidates.into_list().filter(id => @rules[id].selector.matches(path))
-}
-
 pub fn Sheet.selector(self, id: RuleId) -> read Selector {
   proved require @has(id)
 
   @rules[id].selector
-}
-
-// Returns the rules that look for one of these marks on a parent or an ancestor.
-pub fn Sheet.looking_above_for(self, marks: [Mark]) -> List<RuleId> {
-  claim every id: RuleId {
-    result.has(id)
-      == (@selector_of(id) is some(selector)
-        and any mark in marks { looks_above_for(selector, mark) })
-  }
-
-  @by_steps.find(marks).into_list()
 }
 
 // The part of a rank that all of a source's declarations share.

@@ -6,16 +6,6 @@ fn sheet_of(rules: [Str]) -> Sheet {
   sheet
 }
 
-test "an element's rules are found by its kind, by any of its classes, or by neither" {
-  sheet = sheet_of(["h1", ".b", "*", "body > .a", "p", "h1.c", "nav h1"])
-  heading = css.tag("h1.a.b")
-  body = css.tag("body")
-  var path = List<read Tag>()
-  path.push(heading)
-  path.push(body)
-  expect sheet.matching(path).map(id => Int(id)).sorted() == [0, 1, 2, 3]
-}
-
 test "a rule that's added later ranks higher, whatever its id" {
   var sheet = sheet_of([])
   sheet.add(RuleId(9), css.rule("p: color=red"))

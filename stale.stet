@@ -5,6 +5,7 @@ import ./reach {
   differ_only_by, is_alone, is_rematched, same_lead_same_elements, same_path_below,
   same_path_outside,
 }
+import ./roster { Roster }
 import ./selector { Tag, leads_the_same, same_steps_same_lead }
 import ./sheet { RuleId, Sheet }
 import ./tree { ElementId, Tree }
@@ -14,12 +15,14 @@ import ./tree { ElementId, Tree }
 pub fn stale_from(
   tree: Tree,
   sheet: Sheet,
+  roster: Roster,
   top: ElementId,
   old_path: [read Tag],
   marks: [Mark],
   was: ProofOnly<Tree>,
 ) -> List<ElementId> {
   proved require tree.has(top) and tree.differs_only_at(was, top) and old_path == was.path_of(top)
+  proved require roster.is_for(sheet)
   proved require differ_only_by(marks, was.path_of(top), tree.path_of(top))
   claim every id: ElementId {
     result.has(id) == (id == top or (tree.has(id) and is_rematched(id, was, tree, sheet)))
@@ -40,7 +43,7 @@ pub fn stale_from(
   }
 
   top_path = tree.path(top)
-  rules = rules_telling_apart(sheet, old_path, top_path, marks)
+  rules = rules_telling_apart(sheet, roster, old_path, top_path, marks)
   prove every rule: RuleId {
     is_listed(rule, rules, sheet) or every id: ElementId {
       id == top or sheet.applies(rule, was.path_of(id)) == sheet.applies(rule, tree.path_of(id))
@@ -87,15 +90,21 @@ spec fn are_in(rules: Index<RuleId>, sheet: Sheet) -> Bool {
 
 // Returns the rules that could match a descendant under one of the paths, and not under the other.
 // They're listed by subject, since a theme may have too many to try on each element.
-fn rules_telling_apart(sheet: Sheet, a: [read Tag], b: [read Tag], marks: [Mark]) -> Index<RuleId> {
-  proved require differ_only_by(marks, a, b)
+fn rules_telling_apart(
+  sheet: Sheet,
+  roster: Roster,
+  a: [read Tag],
+  b: [read Tag],
+  marks: [Mark],
+) -> Index<RuleId> {
+  proved require roster.is_for(sheet) and differ_only_by(marks, a, b)
   claim are_in(result, sheet)
   claim every rule: RuleId {
     is_listed(rule, result, sheet)
       == (sheet.selector_of(rule) is some(selector) and not leads_the_same(selector, a, b))
   }
 
-  candidates = sheet.looking_above_for(marks)
+  candidates = roster.looking_above_for(marks, proof_only(sheet))
   prove every rule: RuleId {
     if sheet.selector_of(rule) is some(selector) and not candidates.has(rule) {
       leads_the_same(selector, a, b)
