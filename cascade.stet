@@ -89,6 +89,7 @@ export fn Page.add_element(edit self, id: ElementId, parent: ElementId?, tag: Ta
   }
 
   @tree.add(id, parent, tag)
+  @roster.wake(tag.html_id, @tree, @sheet)
   proof reach.after_adding(@styles, old @tree, @tree, @sheet, id)
   restyle(edit @styles, @tree, @sheet, @roster, [id])
 }
@@ -106,11 +107,15 @@ export fn Page.set_tag(edit self, id: ElementId, tag: Tag) -> Changes fails Prob
   }
 
   before = @tree.set_tag(id, tag)
+  @roster.wake(tag.html_id, @tree, @sheet)
   old_path = @tree.path_under(@tree.at(id).parent, before)
   marks = differing_marks(before, tag)
   proof reach.what_a_retag_touches(old @tree, @tree, id, marks)
   proof reach.after_retag_or_move(@styles, old @tree, @tree, @sheet, id)
   stale = stale_from(@tree, @sheet, @roster, id, old_path, marks, proof_only(old @tree))
+
+  // This comes after the search, which needs the rules that have just stopped matching.
+  @roster.set_aside(before.html_id, @tree, @sheet)
   restyle(edit @styles, @tree, @sheet, @roster, stale)
 }
 
@@ -180,8 +185,9 @@ export fn Page.remove_element(edit self, id: ElementId) -> Changes fails Problem
 
   branch = @tree.remove(id)
   proof reach.after_branch_edit(@styles, old @tree, @tree, @sheet, id)
-  @sheet.clear_inline_styles(branch)
-  forget(edit @styles, branch)
+  for html_id in branch.html_ids { @roster.set_aside(html_id, @tree, @sheet) }
+  @sheet.clear_inline_styles(branch.ids)
+  forget(edit @styles, branch.ids)
 }
 
 // Adds a rule, under an id of the caller's choice. It goes just before the rule `before`, or with
@@ -206,7 +212,7 @@ export fn Page.add_rule(edit self, id: RuleId, rule: Rule, before: RuleId?) -> C
   }
 
   @sheet.add(id, rule, before)
-  @roster.add(id, rule.selector)
+  @roster.add(id, rule.selector, @tree)
   proof reach.after_rule_edit(@styles, @tree, old @sheet, @sheet, id)
   restyle(edit @styles, @tree, @sheet, @roster, @tree.select(rule.selector))
 }
@@ -228,7 +234,7 @@ export fn Page.replace_rule(edit self, id: RuleId, rule: Rule) -> Changes fails 
 
   before = @sheet.replace(id, rule)
   @roster.remove(id, before)
-  @roster.add(id, rule.selector)
+  @roster.add(id, rule.selector, @tree)
   proof reach.after_rule_edit(@styles, @tree, old @sheet, @sheet, id)
   restyle(edit @styles, @tree, @sheet, @roster, @tree.select(before) + @tree.select(rule.selector))
 }

@@ -397,3 +397,12 @@ test "an inline edit restyles its element, and only descendants with something n
   expect page.style(1, "color=pink").restyled == 3
   expect page.style(1, "color=pink!").restyled == 1
 }
+
+test "a rule for two HTML ids matches once both turn up, and until the last of one goes" {
+  var page = themed_page()
+  expect page.write(1, "#home #logo a: margin=1px").restyled == 0
+  expect page.retag(3, "h1#logo").changed.is_empty()
+  expect ids(page.retag(1, "body#home").changed) == [4]
+  expect page.retag(2, "div#home").changed.is_empty() and page.retag(1, "body").changed.is_empty()
+  expect ids(page.retag(2, "div#logo").changed) == [4] and page.shown(4, "margin") == "0"
+}

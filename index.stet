@@ -29,6 +29,11 @@ pub spec fn looks_above_for(selector: Selector, mark: Mark) -> Bool {
   any step in selector.steps { asks_for(step.pattern, mark) }
 }
 
+// Whether any part of the selector asks for the mark.
+pub spec fn needs(selector: Selector, mark: Mark) -> Bool {
+  asks_for(selector.subject, mark) or looks_above_for(selector, mark)
+}
+
 pub fn marks_of(tag: Tag) -> List<Mark> {
   claim every mark: Mark { result.has(mark) == has_mark(tag, mark) }
 
@@ -100,6 +105,12 @@ pub fn Index.is_empty(self) -> Bool {
   }
 
   @ids.is_empty()
+}
+
+pub fn Index.has_any(self, mark: Mark) -> Bool {
+  claim every id: Id { result or not @lists(id, mark) }
+
+  @ids.has(mark)
 }
 
 pub fn Index.add(edit self, id: Id, marks: [Mark]) {

@@ -4,7 +4,7 @@ test "an element's rules are found by its kind, by any of its classes, or by nei
   var sheet = Sheet.new(css.properties()), roster = Roster.new()
   for id, source in ["h1", ".b", "*", "body > .a", "p", "h1.c", "nav h1"] {
     sheet.add(RuleId(id), css.rule(source))
-    roster.add(RuleId(id), css.selector(source))
+    roster.add(RuleId(id), css.selector(source), Tree.new())
   }
 
   heading = css.tag("h1.a.b")
@@ -17,4 +17,26 @@ test "an element's rules are found by its kind, by any of its classes, or by nei
 
 fn rule_ids(sources: [Source]) -> List<Int> {
   sources.filter_map(source => if source is :rule(id) { Int(id) } else { none }).sorted()
+}
+
+test "a rule is only active while elements have all of its HTML ids" {
+  var sheet = Sheet.new(css.properties()), roster = Roster.new(), tree = Tree.new()
+  rule = css.rule(each("#a #b p", "#b #a p", "#a > #b", "#b > #a"))
+  sheet.add(RuleId(0), rule)
+  roster.add(RuleId(0), rule.selector, tree)
+  names = ["a", "b", "b"]
+  for id, name in names {
+    tree.add(ElementId(id), none, css.tag("p#{name}"))
+    roster.wake(css.name(name), tree, sheet)
+    expect roster.by_subject.is_empty() == (id == 0) and roster.waiting.is_empty() == (id > 0)
+  }
+
+  for id, name in reverse names {
+    _ = tree.remove(ElementId(id))
+    roster.set_aside(css.name(name), tree, sheet)
+    expect roster.by_subject.is_empty() == (id < 2) and roster.by_steps.is_empty() == (id < 2)
+  }
+
+  roster.remove(RuleId(0), rule.selector)
+  expect roster.waiting.is_empty()
 }

@@ -1,9 +1,9 @@
 // The page's elements. Nothing here recurses, so a deep page can't overflow the caller's stack.
 
 import ./depths { Depths }
-import ./index { Index, Mark, has_mark, main_mark, marks_of }
+import ./index { Index, Mark, has_mark, main_mark, marks_of, needs }
 import ./problem { Problem }
-import ./selector { Selector, Tag, selects }
+import ./selector { Name, Selector, Tag, selects }
 
 // The builder chooses each element's id.
 pub type ElementId = distinct Int
@@ -208,8 +208,11 @@ spec fn Tree.branch_of(self, top: ElementId) -> [ElementId] {
   @elements.entry_list().map(entry => entry.key).filter(id => @is_within(id, top))
 }
 
-// Removes the element and all its descendants, and returns their ids.
-pub fn Tree.remove(edit self, id: ElementId) -> List<ElementId> fails Problem {
+// The elements that were removed, and the HTML ids that they had.
+pub data Removal { ids: List<ElementId>, html_ids: List<Name> }
+
+// Removes the element and all its descendants.
+pub fn Tree.remove(edit self, id: ElementId) -> Removal fails Problem {
   claim if (old self).has(id) {
     succeeds
   } else {
@@ -217,9 +220,9 @@ pub fn Tree.remove(edit self, id: ElementId) -> List<ElementId> fails Problem {
   }
 
   claim if succeeds {
-    result.all_distinct(gone => gone) and every other: ElementId {
-      result.has(other) == (old self).is_within(other, id)
-        and if result.has(other) { not @has(other) } else { @agrees_with(old self, other) }
+    result.ids.all_distinct(gone => gone) and every other: ElementId {
+      result.ids.has(other) == (old self).is_within(other, id)
+        and if result.ids.has(other) { not @has(other) } else { @agrees_with(old self, other) }
     }
   }
 
@@ -227,6 +230,7 @@ pub fn Tree.remove(edit self, id: ElementId) -> List<ElementId> fails Problem {
 
   removed = @branch(id)
   if @at(id).parent is some(above) { @elements[above].children.swap_remove(id) }
+  var html_ids = List<Name>()
   spec detached = @elements
   for at, gone in removed {
     invariant every other: ElementId {
@@ -244,11 +248,13 @@ pub fn Tree.remove(edit self, id: ElementId) -> List<ElementId> fails Problem {
       }
     }
 
-    @by_mark.remove(gone, marks_of(@elements[gone].tag))
+    tag = @elements[gone].tag
+    if not tag.html_id.is_empty() { html_ids.push(tag.html_id) }
+    @by_mark.remove(gone, marks_of(tag))
     @elements.swap_remove(gone)
   }
 
-  removed
+  Removal { ids: removed, html_ids }
 }
 
 // Returns the element and all its descendants.
@@ -365,9 +371,33 @@ pub fn Tree.marks_over(self, parent: ElementId?) -> List<Mark> {
   marks.into_list()
 }
 
+pub spec fn Tree.lacks_mark(self, mark: Mark) -> Bool {
+  every id: ElementId { not (@tag_of(id) is some(tag) and has_mark(tag, mark)) }
+}
+
+// Whether this is an HTML id, and no element has it.
+pub fn Tree.is_unused(self, html_id: Name) -> Bool {
+  claim if result { html_id.size > 0 and @lacks_mark(:html_id(html_id)) }
+
+  not html_id.is_empty() and not @by_mark.has_any(:html_id(html_id))
+}
+
+// Returns an HTML id that the selector asks for and no element has. It's the innermost, since the
+// outer ones are likelier to be shared by a whole theme, and to turn up.
+pub fn Tree.unused_html_id(self, selector: Selector) -> Name? {
+  claim if result is some(name) {
+    needs(selector, :html_id(name)) and @lacks_mark(:html_id(name))
+  }
+
+  if @is_unused(selector.subject.html_id) { return selector.subject.html_id }
+  selector.steps.last_where(step => @is_unused(step.pattern.html_id))?.pattern.html_id
+}
+
 // Returns the elements that a selector matches.
 pub fn Tree.select(self, selector: Selector) -> List<ElementId> {
   claim every id: ElementId { result.has(id) == selects(selector, @path_of(id)) }
+
+  if @unused_html_id(selector) is not none { return [] }
 
   candidates = @by_mark.find([main_mark(selector.subject)])
   prove every id: ElementId {

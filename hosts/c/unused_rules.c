@@ -1,5 +1,6 @@
 // A theme has thousands of rules that fit no element of her page. They mustn't be tried on each
-// element, so any call should take about as long with them as without.
+// element, so any call should take about as long with them as without. The same goes for other
+// elements' inline styles.
 #include <time.h>
 #include "checks.h"
 
@@ -43,6 +44,53 @@ static cascade_Page new_page(int unused_rules) {
   return made.ok;
 }
 
+// Adds a rule for `OUTER INNER SUBJECT`. Each is `*`, `.CLASS` or `#ID`, and may print the rule's id.
+static void add_id_rule(cascade_Page *page, int id, const char *const parts[3]) {
+  char names[3][32];
+  cascade_U8List lists[3];
+  cascade_Pattern patterns[3] = {0};
+  for (int i = 0; i < 3; i++) {
+    snprintf(names[i], sizeof names[i], parts[i], id);
+    lists[i] = name(names[i] + 1);
+    if (names[i][0] == '#') patterns[i].html_id = lists[i];
+    if (names[i][0] == '.') patterns[i].classes = (cascade_U8ListList){&lists[i], 1, 0};
+  }
+  cascade_Rule rule = {
+    .selector.steps = STEPS({patterns[0], cascade_Relation_ancestor}, {patterns[1], cascade_Relation_ancestor}),
+    .selector.subject = patterns[2],
+    .declarations = DECLARATIONS(declare("color", "red")),
+  };
+  EXPECT(count(cascade_Page_add_rule(page, id, &rule, NO_ID)).restyled == 0);
+}
+
+static cascade_Tag aside(const char *html_id) { return (cascade_Tag){.kind = name("aside"), .html_id = name(html_id)}; }
+
+// Adds styled elements beside <body>, and rules that each ask somewhere for an HTML id that's unused.
+// An element has #used, and two others have #retagged and #removed until the rules are in.
+static void add_unused_ids(cascade_Page *page) {
+  enum { USED = ELEMENTS + 1, RETAGGED, BRANCH, REMOVED };
+  cascade_Declaration red = declare("color", "red");
+  for (int64_t id = USED; id <= 2 * ELEMENTS; id++) {
+    cascade_Tag tag = aside(id == USED ? "used" : id == RETAGGED ? "retagged" : id == REMOVED ? "removed" : "");
+    count(cascade_Page_add_element(page, id, id == REMOVED ? id_of(BRANCH) : NO_ID, &tag));
+    count(cascade_Page_set_inline_style(page, id, (cascade_DeclarationSlice){&red, 1}));
+  }
+
+  static const char *const shapes[][3] = {
+    {".dark", "*", "#unused%d"},
+    {".dark", "#unused%d", ".text"},
+    {"#unused%d", "#used", "*"},
+    {"#used", "#unused", ".text"},
+    {"#retagged", ".dark", ".text"},
+    {".dark", "#removed", "*"},
+  };
+  for (int id = 0; id < UNUSED_RULES; id++) add_id_rule(page, id, shapes[id % COUNT(shapes)]);
+
+  cascade_Tag plain = aside("");
+  count(cascade_Page_set_tag(page, RETAGGED, &plain));
+  count(cascade_Page_remove_element(page, BRANCH));
+}
+
 static void recolors_all(cascade_ChangesOrProblem result) { EXPECT(count(result).changed == ELEMENTS); }
 
 static void switch_theme(cascade_Page *page) {
@@ -67,6 +115,31 @@ static void edit_each_leaf(cascade_Page *page) {
     count(cascade_Page_move_element(page, id, id_of(BODY)));
     count(cascade_Page_move_element(page, id, parent_of(id)));
     count(cascade_Page_set_tag(page, id, &(cascade_Tag){.kind = name("div"), .classes = CLASSES(name("text"))}));
+  }
+}
+
+static void edit_each_parent_of_leaves(cascade_Page *page) {
+  cascade_Tag dark = {.kind = name("div"), .classes = CLASSES(name("text"), name("dark")), .html_id = name("used")};
+  for (int64_t id = ELEMENTS / 16; id < ELEMENTS / 8; id++) {
+    count(cascade_Page_set_tag(page, id, &dark));
+    count(cascade_Page_move_element(page, id, id_of(BODY)));
+    count(cascade_Page_move_element(page, id, parent_of(id)));
+    count(cascade_Page_set_tag(page, id, &(cascade_Tag){.kind = name("div"), .classes = CLASSES(name("text"))}));
+  }
+}
+
+static void style_each_leaf(cascade_Page *page) {
+  cascade_Declaration pink = declare("color", "pink");
+  for (int64_t id = ELEMENTS / 2; id <= ELEMENTS; id++) {
+    EXPECT(count(cascade_Page_set_inline_style(page, id, (cascade_DeclarationSlice){&pink, 1})).changed == 1);
+    EXPECT(count(cascade_Page_set_inline_style(page, id, (cascade_DeclarationSlice){0})).restyled == 1);
+  }
+}
+
+static void edit_rule_for_unused_id(cascade_Page *page) {
+  for (int i = 0; i < 1000; i++) {
+    add_id_rule(page, HER_RULE, (const char *[]){".dark", "#unused", ".text"});
+    count(cascade_Page_remove_rule(page, HER_RULE));
   }
 }
 
@@ -106,15 +179,32 @@ static bool is_as_fast(const char *what, void (*task)(cascade_Page *), cascade_P
   return false;
 }
 
+// Returns how many kinds of call are slower on the themed page.
+static int count_slow(cascade_Page *plain, cascade_Page *themed) {
+  return !is_as_fast("switch the theme off and on", switch_theme, plain, themed)
+    + !is_as_fast("move a branch out and back", move_branch, plain, themed)
+    + !is_as_fast("remove a branch and add it again", rebuild_branch, plain, themed)
+    + !is_as_fast("retag and move each leaf", edit_each_leaf, plain, themed)
+    + !is_as_fast("set and clear each leaf's inline style", style_each_leaf, plain, themed)
+    + !is_as_fast("add, move, replace and remove a rule", edit_rule, plain, themed)
+    + !is_as_fast("read and explain each color", read_each_element, plain, themed);
+}
+
 int main(void) {
-  cascade_Page plain = new_page(0), themed = new_page(UNUSED_RULES);
-  int slow = !is_as_fast("switch the theme off and on", switch_theme, &plain, &themed)
-    + !is_as_fast("move a branch out and back", move_branch, &plain, &themed)
-    + !is_as_fast("remove a branch and add it again", rebuild_branch, &plain, &themed)
-    + !is_as_fast("retag and move each leaf", edit_each_leaf, &plain, &themed)
-    + !is_as_fast("add, move, replace and remove a rule", edit_rule, &plain, &themed)
-    + !is_as_fast("read and explain each color", read_each_element, &plain, &themed);
-  EXPECT(slow == 0);
+  cascade_Page plain = new_page(0), with_classes = new_page(UNUSED_RULES), with_ids = new_page(0);
+  puts("Rules for unused classes");
+  EXPECT(count_slow(&plain, &with_classes) == 0);
+
+  puts("Rules for unused HTML ids, and other elements' inline styles");
+  add_unused_ids(&with_ids);
+  EXPECT(is_as_fast("retag and move each parent of leaves", edit_each_parent_of_leaves, &plain, &with_ids));
+  EXPECT(count_slow(&plain, &with_ids) == 0);
+
+  // Nor is such a rule tried on each element when it's edited, so here `plain` has hardly any.
+  count(cascade_Page_remove_element(&plain, MAIN));
+  EXPECT(is_as_fast("add and remove a rule for an unused HTML id", edit_rule_for_unused_id, &plain, &with_ids));
+
   cascade_drop_Page(&plain);
-  cascade_drop_Page(&themed);
+  cascade_drop_Page(&with_classes);
+  cascade_drop_Page(&with_ids);
 }
