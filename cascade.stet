@@ -14,7 +14,7 @@ import ./reach
 import ./restyle {
   Changes, Styles, forget, holds_final_values, is_current, is_exact, is_rising, restyle,
 }
-import ./roster { Roster }
+import ./roster { Roster, waiting_rules_match_nothing }
 import ./selector { Tag }
 import ./sheet { Declaration, Line, Rule, RuleId, Sheet }
 import ./stale { stale_from }
@@ -24,7 +24,8 @@ import ./tree { ElementId, Tree }
 pub type Page { tree: Tree, sheet: Sheet, roster: Roster, styles: Styles }
   // No stored value is ever stale.
   claim is_current(@styles, @tree, @sheet)
-  claim @roster.is_for(@sheet)
+  // A rule is only set aside while it can't match.
+  claim @roster.is_for(@tree, @sheet)
   // No inline style outlives its element.
   claim every id: ElementId { @tree.has(id) or @sheet.declares(:inline_style(id), []) }
 
@@ -110,6 +111,8 @@ export fn Page.set_tag(edit self, id: ElementId, tag: Tag) -> Changes fails Prob
   @roster.wake(tag.html_id, @tree, @sheet)
   old_path = @tree.path_under(@tree.at(id).parent, before)
   marks = differing_marks(before, tag)
+  proof waiting_rules_match_nothing(old @roster, old @tree, @sheet)
+  proof waiting_rules_match_nothing(@roster, @tree, @sheet)
   proof reach.what_a_retag_touches(old @tree, @tree, id, marks)
   proof reach.after_retag_or_move(@styles, old @tree, @tree, @sheet, id)
   stale = stale_from(@tree, @sheet, @roster, id, old_path, marks, proof_only(old @tree))
@@ -139,6 +142,7 @@ export fn Page.set_inline_style(edit self, id: ElementId, declarations: [Declara
 
   if not @tree.has(id) { fail :unknown_element }
   @sheet.set_inline_style(id, declarations)
+  proof reach.after_inline_edit(@styles, @tree, old @sheet, @sheet)
   restyle(edit @styles, @tree, @sheet, @roster, [id])
 }
 
@@ -162,6 +166,8 @@ export fn Page.move_element(edit self, id: ElementId, parent: ElementId?) -> Cha
   before = @tree.move(id, parent)
   old_path = @tree.path_under(before, @tree.at(id).tag)
   marks = @tree.marks_over(before) + @tree.marks_over(parent)
+  proof waiting_rules_match_nothing(@roster, old @tree, @sheet)
+  proof waiting_rules_match_nothing(@roster, @tree, @sheet)
   proof reach.what_a_move_touches(old @tree, @tree, id, marks)
   proof reach.after_retag_or_move(@styles, old @tree, @tree, @sheet, id)
   stale = stale_from(@tree, @sheet, @roster, id, old_path, marks, proof_only(old @tree))
@@ -185,8 +191,14 @@ export fn Page.remove_element(edit self, id: ElementId) -> Changes fails Problem
 
   branch = @tree.remove(id)
   proof reach.after_branch_edit(@styles, old @tree, @tree, @sheet, id)
-  for html_id in branch.html_ids { @roster.set_aside(html_id, @tree, @sheet) }
+  for html_id in branch.html_ids {
+    invariant @roster.is_for(@tree, @sheet)
+
+    @roster.set_aside(html_id, @tree, @sheet)
+  }
+
   @sheet.clear_inline_styles(branch.ids)
+  proof reach.after_inline_edit(@styles, @tree, old @sheet, @sheet)
   forget(edit @styles, branch.ids)
 }
 
@@ -365,6 +377,40 @@ pub proof fn her_own_rule_shows(page: Page, id: ElementId, hers: Line, wish: Dec
     if page.sheet.reaches(rival.source, id, path)
         and page.sheet.declaration_at(rival) is some(other) {
       other.property != wish.property or other.value == wish.value
+    }
+  }
+
+  claim page.value(id, wish.property) == wish.value
+}
+
+// She pastes `style="color: purple !important"` as a last resort, and a theme still overrides it.
+// That can't happen, however specific or important the theme's rules are. Only the browser can.
+pub proof fn her_last_resort_shows(page: Page, id: ElementId, wish: Declaration) {
+  require page.sheet.declares(:inline_style(id), [wish]), wish.is_important
+  require every line: Line {
+    if line.source is :rule(rule) and page.sheet.is_default(rule) {
+      not page.sheet.is_important(line)
+    }
+  }
+
+  claim page.value(id, wish.property) == wish.value
+
+  prove page.sheet.declaration_at(Line { source: :inline_style(id), index: 0 }) == wish
+}
+
+// The browser's `h1 { margin: 21px }` shows through her `* { margin: 0 }`. That can't happen,
+// unless the browser marks it important.
+pub proof fn a_default_gives_way(page: Page, id: ElementId, hers: Line, wish: Declaration) {
+  spec path = page.tree.path_of(id)
+
+  require page.sheet.declaration_at(hers) == wish, page.sheet.reaches(hers.source, id, path)
+  require not (hers.source is :rule(rule) and page.sheet.is_default(rule))
+  require every rival: Line {
+    if page.sheet.reaches(rival.source, id, path)
+        and page.sheet.declaration_at(rival) is some(other) {
+      other.property != wish.property
+        or other.value == wish.value
+        or (rival.source is :rule(rule) and page.sheet.is_default(rule) and not other.is_important)
     }
   }
 

@@ -195,7 +195,7 @@ pub fn explain(
   id: ElementId,
   property: Size,
 ) -> Explanation {
-  proved require roster.is_for(sheet) and tree.has(id) and property < sheet.properties.size
+  proved require roster.is_for(tree, sheet) and tree.has(id) and property < sheet.properties.size
   claim explains(result, tree, sheet, id, sheet.properties[property])
 
   contenders = find_contenders(tree, sheet, roster, id, property)
@@ -240,7 +240,7 @@ fn find_contenders(
   property: Size,
 ) -> List<Contender> {
   spec wanted = sheet.properties[property]
-  proved require roster.is_for(sheet) and tree.has(id) and property < sheet.properties.size
+  proved require roster.is_for(tree, sheet) and tree.has(id) and property < sheet.properties.size
   claim are_all_found(result, tree, sheet, donors(tree, id, wanted), wanted)
 
   path = tree.path(id)
@@ -257,7 +257,7 @@ fn find_contenders(
 
     proof path_from(tree, id, distance)
     prove path[distance..] == tree.path_of(element)
-    sources = roster.sources(sheet, element, path[distance..])
+    sources = roster.sources(sheet, element, path[distance..], proof_only(tree))
     spec seen_nearer = seen
     for at, source in sources {
       invariant are_from(contenders, seen, sheet, wanted)

@@ -76,6 +76,10 @@ pub fn differing_marks(a: Tag, b: Tag) -> List<Mark> {
 
   marks_of_a = Set.of(marks_of(a))
   marks_of_b = Set.of(marks_of(b))
+  prove every mark: Mark {
+    marks_of_a.has(mark) == has_mark(a, mark) and marks_of_b.has(mark) == has_mark(b, mark)
+  }
+
   marks_of_a.difference(marks_of_b).union(marks_of_b.difference(marks_of_a)).into_list()
 }
 

@@ -63,18 +63,24 @@ pub spec fn winner(sheet: Sheet, id: ElementId, path: [Tag], property: Property)
     }
   }
 
-  strongest(sheet, sheet.lines().filter(line => competes(sheet, line, id, path, property)))
+  strongest(sheet, id, sheet.lines().filter(line => competes(sheet, line, id, path, property)))
 }
 
-spec fn strongest(sheet: Sheet, lines: [Line]) -> Line? {
-  require every line in lines { sheet.declaration_at(line) is not none }
+spec fn strongest(sheet: Sheet, id: ElementId, lines: [Line]) -> Line? {
+  require every line in lines {
+    match line.source {
+      :rule(rule) => sheet.has(rule)
+      :inline_style(element) => element == id
+    }
+  }
+
   claim if result is some(best) { lines.has(best) }
   claim every line in lines {
     result is some(best) and (best == line or overrules(sheet, best, line))
   }
 
   last = lines.last() else return none
-  best = strongest(sheet, lines[..lines.size - 1]) else return last
+  best = strongest(sheet, id, lines[..lines.size - 1]) else return last
   if overrules(sheet, last, best) { last } else { best }
 }
 

@@ -83,6 +83,18 @@ pub proof fn after_rule_edit(styles: Styles, tree: Tree, was: Sheet, sheet: Shee
   }
 }
 
+// Editing inline styles leaves alone each element whose own is the same.
+pub proof fn after_inline_edit(styles: Styles, tree: Tree, was: Sheet, sheet: Sheet) {
+  require sheet.has_same_rules(was)
+  claim every id: ElementId {
+    if is_settled(id, styles, tree, was) and sheet.declares_the_same(was, :inline_style(id)) {
+      is_settled(id, styles, tree, sheet)
+    }
+  } by {
+    same_rules_same_values(was, tree.path_of(id), sheet, tree.path_of(id), id)
+  }
+}
+
 // Editing elements leaves alone each one that has the same tag and parent, all the way up.
 pub proof fn after_branch_edit(
   styles: Styles,
@@ -229,6 +241,8 @@ proof fn same_marks_same_fit(pattern: Pattern, a: Tag, b: Tag) {
 
   prove pattern.kind.size == 0
     or has_mark(a, :kind(pattern.kind)) == has_mark(b, :kind(pattern.kind))
+  prove pattern.html_id.size == 0
+    or has_mark(a, :html_id(pattern.html_id)) == has_mark(b, :html_id(pattern.html_id))
   prove every class in pattern.classes { has_mark(a, :class(class)) == has_mark(b, :class(class)) }
 }
 

@@ -1,11 +1,11 @@
 // Brings the stored styles up to date after an edit, and reports what changed.
 
-import ./contest { Property, Style, beats, resolve }
-import ./meaning { direct_value, final_value, winner }
+import ./contest { Offer, Property, Style, beats, resolve }
+import ./meaning { competes, direct_value, final_value, overrules, winner }
 import ./queue { Queue }
 import ./roster { Roster }
 import ./selector { Tag }
-import ./sheet { Sheet, Source }
+import ./sheet { Line, Sheet, Source }
 import ./tree { ElementId, Tree, fit_in }
 
 pub type Styles = Map<ElementId, Style>
@@ -80,7 +80,7 @@ pub fn restyle(
   roster: Roster,
   stale: [ElementId],
 ) -> Changes {
-  proved require roster.is_for(sheet)
+  proved require roster.is_for(tree, sheet)
   proved require every id in stale { tree.has(id) }
   proved require has_shape(styles, tree, sheet)
   proved require every id: ElementId {
@@ -182,7 +182,7 @@ pub fn forget(edit styles: Styles, branch: [ElementId]) -> Changes {
 }
 
 fn style_of(id: ElementId, styles: Styles, tree: Tree, sheet: Sheet, roster: Roster) -> Style {
-  proved require roster.is_for(sheet) and tree.has(id) and has_shape(styles, tree, sheet)
+  proved require roster.is_for(tree, sheet) and tree.has(id) and has_shape(styles, tree, sheet)
   claim follows_from(
     result,
     if tree.parent_of(id) is some(above) { styles[above] } else { sheet.initial },
@@ -193,7 +193,7 @@ fn style_of(id: ElementId, styles: Styles, tree: Tree, sheet: Sheet, roster: Ros
 
   parent = if tree.at(id).parent is some(above) { styles[above] } else { sheet.initial }
   path = tree.path(id)
-  style_under(parent, id, path, sheet, roster.sources(sheet, id, path))
+  style_under(parent, id, path, sheet, roster.sources(sheet, id, path, proof_only(tree)))
 }
 
 // Whether each value is the one that's given directly, or else is inherited or initial.
@@ -243,9 +243,55 @@ fn style_under(
           or any best in offers { best.property == number and beats(best.rank, offer.rank) }
       }
     }
+  } by {
+    the_winner_beats_the_rest(offers, sources, sheet, id, path, number)
   }
 
   style
+}
+
+proof fn the_winner_beats_the_rest(
+  offers: [Offer],
+  sources: [Source],
+  sheet: Sheet,
+  id: ElementId,
+  path: [Tag],
+  number: Int,
+) {
+  require 0 <= number < sheet.properties.size
+  require every source in sources { sheet.reaches(source, id, path) }
+  require every offer in offers {
+    any source in sources {
+      sheet.is_offer(offer, Line { source, index: offer.rank.line })
+    }
+  }
+
+  claim if winner(sheet, id, path, sheet.properties[number]) is some(best) {
+    every offer in offers {
+      offer.property != number
+        or sheet.is_offer(offer, best)
+        or (sheet.rank_of(best) is some(rank) and beats(rank, offer.rank))
+    }
+  }
+
+  if winner(sheet, id, path, sheet.properties[number]) is some(best) {
+    prove every line: Line {
+      if line != best and competes(sheet, line, id, path, sheet.properties[number]) {
+        sheet.rank_of(best) is some(first)
+          and sheet.rank_of(line) is some(second)
+          and beats(first, second)
+      }
+    } by {
+      ranks_are_true(sheet, best, line)
+    }
+  }
+}
+
+// Comparing two declarations' ranks says which overrules the other.
+pub proof fn ranks_are_true(sheet: Sheet, a: Line, b: Line) {
+  claim if sheet.rank_of(a) is some(first) and sheet.rank_of(b) is some(second) {
+    beats(first, second) == overrules(sheet, a, b)
+  }
 }
 
 fn passes_down_the_same(properties: [Property], a: Style, b: Style) -> Bool {

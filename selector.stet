@@ -165,6 +165,30 @@ proof fn passes_through(
   }
 }
 
+// Each step that's met is met by one of the path's tags.
+proof fn each_step_fits(steps: [Step], left: Int, path: [Tag], at: Int) {
+  decreases path.size - at
+  claim if can_meet(steps, left, path, at) {
+    every number, step in steps {
+      number >= left or any tag in path { describes(step.pattern, tag) }
+    }
+  }
+
+  if 0 <= at < path.size {
+    each_step_fits(steps, left - 1, path, at + 1)
+    each_step_fits(steps, left, path, at + 1)
+  }
+}
+
+pub proof fn a_match_fits_each_step(selector: Selector, path: [Tag]) {
+  require selects(selector, path)
+  claim every step in selector.steps {
+    any tag in path { describes(step.pattern, tag) }
+  }
+
+  each_step_fits(selector.steps, selector.steps.size, path, 1)
+}
+
 spec fn is_at(pattern: Pattern, path: [Tag], at: Int) -> Bool {
   0 <= at < path.size and describes(pattern, path[at])
 }

@@ -22,7 +22,8 @@ pub fn stale_from(
   was: ProofOnly<Tree>,
 ) -> List<ElementId> {
   proved require tree.has(top) and tree.differs_only_at(was, top) and old_path == was.path_of(top)
-  proved require roster.is_for(sheet)
+  proved require roster.files_all(sheet)
+  proved require roster.misses_nothing(was, sheet) and roster.misses_nothing(tree, sheet)
   proved require differ_only_by(marks, was.path_of(top), tree.path_of(top))
   claim every id: ElementId {
     result.has(id) == (id == top or (tree.has(id) and is_rematched(id, was, tree, sheet)))
@@ -88,7 +89,7 @@ spec fn are_in(rules: Index<RuleId>, sheet: Sheet) -> Bool {
   }
 }
 
-// Returns the rules that could match a descendant under one of the paths, and not under the other.
+// Returns the active rules that could match a descendant under just one of the paths.
 // They're listed by subject, since a theme may have too many to try on each element.
 fn rules_telling_apart(
   sheet: Sheet,
@@ -97,16 +98,20 @@ fn rules_telling_apart(
   b: [read Tag],
   marks: [Mark],
 ) -> Index<RuleId> {
-  proved require roster.is_for(sheet) and differ_only_by(marks, a, b)
+  proved require roster.files_all(sheet) and differ_only_by(marks, a, b)
   claim are_in(result, sheet)
   claim every rule: RuleId {
     is_listed(rule, result, sheet)
-      == (sheet.selector_of(rule) is some(selector) and not leads_the_same(selector, a, b))
+      == (sheet.selector_of(rule) is some(selector)
+        and not roster.is_waiting(rule)
+        and not leads_the_same(selector, a, b))
   }
 
   candidates = roster.looking_above_for(marks, proof_only(sheet))
   prove every rule: RuleId {
-    if sheet.selector_of(rule) is some(selector) and not candidates.has(rule) {
+    if sheet.selector_of(rule) is some(selector)
+        and not roster.is_waiting(rule)
+        and not candidates.has(rule) {
       leads_the_same(selector, a, b)
     }
   } by {

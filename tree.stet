@@ -3,7 +3,7 @@
 import ./depths { Depths }
 import ./index { Index, Mark, has_mark, main_mark, marks_of, needs }
 import ./problem { Problem }
-import ./selector { Name, Selector, Tag, selects }
+import ./selector { Name, Selector, Tag, a_match_fits_each_step, selects }
 
 // The builder chooses each element's id.
 pub type ElementId = distinct Int
@@ -375,6 +375,22 @@ pub spec fn Tree.lacks_mark(self, mark: Mark) -> Bool {
   every id: ElementId { not (@tag_of(id) is some(tag) and has_mark(tag, mark)) }
 }
 
+// A selector matches nothing, if it asks for a mark that no element has.
+pub proof fn needs_each_mark(tree: Tree, selector: Selector) {
+  claim every id: ElementId {
+    if selects(selector, tree.path_of(id)) {
+      every mark: Mark { not (needs(selector, mark) and tree.lacks_mark(mark)) }
+    }
+  } by {
+    a_match_fits_each_step(selector, tree.path_of(id))
+    prove every mark: Mark {
+      if needs(selector, mark) {
+        any tag in tree.path_of(id) { has_mark(tag, mark) }
+      }
+    }
+  }
+}
+
 // Whether this is an HTML id, and no element has it.
 pub fn Tree.is_unused(self, html_id: Name) -> Bool {
   claim if result { html_id.size > 0 and @lacks_mark(:html_id(html_id)) }
@@ -397,6 +413,7 @@ pub fn Tree.unused_html_id(self, selector: Selector) -> Name? {
 pub fn Tree.select(self, selector: Selector) -> List<ElementId> {
   claim every id: ElementId { result.has(id) == selects(selector, @path_of(id)) }
 
+  proof needs_each_mark(self, selector)
   if @unused_html_id(selector) is not none { return [] }
 
   candidates = @by_mark.find([main_mark(selector.subject)])
