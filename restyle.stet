@@ -250,6 +250,7 @@ fn style_under(
   style
 }
 
+// The winner in the spec's words has a higher rank than each other offer for its property.
 proof fn the_winner_beats_the_rest(
   offers: [Offer],
   sources: [Source],
@@ -282,7 +283,7 @@ proof fn the_winner_beats_the_rest(
           and beats(first, second)
       }
     } by {
-      ranks_are_true(sheet, best, line)
+      ranks_are_true(sheet, best, line)  // The winner is only known to overrule the others.
     }
   }
 }

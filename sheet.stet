@@ -499,11 +499,7 @@ pub fn Sheet.offers(self, sources: [Source]) -> List<Offer> {
   }
 
   var offers = List<Offer>()
-  for at, source in sources {
-    invariant if at <= 1 {
-      every seen, offer in offers { at == 1 and offer.rank.line == seen }
-    }
-
+  for source in sources {
     Standing { origin, specificity, position } = @standing_of(source)
     spec before = offers
     for line, setting in @settings_in(source) {

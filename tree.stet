@@ -383,11 +383,6 @@ pub proof fn needs_each_mark(tree: Tree, selector: Selector) {
     }
   } by {
     a_match_fits_each_step(selector, tree.path_of(id))
-    prove every mark: Mark {
-      if needs(selector, mark) {
-        any tag in tree.path_of(id) { has_mark(tag, mark) }
-      }
-    }
   }
 }
 

@@ -12,8 +12,6 @@ proof fn found_in_any_order(
 ) {
   require are_all_found(a, tree, sheet, donors, property), is_permutation(b, a)
   claim are_all_found(b, tree, sheet, donors, property)
-
-  prove b.all_distinct(contender => contender.line())
 }
 
 // The first contender gives the element its value, if none of the others is stronger.
