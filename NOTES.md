@@ -4,6 +4,9 @@
 - **Should the older reasons' English mention inline styles?** Three of them say "rule" where that
   can now be an inline style, as in "the same rule sets this property again further down". They're
   unchanged, since a builder that uses nothing new is to get the same answers.
+- **May rules for unused HTML ids cost any bookkeeping?** They're never tried on an element. But they
+  keep their place in the one order, so putting a rule before another still renumbers them. And one
+  like `#header #unused` may be filed again when `#header` turns up. README.md has the times.
 
 ## Rules that always hold
 1. What I see is the strongest declaration that applies directly. From the strongest down, the levels
@@ -34,7 +37,8 @@
   then turn out the same.
 - Limiting a page's depth is the builder's job. The library sets no limit, and an edit's time grows
   with the square of the depth: milliseconds at 500 levels, but half a minute at 32,000.
-- Inline styles on other elements, and rules for HTML ids that no element has, don't slow an edit.
+- Inline styles on other elements, and rules for HTML ids that no element has, don't slow an edit,
+  apart from the bookkeeping above.
 - An HTML id is compared exactly, and is unrelated to the element's number. Empty means none.
   Elements may share one, and then all match. A retag replaces it along with the kind and classes.
 - An inline edit replaces the element's whole list, and an empty list clears it. The style survives

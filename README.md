@@ -1,7 +1,8 @@
 # cascade
 A library for a page builder written in C. The builder parses and previews. It gives the library
-elements, and rules that select by kind, class, parent or ancestor. The library keeps each element's
-final values current, says which elements each edit changed, and explains why one rule beat another:
+elements, their inline styles, and rules that select by kind, class, HTML id, parent or ancestor. The
+library keeps each element's final values current, says which elements each edit changed, and
+explains why one declaration beat another:
 
     Why is <h1 class=title> red?
       .banner h1 { color: red } wins
@@ -21,17 +22,23 @@ dist/c/cascade.h documents each type and function. These all begin with `cascade
 |-|-|-|
 | `new` | Makes a page from your list of properties: each one's name, whether it's inherited, and its initial value | `cascade_drop_Page` |
 | `add_element`, `set_tag`, `move_element`, `remove_element` | Edit the tree, and return the changed and removed elements | `cascade_drop_Changes` |
+| `set_inline_style` | Replaces an element's own declarations, or with none clears them, and returns the changed elements | `cascade_drop_Changes` |
 | `add_rule`, `replace_rule`, `move_rule`, `remove_rule` | Edit the rules, and return the changed elements | `cascade_drop_Changes` |
 | `value` | Returns one of an element's final values | Nothing, as it's borrowed |
-| `values` | Returns all of them | `cascade_drop_DeclarationList` |
-| `explain` | Returns a value, the rule that won, and each loser with its reason | `cascade_drop_Explanation` |
+| `values` | Returns all of them, none marked important | `cascade_drop_DeclarationList` |
+| `explain` | Returns a value, the declaration that won, and each loser with its reason | `cascade_drop_Explanation` |
 
 - You choose the ids of elements and rules, and any `int64_t` will do.
+- A tag or a pattern may have an `html_id`, a declaration may be `is_important`, and a rule may be a
+  browser default, with `is_default`. Leave those zero if you don't use them. NOTES.md says who wins.
+- In an explanation, check each contender's `source.kind` first. It says whether `source.rule` has a
+  rule's id, or `source.inline_style` an element's. Its `rank` has `is_important`,
+  `specificity.html_ids`, and an `origin`, which is a page's rule, a browser default or inline.
 - Check each result's `kind`. A refusal is a `cascade_Problem`, with nothing to free.
   `cascade_Problem_message` and `cascade_Reason_message` give English text.
 - Names and values are bytes with no zero after them, and are compared exactly. So fold case, expand
   shorthands and write equal values the same way first. For `h1, h2 { … }`, add two rules. No value
-  is special, not even `inherit`, and there are no id selectors, inline styles or `!important`.
+  is special, not even `inherit`, so take `!important` off a value and set `is_important`.
 - Leave `capacity` 0 in the lists that you pass. The library copies what it keeps.
 - What `value` returns lasts until the page's next edit, so copy it before you pass it to one.
 - Use a page from one thread at a time.
@@ -43,33 +50,44 @@ dist/c/cascade.h documents each type and function. These all begin with `cascade
 
 ## Speed
 The library sets no limit on a page's size. With 100,000 elements, 2,000 rules and 50 properties, a
-small edit took under 0.1 ms, recoloring every element took under 1 s, and the program used 92 MB.
+small edit took under 0.1 ms, recoloring every element took under 1 s, and the program used 96 MB.
 hosts/c/large.c measures these. Two things cost more:
 - Restyling an element takes time in proportion to its depth. Recoloring a chain of 2,000 nested
   elements takes 0.1 s, and a chain of 10,000 takes 3 s.
-- A rule is tried on each element that has its subject's first class, or else its kind. So adding
-  `.sidebar div` or `.btn.primary` takes 20 to 40 ms if 100,000 elements are `div` or `.btn`, however
-  few of them match. If you can, list a subject's rarest class first.
+- A rule is tried on each element that has its subject's HTML id, or else its first class, or else
+  its kind. So adding `.sidebar div` or `.btn.primary` takes 20 to 40 ms if 100,000 elements are `div`
+  or `.btn`, however few of them match. If you can, list a subject's rarest class first.
+
+A rule that asks anywhere for an HTML id that no element has is set aside, and isn't tried on any
+element. It still takes some bookkeeping in two cases:
+- An edit that gives a page its first element with an HTML id, or takes its last, files that id's
+  rules again. That took 3 ms for 10,000 of them.
+- Putting a rule before another renumbers all the rules. That took 0.004 ms more with 10,000 set
+  aside, and 0.3 ms with 100,000.
 
 ## What's proved
 These hold for every page, after any edits. meaning.stet says what an element's final value is, and
 the claims on the exports in cascade.stet hold the library to that.
 - **Who wins.** `value` and `values` return the final values, and never stale ones. Among all the
-  rules that match an element, the more specific wins, and the later wins a tie. An inherited value
-  is used only if none of them sets the property. Two pages with the same properties, elements and
+  declarations that apply directly to an element, the strongest of the six levels wins, then the more
+  specific, then the later rule, and then the later declaration. An inherited value is used only if
+  none of them sets the property. Two pages with the same properties, elements, inline styles and
   rules show the same values, whatever edits made them.
 - **What a selector means.** It matches exactly when its subject fits the element, and some choice
-  of the element's ancestors fits its steps. Its specificity is its count of classes and kinds.
-- **What an edit does.** It makes the change that was asked for, and no other element's tag or
-  parent, or rule's contents or order, changes. A rule goes just where it was asked to.
+  of the element's ancestors fits its steps. Its specificity is its count of HTML ids, classes
+  and kinds.
+- **What an edit does.** It makes the change that was asked for, and no other tag, parent or inline
+  style, or rule's contents or order, changes. A rule goes just where it was asked to. A removed
+  element's inline style goes with it, and a new element has none.
 - **The changed list.** It has exactly the elements that are new or whose final values differ, and
   the removed list exactly those that are gone. Each is in order of id, with no repeats.
 - **Refusals.** Every valid call succeeds. Any other is refused with a problem that's true of it,
   and changes nothing.
 - **Explanations.** One has the element's value, and its winner is the declaration that gave it.
-  Each other declaration of the property that matches the element, or an ancestor if it's inherited,
-  is there once as a loser, strongest first, with a true reason. Nothing else is. Each has its real
-  value, specificity and order, and the nearest element that it matches, with the distance to it.
+  Each other declaration of the property that applies to the element, or to an ancestor if it's
+  inherited, is there once as a loser, with the first reason that's true of it. Nothing else is. They
+  come nearest first, and then strongest first. Each has its real source, value, importance, origin,
+  specificity and order, and the nearest element that it applies to, with the distance to it.
 - **No call panics or runs forever,** unless a count passes 2^63. That would take that many edits of
   one page's rules, or a selector with that many classes. Those two counts are checked at run time.
 
@@ -80,8 +98,10 @@ trust pointers and sizes.
 ## What's only tested
 - That an edit restyles no more than it could affect (NOTES.md says what that means), and its
   `restyled` count. That it restyles enough is proved.
-- That a theme's rules for classes which no element has aren't tried on every element.
-  hosts/c/unused_rules.c times each kind of call with them and without.
+- That a theme's rules for classes which no element has aren't tried on every element, and that
+  rules for unused HTML ids and other elements' inline styles don't slow an edit.
+  hosts/c/unused_rules.c times each kind of call with them and without. That a rule is only set aside
+  while it matches nothing is proved.
 - The English of each reason and each problem.
 - Calling it from C, its speed, and that a deep page needs no deep stack. test/hosts.sh runs the C
   callers, and checks the demo and hosts/c/tests.c for leaks.
