@@ -1,19 +1,16 @@
 # Notes
 
 ## Open questions
-- **Should the older reasons' English mention inline styles?** Three of them say "rule" where that
-  can now be an inline style, as in "the same rule sets this property again further down". They're
-  unchanged, since a builder that uses nothing new is to get the same answers.
-- **May rules for unused HTML ids cost any bookkeeping?** They're never tried on an element. But they
-  keep their place in the one order, so putting a rule before another still renumbers them. And one
-  like `#header #unused` may be filed again when `#header` turns up. README.md has the times.
+None.
 
 ## Rules that always hold
 1. What I see is the strongest declaration that applies directly. From the strongest down, the levels
    are: important in a browser default, important inline, important in a page's rule, inline, in a
    page's rule, and in a browser default. Within a level the more specific wins, then the later
-   rule, then the later declaration.
-2. An inherited value, even an important or inline one, never beats one that applies directly.
+   rule, then the later declaration. One that says `inherit` wins or loses like any other, and if it
+   wins I see the parent's final value, or at a root the initial value.
+2. An inherited value, even an important or inline one, never beats a declaration that applies
+   directly. It only shows if there's none, or if the winner asks for it with `inherit`.
 3. The changed list has exactly the elements whose final values differ after an edit. The same value
    from a different source isn't a change.
 4. What I see is never stale: after any edits, each value is what a fresh page would give.
@@ -30,15 +27,22 @@
   selector. A parent counts no more than an ancestor, and a repeated name counts each time.
 - The builder says which properties are inherited when it makes a page, along with the value that
   each has if nothing sets it.
+- `inherit` works for any property, in a rule or inline. Any other spelling, such as `Inherit`, is
+  ordinary text, and so is a property's initial value, even if that's `inherit`.
 - Adding, retagging or moving an element could affect it, and each descendant that a rule starts or
   stops matching. An inline edit could affect just its element. A rule edit could affect the elements
   that the rule matches or matched, even if it loses there or is sent again unchanged. Children
   follow only if they have a new value to inherit. So an edit may restyle an element whose values
   then turn out the same.
+- Changing a property that isn't inherited, such as a box's margin, doesn't restyle what's inside the
+  box, and takes no longer for it. The exception is a child whose winning declaration of that same
+  property says `inherit`. It follows, since it would otherwise be stale (rule 4).
 - Limiting a page's depth is the builder's job. The library sets no limit, and an edit's time grows
   with the square of the depth: milliseconds at 500 levels, but half a minute at 32,000.
 - Inline styles on other elements, and rules for HTML ids that no element has, don't slow an edit,
-  apart from the bookkeeping above.
+  apart from some bookkeeping. Such rules are never tried on an element. But they keep their place in
+  the one order, so putting a rule before another still renumbers them. And one like
+  `#header #unused` may be filed again when `#header` turns up. README.md has the times.
 - An HTML id is compared exactly, and is unrelated to the element's number. Empty means none.
   Elements may share one, and then all match. A retag replaces it along with the kind and classes.
 - An inline edit replaces the element's whole list, and an empty list clears it. The style survives
@@ -55,6 +59,10 @@
 - An explanation lists a rule once for each time that it sets the property, at the nearest element
   that it matches. Ancestors' rules and inline styles are left out if the property isn't inherited.
   Losers come nearest element first, and then strongest first.
+- An explanation's value is the one that I see, and each declaration's is as written. If the winner
+  says `inherit`, declarations from further up than it are left out, since they didn't lose to it.
+  The builder can ask about the parent of the winner's element for the rest.
+- Each reason's English is true of an inline style too, wherever it can be about one.
 - A loser from further up than the winner is only inherited, or further up if the winner is inherited
   too. Any other gets the first of these that's true: the winner is important and it isn't; it's a
   browser default and the winner isn't; the winner is an important browser default and it isn't a
