@@ -7,7 +7,7 @@ explains why one declaration beat another:
     Why is <h1 class=title> red?
       .banner h1 { color: red } wins
       h1 { color: purple } loses: the winning rule is more specific
-      body { color: purple } on <body> loses: it's only inherited, and the winning rule matches the element directly
+      body { color: purple } on <body> loses: it's only inherited, and the winner applies directly to the element
 
 That's from the demo, hosts/c/fan_page.c, which is the place to start. To build and run it:
 

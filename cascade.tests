@@ -256,11 +256,11 @@ test "each reason's message says what happened to the rule that lost" {
   expect why_not_purple(["h1: color=purple", "h1: color=red"])
     == "the winning rule is just as specific, and comes later"
   expect why_not_purple(["h1: color=purple color=red"])
-    == "the same rule sets this property again further down"
+    == "the same rule or inline style sets this property again further down"
   expect why_not_purple(["h1: color=red", ".banner: color=purple"])
-    == "it's only inherited, and the winning rule matches the element directly"
+    == "it's only inherited, and the winner applies directly to the element"
   expect why_not_purple(["h1: color=red", ".banner: color=purple"], id: 4)
-    == "the winning rule is inherited from a nearer ancestor"
+    == "the winner is inherited from a nearer ancestor"
   expect why_not_purple(["h1: color=red!", ".title: color=purple"])
     == "the winner is marked !important, and this isn't"
   expect why_not_purple(["h1: color=red", "default .title: color=purple"])
@@ -328,6 +328,18 @@ test "an inline style beats a rule, and is replaced or refused whole" {
   expect page.shown(3) == "purple" and page.shown(4) == "purple"
   expect ids(page.style(3, "color=red").changed) == [3, 4]
   expect page.style(3, "").changed.is_empty() and page.why(3) == "red from 1@3"
+}
+
+test "the reasons that an inline style can share with a rule don't call it a rule" {
+  var page = themed_page()
+  _ = page.style(2, "color=pink")
+  _ = page.style(3, "color=green color=purple")
+  expect page.explain(ElementId(3), "color").losers.map(loser => loser.reason.message()) == [
+    "the same rule or inline style sets this property again further down",
+    "it's only inherited, and the winner applies directly to the element",
+  ]
+  expect page.explain(ElementId(4), "color").losers[1].reason.message()
+    == "the winner is inherited from a nearer ancestor"
 }
 
 test "an important rule beats an inline style, unless that's important too" {

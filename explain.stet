@@ -16,9 +16,9 @@ pub data Contender { source: Source, element: ElementId, distance: Size, rank: R
 pub table Reason    | wording: Str {
   less_specific     | "the winning rule is more specific"
   earlier           | "the winning rule is just as specific, and comes later"
-  set_again         | "the same rule sets this property again further down"
-  only_inherited    | "it's only inherited, and the winning rule matches the element directly"
-  further_up        | "the winning rule is inherited from a nearer ancestor"
+  set_again         | "the same rule or inline style sets this property again further down"
+  only_inherited    | "it's only inherited, and the winner applies directly to the element"
+  further_up        | "the winner is inherited from a nearer ancestor"
   not_important     | "the winner is marked !important, and this isn't"
   only_default      | "it's only a browser default, and the page's own styles come first"
   locked_by_browser | "the winner is a browser default marked !important, which no page can override"

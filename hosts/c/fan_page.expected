@@ -16,7 +16,7 @@ Add h1 { color: purple }
 Why is <h1 class=title> red?
   .banner h1 { color: red } wins
   h1 { color: purple } loses: the winning rule is more specific
-  body { color: purple } on <body> loses: it's only inherited, and the winning rule matches the element directly
+  body { color: purple } on <body> loses: it's only inherited, and the winner applies directly to the element
 Change her rule to .banner .title { color: purple }
   <h1 class=title> is purple
   <em> is purple
@@ -27,7 +27,7 @@ Why is <h1 class=title> green?
   style="color: green" wins
   .banner .title { color: purple } loses: the winner is in the element's own style="...", which beats a rule
   .banner h1 { color: red } loses: the winner is in the element's own style="...", which beats a rule
-  body { color: purple } on <body> loses: it's only inherited, and the winning rule matches the element directly
+  body { color: purple } on <body> loses: it's only inherited, and the winner applies directly to the element
 Change her rule to .banner .title { color: purple !important }
   <h1 class=title> is purple
   <em> is purple
@@ -35,4 +35,4 @@ Why is <h1 class=title> purple?
   .banner .title { color: purple !important } wins
   style="color: green" loses: the winner is marked !important, and this isn't
   .banner h1 { color: red } loses: the winner is marked !important, and this isn't
-  body { color: purple } on <body> loses: it's only inherited, and the winning rule matches the element directly
+  body { color: purple } on <body> loses: it's only inherited, and the winner applies directly to the element
