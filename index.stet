@@ -89,15 +89,16 @@ pub proof fn main_mark_finds_all(pattern: Pattern, tag: Tag) {
   claim marks_of(tag).has(main_mark(pattern))
 }
 
-pub type Index<Id: Key + Copy + Owned> { ids: Map<Mark, Set<Id>> }
+// Lists ids under labels, such as their marks.
+pub type Index<Label: Key + Copy + Owned, Id: Key + Copy + Owned> { ids: Map<Label, Set<Id>> }
 
-pub spec fn Index.lists(self, id: Id, mark: Mark) -> Bool {
-  @ids.get(mark) is some(ids) and ids.has(id)
+pub spec fn Index.lists(self, id: Id, label: Label) -> Bool {
+  @ids.get(label) is some(ids) and ids.has(id)
 }
 
-pub fn Index.new() -> Index<Id> {
+pub fn Index.new() -> Index<Label, Id> {
   claim every id: Id {
-    every mark: Mark { not result.lists(id, mark) }
+    every label: Label { not result.lists(id, label) }
   }
 
   Index { ids: Map() }
@@ -105,30 +106,31 @@ pub fn Index.new() -> Index<Id> {
 
 pub fn Index.is_empty(self) -> Bool {
   claim every id: Id {
-    every mark: Mark { not (result and @lists(id, mark)) }
+    every label: Label { not (result and @lists(id, label)) }
   }
 
   @ids.is_empty()
 }
 
-pub fn Index.has_any(self, mark: Mark) -> Bool {
-  claim every id: Id { result or not @lists(id, mark) }
+pub fn Index.has_any(self, label: Label) -> Bool {
+  claim every id: Id { result or not @lists(id, label) }
 
-  @ids.has(mark)
+  @ids.has(label)
 }
 
-pub fn Index.add(edit self, id: Id, marks: [Mark]) {
+pub fn Index.add(edit self, id: Id, labels: [Label]) {
   claim every other: Id {
-    every mark: Mark {
-      @lists(other, mark) == ((old self).lists(other, mark) or (other == id and marks.has(mark)))
+    every label: Label {
+      @lists(other, label)
+        == ((old self).lists(other, label) or (other == id and labels.has(label)))
     }
   }
 
-  for at, added in marks {
+  for at, added in labels {
     invariant every other: Id {
-      every mark: Mark {
-        @lists(other, mark)
-          == ((old self).lists(other, mark) or (other == id and marks[..at].has(mark)))
+      every label: Label {
+        @lists(other, label)
+          == ((old self).lists(other, label) or (other == id and labels[..at].has(label)))
       }
     }
 
@@ -136,41 +138,41 @@ pub fn Index.add(edit self, id: Id, marks: [Mark]) {
   }
 }
 
-pub fn Index.remove(edit self, id: Id, marks: [Mark]) {
+pub fn Index.remove(edit self, id: Id, labels: [Label]) {
   claim every other: Id {
-    every mark: Mark {
-      @lists(other, mark)
-        == ((old self).lists(other, mark) and not (other == id and marks.has(mark)))
+    every label: Label {
+      @lists(other, label)
+        == ((old self).lists(other, label) and not (other == id and labels.has(label)))
     }
   }
 
-  for at, removed in marks {
+  for at, removed in labels {
     invariant every other: Id {
-      every mark: Mark {
-        @lists(other, mark)
-          == ((old self).lists(other, mark) and not (other == id and marks[..at].has(mark)))
+      every label: Label {
+        @lists(other, label)
+          == ((old self).lists(other, label) and not (other == id and labels[..at].has(label)))
       }
     }
 
-    edit ids = @ids.get(removed) else continue  // A mark can be listed twice.
+    edit ids = @ids.get(removed) else continue  // A label can be listed twice.
     ids.swap_remove(id)
     if ids.is_empty() { @ids.swap_remove(removed) }
   }
 }
 
-// Returns the ids that are under any of the marks.
-pub fn Index.find(self, marks: [Mark]) -> Set<Id> {
+// Returns the ids that are under any of the labels.
+pub fn Index.find(self, labels: [Label]) -> Set<Id> {
   claim every id: Id {
-    result.has(id) == any mark in marks { @lists(id, mark) }
+    result.has(id) == any label in labels { @lists(id, label) }
   }
 
   var found = Set<Id>()
-  for at, mark in marks {
+  for at, label in labels {
     invariant every id: Id {
-      found.has(id) == any seen in 0..at { @lists(id, marks[seen]) }
+      found.has(id) == any seen in 0..at { @lists(id, labels[seen]) }
     }
 
-    if @ids.get(mark) is some(ids) { found.add_all(ids) }
+    if @ids.get(label) is some(ids) { found.add_all(ids) }
   }
 
   found

@@ -1,7 +1,7 @@
 import ./css
 
 test "an id is found by each of its marks until it's removed" {
-  var index = Index<Int>.new()
+  var index = Index<Mark, Int>.new()
   index.add(1, marks_of(css.tag("p.a.a")))
   index.add(2, marks_of(css.tag("a")))
   expect index.find([:class(css.name("a"))]) == Set.of([1])

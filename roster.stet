@@ -8,7 +8,11 @@ import ./tree { ElementId, Tree, needs_each_mark }
 // A rule that asks for an HTML id which no element has is only in `waiting`, under one such id.
 // Otherwise `#sidebar div` would be tried on every div of a page with no sidebar. The other rules
 // are active, and are in `by_subject` and `by_steps`.
-pub type Roster { by_subject: Index<RuleId>, by_steps: Index<RuleId>, waiting: Index<RuleId> }
+pub type Roster {
+  by_subject: Index<Mark, RuleId>,
+  by_steps: Index<Mark, RuleId>,
+  waiting: Index<Mark, RuleId>,
+}
 
 pub spec fn Roster.is_waiting(self, id: RuleId) -> Bool {
   any mark: Mark { @waiting.lists(id, mark) }

@@ -79,11 +79,11 @@ pub fn stale_from(
   stale
 }
 
-spec fn is_listed(rule: RuleId, rules: Index<RuleId>, sheet: Sheet) -> Bool {
+spec fn is_listed(rule: RuleId, rules: Index<Mark, RuleId>, sheet: Sheet) -> Bool {
   sheet.selector_of(rule) is some(selector) and rules.lists(rule, main_mark(selector.subject))
 }
 
-spec fn are_in(rules: Index<RuleId>, sheet: Sheet) -> Bool {
+spec fn are_in(rules: Index<Mark, RuleId>, sheet: Sheet) -> Bool {
   every rule: RuleId {
     every mark: Mark { sheet.has(rule) or not rules.lists(rule, mark) }
   }
@@ -97,7 +97,7 @@ fn rules_telling_apart(
   a: [read Tag],
   b: [read Tag],
   marks: [Mark],
-) -> Index<RuleId> {
+) -> Index<Mark, RuleId> {
   proved require roster.files_all(sheet) and differ_only_by(marks, a, b)
   claim are_in(result, sheet)
   claim every rule: RuleId {
@@ -118,7 +118,7 @@ fn rules_telling_apart(
     if sheet.selector_of(rule) is some(selector) { same_steps_same_lead(selector, a, b) }
   }
 
-  var rules = Index<RuleId>.new()
+  var rules = Index<Mark, RuleId>.new()
   for at, candidate in candidates {
     invariant are_in(rules, sheet)
     invariant every rule: RuleId {
@@ -137,7 +137,12 @@ fn rules_telling_apart(
 
 // Whether a rule matches an element by one of these paths, and not by the other. Any such rule has
 // to be among `rules`.
-fn any_matches_just_one(sheet: Sheet, rules: Index<RuleId>, a: [read Tag], b: [read Tag]) -> Bool {
+fn any_matches_just_one(
+  sheet: Sheet,
+  rules: Index<Mark, RuleId>,
+  a: [read Tag],
+  b: [read Tag],
+) -> Bool {
   proved require a.size > 0 and b.size > 0 and a[0] == b[0] and are_in(rules, sheet)
   proved require every rule: RuleId {
     is_listed(rule, rules, sheet) or sheet.applies(rule, a) == sheet.applies(rule, b)

@@ -12,7 +12,7 @@ pub data Element { tag: Tag, parent: ElementId?, children: Set<ElementId> }
 
 pub type Tree {
   elements: Map<ElementId, Element>,
-  by_mark: Index<ElementId>,
+  by_mark: Index<Mark, ElementId>,
   depths: ProofOnly<Depths>,
 }
   // Each element is one level below its parent, so there are no cycles.
