@@ -5,8 +5,9 @@
 must only panic explicitly
 must terminate
 
-import ./contest { Property }
+import ./contest { Property, Value }
 import ./explain { Explanation, explain, explains }
+import ./heirs { Heirs }
 import ./index { differing_marks }
 import ./meaning { final_value }
 import ./problem { Problem, count_is_full }
@@ -70,7 +71,8 @@ export fn Page.new(properties: [Property]) -> Page fails Problem {
       and every id: RuleId { not result.sheet.has(id) }
   }
 
-  Page { tree: Tree.new(), sheet: Sheet.new(properties), roster: Roster.new(), styles: Map() }
+  styles = Styles { by_id: Map(), heirs: Heirs.new() }
+  Page { tree: Tree.new(), sheet: Sheet.new(properties), roster: Roster.new(), styles }
 }
 
 // Adds an element, under an id of the caller's choice. With no parent, it's a root.
@@ -303,7 +305,7 @@ export fn Page.value(self, id: ElementId, property: [u8]) -> [u8] fails Problem 
   }
 
   proof holds_final_values(@styles, @tree, @sheet)
-  style = @styles.get(id) else fail :unknown_element
+  style = @styles.by_id.get(id) else fail :unknown_element
   style[@sheet.number_of(property)].value
 }
 
@@ -321,7 +323,7 @@ export fn Page.values(self, id: ElementId) -> List<Declaration> fails Problem {
   }
 
   proof holds_final_values(@styles, @tree, @sheet)
-  style = @styles.get(id) else fail :unknown_element
+  style = @styles.by_id.get(id) else fail :unknown_element
   List.filled_by(style.size, number => Declaration {
     property: @sheet.properties[number].name,
     value: style[number].value,
@@ -342,8 +344,8 @@ export fn Page.explain(self, id: ElementId, property: [u8]) -> Explanation fails
       or (fails :unknown_property and not @sheet.knows(property))
   }
 
-  if not @tree.has(id) { fail :unknown_element }
-  explain(@tree, @sheet, @roster, id, @sheet.number_of(property))
+  value = @value(id, property)
+  explain(@tree, @sheet, @roster, id, @sheet.number_of(property), value)
 }
 
 // The harm that a stale style does: she undoes an edit, or reloads her page, and it looks
@@ -367,6 +369,15 @@ pub proof fn history_never_shows(a: Page, b: Page, id: ElementId, property: [u8]
   reach.same_page_same_values(a.tree, a.sheet, b.tree, b.sheet, id)
 }
 
+// What she means by a declaration: the value that she wrote, or for `inherit` her parent's.
+spec fn wished_for(page: Page, id: ElementId, wish: Declaration) -> Value? {
+  if wish.value != "inherit" { return wish.value }
+  property =
+    page.sheet.properties.first_where(known => known.name == wish.property) else return none
+  parent = page.tree.parent_of(id) else return property.initial
+  final_value(page.tree, page.sheet, parent, property)
+}
+
 // Her heading refuses to turn purple, though every color that applies directly to it says so.
 // That can't happen, whatever its ancestors have.
 pub proof fn her_own_rule_shows(page: Page, id: ElementId, hers: Line, wish: Declaration) {
@@ -380,7 +391,7 @@ pub proof fn her_own_rule_shows(page: Page, id: ElementId, hers: Line, wish: Dec
     }
   }
 
-  claim page.value(id, wish.property) == wish.value
+  claim page.value(id, wish.property) == wished_for(page, id, wish)
 }
 
 // She pastes `style="color: purple !important"` as a last resort, and a theme still overrides it.
@@ -393,7 +404,7 @@ pub proof fn her_last_resort_shows(page: Page, id: ElementId, wish: Declaration)
     }
   }
 
-  claim page.value(id, wish.property) == wish.value
+  claim page.value(id, wish.property) == wished_for(page, id, wish)
 
   prove page.sheet.declaration_at(Line { source: :inline_style(id), index: 0 }) == wish
 }
@@ -414,5 +425,5 @@ pub proof fn a_default_gives_way(page: Page, id: ElementId, hers: Line, wish: De
     }
   }
 
-  claim page.value(id, wish.property) == wish.value
+  claim page.value(id, wish.property) == wished_for(page, id, wish)
 }

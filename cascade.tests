@@ -418,3 +418,84 @@ test "a rule for two HTML ids matches once both turn up, and until the last of o
   expect page.retag(2, "div#home").changed.is_empty() and page.retag(1, "body").changed.is_empty()
   expect ids(page.retag(2, "div#logo").changed) == [4] and page.shown(4, "margin") == "0"
 }
+
+test "a declaration that says inherit wins or loses like any other" {
+  var page = themed_page()
+  expect page.write(1, "a: color=inherit").changed.is_empty()
+  expect ids(page.write(2, "h1 a: color=red").changed) == [4]
+  expect page.why(4) == "red from 2@4, 1@4 less_specific" and page.losing_values(4) == ["inherit"]
+  expect ids(page.replace_rule(RuleId(1), css.rule("a: color=inherit!")).changed) == [4]
+  expect page.why(4) == "black from 1@4, 2@4 not_important"
+}
+
+test "inherit works for a property that isn't inherited, and follows a move" {
+  var page = themed_page()
+  expect ids(page.write(1, "#header: margin=8px").changed) == [2]
+  expect ids(page.write(2, "h1: margin=inherit").changed) == [3]
+  expect page.shown(3, "margin") == "8px" and page.shown(4, "margin") == "0"
+  expect page.why(3, "margin") == "8px from 2@3"
+  expect ids(page.move(3, 1).changed) == [3] and page.shown(3, "margin") == "0"
+
+  expect page.style(2, "margin=1px").restyled == 1
+  expect ids(page.style(1, "margin=2px").changed) == [1, 3] and page.shown(3, "margin") == "2px"
+}
+
+test "at a root inherit gives the initial value, and any other spelling is text" {
+  var page = themed_page()
+  _ = page.write(1, "body: color=red")
+  expect ids(page.style(1, "color=inherit").changed) == [1, 2, 3, 4]
+  expect [1, 2, 3, 4].all(id => page.shown(id) == "black")
+
+  text = each("Inherit", "inherits", "inheri", "")
+  expect ids(page.style(1, "color={text}").changed) == [1, 2, 3, 4]
+  expect [1, 2, 3, 4].all(id => page.shown(id) == text)
+}
+
+test "an initial value of inherit is text" {
+  var page = Page.new([
+    Property { name: css.name("margin"), is_inherited: false, initial: css.name("inherit") },
+  ])
+  _ = page.put(1, none, "body")
+  _ = page.put(2, 1, "p")
+  changes = page.style(1, "margin=8px")
+  expect ids(changes.changed) == [1] and changes.restyled == 1
+  expect page.why(2, "margin") == "inherit"
+}
+
+test "a box's margin doesn't restyle what's inside, unless a child's margin is its parent's" {
+  var page = themed_page()
+  _ = page.write(
+    1,
+    each(
+      "a: color=inherit",
+      "h1: color=inherit",
+      "a: margin=inherit",
+      "h1: margin=inherit margin=0",
+    ),
+  )
+  changes = page.style(2, "margin=3px")
+  expect ids(changes.changed) == [2] and changes.restyled == 1
+}
+
+test "a margin passes down through each child that says inherit, until it stops saying so" {
+  var page = themed_page()
+  _ = page.put(5, 2, "p")
+  expect page.write(1, "h1: margin=inherit").changed.is_empty()
+  expect page.style(4, "margin=inherit").changed.is_empty()
+  changes = page.style(2, "margin=3px")
+  expect ids(changes.changed) == [2, 3, 4] and changes.restyled == 3
+  expect page.shown(4, "margin") == "3px"
+
+  expect page.style(3, "margin=3px").changed.is_empty()
+  expect page.style(2, "margin=4px").restyled == 1
+}
+
+test "an element that takes a removed heir's id isn't an heir" {
+  var page = themed_page()
+  _ = page.style(4, "margin=inherit")
+  _ = page.remove_element(ElementId(3))
+  expect page.styles.heirs == Heirs.new()
+  _ = page.put(3, 2, "h1")
+  _ = page.put(4, 3, "a")
+  expect page.style(3, "margin=3px").restyled == 1
+}

@@ -2,8 +2,11 @@
 
 import ./selector { Name, Specificity }
 
-// The library compares values byte for byte, and never reads them.
+// The library compares values byte for byte. The only one that it reads is a declaration's
+// `inherit`, which stands for the parent's final value, or at a root the initial one.
 pub type Value = List<u8>
+
+pub fn says_inherit(declared: Value) -> Bool { declared == "inherit" }
 
 // Something that rules can set, such as `color`. If no rule sets it on an element, an inherited
 // property takes the parent's value. Otherwise, and at a root, it takes the initial one.
@@ -70,37 +73,55 @@ spec fn is_unbeaten(offer: Offer, offers: [Offer]) -> Bool {
   }
 }
 
+// `borrowed` has each property that isn't inherited, but whose winner says `inherit`.
+pub data Outcome { style: Style, borrowed: List<Size> }
+
 // Works out an element's style. For a root, `parent` is the initial style.
-pub fn resolve(properties: [Property], initial: Style, parent: Style, offers: [Offer]) -> Style {
+pub fn resolve(properties: [Property], initial: Style, parent: Style, offers: [Offer]) -> Outcome {
   require initial.size == properties.size, parent.size == properties.size
   proved require every offer in offers { offer.property < properties.size }
-  claim result.size == properties.size
+  claim result.style.size == properties.size
 
-  // A property that's set directly has the value of an unbeaten one, whatever the parent's.
+  // A property that's set directly has the value of an unbeaten offer, or the parent's if that says
+  // `inherit`.
   claim every offer in offers {
     any winner in offers {
       winner.property == offer.property
         and is_unbeaten(winner, offers)
-        and result[offer.property] == winner.value
+        and result.style[offer.property]
+          == (if says_inherit(winner.value) { parent[offer.property] } else { winner.value })
+        and result.borrowed.has(offer.property)
+          == (says_inherit(winner.value) and not properties[offer.property].is_inherited)
     }
   }
+
+  claim every number in result.borrowed { offers.any(offer => offer.property == number) }
 
   // Any other is inherited if it can be.
   claim every number, property in properties {
     offers.any(offer => offer.property == number)
-      or result[number] == if property.is_inherited { parent[number] } else { initial[number] }
+      or result.style[number]
+        == if property.is_inherited { parent[number] } else { initial[number] }
   }
 
   winners = find_winners(offers, properties.size)
-  List.filled_by(properties.size, number => {
+  style: Style = List.filled_by(properties.size, number => {
     if winners[number] is some(at) {
-      offers[at].value
+      if says_inherit(offers[at].value) { parent[number] } else { offers[at].value }
     } else if properties[number].is_inherited {
       parent[number]
     } else {
       initial[number]
     }
   })
+
+  var borrowed = List<Size>()
+  for at, offer in offers {
+    if winners[offer.property] != at or properties[offer.property].is_inherited { continue }
+    if says_inherit(offer.value) { borrowed.push(offer.property) }
+  }
+
+  Outcome { style, borrowed }
 }
 
 // Returns the position of the best offer for each property that has one.
@@ -151,5 +172,7 @@ pub proof fn the_best_rule_shows(
     at == best or rival.property != offers[best].property or beats(offers[best].rank, rival.rank)
   }
 
-  claim resolve(properties, initial, parent, offers)[offers[best].property] == offers[best].value
+  spec wish = offers[best]
+  claim resolve(properties, initial, parent, offers).style[wish.property]
+    == if wish.value.value == "inherit" { parent[wish.property] } else { wish.value }
 }

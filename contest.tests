@@ -25,7 +25,7 @@ fn settle(ranks: [Rank], colors: Str) -> Style {
     offers.push(Offer { property: 0, value: values[at], rank: offered })
   }
 
-  resolve(properties, style("black none"), style("green dotted"), offers)
+  resolve(properties, style("black none"), style("green dotted"), offers).style
 }
 
 test "with no rule, only an inherited property takes the parent's value" {

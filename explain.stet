@@ -10,7 +10,8 @@ import ./sheet { Line, Sheet, Source }
 import ./tree { ElementId, Tree, path_from }
 
 // A declaration that could give an element its value. It applies directly to `element`, which is
-// `distance` levels further up, so 0 means the element itself and more means inheritance.
+// `distance` levels further up, so 0 means the element itself and more means inheritance. `value`
+// is as it's written, so it may be `inherit`.
 pub data Contender { source: Source, element: ElementId, distance: Size, rank: Rank, value: Value }
 
 pub table Reason    | wording: Str {
@@ -34,7 +35,8 @@ export fn Reason.message(self) -> Str {
 
 pub data Loser { contender: Contender, reason: Reason }
 
-// With no winner, `value` is the property's initial one. The losers come strongest first.
+// `value` is the element's final one, which with no winner is the property's initial one. The
+// losers come strongest first.
 pub data Explanation { value: Value, winner: Contender?, losers: List<Loser> }
 
 // What each reason tells the user.
@@ -165,6 +167,13 @@ spec fn come_strongest_first(contenders: [Contender]) -> Bool {
   }
 }
 
+// The value as it's written, or for `inherit` that of the parent of the element that it applies to.
+spec fn value_given_by(winner: Contender, tree: Tree, sheet: Sheet, property: Property) -> Value {
+  if winner.value != "inherit" { return winner.value }
+  parent = tree.parent_of(winner.element) else return property.initial
+  final_value(tree, sheet, parent, property)
+}
+
 // Whether the explanation has the element's final value, the declaration that gave it, and each
 // that lost, with the first reason that's true.
 pub spec fn explains(
@@ -179,7 +188,7 @@ pub spec fn explains(
     and have_true_ranks(explanation.contenders(), sheet)
     and come_strongest_first(explanation.contenders())
     and if explanation.winner is some(winner) {
-      winner.value == explanation.value
+      explanation.value == value_given_by(winner, tree, sheet, property)
         and meaning.winner(sheet, winner.element, tree.path_of(winner.element), property)
           == winner.line()
         and every loser in explanation.losers { has_first_true_reason(loser, winner) }
@@ -194,12 +203,14 @@ pub fn explain(
   roster: Roster,
   id: ElementId,
   property: Size,
+  value: [u8],
 ) -> Explanation {
   proved require roster.is_for(tree, sheet) and tree.has(id) and property < sheet.properties.size
+  proved require value == final_value(tree, sheet, id, sheet.properties[property])
   claim explains(result, tree, sheet, id, sheet.properties[property])
 
   contenders = find_contenders(tree, sheet, roster, id, property)
-  explanation = judge(contenders, sheet.properties[property].initial)
+  explanation = judge(contenders, value)
   proof found_in_any_order(
     contenders,
     explanation.contenders(),
@@ -326,12 +337,12 @@ fn contenders_in(
   contenders
 }
 
-fn judge(contenders: [Contender], initial: Value) -> Explanation {
+fn judge(contenders: [Contender], value: [u8]) -> Explanation {
+  claim result.value == value
   claim if result.winner is some(winner) {
-    result.value == winner.value
-      and is_permutation([winner] + result.losers.map(loser => loser.contender), contenders)
+    is_permutation([winner] + result.losers.map(loser => loser.contender), contenders)
   } else {
-    contenders.is_empty() and result.losers.is_empty() and result.value == initial
+    contenders.is_empty() and result.losers.is_empty()
   }
 
   claim if result.winner is some(winner) {
@@ -342,9 +353,9 @@ fn judge(contenders: [Contender], initial: Value) -> Explanation {
 
   var ranked = copy contenders
   ranked.sort_with(is_stronger)
-  winner = ranked.first() else return Explanation { value: initial, winner: none, losers: [] }
+  winner = ranked.first() else return Explanation { value, winner: none, losers: [] }
   losers = ranked[1..].map(contender => Loser { contender, reason: reason_for(winner, contender) })
-  Explanation { value: winner.value, winner, losers }
+  Explanation { value, winner, losers }
 }
 
 fn is_stronger(a: Contender, b: Contender) -> Bool {

@@ -84,7 +84,7 @@ spec fn strongest(sheet: Sheet, id: ElementId, lines: [Line]) -> Line? {
   if overrules(sheet, last, best) { last } else { best }
 }
 
-// The value that an element is given directly, if it's given one.
+// The value that an element is given directly, as it's written, if it's given one.
 pub spec fn direct_value(sheet: Sheet, id: ElementId, path: [Tag], property: Property) -> Value? {
   if winner(sheet, id, path, property) is some(line) {
     sheet.declaration_at(line)?.value
@@ -93,12 +93,14 @@ pub spec fn direct_value(sheet: Sheet, id: ElementId, path: [Tag], property: Pro
   }
 }
 
-// An inherited value is only used if nothing sets the property directly.
+// The parent's value is only used if the winner says `inherit`, or if the property is inherited and
+// nothing sets it directly.
 pub spec fn final_value(tree: Tree, sheet: Sheet, id: ElementId, property: Property) -> Value {
   decreases tree.depth_of(id)
 
-  if direct_value(sheet, id, tree.path_of(id), property) is some(value) { return value }
-  if property.is_inherited and tree.parent_of(id) is some(parent) {
+  direct = direct_value(sheet, id, tree.path_of(id), property)
+  if direct is some(value) and value != "inherit" { return value }
+  if (direct is not none or property.is_inherited) and tree.parent_of(id) is some(parent) {
     return final_value(tree, sheet, parent, property)
   }
 

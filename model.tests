@@ -67,10 +67,19 @@ fn strength(verdict: Verdict) -> (Int, Int) {
 
 pub fn Model.value(self, id: Int, property: Property) -> Value {
   ranked = @candidates(id, 0, property).sorted_by(strength)
-  if ranked.last() is some(best) { return best.value }
-  if property.is_inherited and @nodes[id].parent is some(parent) { return @value(parent, property) }
-  property.initial
+  if ranked.last() is some(best) {
+    return if is_inherit(best) { @parents_value(id, property) } else { best.value }
+  }
+
+  if property.is_inherited { @parents_value(id, property) } else { property.initial }
 }
+
+fn Model.parents_value(self, id: Int, property: Property) -> Value {
+  parent = @nodes[id].parent else return property.initial
+  @value(parent, property)
+}
+
+pub fn is_inherit(verdict: Verdict) -> Bool { verdict.value.utf8_lossy() == "inherit" }
 
 pub fn Model.all_values(self) -> Map<Int, List<Value>> {
   Map.of(@nodes.keys(), id => (id, @properties.map(property => @value(id, property))))

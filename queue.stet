@@ -59,15 +59,19 @@ pub fn Queue.pop(edit self, tree: ProofOnly<Tree>) -> Pending? {
   @pending.pop(is_shallower)
 }
 
-pub fn Queue.add_children(edit self, parent: Pending, tree: Tree) {
+// Adds some or all of an element's children.
+pub fn Queue.add_children(
+  edit self,
+  parent: Pending,
+  children: Set<ElementId>,
+  tree: ProofOnly<Tree>,
+) {
   proved require @is_for(tree) and parent.is_in(tree)
+  proved require every child in children { tree.parent_of(child) == parent.id }
   claim @is_for(tree)
-  claim every id: ElementId {
-    @has(id) == ((old self).has(id) or tree.parent_of(id) == parent.id)
-  }
+  claim every id: ElementId { @has(id) == ((old self).has(id) or children.has(id)) }
 
   proof depth_is_limited(tree, parent.id)
-  children = tree.at(parent.id).children
   for child in children {
     invariant is_heap(@pending.items(), is_shallower)
     invariant every item in @pending.items() { item.is_in(tree) }

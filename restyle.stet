@@ -1,6 +1,7 @@
 // Brings the stored styles up to date after an edit, and reports what changed.
 
-import ./contest { Offer, Property, Style, beats, resolve }
+import ./contest { Offer, Outcome, Property, Style, beats, resolve }
+import ./heirs { Heirs, Slot }
 import ./meaning { competes, direct_value, final_value, overrules, winner }
 import ./queue { Queue }
 import ./roster { Roster }
@@ -8,7 +9,8 @@ import ./selector { Tag }
 import ./sheet { Line, Sheet, Source }
 import ./tree { ElementId, Tree, fit_in }
 
-pub type Styles = Map<ElementId, Style>
+// Each element's final values, and the heirs that have to follow a change to one.
+pub data Styles { by_id: Map<ElementId, Style>, heirs: Heirs }
 
 // What an edit did. `changed` has each element whose final values now differ, including a new one,
 // and `removed` each that's gone. Both are in order of id. `restyled` counts the elements whose
@@ -21,30 +23,50 @@ pub spec fn is_rising(ids: [ElementId]) -> Bool {
 
 pub spec fn is_exact(changes: Changes, before: Styles, after: Styles) -> Bool {
   is_rising(changes.changed) and is_rising(changes.removed) and every id: ElementId {
-    changes.changed.has(id) == (after.has(id) and after.get(id) != before.get(id))
-      and changes.removed.has(id) == (before.has(id) and not after.has(id))
+    changes.changed.has(id) == (after.by_id.has(id) and after.by_id.get(id) != before.by_id.get(id))
+      and changes.removed.has(id) == (before.by_id.has(id) and not after.by_id.has(id))
   }
 }
 
-// Whether the element's style follows from its declarations, and from its parent's stored style.
+// Whether the property isn't inherited, and the element's winning declaration says `inherit`.
+spec fn borrows(sheet: Sheet, id: ElementId, path: [Tag], number: Int) -> Bool {
+  sheet.properties.get(number) is some(property)
+    and not property.is_inherited
+    and direct_value(sheet, id, path, property) is some(value)
+    and value == "inherit"
+}
+
+// Whether the element is listed as an heir to just the values that it borrows from its parent.
+spec fn is_listed(id: ElementId, heirs: Heirs, tree: Tree, sheet: Sheet) -> Bool {
+  every slot: Slot {
+    heirs.lists(id, slot)
+      == (tree.parent_of(id) == slot.element
+        and borrows(sheet, id, tree.path_of(id), slot.property))
+  }
+}
+
+// Whether the element's style follows from its declarations, and from its parent's stored style,
+// and it's listed as an heir if it is one.
 pub spec fn is_settled(id: ElementId, styles: Styles, tree: Tree, sheet: Sheet) -> Bool {
-  style = styles.get(id) else return false
+  if not is_listed(id, styles.heirs, tree, sheet) { return false }
+  style = styles.by_id.get(id) else return false
   above =
     tree.parent_of(id) else return follows_from(style, sheet.initial, id, tree.path_of(id), sheet)
-  styles.get(above) is some(parent) and follows_from(style, parent, id, tree.path_of(id), sheet)
+  styles.by_id.get(above) is some(parent)
+    and follows_from(style, parent, id, tree.path_of(id), sheet)
 }
 
 // Whether every element has a style that's settled, and nothing else has one.
 pub spec fn is_current(styles: Styles, tree: Tree, sheet: Sheet) -> Bool {
   every id: ElementId {
-    if tree.has(id) { is_settled(id, styles, tree, sheet) } else { not styles.has(id) }
+    if tree.has(id) { is_settled(id, styles, tree, sheet) } else { not styles.by_id.has(id) }
   }
 }
 
 // If every style follows from its parent's, then each value is the final one.
 pub proof fn holds_final_values(styles: Styles, tree: Tree, sheet: Sheet) {
   require is_current(styles, tree, sheet)
-  claim every id, style in styles {
+  claim every id, style in styles.by_id {
     style.size == sheet.properties.size and every number, property in sheet.properties {
       style[number].value == final_value(tree, sheet, id, property)
     }
@@ -57,7 +79,7 @@ proof fn is_final(id: ElementId, styles: Styles, tree: Tree, sheet: Sheet) {
   require is_current(styles, tree, sheet), tree.has(id)
   decreases tree.depth_of(id)
   claim every number, property in sheet.properties {
-    styles[id][number].value == final_value(tree, sheet, id, property)
+    styles.by_id[id][number].value == final_value(tree, sheet, id, property)
   }
 
   if tree.parent_of(id) is some(above) { is_final(above, styles, tree, sheet) }
@@ -66,8 +88,9 @@ proof fn is_final(id: ElementId, styles: Styles, tree: Tree, sheet: Sheet) {
 // Whether each style is an element's and is the right size, and each parent has one.
 spec fn has_shape(styles: Styles, tree: Tree, sheet: Sheet) -> Bool {
   every id: ElementId {
-    (if styles.get(id) is some(style) { tree.has(id) and style.size == sheet.properties.size })
-      and if tree.parent_of(id) is some(above) { styles.has(above) }
+    (if styles.by_id.get(id) is some(style) {
+      tree.has(id) and style.size == sheet.properties.size
+    }) and if tree.parent_of(id) is some(above) { styles.by_id.has(above) }
   }
 }
 
@@ -94,11 +117,11 @@ pub fn restyle(
   spec var level = 0
   while queue.pop(proof_only(tree)) is some(next) {
     invariant every other: ElementId {
-      changed.has(other) == (styles.get(other) != (old styles).get(other))
+      changed.has(other) == (styles.by_id.get(other) != (old styles).by_id.get(other))
     }
 
     invariant changed.all_distinct(other => other)
-    invariant every other in changed { done.has(other) and styles.has(other) }
+    invariant every other in changed { done.has(other) and styles.by_id.has(other) }
     invariant has_shape(styles, tree, sheet) and queue.is_for(tree)
 
     // The work only goes downward, so a child is never done before its parent.
@@ -121,22 +144,41 @@ pub fn restyle(
     spec level = tree.depth_of(id)
     if not done.add(id) { continue }
     proof fit_in(tree, done.keys())
-    style = style_of(id, styles, tree, sheet, roster)
-    if styles.get(id) is some(before) {
+    Outcome { style, borrowed } = style_of(id, styles, tree, sheet, roster)
+    styles.heirs.set(id, slots_above(id, borrowed, tree))
+    if styles.by_id.get(id) is some(before) {
       if before == style { continue }
-      if not passes_down_the_same(sheet.properties, before, style) {
-        queue.add_children(next, tree)
+      children = tree.at(id).children
+      if passes_down_the_same(sheet.properties, before, style) {
+        // An heir that has moved is listed under its old parent until its own turn comes.
+        heirs = styles.heirs.affected(id, before, style).intersection(children)
+        queue.add_children(next, heirs, proof_only(tree))
+      } else {
+        queue.add_children(next, children, proof_only(tree))
       }
     }
 
     spec was = styles
-    styles[id] = style
+    styles.by_id[id] = style
     proof after_one_style(was, styles, tree, sheet, id)
     changed.push(id)
   }
 
   changed.sort()
   Changes { changed, removed: [], restyled: done.size }
+}
+
+// Returns the parent's slots for these properties. A root has only the initial values to follow,
+// and those never change.
+fn slots_above(id: ElementId, properties: [Size], tree: Tree) -> List<Slot> {
+  proved require tree.has(id)
+  claim every slot: Slot {
+    result.has(slot) == (tree.parent_of(id) == slot.element and properties.has(slot.property))
+  }
+
+  if properties.is_empty() { return [] }
+  parent = tree.at(id).parent else return []
+  properties.map(property => Slot { element: parent, property })
 }
 
 spec fn inherits_the_same(properties: [Property], a: Style, b: Style) -> Bool {
@@ -147,51 +189,59 @@ spec fn inherits_the_same(properties: [Property], a: Style, b: Style) -> Bool {
 
 // A new style can only unsettle the element's children, and only with something new to inherit.
 proof fn after_one_style(was: Styles, styles: Styles, tree: Tree, sheet: Sheet, id: ElementId) {
-  require styles.get(id) is some(style) and style.size == sheet.properties.size
-  require every other: ElementId { other == id or styles.get(other) == was.get(other) }
+  require styles.by_id.get(id) is some(style) and style.size == sheet.properties.size
+  require every other: ElementId {
+    other == id or styles.by_id.get(other) == was.by_id.get(other)
+  }
+
   claim every other: ElementId {
     if other != id and is_settled(other, was, tree, sheet) {
       is_settled(other, styles, tree, sheet)
         or (tree.parent_of(other) == id
-          and not inherits_the_same(sheet.properties, was[id], styles[id]))
+          and not inherits_the_same(sheet.properties, was.by_id[id], styles.by_id[id]))
     }
   }
 }
 
 // Drops the styles of a removed branch. Selectors only look upward, so nothing else can change.
 pub fn forget(edit styles: Styles, branch: [ElementId]) -> Changes {
-  proved require branch.all_distinct(id => id) and every id in branch { styles.has(id) }
+  proved require branch.all_distinct(id => id) and every id in branch { styles.by_id.has(id) }
   claim is_exact(result, old styles, styles)
   claim every id: ElementId {
-    styles.get(id) == if branch.has(id) { none } else { (old styles).get(id) }
+    styles.by_id.get(id) == if branch.has(id) { none } else { (old styles).by_id.get(id) }
   }
 
   for at, id in branch {
     invariant every other: ElementId {
       if branch[..at].has(other) {
-        (old styles).has(other) and not styles.has(other)
+        (old styles).by_id.has(other) and not styles.by_id.has(other)
       } else {
-        styles.get(other) == (old styles).get(other)
+        styles.by_id.get(other) == (old styles).by_id.get(other)
       }
     }
 
-    styles.swap_remove(id)
+    styles.by_id.swap_remove(id)
+    styles.heirs.set(id, [])
   }
 
   Changes { changed: [], removed: branch.sorted(), restyled: 0 }
 }
 
-fn style_of(id: ElementId, styles: Styles, tree: Tree, sheet: Sheet, roster: Roster) -> Style {
+fn style_of(id: ElementId, styles: Styles, tree: Tree, sheet: Sheet, roster: Roster) -> Outcome {
   proved require roster.is_for(tree, sheet) and tree.has(id) and has_shape(styles, tree, sheet)
+  claim every number: Size {
+    result.borrowed.has(number) == borrows(sheet, id, tree.path_of(id), number)
+  }
+
   claim follows_from(
-    result,
-    if tree.parent_of(id) is some(above) { styles[above] } else { sheet.initial },
+    result.style,
+    if tree.parent_of(id) is some(above) { styles.by_id[above] } else { sheet.initial },
     id,
     tree.path_of(id),
     sheet,
   )
 
-  parent = if tree.at(id).parent is some(above) { styles[above] } else { sheet.initial }
+  parent = if tree.at(id).parent is some(above) { styles.by_id[above] } else { sheet.initial }
   path = tree.path(id)
   style_under(parent, id, path, sheet, roster.sources(sheet, id, path, proof_only(tree)))
 }
@@ -208,8 +258,13 @@ pub spec fn follows_from(
     and parent.size == style.size
     and every number, property in sheet.properties {
       style[number].value
-        == (direct_value(sheet, id, path, property)
-          else if property.is_inherited { parent[number].value } else { property.initial })
+        == if direct_value(sheet, id, path, property) is some(value) {
+          if value == "inherit" { parent[number].value } else { value }
+        } else if property.is_inherited {
+          parent[number].value
+        } else {
+          property.initial
+        }
     }
 }
 
@@ -220,13 +275,16 @@ fn style_under(
   path: [read Tag],
   sheet: Sheet,
   sources: [Source],
-) -> Style {
+) -> Outcome {
   proved require parent.size == sheet.properties.size
   proved require every source: Source { sources.has(source) == sheet.reaches(source, id, path) }
-  claim follows_from(result, parent, id, path, sheet)
+  claim follows_from(result.style, parent, id, path, sheet)
+  claim every number: Size {
+    result.borrowed.has(number) == borrows(sheet, id, path, number)
+  }
 
   offers = sheet.offers(sources)
-  style = resolve(sheet.properties, sheet.initial, parent, offers)
+  outcome = resolve(sheet.properties, sheet.initial, parent, offers)
   prove every number, property in sheet.properties {
     if winner(sheet, id, path, property) is some(line) {
       any offer in offers { sheet.is_offer(offer, line) and offer.property == number }
@@ -247,7 +305,7 @@ fn style_under(
     the_winner_beats_the_rest(offers, sources, sheet, id, path, number)
   }
 
-  style
+  outcome
 }
 
 // The winner in the spec's words has a higher rank than each other offer for its property.

@@ -2,10 +2,10 @@
 
 import random { Rng }
 import ./cascade { Page }
-import ./contest { Value }
+import ./contest { Property, Value }
 import ./css
 import ./explain { Contender, Reason }
-import ./model { Model, Node, Verdict }
+import ./model { Model, Node, Verdict, is_inherit }
 import ./problem { Problem }
 import ./restyle { Changes }
 import ./selector { Tag }
@@ -28,8 +28,9 @@ type Edit =
 const element_ids = 10
 
 // Sessions differ in how many rules they have. With many there are contests, but with few, one
-// rule's restyling can't hide that another's was missed.
-type Dice { rng: Rng, rule_ids: Int }
+// rule's restyling can't hide that another's was missed. They also differ in how many declarations
+// out of six say `inherit`.
+type Dice { rng: Rng, rule_ids: Int, inherits: Int }
 
 fn Dice.below(edit self, limit: Int) -> Int { @rng.below(limit) }
 
@@ -59,7 +60,13 @@ fn Dice.rule(edit self) -> Rule {
 fn Dice.declarations(edit self, count: Int) -> Text {
   var source = ""
   for _ in 0..count {
-    source += " " + @pick("color=red color=blue color=black font=mono border=red border=thin")
+    source += " "
+      + if @below(6) < @inherits {
+        @pick("color=inherit border=inherit border=inherit margin=inherit margin=Inherit")
+      } else {
+        @pick("color=red color=blue color=black font=mono border=red border=thin margin=0")
+      }
+
     if @below(4) == 0 { source += "!" }
   }
 
@@ -231,10 +238,14 @@ fn Model.reach(self, change: Edit) -> List<Int> {
   }
 }
 
-fn Model.passed_down(self, values: [Value]) -> List<Value> {
+// Those of its parent's values that an element could inherit.
+fn Model.passed_down(self, id: Int, values: [Value]) -> List<Value> {
   var inherited = List<Value>()
   for number, property in @properties {
-    if property.is_inherited { inherited.push(values[number]) }
+    if property.is_inherited
+        or (@verdicts(id, property).first() is some(best) and is_inherit(best)) {
+      inherited.push(values[number])
+    }
   }
 
   inherited
@@ -242,11 +253,19 @@ fn Model.passed_down(self, values: [Value]) -> List<Value> {
 
 fn run_session(seed: u64) {
   var rng = random.new(seed)
-  var dice = Dice { rule_ids: 1 + rng.below(3) * rng.below(5), rng }
+  var dice = Dice { rule_ids: 1 + rng.below(3) * rng.below(5), inherits: rng.below(4), rng }
   var edits = dice.opening()
   for _ in 0..47 { edits.push(dice.next_edit()) }
 
-  var page = Page.new(css.properties()), model = Model { properties: css.properties() }
+  // An initial value of `inherit` is ordinary text.
+  var properties = css.properties()
+  properties.push(Property {
+    name: css.name("margin"),
+    is_inherited: false,
+    initial: css.name(dice.pick("0 inherit")),
+  })
+
+  var page = Page.new(properties), model = Model { properties }
   var before = model.all_values()
   for change in edits {
     problems = Problem.all.filter(problem => model.is_wrong(change, problem))
@@ -272,7 +291,10 @@ fn run_session(seed: u64) {
 
     for id, node in model.nodes {
       parent = node.parent else continue
-      if model.passed_down(before[parent]) != model.passed_down(after[parent]) { reached.add(id) }
+      if before[parent] == after[parent] { continue }
+      if model.passed_down(id, before[parent]) != model.passed_down(id, after[parent]) {
+        reached.add(id)
+      }
     }
 
     expect changed.size <= changes.restyled <= reached.size

@@ -26,7 +26,7 @@ proof fn the_strongest_shows(
   require come_strongest_first(ranked)
   claim if ranked.first() is some(best) {
     meaning.winner(sheet, best.element, tree.path_of(best.element), property) == best.line()
-      and final_value(tree, sheet, id, property) == best.value
+      and final_value(tree, sheet, id, property) == value_given_by(best, tree, sheet, property)
   } else {
     final_value(tree, sheet, id, property) == property.initial
   }
