@@ -499,3 +499,35 @@ test "an element that takes a removed heir's id isn't an heir" {
   _ = page.put(4, 3, "a")
   expect page.style(3, "margin=3px").restyled == 1
 }
+
+test "a link that says inherit takes her heading's color, and only beats the browser's" {
+  var page = themed_page()
+  _ = page.write(1, "default a: color=blue")
+  _ = page.write(2, "h1: color=purple")
+  expect ids(page.write(3, "a: color=inherit").changed) == [4]
+  expect page.why(4) == "purple from 3@4, 1@4 only_default"
+  expect page.explain(ElementId(4), "color").winner?.value == css.name("inherit")
+
+  expect ids(page.replace_rule(RuleId(2), css.rule("h1: color=green")).changed) == [3, 4]
+  expect page.shown(3) == "green" and page.shown(4) == "green"
+}
+
+test "an explanation stops at an ancestor that says inherit, and its parent's has the rest" {
+  var page = themed_page()
+  _ = page.write(1, "body: color=purple")
+  _ = page.write(2, "h1: color=red")
+  expect ids(page.style(3, "color=inherit").changed) == [3, 4] and page.shown(3) == "purple"
+  expect page.why(4) == "purple from inline@3, 2@3 not_inline"
+  expect page.why(2) == "purple from 1@1"
+  expect [4, 2].all(id => page.explain(ElementId(id), "color").winner?.distance == 1)
+}
+
+test "a rule can lose to inherit, and still give the value by way of the parent" {
+  page = fan_page(["*: color=red", "em: color=inherit"])
+  expect page.why(4) == "red from 1@4, 0@4 less_specific" and page.why(3) == "red from 0@3"
+}
+
+test "a loser that says inherit leaves nothing out" {
+  page = fan_page(["em: color=inherit color=red", "h1: color=inherit", "body: color=pink"])
+  expect page.why(4) == "red from 0@4, 0@4 set_again, 1@3 only_inherited, 2@1 only_inherited"
+}

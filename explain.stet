@@ -2,7 +2,7 @@
 
 part proofs/explain
 
-import ./contest { Property, Rank, Value, beats, is_more_specific }
+import ./contest { Property, Rank, Value, beats, is_more_specific, says_inherit }
 import ./meaning { competes, final_value }
 import ./roster { Roster }
 import ./selector { Specificity, class_count, html_id_count, kind_count }
@@ -36,7 +36,8 @@ export fn Reason.message(self) -> Str {
 pub data Loser { contender: Contender, reason: Reason }
 
 // `value` is the element's final one, which with no winner is the property's initial one. The
-// losers come strongest first.
+// losers come strongest first. If the winner says `inherit`, none is from further up than it, so
+// ask about the parent of its element for those.
 pub data Explanation { value: Value, winner: Contender?, losers: List<Loser> }
 
 // What each reason tells the user.
@@ -88,6 +89,15 @@ spec fn Explanation.contenders(self) -> [Contender] {
 // The elements whose declarations can give this one its value, nearest first.
 spec fn donors(tree: Tree, id: ElementId, property: Property) -> [ElementId] {
   if property.is_inherited { tree.lineage_of(id) } else { [id] }
+}
+
+// Declarations from further up than a winner that says `inherit` didn't lose to it.
+spec fn contested(donors: [ElementId], winner: Contender?) -> [ElementId] {
+  if winner is some(best) and best.value == "inherit" {
+    donors.first_items(best.distance + 1)
+  } else {
+    donors
+  }
 }
 
 // Whether the contender is a declaration of the property, with its real value and rank.
@@ -183,8 +193,9 @@ pub spec fn explains(
   id: ElementId,
   property: Property,
 ) -> Bool {
+  levels = contested(donors(tree, id, property), explanation.winner)
   explanation.value == final_value(tree, sheet, id, property)
-    and are_all_found(explanation.contenders(), tree, sheet, donors(tree, id, property), property)
+    and are_all_found(explanation.contenders(), tree, sheet, levels, property)
     and have_true_ranks(explanation.contenders(), sheet)
     and come_strongest_first(explanation.contenders())
     and if explanation.winner is some(winner) {
@@ -210,7 +221,7 @@ pub fn explain(
   claim explains(result, tree, sheet, id, sheet.properties[property])
 
   contenders = find_contenders(tree, sheet, roster, id, property)
-  explanation = judge(contenders, value)
+  var explanation = judge(contenders, value)
   proof found_in_any_order(
     contenders,
     explanation.contenders(),
@@ -220,6 +231,11 @@ pub fn explain(
     sheet.properties[property],
   )
   proof the_strongest_shows(explanation.contenders(), tree, sheet, id, sheet.properties[property])
+  if explanation.winner is some(winner) and says_inherit(winner.value) {
+    distance = winner.distance
+    explanation.losers.retain(loser => loser.contender.distance == distance)
+  }
+
   explanation
 }
 

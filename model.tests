@@ -108,6 +108,10 @@ pub fn Model.verdicts(self, id: Int, property: Property) -> List<Verdict> {
     verdicts.append(fresh.sorted_by(strength).reversed())
   }
 
+  if verdicts.first() is some(winner) and is_inherit(winner) {
+    verdicts = verdicts.filter(verdict => verdict.element == winner.element)
+  }
+
   for at in 1..verdicts.size { verdicts[at].reason = why_it_lost(verdicts[at], verdicts[0]) }
   verdicts
 }
