@@ -1,20 +1,22 @@
 // A tiny page builder. A heading refuses to turn purple, so its author asks why, and mends it.
+// Then she has a link take the heading's color.
 #include <stdio.h>
 #include <stdlib.h>
 #include "literals.h"
 
 // The builder chooses the ids, so here they index its own source text.
-enum { BODY, BANNER, HEADING, BAND_NAME, INTRO };
+enum { BODY, BANNER, HEADING, BAND_NAME, INTRO, LINK };
 static const char *const element_source[] = {
   [BODY] = "<body>",
   [BANNER] = "<div class=banner>",
   [HEADING] = "<h1 class=title>",
   [BAND_NAME] = "<em>",
   [INTRO] = "<p>",
+  [LINK] = "<a>",
 };
 
-enum { BODY_RULE, HER_RULE, THEME_RULE };
-static const char *rule_source[THEME_RULE + 1];
+enum { BODY_RULE, HER_RULE, THEME_RULE, HER_LINK_RULE, BROWSER_RULE };
+static const char *rule_source[BROWSER_RULE + 1];
 
 // The library's text has no zero byte after it, so it's printed with "%.*s".
 #define TEXT(text) (int)(text).size, (const char *)(text).data
@@ -49,10 +51,10 @@ static void print_color(cascade_U8List color, bool is_important) {
 // Adds or replaces the rule `SOURCE { COLOR }`. `selector` is what a parser makes of `source`.
 static void write_rule(cascade_Page *page, int64_t id, const char *source, cascade_Selector selector,
                        cascade_Declaration color) {
-  cascade_Rule rule = {.selector = selector, .declarations = DECLARATIONS(color)};
+  cascade_Rule rule = {.selector = selector, .declarations = DECLARATIONS(color), .is_default = id == BROWSER_RULE};
   bool is_new = rule_source[id] == NULL;
   rule_source[id] = source;
-  printf("%s %s { ", is_new ? "Add" : "Change her rule to", source);
+  printf("%s %s { ", rule.is_default ? "The browser has" : is_new ? "Add" : "Change her rule to", source);
   print_color(color.value, color.is_important);
   puts(" }");
   preview(page, is_new ? cascade_Page_add_rule(page, id, &rule, NO_ID) : cascade_Page_replace_rule(page, id, &rule));
@@ -127,6 +129,13 @@ int main(void) {
   ask_why(page, HEADING);
   write_rule(page, HER_RULE, ".banner .title", banner_title, important(purple));
   ask_why(page, HEADING);
+
+  cascade_Selector link = {.subject.kind = name("a")};
+  write_rule(page, BROWSER_RULE, "a", link, declare("color", "blue"));
+  puts("Put a link in the heading");
+  add_element(page, LINK, id_of(HEADING), (cascade_Tag){.kind = name("a")});
+  write_rule(page, HER_LINK_RULE, "a", link, declare("color", "inherit"));
+  ask_why(page, LINK);
 
   cascade_drop_Page(page);
 }

@@ -36,3 +36,12 @@ Why is <h1 class=title> purple?
   style="color: green" loses: the winner is marked !important, and this isn't
   .banner h1 { color: red } loses: the winner is marked !important, and this isn't
   body { color: purple } on <body> loses: it's only inherited, and the winner applies directly to the element
+The browser has a { color: blue }
+  nothing changes
+Put a link in the heading
+  <a> is blue
+Add a { color: inherit }
+  <a> is purple
+Why is <a> purple?
+  a { color: inherit } wins
+  a { color: blue } loses: it's only a browser default, and the page's own styles come first
