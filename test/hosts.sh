@@ -24,3 +24,6 @@ dist/large
 
 compile unused_rules -O2
 dist/unused_rules
+
+compile heirs -O2
+dist/heirs
