@@ -9,7 +9,7 @@ import ./contest { Property, Value }
 import ./explain { Explanation, explain, explains }
 import ./heirs { Heirs }
 import ./index { differing_marks }
-import ./meaning { final_value }
+import ./meaning { competes, final_value, winner }
 import ./problem { Problem, count_is_full }
 import ./reach
 import ./restyle {
@@ -376,6 +376,31 @@ spec fn wished_for(page: Page, id: ElementId, wish: Declaration) -> Value? {
     page.sheet.properties.first_where(known => known.name == wish.property) else return none
   parent = page.tree.parent_of(id) else return property.initial
   final_value(page.tree, page.sheet, parent, property)
+}
+
+// She changes a declaration's value to `inherit`, and it starts to win or to lose. That can't
+// happen, since pages that differ only in their declarations' values have the same winners.
+pub proof fn values_never_decide(a: Page, b: Page, id: ElementId, property: Property) {
+  spec path = a.tree.path_of(id)
+
+  require every line: Line {
+    a.sheet.declaration_at(line)?.property == b.sheet.declaration_at(line)?.property
+      and a.sheet.is_important(line) == b.sheet.is_important(line)
+  }
+
+  require every rule: RuleId {
+    a.sheet.selector_of(rule) == b.sheet.selector_of(rule)
+      and a.sheet.is_default(rule) == b.sheet.is_default(rule)
+      and every other: RuleId {
+        a.sheet.is_before(rule, other) == b.sheet.is_before(rule, other)
+      }
+  }
+
+  claim winner(a.sheet, id, path, property) == winner(b.sheet, id, path, property)
+
+  prove every line: Line {
+    competes(a.sheet, line, id, path, property) == competes(b.sheet, line, id, path, property)
+  }
 }
 
 // Her heading refuses to turn purple, though every color that applies directly to it says so.

@@ -117,6 +117,15 @@ pub fn resolve(properties: [Property], initial: Style, parent: Style, offers: [O
 
   var borrowed = List<Size>()
   for at, offer in offers {
+    invariant every number: Size {
+      borrowed.has(number)
+        == (number < properties.size
+          and not properties[number].is_inherited
+          and winners[number] is some(best)
+          and best < at
+          and says_inherit(offers[best].value))
+    }
+
     if winners[offer.property] != at or properties[offer.property].is_inherited { continue }
     if says_inherit(offer.value) { borrowed.push(offer.property) }
   }

@@ -232,8 +232,17 @@ pub fn explain(
   )
   proof the_strongest_shows(explanation.contenders(), tree, sheet, id, sheet.properties[property])
   if explanation.winner is some(winner) and says_inherit(winner.value) {
-    distance = winner.distance
-    explanation.losers.retain(loser => loser.contender.distance == distance)
+    spec ranked = explanation.contenders()
+    further_up = explanation.losers.find_where(loser => loser.contender.distance > winner.distance)
+    if further_up is some(first) { explanation.losers.truncate(first) }
+    proof found_up_to_the_winner(
+      ranked,
+      explanation.contenders(),
+      tree,
+      sheet,
+      donors(tree, id, sheet.properties[property]),
+      sheet.properties[property],
+    )
   }
 
   explanation

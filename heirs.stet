@@ -8,6 +8,11 @@ import ./tree { ElementId }
 // One of an element's final values, by the property's number.
 pub data Slot { element: ElementId, property: Size }
 
+// Whether it's one of this element's, and has different values in these two of its styles.
+pub spec fn Slot.differs(self, id: ElementId, a: Style, b: Style) -> Bool {
+  @element == id and a.get(@property) != b.get(@property)
+}
+
 // An element that's no heir takes no room here.
 pub type Heirs { by_slot: Index<Slot, ElementId>, slots: Map<ElementId, List<Slot>> }
   claim every id: ElementId {
@@ -47,14 +52,16 @@ pub fn Heirs.set(edit self, id: ElementId, slots: [Slot]) {
 pub fn Heirs.affected(self, parent: ElementId, before: Style, after: Style) -> Set<ElementId> {
   proved require before.size == after.size
   claim every id: ElementId {
-    result.has(id) == any property in 0..after.size {
-      before[property] != after[property] and @lists(id, Slot { element: parent, property })
-    }
+    result.has(id) == any slot: Slot { @lists(id, slot) and slot.differs(parent, before, after) }
   }
 
   if @by_slot.is_empty() { return Set() }
   var changed = List<Slot>()
   for property, value in after {
+    invariant every slot: Slot {
+      changed.has(slot) == (slot.property < property and slot.differs(parent, before, after))
+    }
+
     if before[property] != value { changed.push(Slot { element: parent, property }) }
   }
 

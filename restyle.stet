@@ -145,13 +145,30 @@ pub fn restyle(
     if not done.add(id) { continue }
     proof fit_in(tree, done.keys())
     Outcome { style, borrowed } = style_of(id, styles, tree, sheet, roster)
+    spec unlisted = styles
     styles.heirs.set(id, slots_above(id, borrowed, tree))
+    prove is_listed(id, styles.heirs, tree, sheet)
+    prove every other: ElementId {
+      if other != id and is_settled(other, unlisted, tree, sheet) {
+        is_settled(other, styles, tree, sheet)
+      }
+    }
+
     if styles.by_id.get(id) is some(before) {
       if before == style { continue }
       children = tree.at(id).children
       if passes_down_the_same(sheet.properties, before, style) {
         // An heir that has moved is listed under its old parent until its own turn comes.
         heirs = styles.heirs.affected(id, before, style).intersection(children)
+        prove every other: ElementId {
+          if tree.parent_of(other) == id
+              and (any slot: Slot {
+                styles.heirs.lists(other, slot) and slot.differs(id, before, style)
+              }) {
+            heirs.has(other)
+          }
+        }
+
         queue.add_children(next, heirs, proof_only(tree))
       } else {
         queue.add_children(next, children, proof_only(tree))
@@ -161,6 +178,7 @@ pub fn restyle(
     spec was = styles
     styles.by_id[id] = style
     proof after_one_style(was, styles, tree, sheet, id)
+    prove is_settled(id, styles, tree, sheet)
     changed.push(id)
   }
 
@@ -194,11 +212,23 @@ proof fn after_one_style(was: Styles, styles: Styles, tree: Tree, sheet: Sheet, 
     other == id or styles.by_id.get(other) == was.by_id.get(other)
   }
 
+  require identical(styles.heirs, was.heirs)
   claim every other: ElementId {
     if other != id and is_settled(other, was, tree, sheet) {
       is_settled(other, styles, tree, sheet)
         or (tree.parent_of(other) == id
-          and not inherits_the_same(sheet.properties, was.by_id[id], styles.by_id[id]))
+          and (not inherits_the_same(sheet.properties, was.by_id[id], styles.by_id[id])
+            or any slot: Slot {
+              styles.heirs.lists(other, slot) and slot.differs(id, was.by_id[id], styles.by_id[id])
+            }))
+    }
+  } by {
+    prove every number, _ in sheet.properties {
+      if is_settled(other, was, tree, sheet)
+          and tree.parent_of(other) == id
+          and borrows(sheet, other, tree.path_of(other), number) {
+        styles.heirs.lists(other, Slot { element: id, property: number })
+      }
     }
   }
 }
@@ -211,12 +241,25 @@ pub fn forget(edit styles: Styles, branch: [ElementId]) -> Changes {
     styles.by_id.get(id) == if branch.has(id) { none } else { (old styles).by_id.get(id) }
   }
 
+  claim every id: ElementId {
+    every slot: Slot {
+      styles.heirs.lists(id, slot) == ((old styles).heirs.lists(id, slot) and not branch.has(id))
+    }
+  }
+
   for at, id in branch {
     invariant every other: ElementId {
       if branch[..at].has(other) {
         (old styles).by_id.has(other) and not styles.by_id.has(other)
       } else {
         styles.by_id.get(other) == (old styles).by_id.get(other)
+      }
+    }
+
+    invariant every other: ElementId {
+      every slot: Slot {
+        styles.heirs.lists(other, slot)
+          == ((old styles).heirs.lists(other, slot) and not branch[..at].has(other))
       }
     }
 

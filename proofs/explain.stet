@@ -14,6 +14,27 @@ proof fn found_in_any_order(
   claim are_all_found(b, tree, sheet, donors, property)
 }
 
+// Dropping the losers from further up leaves just the contest up to the winner's element.
+proof fn found_up_to_the_winner(
+  ranked: [Contender],
+  kept: [Contender],
+  tree: Tree,
+  sheet: Sheet,
+  donors: [ElementId],
+  property: Property,
+) {
+  require are_all_found(ranked, tree, sheet, donors, property), come_strongest_first(ranked)
+  require kept.size > 0, kept.is_prefix_of(ranked)
+  require every contender in kept { contender.distance <= ranked[0].distance }
+  require if kept.size < ranked.size { ranked[kept.size].distance > ranked[0].distance }
+  claim are_all_found(kept, tree, sheet, donors.first_items(ranked[0].distance + 1), property)
+  claim come_strongest_first(kept)
+
+  prove every contender in ranked {
+    if contender.distance <= ranked[0].distance { lists(kept, contender.line()) }
+  }
+}
+
 // The first contender gives the element its value, if none of the others is stronger.
 proof fn the_strongest_shows(
   ranked: [Contender],
