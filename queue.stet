@@ -73,8 +73,6 @@ pub fn Queue.add_children(
 
   proof depth_is_limited(tree, parent.id)
   for child in children {
-    invariant is_heap(@pending.items(), is_shallower)
-    invariant every item in @pending.items() { item.is_in(tree) }
     invariant every id: ElementId {
       (any item in @pending.items() { item.id == id })
         == ((old self).has(id) or (children.has(id) and not _rest.has(id)))

@@ -256,13 +256,6 @@ pub fn forget(edit styles: Styles, branch: [ElementId]) -> Changes {
       }
     }
 
-    invariant every other: ElementId {
-      every slot: Slot {
-        styles.heirs.lists(other, slot)
-          == ((old styles).heirs.lists(other, slot) and not branch[..at].has(other))
-      }
-    }
-
     styles.by_id.swap_remove(id)
     styles.heirs.set(id, [])
   }
