@@ -37,8 +37,11 @@ dist/c/cascade.h documents each type and function. These all begin with `cascade
 - Check each result's `kind`. A refusal is a `cascade_Problem`, with nothing to free.
   `cascade_Problem_message` and `cascade_Reason_message` give English text.
 - Names and values are bytes with no zero after them, and are compared exactly. So fold case, expand
-  shorthands and write equal values the same way first. For `h1, h2 { … }`, add two rules. No value
-  is special, not even `inherit`, so take `!important` off a value and set `is_important`.
+  shorthands and write equal values the same way first. For `h1, h2 { … }`, add two rules. Take
+  `!important` off a value and set `is_important`.
+- The one special value is a declaration's `inherit`, spelled exactly so. If it wins, the element gets
+  its parent's final value, or at a root the initial one, whether or not the property is inherited.
+  The explanation then stops at the winner's `element`, so ask about that one's parent for the rest.
 - Leave `capacity` 0 in the lists that you pass. The library copies what it keeps.
 - What `value` returns lasts until the page's next edit, so copy it before you pass it to one.
 - Use a page from one thread at a time.
@@ -58,6 +61,11 @@ hosts/c/large.c measures these. Two things cost more:
   its kind. So adding `.sidebar div` or `.btn.primary` takes 20 to 40 ms if 100,000 elements are `div`
   or `.btn`, however few of them match. If you can, list a subject's rarest class first.
 
+A change to a property that isn't inherited, such as a margin, only reaches the children whose winning
+declaration of it says `inherit`. The library keeps a list of those, so the others cost no time. With
+a rule like `* { box-sizing: inherit }`, the page above took 110 MB, and passing a new value down to
+every element took 0.3 s. With 25 such properties it took 214 MB and 0.6 s.
+
 A rule that asks anywhere for an HTML id that no element has is set aside, and isn't tried on any
 element. It still takes some bookkeeping in two cases:
 - An edit that gives a page its first element with an HTML id, or takes its last, files that id's
@@ -71,8 +79,11 @@ the claims on the exports in cascade.stet hold the library to that.
 - **Who wins.** `value` and `values` return the final values, and never stale ones. Among all the
   declarations that apply directly to an element, the strongest of the six levels wins, then the more
   specific, then the later rule, and then the later declaration. An inherited value is used only if
-  none of them sets the property. Two pages with the same properties, elements, inline styles and
-  rules show the same values, whatever edits made them.
+  none of them sets the property, or the winner says `inherit`. Two pages with the same properties,
+  elements, inline styles and rules show the same values, whatever edits made them.
+- **What `inherit` does.** A winner that says exactly that gives the parent's final value, or at a root
+  the initial one, for any property. Any other value, and an initial one, is used as it's written.
+  A declaration's value has no bearing on whether it wins.
 - **What a selector means.** It matches exactly when its subject fits the element, and some choice
   of the element's ancestors fits its steps. Its specificity is its count of HTML ids, classes
   and kinds.
@@ -85,8 +96,9 @@ the claims on the exports in cascade.stet hold the library to that.
   and changes nothing.
 - **Explanations.** One has the element's value, and its winner is the declaration that gave it.
   Each other declaration of the property that applies to the element, or to an ancestor if it's
-  inherited, is there once as a loser, with the first reason that's true of it. Nothing else is. They
-  come nearest first, and then strongest first. Each has its real source, value, importance, origin,
+  inherited, is there once as a loser, with the first reason that's true of it. But if the winner
+  says `inherit`, those from further up than it are left out. Nothing else is there. They come nearest
+  first, and then strongest first. Each has its value as written, its real source, importance, origin,
   specificity and order, and the nearest element that it applies to, with the distance to it.
 - **No call panics or runs forever,** unless a count passes 2^63. That would take that many edits of
   one page's rules, or a selector with that many classes. Those two counts are checked at run time.
@@ -102,6 +114,8 @@ trust pointers and sizes.
   rules for unused HTML ids and other elements' inline styles don't slow an edit.
   hosts/c/unused_rules.c times each kind of call with them and without. That a rule is only set aside
   while it matches nothing is proved.
+- That a box's new margin takes no longer for the children that don't inherit it, which
+  hosts/c/heirs.c times.
 - The English of each reason and each problem.
 - Calling it from C, its speed, and that a deep page needs no deep stack. test/hosts.sh runs the C
   callers, and checks the demo and hosts/c/tests.c for leaks.

@@ -2,8 +2,7 @@
 
 import ./selector { Name, Specificity }
 
-// The library compares values byte for byte. The only one that it reads is a declaration's
-// `inherit`, which stands for the parent's final value, or at a root the initial one.
+// The library compares values byte for byte. Only a declaration's `inherit` means anything to it.
 pub type Value = List<u8>
 
 pub fn says_inherit(declared: Value) -> Bool { declared == "inherit" }

@@ -11,6 +11,7 @@ import ./tree { ElementId }
 pub type RuleId = distinct Int
 
 // One line of a rule or an inline style, such as `color: purple`, or `color: purple !important`.
+// A value of exactly `inherit` stands for the parent's final value, or at a root the initial one.
 pub data Declaration { property: Name, value: Value, is_important: Bool }
 
 // A rule is either a browser default or the page's own.
