@@ -77,43 +77,48 @@ element. It still takes some bookkeeping in two cases:
 These hold for every page, after any edits. meaning.stet says what an element's final value is, and
 the claims on the exports in cascade.stet hold the library to that.
 - **Who wins.** `value` and `values` return the final values, and never stale ones. Among all the
-  declarations that apply directly to an element, the strongest of the six levels wins, then the more
-  specific, then the later rule, and then the later declaration. An inherited value is used only if
-  none of them sets the property, or the winner says `inherit`. Two pages with the same properties,
-  elements, inline styles and rules show the same values, whatever edits made them.
+  declarations that apply directly to an element, the strongest level wins (NOTES.md lists the six),
+  then the more specific, then the later rule, and then the later declaration. An inherited value is
+  used only if none of them sets the property, or the winner says `inherit`. Two pages show the same
+  values if they have the same properties, elements and inline styles, and the same rules in the same
+  order, whatever edits made them.
 - **What `inherit` does.** A winner that says exactly that gives the parent's final value, or at a root
   the initial one, for any property. Any other value, and an initial one, is used as it's written.
   A declaration's value has no bearing on whether it wins.
-- **What a selector means.** It matches exactly when its subject fits the element, and some choice
-  of the element's ancestors fits its steps. Its specificity is its count of HTML ids, classes
-  and kinds.
-- **What an edit does.** It makes the change that was asked for, and no other tag, parent or inline
-  style, or rule's contents or order, changes. A rule goes just where it was asked to. A removed
-  element's inline style goes with it, and a new element has none.
+- **What a selector means.** `nav > ul a` matches just the `a`s that are inside a `ul` whose parent is
+  a `nav`. That needn't be the nearest `ul`. The same goes for any selector, and its specificity is its
+  count of HTML ids, classes and kinds.
+- **What an edit does.** It makes the change that was asked for, and puts a rule just where it was
+  asked to. Other elements keep their tags, parents and inline styles, and other rules keep their
+  contents and order. Removing an element removes its descendants, and all their inline styles. A new
+  element has no inline style.
 - **The changed list.** It has exactly the elements that are new or whose final values differ, and
   the removed list exactly those that are gone. Each is in order of id, with no repeats.
 - **Refusals.** Every valid call succeeds. Any other is refused with a problem that's true of it,
   and changes nothing.
-- **Explanations.** One has the element's value, and its winner is the declaration that gave it.
-  Each other declaration of the property that applies to the element, or to an ancestor if it's
-  inherited, is there once as a loser, with the first reason that's true of it. But if the winner
-  says `inherit`, those from further up than it are left out. Nothing else is there. They come nearest
-  first, and then strongest first. Each has its value as written, its real source, importance, origin,
-  specificity and order, and the nearest element that it applies to, with the distance to it.
+- **Explanations.** One has the element's final value, and the declaration that won, if any did. That
+  declaration gave the value, or else says `inherit`. The losers are all the other declarations of the
+  property that apply to the element, or to an ancestor if the property is inherited. But if the winner
+  says `inherit`, those from further up than it are left out.
+- **An explanation's details.** Each loser is there once, with the first reason that's true of it.
+  They come nearest first, and then strongest first. The winner and each loser have their value as
+  written, their real source, importance, origin, specificity and order, and the nearest element that
+  they apply to, with the distance to it.
 - **No call panics or runs forever,** unless a count passes 2^63. That would take that many edits of
   one page's rules, or a selector with that many classes. Those two counts are checked at run time.
 
-The proofs are about the Stet source, and suppose that memory and stack don't run out. They don't
-cover what C passes in. The library checks a relation, a reason or a problem at run time, and has to
-trust pointers and sizes.
+The proofs are about the Stet source, and suppose that memory and stack don't run out. They say
+nothing of how long a call takes, and don't cover what C passes in. The library checks a relation, a
+reason or a problem at run time, and has to trust pointers and sizes.
 
 ## What's only tested
 - That an edit restyles no more than it could affect (NOTES.md says what that means), and its
   `restyled` count. That it restyles enough is proved.
-- That a theme's rules for classes which no element has aren't tried on every element, and that
-  rules for unused HTML ids and other elements' inline styles don't slow an edit.
-  hosts/c/unused_rules.c times each kind of call with them and without. That a rule is only set aside
-  while it matches nothing is proved.
+- That these don't slow an edit, apart from the bookkeeping under Speed: rules like `.dark .unused`,
+  whose subject's first class no element has, rules for unused HTML ids, and other elements' inline
+  styles. hosts/c/unused_rules.c times each kind of call with them and without. That a rule is only
+  set aside while it matches nothing is proved. A rule like `.unused div` does slow an edit, since it's
+  tried on each `div` that's restyled. With 2,000 of those, recoloring 100,000 `div`s took 10 s.
 - That a box's new margin takes no longer for the children that don't inherit it, which
   hosts/c/heirs.c times.
 - The English of each reason and each problem.
