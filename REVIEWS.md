@@ -1,5 +1,65 @@
 # Reviews
 
+## 2027-01-07, at 39418b6
+**Two bugs, both of speed, and no wrong answer.** Each breaks a promise in README.md or NOTES.md,
+though neither would be felt on a fan page. This review looked where the one below didn't, through
+the released C library, from callers that aren't committed.
+
+### Bugs
+Both pages have `color`, which is inherited, and `margin`, which isn't. An "unused rule" is
+`.dark .unusedN { color: white }`, where no element has the class `unusedN`. README.md says, under
+"What's only tested", that rules like that don't slow an edit.
+
+1. **Unused rules slow each retag or move of an element that has a child.**
+   - Input: `body.dark` holds two `ul`s, and a third `ul` is a root. The first has 10,000 `li`s,
+     each with one `a`. Add the unused rules, and no others. Then do each row of the table in turn.
+   - Right answer: about the same time with the rules as without.
+   - What it did: the time grew with the number of rules, to over 1 ms an edit.
+
+   | For each of the 10,000 `li`s | No rules | 2,000 | 10,000 |
+   |-|-|-|-|
+   | Move it to the second `ul` | 12 ms | 0.9 s | 4.5 s |
+   | Move it to the third | 10 ms | 2.3 s | 12.5 s |
+   | Retag it as `li.dark` | 13 ms | 2.5 s | 13.3 s |
+
+   hosts/c/unused_rules.c shows it too, if `edit_each_parent_of_leaves` is timed on `with_classes`
+   as well as `with_ids`. That took 2,310 ms against 14 ms, or 165 times as long, and its limit is 6.
+2. **With one unused rule, giving a box a margin by a class takes longer the more is inside it.**
+   - Input: a `body` full of `div`s, the rule `.dark { margin: 8px }`, and one unused rule. Retag
+     `body` as `body.dark`, and back.
+   - Right answer: about the same time as without that rule, whatever is in the box. Besides
+     README.md's promise, NOTES.md says that changing a box's margin "takes no longer" for what's
+     inside it, unless a child says `inherit`, and none does.
+   - What it did: it rightly changed and restyled just one element, but took these times an edit.
+
+   | Elements | Without the unused rule | With it |
+   |-|-|-|
+   | 1,000, with 8 children each | 0.002 ms | 0.16 ms |
+   | 100,000, with 8 children each | 0.002 ms | 24 ms |
+   | 500, each inside the last | 0.002 ms | 2 ms |
+   | 10,000, each inside the last | 0.002 ms | 790 ms |
+
+### What else was tried
+- 53,000 random edits of large pages against a new model, with up to 3,000 elements, 600 rules and
+  70 properties. Both lists and every value agreed, and so did 500,000 explanations, the longest of
+  which had over 1,000 losers.
+- In those sessions, arguments were read-only and lay against unreadable memory, padding and absent
+  ids held junk, long names differed in one byte, and the page was moved by `memcpy` between edits.
+- Two pages, each in its own heap with a limit of 1 MB, took 3 million edits between them, with
+  values of up to 20 KB. Neither ran out.
+- Small edits on a page that once had 200,000 rules and heirs took only twice as long as on a fresh
+  one. With 10,000 rules like `.dark #unusedN`, retagging `body` as in bug 2 took no longer.
+- The demo printed the same as C99 and C11, with link-time optimization, linked statically, under
+  UBSan, and as a plug-in loaded at run time. The header compiles as C++.
+
+### For the owner to decide
+The three questions of the review below are still open, and there's one more.
+
+4. **Should a margin edit take no longer for a box's contents when it's made in a rule?** NOTES.md
+   makes no exception for that. But replacing `body > div { margin: 1 }` with a margin of 2 took
+   35 ms with 100,000 `div`s in the one box that it matches, and 0.007 ms with one. It isn't counted
+   as a bug, since README.md says that a rule is tried on each element of its subject's kind.
+
 ## 2027-01-07, at 8ef3914
 **No bug found.** Everything below went through the released C library, from callers that aren't
 committed.
