@@ -25,5 +25,8 @@ dist/large
 compile unused_rules -O2
 dist/unused_rules
 
+compile theme -O2
+dist/theme
+
 compile heirs -O2
 dist/heirs

@@ -1,11 +1,9 @@
 // A theme has thousands of rules that fit no element of her page. They mustn't be tried on each
 // element, so any call should take about as long with them as without. The same goes for other
 // elements' inline styles.
-#include <time.h>
-#include "checks.h"
+#include "timing.h"
 
-// Trying each rule on each element is over 30 times slower, so the limit leaves room for noise.
-enum { ELEMENTS = 20000, UNUSED_RULES = 10000, MAX_SLOWDOWN = 6, TRIES = 3 };
+enum { ELEMENTS = 20000, UNUSED_RULES = 10000 };
 enum { BODY, MAIN };
 enum { THEME_RULE = -1, HER_RULE = -2 };
 
@@ -160,23 +158,6 @@ static void read_each_element(cascade_Page *page) {
     EXPECT(why.kind == cascade_ExplanationOrProblem_ok && has_color(page, id, "white"));
     cascade_drop_Explanation(&why.ok);
   }
-}
-
-// This is processor time, which other programs hardly affect.
-static double time_ms(void (*task)(cascade_Page *), cascade_Page *page) {
-  clock_t start = clock();
-  task(page);
-  return (clock() - start) * 1e3 / CLOCKS_PER_SEC;
-}
-
-// `task` has to leave a page as it found it.
-static bool is_as_fast(const char *what, void (*task)(cascade_Page *), cascade_Page *plain, cascade_Page *themed) {
-  for (int i = 0; i < TRIES; i++) {
-    double without = time_ms(task, plain), with = time_ms(task, themed);
-    printf("%10.3f ms, or %10.3f ms with unused rules  %s\n", without, with, what);
-    if (with <= MAX_SLOWDOWN * without) return true;
-  }
-  return false;
 }
 
 // Returns how many kinds of call are slower on the themed page.
