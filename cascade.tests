@@ -531,3 +531,48 @@ test "a loser that says inherit leaves nothing out" {
   page = fan_page(["em: color=inherit color=red", "h1: color=inherit", "body: color=pink"])
   expect page.why(4) == "red from 0@4, 0@4 set_again, 1@3 only_inherited, 2@1 only_inherited"
 }
+
+// 1 body.dark
+//   2 ul
+//     3 li
+//       4 a
+fn list_page() -> Page {
+  var page = themed_page()
+  for at, tag in ["body.dark", "ul", "li"] { _ = page.retag(at + 1, tag) }
+  page
+}
+
+test "a rule for an unused class applies from the very edit that makes it match" {
+  var page = list_page()
+  expect page.write(1, ".dark .new: color=white").changed.is_empty()
+  expect page.write(2, ".side a: color=red").changed.is_empty()
+  expect ids(page.retag(3, "li.new").changed) == [3, 4]
+  expect page.shown(3) == "white" and page.shown(4) == "white"
+  expect ids(page.retag(2, "ul.side").changed) == [4] and page.shown(4) == "red"
+  expect ids(page.retag(3, "li").changed) == [3] and page.shown(3) == "black"
+}
+
+test "a rule for an unused class keeps its place in the order, and can be moved" {
+  var page = list_page()
+  _ = page.write(1, ".new a: color=red")
+  _ = page.write(2, ".dark a: color=blue")
+  expect page.retag(3, "li.new").changed.is_empty()
+  expect page.why(4) == "blue from 2@4, 1@4 earlier"
+
+  expect page.retag(3, "li").changed.is_empty()
+  expect page.move_rule(RuleId(1), none).changed.is_empty()
+  expect ids(page.retag(3, "li.new").changed) == [4] and page.shown(4) == "red"
+}
+
+test "a rule for an unused kind applies for as long as any element is of that kind" {
+  var page = list_page()
+  _ = page.write(1, ".dark video: margin=2px")
+  _ = page.put(5, 4, "video")
+  _ = page.put(6, 1, "video")
+  expect page.shown(5, "margin") == "2px" and page.shown(6, "margin") == "2px"
+
+  changes = page.remove_element(ElementId(2))
+  expect ids(changes.removed) == [2, 3, 4, 5] and changes.changed.is_empty()
+  expect page.shown(6, "margin") == "2px"
+  expect ids(page.retag(1, "body").changed) == [6] and page.shown(6, "margin") == "0"
+}

@@ -29,8 +29,9 @@ const element_ids = 10
 
 // Sessions differ in how many rules they have. With many there are contests, but with few, one
 // rule's restyling can't hide that another's was missed. They also differ in how many declarations
-// out of six say `inherit`.
-type Dice { rng: Rng, rule_ids: Int, inherits: Int }
+// out of six say `inherit`. With `has_rare_names`, there are also kinds and classes that come and
+// go.
+type Dice { rng: Rng, rule_ids: Int, inherits: Int, has_rare_names: Bool }
 
 fn Dice.below(edit self, limit: Int) -> Int { @rng.below(limit) }
 
@@ -42,12 +43,15 @@ fn Dice.pick(edit self, choices: Str) -> Text {
 // HTML ids are rare enough that a page often gains its first of one, or loses its last.
 fn Dice.tag(edit self) -> Tag {
   var tag = css.tag(@pick("a p a.a p.a p.b a.a.b p.b.a a.b.b"))
+  if @has_rare_names and @below(4) == 0 { tag = css.tag(@pick("b b.a p.c a.a.c b.c.c p.c.d a.d")) }
   if @below(3) == 0 { tag.html_id = css.name(@pick("a a b")) }
   tag
 }
 
 fn Dice.rule(edit self) -> Rule {
-  patterns = "* * a p .a .b p.a .b.a" + if @below(2) == 0 { " #a #a #b #b p#a #a.b" } else { "" }
+  var patterns = "* * a p .a .b p.a .b.a"
+  if @below(2) == 0 { patterns += " #a #a #b #b p#a #a.b" }
+  if @has_rare_names { patterns += " b b.a .c .d .a.c p.c" }
   var source = ""
   if @below(4) == 0 { source += "default " }
   for _ in 0..@below(3) + @below(2) {
@@ -251,9 +255,15 @@ fn Model.passed_down(self, id: Int, values: [Value]) -> List<Value> {
   inherited
 }
 
-fn run_session(seed: u64) {
+fn run_session(seed: u64, has_rare_names: Bool = false) {
   var rng = random.new(seed)
-  var dice = Dice { rule_ids: 1 + rng.below(3) * rng.below(5), inherits: rng.below(4), rng }
+  var dice = Dice {
+    rule_ids: 1 + rng.below(3) * rng.below(5),
+    inherits: rng.below(4),
+    has_rare_names,
+    rng,
+  }
+
   var edits = dice.opening()
   for _ in 0..47 { edits.push(dice.next_edit()) }
 
@@ -310,4 +320,13 @@ test "values, changed lists and explanations are those of a fresh page" (seed: u
 test "the same holds in a thousand fixed sessions" {
   set_time_limit(120s)
   for seed in 0..1000 { run_session(u64(seed)) }
+}
+
+test "the same holds as the page gains and loses kinds and classes" (seed: u64) {
+  run_session(seed, has_rare_names: true)
+}
+
+test "the same holds in a thousand fixed sessions where kinds and classes come and go" {
+  set_time_limit(120s)
+  for seed in 0..1000 { run_session(u64(seed), has_rare_names: true) }
 }
