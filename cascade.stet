@@ -27,6 +27,8 @@ pub type Page { tree: Tree, sheet: Sheet, roster: Roster, styles: Styles }
   claim is_current(@styles, @tree, @sheet)
   // A rule is only set aside while it can't match.
   claim @roster.is_for(@tree, @sheet)
+  // A rule that asks anywhere for a name that no element has is always set aside.
+  claim @roster.spares_unused(@tree, @sheet)
   // No inline style outlives its element.
   claim every id: ElementId { @tree.has(id) or @sheet.declares(:inline_style(id), []) }
 

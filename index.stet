@@ -29,9 +29,9 @@ pub spec fn looks_above_for(selector: Selector, mark: Mark) -> Bool {
   any step in selector.steps { asks_for(step.pattern, mark) }
 }
 
-// Whether any part of the selector asks for the mark.
+// Whether the mark is a kind, a class or an HTML id that some part of the selector asks for.
 pub spec fn needs(selector: Selector, mark: Mark) -> Bool {
-  asks_for(selector.subject, mark) or looks_above_for(selector, mark)
+  mark is not :anything and (asks_for(selector.subject, mark) or looks_above_for(selector, mark))
 }
 
 pub fn marks_of(tag: Tag) -> List<Mark> {

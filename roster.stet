@@ -44,6 +44,15 @@ pub spec fn Roster.is_for(self, tree: Tree, sheet: Sheet) -> Bool {
   @files_all(sheet) and every id: RuleId { @is_up_to_date(id, tree) }
 }
 
+// Whether each rule that asks for a name which no element has is waiting.
+pub spec fn Roster.spares_unused(self, tree: Tree, sheet: Sheet) -> Bool {
+  every id: RuleId {
+    if sheet.selector_of(id) is some(selector) and tree.lacks_a_name_in(selector) {
+      @is_waiting(id)
+    }
+  }
+}
+
 spec fn Roster.agrees_with(self, other: Roster, id: RuleId) -> Bool {
   @is_waiting(id) == other.is_waiting(id) and every mark: Mark {
     @by_subject.lists(id, mark) == other.by_subject.lists(id, mark)

@@ -375,6 +375,11 @@ pub spec fn Tree.lacks_mark(self, mark: Mark) -> Bool {
   every id: ElementId { not (@tag_of(id) is some(tag) and has_mark(tag, mark)) }
 }
 
+// Whether any part of the selector asks for a kind, a class or an HTML id that no element has.
+pub spec fn Tree.lacks_a_name_in(self, selector: Selector) -> Bool {
+  any mark: Mark { needs(selector, mark) and @lacks_mark(mark) }
+}
+
 // A selector matches nothing, if it asks for a mark that no element has.
 pub proof fn needs_each_mark(tree: Tree, selector: Selector) {
   claim every id: ElementId {
@@ -407,6 +412,9 @@ pub fn Tree.unused_html_id(self, selector: Selector) -> Name? {
 // Returns the elements that a selector matches.
 pub fn Tree.select(self, selector: Selector) -> List<ElementId> {
   claim every id: ElementId { result.has(id) == selects(selector, @path_of(id)) }
+
+  // One that asks for an unused name is tried on no element.
+  claim if @lacks_a_name_in(selector) { Selector.matches never called }
 
   proof needs_each_mark(self, selector)
   if @unused_html_id(selector) is not none { return [] }
