@@ -8,7 +8,7 @@ must terminate
 import ./contest { Property, Value }
 import ./explain { Explanation, explain, explains }
 import ./heirs { Heirs }
-import ./index { differing_marks }
+import ./index { differing_marks, marks_of }
 import ./meaning { competes, final_value, winner }
 import ./problem { Problem, count_is_full }
 import ./reach
@@ -94,7 +94,7 @@ export fn Page.add_element(edit self, id: ElementId, parent: ElementId?, tag: Ta
   }
 
   @tree.add(id, parent, tag)
-  @roster.wake(tag.html_id, @tree, @sheet)
+  @roster.wake(marks_of(tag), @tree, @sheet)
   proof reach.after_adding(@styles, old @tree, @tree, @sheet, id)
   restyle(edit @styles, @tree, @sheet, @roster, [id])
 }
@@ -112,9 +112,9 @@ export fn Page.set_tag(edit self, id: ElementId, tag: Tag) -> Changes fails Prob
   }
 
   before = @tree.set_tag(id, tag)
-  @roster.wake(tag.html_id, @tree, @sheet)
-  old_path = @tree.path_under(@tree.at(id).parent, before)
   marks = differing_marks(before, tag)
+  @roster.wake(marks, @tree, @sheet)
+  old_path = @tree.path_under(@tree.at(id).parent, before)
   proof waiting_rules_match_nothing(old @roster, old @tree, @sheet)
   proof waiting_rules_match_nothing(@roster, @tree, @sheet)
   proof reach.what_a_retag_touches(old @tree, @tree, id, marks)
@@ -122,7 +122,7 @@ export fn Page.set_tag(edit self, id: ElementId, tag: Tag) -> Changes fails Prob
   stale = stale_from(@tree, @sheet, @roster, id, old_path, marks, proof_only(old @tree))
 
   // This comes after the search, which needs the rules that have just stopped matching.
-  @roster.set_aside(before.html_id, @tree, @sheet)
+  @roster.set_aside(marks, @tree, @sheet)
   restyle(edit @styles, @tree, @sheet, @roster, stale)
 }
 
@@ -195,12 +195,7 @@ export fn Page.remove_element(edit self, id: ElementId) -> Changes fails Problem
 
   branch = @tree.remove(id)
   proof reach.after_branch_edit(@styles, old @tree, @tree, @sheet, id)
-  for html_id in branch.html_ids {
-    invariant @roster.is_for(@tree, @sheet)
-
-    @roster.set_aside(html_id, @tree, @sheet)
-  }
-
+  @roster.set_aside(branch.marks, @tree, @sheet)
   @sheet.clear_inline_styles(branch.ids)
   proof reach.after_inline_edit(@styles, @tree, old @sheet, @sheet)
   forget(edit @styles, branch.ids)

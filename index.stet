@@ -54,6 +54,23 @@ pub fn main_mark(pattern: Pattern) -> Mark {
   if pattern.kind.is_empty() { :anything } else { :kind(pattern.kind) }
 }
 
+// Returns the marks that the pattern asks for, apart from its main one.
+pub fn other_marks(pattern: Pattern) -> List<Mark> {
+  claim every mark: Mark {
+    result.has(mark) == (asks_for(pattern, mark) and mark != main_mark(pattern))
+  }
+
+  Pattern { kind, classes, html_id } = pattern
+  if html_id.is_empty() and classes.is_empty() { return [] }
+  var marks = List<Mark>()
+  for class in classes {
+    if not html_id.is_empty() or class != classes[0] { marks.push(:class(class)) }
+  }
+
+  if not kind.is_empty() { marks.push(:kind(kind)) }
+  marks
+}
+
 // Returns the marks that the selector's steps look for on an element's ancestors.
 pub fn step_marks(selector: Selector) -> List<Mark> {
   claim every mark: Mark { result.has(mark) == looks_above_for(selector, mark) }
@@ -91,6 +108,8 @@ pub proof fn main_mark_finds_all(pattern: Pattern, tag: Tag) {
 
 // Lists ids under labels, such as their marks.
 pub type Index<Label: Key + Copy + Owned, Id: Key + Copy + Owned> { ids: Map<Label, Set<Id>> }
+  // A label goes with its last id.
+  claim every _, listed in @ids { not listed.is_empty() }
 
 pub spec fn Index.lists(self, id: Id, label: Label) -> Bool {
   @ids.get(label) is some(ids) and ids.has(id)
@@ -113,7 +132,7 @@ pub fn Index.is_empty(self) -> Bool {
 }
 
 pub fn Index.has_any(self, label: Label) -> Bool {
-  claim every id: Id { result or not @lists(id, label) }
+  claim result == any id: Id { @lists(id, label) }
 
   @ids.has(label)
 }

@@ -1,16 +1,20 @@
 // Finds the rules that are worth trying on an element, so that a theme's others cost nothing.
 
-import ./index { Index, Mark, looks_above_for, main_mark, marks_of, step_marks }
-import ./selector { Name, Selector, Tag }
+import ./index {
+  Index, Mark, asks_for, looks_above_for, main_mark, marks_of, needs, other_marks, step_marks,
+}
+import ./selector { Selector, Tag }
 import ./sheet { RuleId, Sheet, Source }
 import ./tree { ElementId, Tree, needs_each_mark }
 
-// A rule that asks for an HTML id which no element has is only in `waiting`, under one such id.
-// Otherwise `#sidebar div` would be tried on every div of a page with no sidebar. The other rules
-// are active, and are in `by_subject` and `by_steps`.
+// A rule that asks for a kind, a class or an HTML id which no element has is only in `waiting`,
+// under one such name. Otherwise `.sidebar div` would be tried on every div of a page with no
+// sidebar. The other rules are active, and are in `by_subject` and `by_steps`. They're also in
+// `by_others` under their subject's other marks, so that losing any name finds its rules.
 pub type Roster {
   by_subject: Index<Mark, RuleId>,
   by_steps: Index<Mark, RuleId>,
+  by_others: Index<Mark, RuleId>,
   waiting: Index<Mark, RuleId>,
 }
 
@@ -23,9 +27,11 @@ spec fn Roster.files(self, id: RuleId, selector: Selector?) -> Bool {
   every mark: Mark {
     is_main = selector is some(own) and mark == main_mark(own.subject)
     is_above = selector is some(own) and looks_above_for(own, mark)
+    is_other = selector is some(own) and asks_for(own.subject, mark) and not is_main
     @by_subject.lists(id, mark) == (is_main and not @is_waiting(id))
       and @by_steps.lists(id, mark) == (is_above and not @is_waiting(id))
-      and if @waiting.lists(id, mark) { mark is :html_id(_) and (is_main or is_above) }
+      and @by_others.lists(id, mark) == (is_other and not @is_waiting(id))
+      and if @waiting.lists(id, mark) { selector is some(own) and needs(own, mark) }
   }
 }
 
@@ -33,7 +39,7 @@ pub spec fn Roster.files_all(self, sheet: Sheet) -> Bool {
   every id: RuleId { @files(id, sheet.selector_of(id)) }
 }
 
-// Whether the rule isn't waiting for an HTML id that an element has.
+// Whether the rule isn't waiting for a name that an element has.
 spec fn Roster.is_up_to_date(self, id: RuleId, tree: Tree) -> Bool {
   every mark: Mark {
     if @waiting.lists(id, mark) { tree.lacks_mark(mark) }
@@ -44,19 +50,24 @@ pub spec fn Roster.is_for(self, tree: Tree, sheet: Sheet) -> Bool {
   @files_all(sheet) and every id: RuleId { @is_up_to_date(id, tree) }
 }
 
-// Whether each rule that asks for a name which no element has is waiting.
-pub spec fn Roster.spares_unused(self, tree: Tree, sheet: Sheet) -> Bool {
-  every id: RuleId {
-    if sheet.selector_of(id) is some(selector) and tree.lacks_a_name_in(selector) {
-      @is_waiting(id)
-    }
+// Whether the rule is waiting, if it asks for a name which no element has.
+spec fn Roster.spares(self, id: RuleId, tree: Tree, sheet: Sheet) -> Bool {
+  if sheet.selector_of(id) is some(selector) and tree.lacks_a_name_in(selector) {
+    @is_waiting(id)
+  } else {
+    true
   }
+}
+
+pub spec fn Roster.spares_unused(self, tree: Tree, sheet: Sheet) -> Bool {
+  every id: RuleId { @spares(id, tree, sheet) }
 }
 
 spec fn Roster.agrees_with(self, other: Roster, id: RuleId) -> Bool {
   @is_waiting(id) == other.is_waiting(id) and every mark: Mark {
     @by_subject.lists(id, mark) == other.by_subject.lists(id, mark)
       and @by_steps.lists(id, mark) == other.by_steps.lists(id, mark)
+      and @by_others.lists(id, mark) == other.by_others.lists(id, mark)
       and @waiting.lists(id, mark) == other.waiting.lists(id, mark)
   }
 }
@@ -86,20 +97,26 @@ pub proof fn waiting_rules_match_nothing(roster: Roster, tree: Tree, sheet: Shee
 pub fn Roster.new() -> Roster {
   claim every id: RuleId { result.files(id, none) }
 
-  Roster { by_subject: Index.new(), by_steps: Index.new(), waiting: Index.new() }
+  Roster {
+    by_subject: Index.new(),
+    by_steps: Index.new(),
+    by_others: Index.new(),
+    waiting: Index.new(),
+  }
 }
 
 pub fn Roster.add(edit self, id: RuleId, selector: Selector, tree: Tree) {
   proved require @files(id, none)
   claim @files(id, selector)
     and every other: RuleId { other == id or @agrees_with(old self, other) }
-  claim @is_up_to_date(id, tree)
+  claim @is_up_to_date(id, tree) and @is_waiting(id) == tree.lacks_a_name_in(selector)
 
-  if tree.unused_html_id(selector) is some(name) {
-    @waiting.add(id, [:html_id(name)])
+  if tree.unused_mark(selector) is some(mark) {
+    @waiting.add(id, [mark])
   } else {
     @by_subject.add(id, [main_mark(selector.subject)])
     @by_steps.add(id, step_marks(selector))
+    @by_others.add(id, other_marks(selector.subject))
   }
 }
 
@@ -108,49 +125,66 @@ pub fn Roster.remove(edit self, id: RuleId, selector: Selector) {
   claim @files(id, none) and every other: RuleId { other == id or @agrees_with(old self, other) }
 
   (main, above) = ([main_mark(selector.subject)], step_marks(selector))
+  others = other_marks(selector.subject)
   @by_subject.remove(id, main)
   @by_steps.remove(id, above)
+  @by_others.remove(id, others)
   @waiting.remove(id, main)
   @waiting.remove(id, above)
+  @waiting.remove(id, others)
 }
 
-// An element has been given this HTML id, which may be empty. Each rule that was waiting for it
-// becomes active, or waits for another.
-pub fn Roster.wake(edit self, html_id: Name, tree: Tree, sheet: Sheet) {
+// `marks` has each that the page has just gained. Each rule that was waiting for one becomes
+// active, or waits for another.
+pub fn Roster.wake(edit self, marks: [Mark], tree: Tree, sheet: Sheet) {
   proved require @files_all(sheet) and every id: RuleId {
     every mark: Mark {
-      if @waiting.lists(id, mark) { tree.lacks_mark(mark) or mark == :html_id(html_id) }
+      if @waiting.lists(id, mark) { tree.lacks_mark(mark) or marks.has(mark) }
     }
   }
 
-  claim @is_for(tree, sheet)
-    and every id: RuleId { (old self).is_waiting(id) or not @is_waiting(id) }
+  claim @is_for(tree, sheet) and every id: RuleId {
+    if (old self).is_waiting(id) { @spares(id, tree, sheet) } else { not @is_waiting(id) }
+  }
 
-  if html_id.is_empty() { return }
-  @refile(@waiting.find([:html_id(html_id)]), tree, sheet)
+  @refile(@waiting.find(marks), tree, sheet)
 }
 
-// An element has lost this HTML id. If it was the last, the rules that ask for it start to wait.
-pub fn Roster.set_aside(edit self, html_id: Name, tree: Tree, sheet: Sheet) {
-  proved require @is_for(tree, sheet)
-  claim @is_for(tree, sheet)
+// `marks` has each that the page has just lost, and may have others. The rules that ask for a lost
+// one start to wait.
+pub fn Roster.set_aside(edit self, marks: [Mark], tree: Tree, sheet: Sheet) {
+  proved require @is_for(tree, sheet) and every id: RuleId {
+    every mark: Mark {
+      if sheet.selector_of(id) is some(selector)
+          and needs(selector, mark)
+          and tree.lacks_mark(mark) {
+        @is_waiting(id) or marks.has(mark)
+      }
+    }
+  }
 
-  if not tree.is_unused(html_id) { return }
-  marks = [Mark.html_id(html_id)]
-  @refile(@by_subject.find(marks).union(@by_steps.find(marks)), tree, sheet)
+  claim @is_for(tree, sheet) and @spares_unused(tree, sheet)
+
+  lost = marks.filter(mark => tree.is_unused(mark))
+  rules = @by_subject.find(lost).union(@by_steps.find(lost)).union(@by_others.find(lost))
+  @refile(rules, tree, sheet)
 }
 
 fn Roster.refile(edit self, rules: Set<RuleId>, tree: Tree, sheet: Sheet) {
   proved require @files_all(sheet) and every id in rules { sheet.has(id) }
   claim @files_all(sheet) and every id: RuleId {
-    if rules.has(id) { @is_up_to_date(id, tree) } else { @agrees_with(old self, id) }
+    if rules.has(id) {
+      @is_up_to_date(id, tree) and @spares(id, tree, sheet)
+    } else {
+      @agrees_with(old self, id)
+    }
   }
 
   for id in rules {
     invariant @files_all(sheet)
     invariant every other: RuleId {
       if rules.has(other) and not _rest.has(other) {
-        @is_up_to_date(other, tree)
+        @is_up_to_date(other, tree) and @spares(other, tree, sheet)
       } else {
         @agrees_with(old self, other)
       }

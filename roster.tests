@@ -18,24 +18,25 @@ fn rule_ids(sources: [Source]) -> List<Int> {
   sources.filter_map(source => if source is :rule(id) { Int(id) } else { none }).sorted()
 }
 
-test "a rule is only active while elements have all of its HTML ids" {
+test "a rule is only active while elements have all of its kinds, classes and HTML ids" {
   var sheet = Sheet.new(css.properties()), roster = Roster.new(), tree = Tree.new()
-  rule = css.rule(each("#a #b p", "#b #a p", "#a > #b", "#b > #a"))
+  (a, b) = (each("a", ".a", "#a"), each("b", ".b", "#b"))
+  rule = css.rule(each("{a} {b} p", "{b} {a} p", "{a} > {b}", "{b} > {a}", "{a}.c * {b}.c"))
+  tree.add(ElementId(-1), none, css.tag("p.c"))
   sheet.add(RuleId(0), rule)
   roster.add(RuleId(0), rule.selector, tree)
-  names = ["a", "b", "b"]
-  for id, name in names {
-    tree.add(ElementId(id), none, css.tag("p#{name}"))
-    roster.wake(css.name(name), tree, sheet)
+  tags = [a, b, b].map(source => css.tag(source))
+  for id, tag in tags {
+    tree.add(ElementId(id), none, tag)
+    roster.wake(marks_of(tag), tree, sheet)
     expect roster.by_subject.is_empty() == (id == 0) and roster.waiting.is_empty() == (id > 0)
   }
 
-  for id, name in reverse names {
-    _ = tree.remove(ElementId(id))
-    roster.set_aside(css.name(name), tree, sheet)
+  for id, _ in reverse tags {
+    roster.set_aside(tree.remove(ElementId(id)).marks, tree, sheet)
     expect roster.by_subject.is_empty() == (id < 2) and roster.by_steps.is_empty() == (id < 2)
   }
 
   roster.remove(RuleId(0), rule.selector)
-  expect roster.waiting.is_empty()
+  expect roster.waiting.is_empty() and roster.by_others.is_empty()
 }

@@ -1,9 +1,9 @@
 // The page's elements. Nothing here recurses, so a deep page can't overflow the caller's stack.
 
 import ./depths { Depths }
-import ./index { Index, Mark, has_mark, main_mark, marks_of, needs }
+import ./index { Index, Mark, asks_for, has_mark, main_mark, marks_of, needs }
 import ./problem { Problem }
-import ./selector { Name, Selector, Tag, a_match_fits_each_step, selects }
+import ./selector { Pattern, Selector, Tag, a_match_fits_each_step, selects }
 
 // The builder chooses each element's id.
 pub type ElementId = distinct Int
@@ -208,8 +208,8 @@ spec fn Tree.branch_of(self, top: ElementId) -> [ElementId] {
   @elements.entry_list().map(entry => entry.key).filter(id => @is_within(id, top))
 }
 
-// The elements that were removed, and the HTML ids that they had.
-pub data Removal { ids: List<ElementId>, html_ids: List<Name> }
+// The elements that were removed, and the marks that only they had.
+pub data Removal { ids: List<ElementId>, marks: List<Mark> }
 
 // Removes the element and all its descendants.
 pub fn Tree.remove(edit self, id: ElementId) -> Removal fails Problem {
@@ -226,11 +226,21 @@ pub fn Tree.remove(edit self, id: ElementId) -> Removal fails Problem {
     }
   }
 
+  claim if succeeds {
+    every mark: Mark {
+      result.marks.has(mark) == (@lacks_mark(mark) and not (old self).lacks_mark(mark))
+    }
+  }
+
   if not @has(id) { fail :unknown_element }
 
   removed = @branch(id)
+  prove every other: ElementId {
+    if @parent_of(other) is some(above) and removed.has(above) { removed.has(other) }
+  }
+
   if @at(id).parent is some(above) { @elements[above].children.swap_remove(id) }
-  var html_ids = List<Name>()
+  var lost = List<Mark>()
   spec detached = @elements
   for at, gone in removed {
     invariant every other: ElementId {
@@ -248,13 +258,17 @@ pub fn Tree.remove(edit self, id: ElementId) -> Removal fails Problem {
       }
     }
 
-    tag = @elements[gone].tag
-    if not tag.html_id.is_empty() { html_ids.push(tag.html_id) }
-    @by_mark.remove(gone, marks_of(tag))
+    invariant every mark: Mark {
+      lost.has(mark) == ((old @by_mark).has_any(mark) and not @by_mark.has_any(mark))
+    }
+
+    marks = marks_of(@elements[gone].tag)
+    @by_mark.remove(gone, marks)
+    lost.append(marks.filter(mark => not @by_mark.has_any(mark)))
     @elements.swap_remove(gone)
   }
 
-  Removal { ids: removed, html_ids }
+  Removal { ids: removed, marks: lost }
 }
 
 // Returns the element and all its descendants.
@@ -391,22 +405,40 @@ pub proof fn needs_each_mark(tree: Tree, selector: Selector) {
   }
 }
 
-// Whether this is an HTML id, and no element has it.
-pub fn Tree.is_unused(self, html_id: Name) -> Bool {
-  claim if result { html_id.size > 0 and @lacks_mark(:html_id(html_id)) }
+pub fn Tree.is_unused(self, mark: Mark) -> Bool {
+  claim result == @lacks_mark(mark)
 
-  not html_id.is_empty() and not @by_mark.has_any(:html_id(html_id))
+  not @by_mark.has_any(mark)
 }
 
-// Returns an HTML id that the selector asks for and no element has. It's the innermost, since the
-// outer ones are likelier to be shared by a whole theme, and to turn up.
-pub fn Tree.unused_html_id(self, selector: Selector) -> Name? {
-  claim if result is some(name) {
-    needs(selector, :html_id(name)) and @lacks_mark(:html_id(name))
+// Returns a name that the selector asks for and no element has. It's from the innermost part that
+// has one, since the outer ones are likelier to be shared by a whole theme, and to turn up.
+pub fn Tree.unused_mark(self, selector: Selector) -> Mark? {
+  claim (result is not none) == @lacks_a_name_in(selector)
+  claim if result is some(mark) { needs(selector, mark) and @lacks_mark(mark) }
+
+  if @unused_in(selector.subject) is some(mark) { return mark }
+  for step in reverse selector.steps {
+    if @unused_in(step.pattern) is some(mark) { return mark }
   }
 
-  if @is_unused(selector.subject.html_id) { return selector.subject.html_id }
-  selector.steps.last_where(step => @is_unused(step.pattern.html_id))?.pattern.html_id
+  none
+}
+
+// Returns a name that the pattern asks for and no element has, of the sort that's usually rarest.
+fn Tree.unused_in(self, pattern: Pattern) -> Mark? {
+  claim if result is some(mark) {
+    mark is not :anything and asks_for(pattern, mark) and @lacks_mark(mark)
+  } else {
+    every mark: Mark {
+      mark is :anything or not (asks_for(pattern, mark) and @lacks_mark(mark))
+    }
+  }
+
+  Pattern { kind, classes, html_id } = pattern
+  if not html_id.is_empty() and @is_unused(:html_id(html_id)) { return :html_id(html_id) }
+  if classes.first_where(name => @is_unused(:class(name))) is some(class) { return :class(class) }
+  if not kind.is_empty() and @is_unused(:kind(kind)) { :kind(kind) } else { none }
 }
 
 // Returns the elements that a selector matches.
@@ -417,7 +449,7 @@ pub fn Tree.select(self, selector: Selector) -> List<ElementId> {
   claim if @lacks_a_name_in(selector) { Selector.matches never called }
 
   proof needs_each_mark(self, selector)
-  if @unused_html_id(selector) is not none { return [] }
+  if @unused_mark(selector) is not none { return [] }
 
   candidates = @by_mark.find([main_mark(selector.subject)])
   prove every id: ElementId {
