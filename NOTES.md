@@ -18,7 +18,13 @@ None.
    reason that's true of it.
 6. An edit is only refused for something that's really wrong with it, and then changes nothing.
 7. An edit restyles only what it could affect.
-8. No call crashes or hangs the builder, which would lose my unsaved page.
+8. No call crashes or hangs the builder, which would lose my unsaved page. The exceptions are running
+   out of memory and passing a constant that doesn't exist. Either may stop a call, so the builder
+   keeps its own copy of my page.
+9. A rule that asks anywhere for a kind, a class or an HTML id that no element has doesn't slow my
+   edits or explanations, apart from the bookkeeping below. Adding, replacing or removing it takes no
+   longer on a larger page.
+10. Such a rule keeps its place in the order, and applies from the very edit that makes it match.
 
 ## Other rules that a user would notice
 - A new element is in the changed list, since the preview has to draw it. Removed elements come in a
@@ -35,14 +41,19 @@ None.
   follow only if they have a new value to inherit. So an edit may restyle an element whose values
   then turn out the same.
 - Changing a property that isn't inherited, such as a box's margin, doesn't restyle what's inside the
-  box, and takes no longer for it. The exception is a child whose winning declaration of that same
-  property says `inherit`. It follows, since it would otherwise be stale (rule 4).
+  box. The exception is a child whose winning declaration of that same property says `inherit`. It
+  follows, since it would otherwise be stale (rule 4). The other children cost no time, except in
+  finding what a rule matches.
+- Where all of a rule's names are on the page, before an edit or after it, finding what the rule starts
+  or stops matching may take longer with more elements, even if only a margin changes.
+- No call loads a whole stylesheet. Each added rule restyles what it matches.
 - Limiting a page's depth is the builder's job. The library sets no limit, and an edit's time grows
   with the square of the depth: milliseconds at 500 levels, but half a minute at 32,000.
-- Inline styles on other elements, and rules for HTML ids that no element has, don't slow an edit,
-  apart from some bookkeeping. Such rules are never tried on an element. But they keep their place in
-  the one order, so putting a rule before another still renumbers them. And one like
-  `#header #unused` may be filed again when `#header` turns up. README.md has the times.
+- Inline styles on other elements don't slow an edit.
+- Rules for unused names take bookkeeping in two cases. Putting a rule before another renumbers them
+  with the rest. And when the page gains its first element with a name, or loses its last, the rules
+  that ask for it may be filed again, even one like `.dark .unused` that still can't match. README.md
+  has the times.
 - An HTML id is compared exactly, and is unrelated to the element's number. Empty means none.
   Elements may share one, and then all match. A retag replaces it along with the kind and classes.
 - An inline edit replaces the element's whole list, and an empty list clears it. The style survives

@@ -49,7 +49,8 @@ dist/c/cascade.h documents each type and function. These all begin with `cascade
   aborts the process. To carry on instead, give the page a `cascade_Heap` of its own, and make every
   call for it inside `cascade_TRY` with that heap, from `new` to each `drop` (see cascade_rt.h). A
   call that stops then frees the page **and every result that you still hold from it**, so don't
-  read or drop those.
+  read or drop those. Either way the library's page is lost, so keep your own copy of hers.
+- No call loads a whole stylesheet. Add its rules one by one, and each restyles what it matches.
 
 ## Speed
 The library sets no limit on a page's size. With 100,000 elements, 2,000 rules and 50 properties, a
@@ -57,21 +58,26 @@ small edit took under 0.1 ms, recoloring every element took under 1 s, and the p
 hosts/c/large.c measures these. Two things cost more:
 - Restyling an element takes time in proportion to its depth. Recoloring a chain of 2,000 nested
   elements takes 0.1 s, and a chain of 10,000 takes 3 s.
-- A rule is tried on each element that has its subject's HTML id, or else its first class, or else
-  its kind. So adding `.sidebar div` or `.btn.primary` takes 20 to 40 ms if 100,000 elements are `div`
-  or `.btn`, however few of them match. If you can, list a subject's rarest class first.
+- If all of a rule's names are on the page, it's tried on each element that has its subject's HTML id,
+  or else its first class, or else its kind. So adding `.sidebar div` or `.btn.primary` takes 20 to
+  40 ms if 100,000 elements are `div` or `.btn`, however few of them match. If you can, list a
+  subject's rarest class first. Likewise a retag or a move searches the element's descendants, if such
+  a rule might start or stop matching one. Both happen even if only a margin changes: replacing
+  `body > div { margin: 1 }` takes about 20 ms with 100,000 `div`s inside the one that it matches.
 
 A change to a property that isn't inherited, such as a margin, only reaches the children whose winning
 declaration of it says `inherit`. The library keeps a list of those, so the others cost no time. With
 a rule like `* { box-sizing: inherit }`, the page above took 110 MB, and passing a new value down to
 every element took 0.3 s. With 25 such properties it took 214 MB and 0.6 s.
 
-A rule that asks anywhere for an HTML id that no element has is set aside, and isn't tried on any
-element. It still takes some bookkeeping in two cases:
-- An edit that gives a page its first element with an HTML id, or takes its last, files that id's
-  rules again. That took 3 ms for 10,000 of them.
-- Putting a rule before another renumbers all the rules. That took 0.004 ms more with 10,000 set
-  aside, and 0.3 ms with 100,000.
+A rule that asks anywhere for a kind, a class or an HTML id that no element has is set aside, and
+doesn't slow an edit or an explanation. Adding, replacing or removing one takes no longer on a larger
+page: adding 2,000 rules like `.unused div` to 100,000 `div`s took 2 ms. Such rules still take some
+bookkeeping in two cases, neither of which grows with the page:
+- An edit that gives a page its first element with a name, or takes its last, files that name's rules
+  again. That took 2 ms for 10,000 of them, and 25 ms for 100,000.
+- Putting a rule before another renumbers all the rules. That took 0.01 ms with 10,000 set aside, and
+  0.3 ms with 100,000.
 
 ## What's proved
 These hold for every page, after any edits. meaning.stet says what an element's final value is, and
@@ -104,6 +110,8 @@ the claims on the exports in cascade.stet hold the library to that.
   They come nearest first, and then strongest first. The winner and each loser have their value as
   written, their real source, importance, origin, specificity and order, and the nearest element that
   they apply to, with the distance to it.
+- **Which rules are set aside.** After each edit, they're exactly those that ask anywhere for a kind, a
+  class or an HTML id that no element has. The time that this saves is only tested.
 - **No call panics or runs forever,** unless a count passes 2^63. That would take that many edits of
   one page's rules, or a selector with that many classes. Those two counts are checked at run time.
 
@@ -114,12 +122,11 @@ reason or a problem at run time, and has to trust pointers and sizes.
 ## What's only tested
 - That an edit restyles no more than it could affect (NOTES.md says what that means), and its
   `restyled` count. That it restyles enough is proved.
-- That these don't slow an edit, apart from the bookkeeping under Speed: rules like `.dark .unused`,
-  whose subject's first class no element has, rules for unused HTML ids, and other elements' inline
-  styles. hosts/c/unused_rules.c times each kind of call with them and without. That a rule is only
-  set aside while it matches nothing is proved. A rule like `.unused div` does slow an edit, since it's
-  tried on each `div` that's restyled. With 2,000 of those, recoloring 100,000 `div`s took 10 s.
-- That a box's new margin takes no longer for the children that don't inherit it, which
+- That rules for unused names and other elements' inline styles don't slow an edit or an explanation,
+  apart from the bookkeeping under Speed, and that editing such a rule takes no longer on a larger
+  page. hosts/c/unused_rules.c times each kind of call with them and without, for each sort of name in
+  each part of a selector. hosts/c/theme.c times three large pages.
+- That a box's new inline margin takes no longer for the children that don't inherit it, which
   hosts/c/heirs.c times.
 - The English of each reason and each problem.
 - Calling it from C, its speed, and that a deep page needs no deep stack. test/hosts.sh runs the C
