@@ -56,14 +56,16 @@ dist/c/cascade.h documents each type and function. These all begin with `cascade
 The library sets no limit on a page's size. With 100,000 elements, 2,000 rules and 50 properties, a
 small edit took under 0.1 ms, recoloring every element took under 1 s, and the program used 96 MB.
 hosts/c/large.c measures these. Two things cost more:
-- Restyling an element takes time in proportion to its depth. Recoloring a chain of 2,000 nested
-  elements takes 0.1 s, and a chain of 10,000 takes 3 s.
-- If all of a rule's names are on the page, it's tried on each element that has its subject's HTML id,
-  or else its first class, or else its kind. So adding `.sidebar div` or `.btn.primary` takes 20 to
-  40 ms if 100,000 elements are `div` or `.btn`, however few of them match. If you can, list a
-  subject's rarest class first. Likewise a retag or a move searches the element's descendants, if such
-  a rule might start or stop matching one. Both happen even if only a margin changes: replacing
-  `body > div { margin: 1 }` takes about 20 ms with 100,000 `div`s inside the one that it matches.
+- An edit's time grows with the square of the page's depth, and limiting that is the builder's job.
+  Recoloring a chain of nested elements takes milliseconds for 500 of them, 0.1 s for 2,000, 3 s for
+  10,000 and half a minute for 32,000.
+- If all of a rule's names are on the page, before an edit or after it, the rule is tried on each
+  element that has its subject's HTML id, or else its first class, or else its kind. So adding
+  `.sidebar div` or `.btn.primary` takes 20 to 40 ms if 100,000 elements are `div` or `.btn`, however
+  few of them match. If you can, list a subject's rarest class first. Likewise a retag or a move
+  searches the element's descendants, if such a rule might start or stop matching one. Both happen
+  even if only a margin changes: replacing `body > div { margin: 1 }` takes about 20 ms with 100,000
+  `div`s inside the one that it matches.
 
 A change to a property that isn't inherited, such as a margin, only reaches the children whose winning
 declaration of it says `inherit`. The library keeps a list of those, so the others cost no time. With
@@ -74,8 +76,9 @@ A rule that asks anywhere for a kind, a class or an HTML id that no element has 
 doesn't slow an edit or an explanation. Adding, replacing or removing one takes no longer on a larger
 page: adding 2,000 rules like `.unused div` to 100,000 `div`s took 2 ms. Such rules still take some
 bookkeeping in two cases, neither of which grows with the page:
-- An edit that gives a page its first element with a name, or takes its last, files that name's rules
-  again. That took 2 ms for 10,000 of them, and 25 ms for 100,000.
+- An edit that gives a page its first element with a name, or takes its last, may file that name's
+  rules again, even one like `.dark .unused` that still can't match. That took 2 ms for 10,000 of them,
+  and 25 ms for 100,000.
 - Putting a rule before another renumbers all the rules. That took 0.01 ms with 10,000 set aside, and
   0.3 ms with 100,000.
 
