@@ -576,3 +576,86 @@ test "a rule for an unused kind applies for as long as any element is of that ki
   expect page.shown(6, "margin") == "2px"
   expect ids(page.retag(1, "body").changed) == [6] and page.shown(6, "margin") == "0"
 }
+
+test "a class that's repeated counts twice" {
+  var page = themed_page()
+  expect ids(page.write(1, ".title.title: color=red").changed) == [3, 4]
+  expect page.write(2, "body div > h1.title: color=blue").changed.is_empty()
+  expect page.why(3) == "red from 1@3, 2@3 less_specific"
+  expect page.explain(ElementId(3), "color").winner?.rank.specificity
+    == Specificity { html_ids: 0, classes: 2, kinds: 0 }
+}
+
+test "a rule that takes a removed rule's id doesn't take its place" {
+  var page = themed_page()
+  _ = page.write(1, "h1: color=red")
+  _ = page.write(2, "h1: color=blue")
+  expect page.remove_rule(RuleId(1)).changed.is_empty()
+  expect ids(page.write(1, "h1: color=red").changed) == [3, 4] and page.shown(4) == "red"
+  expect page.why(3) == "red from 1@3, 2@3 earlier"
+}
+
+test "a rule keeps its place as a replacement brings it back or sets it aside" {
+  var page = themed_page()
+  _ = page.write(1, "video: color=red")
+  _ = page.write(2, "h1: color=blue")
+  expect page.replace_rule(RuleId(1), css.rule("h1: color=red")).changed.is_empty()
+  expect page.why(3) == "blue from 2@3, 1@3 earlier"
+  expect ids(page.replace_rule(RuleId(2), css.rule(".unused h1: color=blue")).changed) == [3, 4]
+  expect page.why(3) == "red from 1@3" and page.shown(4) == "red"
+}
+
+test "a rule for two classes only matches once both are there, and in its order" {
+  var page = themed_page()
+  _ = page.write(1, ".day .night a: color=red")
+  for (id, tag) in [(1, "body.day"), (1, "body.night"), (2, "div.day")] {
+    changes = page.retag(id, tag)
+    expect changes.changed.is_empty() and changes.restyled == 1
+  }
+
+  changes = page.retag(3, "h1.night")
+  expect ids(changes.changed) == [4] and changes.restyled == 2 and page.shown(4) == "red"
+}
+
+test "a margin from a class passes down through inherit, until its rule is removed" {
+  var page = themed_page()
+  for at, rule in [".wide: margin=9px", "h1: margin=inherit", "a: margin=inherit"] {
+    expect page.write(at + 1, rule).changed.is_empty()
+  }
+
+  widened = page.retag(2, "div.wide")
+  expect ids(widened.changed) == [2, 3, 4] and widened.restyled == 3
+  expect [2, 3, 4].all(id => page.shown(id, "margin") == "9px")
+
+  narrowed = page.remove_rule(RuleId(1))
+  expect ids(narrowed.changed) == [2, 3, 4] and narrowed.restyled == 3
+  expect [2, 3, 4].all(id => page.shown(id, "margin") == "0")
+}
+
+test "a browser's important inherit beats her important inline style, even at a root" {
+  var page = themed_page()
+  _ = page.write(1, "body: color=purple")
+  _ = page.write(2, "default a: color=inherit!")
+  expect page.style(4, "color=red!").changed.is_empty()
+  expect page.why(4) == "purple from 2@4, inline@4 locked_by_browser"
+  expect ids(page.move(4, none).changed) == [4]
+  expect page.why(4) == "black from 2@4, inline@4 locked_by_browser"
+}
+
+test "both lists are in order of id, from the lowest there is to the highest" {
+  var page = themed_page()
+  (lowest, highest) = (Int.min_value(), Int.max_value())
+  for id in [highest, lowest, -1] { _ = page.put(id, 4, "b") }
+  expect ids(page.style(4, "color=red").changed) == [lowest, -1, 4, highest]
+
+  changes = page.remove_element(ElementId(4))
+  expect ids(changes.removed) == [lowest, -1, 4, highest] and changes.changed.is_empty()
+}
+
+test "a page with no properties takes elements and empty rules, and knows no color" {
+  var page = Page.new([])
+  expect ids(page.put(1, none, "body").changed) == [1] and page.values(ElementId(1)).is_empty()
+  expect page.write(1, "body:").changed.is_empty()
+  expect page.write(2, "body: color=red") fails :unknown_property
+  expect page.why(1) fails :unknown_property
+}
