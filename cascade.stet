@@ -12,11 +12,10 @@ import ./index { differing_marks, marks_of }
 import ./meaning { competes, final_value, winner }
 import ./problem { Problem, count_is_full }
 import ./reach
-import ./restyle {
-  Changes, Styles, forget, holds_final_values, is_current, is_exact, is_rising, restyle,
-}
+import ./restyle { Changes, forget, is_exact, is_rising, restyle }
 import ./roster { Roster, waiting_rules_match_nothing }
 import ./selector { Tag }
+import ./settled { Styles, holds_final_values, is_current }
 import ./sheet { Declaration, Line, Rule, RuleId, Sheet }
 import ./stale { stale_from }
 import ./tree { ElementId, Tree }

@@ -2,10 +2,10 @@
 
 import ./index { Mark, asks_for, has_mark, main_mark }
 import ./meaning { competes, direct_value, final_value, winner }
-import ./restyle { Styles, is_current, is_settled }
 import ./selector {
   Pattern, Selector, Tag, describes, leads_the_same, looks_the_same, same_lead_same_match, selects,
 }
+import ./settled { Styles, is_current, is_settled }
 import ./sheet { Line, RuleId, Sheet }
 import ./tree { ElementId, Tree }
 

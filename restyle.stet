@@ -1,16 +1,13 @@
 // Brings the stored styles up to date after an edit, and reports what changed.
 
-import ./contest { Offer, Outcome, Property, Style, beats, resolve }
-import ./heirs { Heirs, Slot }
-import ./meaning { competes, direct_value, final_value, overrules, winner }
+import ./contest { Outcome, Property, Style }
+import ./element_style { style_of }
+import ./heirs { Slot }
 import ./queue { Queue }
 import ./roster { Roster }
-import ./selector { Tag }
-import ./sheet { Line, Sheet, Source }
+import ./settled { Styles, borrows, has_shape, is_current, is_listed, is_settled }
+import ./sheet { Sheet }
 import ./tree { ElementId, Tree, fit_in }
-
-// Each element's final values, and the heirs that have to follow a change to one.
-pub data Styles { by_id: Map<ElementId, Style>, heirs: Heirs }
 
 // What an edit did. `changed` has each element whose final values now differ, including a new one,
 // and `removed` each that's gone. Both are in order of id. `restyled` counts the elements whose
@@ -25,72 +22,6 @@ pub spec fn is_exact(changes: Changes, before: Styles, after: Styles) -> Bool {
   is_rising(changes.changed) and is_rising(changes.removed) and every id: ElementId {
     changes.changed.has(id) == (after.by_id.has(id) and after.by_id.get(id) != before.by_id.get(id))
       and changes.removed.has(id) == (before.by_id.has(id) and not after.by_id.has(id))
-  }
-}
-
-// Whether the property isn't inherited, and the element's winning declaration says `inherit`.
-spec fn borrows(sheet: Sheet, id: ElementId, path: [Tag], number: Int) -> Bool {
-  sheet.properties.get(number) is some(property)
-    and not property.is_inherited
-    and direct_value(sheet, id, path, property) is some(value)
-    and value == "inherit"
-}
-
-// Whether the element is listed as an heir to just the values that it borrows from its parent.
-spec fn is_listed(id: ElementId, heirs: Heirs, tree: Tree, sheet: Sheet) -> Bool {
-  every slot: Slot {
-    heirs.lists(id, slot)
-      == (tree.parent_of(id) == slot.element
-        and borrows(sheet, id, tree.path_of(id), slot.property))
-  }
-}
-
-// Whether the element's style follows from its declarations, and from its parent's stored style,
-// and it's listed as an heir if it is one.
-pub spec fn is_settled(id: ElementId, styles: Styles, tree: Tree, sheet: Sheet) -> Bool {
-  if not is_listed(id, styles.heirs, tree, sheet) { return false }
-  style = styles.by_id.get(id) else return false
-  above =
-    tree.parent_of(id) else return follows_from(style, sheet.initial, id, tree.path_of(id), sheet)
-  styles.by_id.get(above) is some(parent)
-    and follows_from(style, parent, id, tree.path_of(id), sheet)
-}
-
-// Whether every element has a style that's settled, and nothing else has one.
-pub spec fn is_current(styles: Styles, tree: Tree, sheet: Sheet) -> Bool {
-  every id: ElementId {
-    if tree.has(id) { is_settled(id, styles, tree, sheet) } else { not styles.by_id.has(id) }
-  }
-}
-
-// If every style follows from its parent's, then each value is the final one.
-pub proof fn holds_final_values(styles: Styles, tree: Tree, sheet: Sheet) {
-  require is_current(styles, tree, sheet)
-  claim every id, style in styles.by_id {
-    style.size == sheet.properties.size and every number, property in sheet.properties {
-      style[number].value == final_value(tree, sheet, id, property)
-    }
-  } by {
-    is_final(id, styles, tree, sheet)
-  }
-}
-
-proof fn is_final(id: ElementId, styles: Styles, tree: Tree, sheet: Sheet) {
-  require is_current(styles, tree, sheet), tree.has(id)
-  decreases tree.depth_of(id)
-  claim every number, property in sheet.properties {
-    styles.by_id[id][number].value == final_value(tree, sheet, id, property)
-  }
-
-  if tree.parent_of(id) is some(above) { is_final(above, styles, tree, sheet) }
-}
-
-// Whether each style is an element's and is the right size, and each parent has one.
-spec fn has_shape(styles: Styles, tree: Tree, sheet: Sheet) -> Bool {
-  every id: ElementId {
-    (if styles.by_id.get(id) is some(style) {
-      tree.has(id) and style.size == sheet.properties.size
-    }) and if tree.parent_of(id) is some(above) { styles.by_id.has(above) }
   }
 }
 
@@ -261,132 +192,6 @@ pub fn forget(edit styles: Styles, branch: [ElementId]) -> Changes {
   }
 
   Changes { changed: [], removed: branch.sorted(), restyled: 0 }
-}
-
-fn style_of(id: ElementId, styles: Styles, tree: Tree, sheet: Sheet, roster: Roster) -> Outcome {
-  proved require roster.is_for(tree, sheet) and tree.has(id) and has_shape(styles, tree, sheet)
-  claim every number: Size {
-    result.borrowed.has(number) == borrows(sheet, id, tree.path_of(id), number)
-  }
-
-  claim follows_from(
-    result.style,
-    if tree.parent_of(id) is some(above) { styles.by_id[above] } else { sheet.initial },
-    id,
-    tree.path_of(id),
-    sheet,
-  )
-
-  parent = if tree.at(id).parent is some(above) { styles.by_id[above] } else { sheet.initial }
-  path = tree.path(id)
-  style_under(parent, id, path, sheet, roster.sources(sheet, id, path, proof_only(tree)))
-}
-
-// Whether each value is the one that's given directly, or else is inherited or initial.
-pub spec fn follows_from(
-  style: Style,
-  parent: Style,
-  id: ElementId,
-  path: [Tag],
-  sheet: Sheet,
-) -> Bool {
-  style.size == sheet.properties.size
-    and parent.size == style.size
-    and every number, property in sheet.properties {
-      style[number].value
-        == if direct_value(sheet, id, path, property) is some(value) {
-          if value == "inherit" { parent[number].value } else { value }
-        } else if property.is_inherited {
-          parent[number].value
-        } else {
-          property.initial
-        }
-    }
-}
-
-// Works out the style of the element with this path. For a root, `parent` is the initial style.
-fn style_under(
-  parent: Style,
-  id: ElementId,
-  path: [read Tag],
-  sheet: Sheet,
-  sources: [Source],
-) -> Outcome {
-  proved require parent.size == sheet.properties.size
-  proved require every source: Source { sources.has(source) == sheet.reaches(source, id, path) }
-  claim follows_from(result.style, parent, id, path, sheet)
-  claim every number: Size {
-    result.borrowed.has(number) == borrows(sheet, id, path, number)
-  }
-
-  offers = sheet.offers(sources)
-  outcome = resolve(sheet.properties, sheet.initial, parent, offers)
-  prove every number, property in sheet.properties {
-    if winner(sheet, id, path, property) is some(line) {
-      any offer in offers { sheet.is_offer(offer, line) and offer.property == number }
-    } else {
-      not offers.any(offer => offer.property == number)
-    }
-  }
-
-  prove every number, property in sheet.properties {
-    if winner(sheet, id, path, property) is some(line) {
-      every offer in offers {
-        offer.property != number
-          or sheet.is_offer(offer, line)
-          or any best in offers { best.property == number and beats(best.rank, offer.rank) }
-      }
-    }
-  } by {
-    the_winner_beats_the_rest(offers, sources, sheet, id, path, number)
-  }
-
-  outcome
-}
-
-// The winner in the spec's words has a higher rank than each other offer for its property.
-proof fn the_winner_beats_the_rest(
-  offers: [Offer],
-  sources: [Source],
-  sheet: Sheet,
-  id: ElementId,
-  path: [Tag],
-  number: Int,
-) {
-  require 0 <= number < sheet.properties.size
-  require every source in sources { sheet.reaches(source, id, path) }
-  require every offer in offers {
-    any source in sources {
-      sheet.is_offer(offer, Line { source, index: offer.rank.line })
-    }
-  }
-
-  claim if winner(sheet, id, path, sheet.properties[number]) is some(best) {
-    every offer in offers {
-      offer.property != number
-        or sheet.is_offer(offer, best)
-        or (sheet.rank_of(best) is some(rank) and beats(rank, offer.rank))
-    }
-  }
-
-  if winner(sheet, id, path, sheet.properties[number]) is some(best) {
-    prove every line: Line {
-      if line != best and competes(sheet, line, id, path, sheet.properties[number]) {
-        sheet.rank_of(best) is some(first)
-          and sheet.rank_of(line) is some(second)
-          and beats(first, second)
-      }
-    } by {
-      ranks_are_true(sheet, best, line)  // The winner is only known to overrule the others.
-    }
-  }
-}
-
-// Comparing two declarations' ranks says which overrules the other.
-pub proof fn ranks_are_true(sheet: Sheet, a: Line, b: Line) {
-  claim if sheet.rank_of(a) is some(first) and sheet.rank_of(b) is some(second) {
-    beats(first, second) == overrules(sheet, a, b)
-  }
 }
 
 fn passes_down_the_same(properties: [Property], a: Style, b: Style) -> Bool {
