@@ -72,8 +72,8 @@ spec fn is_unbeaten(offer: Offer, offers: [Offer]) -> Bool {
   }
 }
 
-// `borrowed` has each property that isn't inherited, but whose winner says `inherit`.
-pub data Outcome { style: Style, borrowed: List<Size> }
+// `heir_to` has each property that isn't inherited, but whose winner says `inherit`.
+pub data Outcome { style: Style, heir_to: List<Size> }
 
 // Works out an element's style. For a root, `parent` is the initial style.
 pub fn resolve(properties: [Property], initial: Style, parent: Style, offers: [Offer]) -> Outcome {
@@ -89,12 +89,12 @@ pub fn resolve(properties: [Property], initial: Style, parent: Style, offers: [O
         and is_unbeaten(winner, offers)
         and result.style[offer.property]
           == (if says_inherit(winner.value) { parent[offer.property] } else { winner.value })
-        and result.borrowed.has(offer.property)
+        and result.heir_to.has(offer.property)
           == (says_inherit(winner.value) and not properties[offer.property].is_inherited)
     }
   }
 
-  claim every number in result.borrowed { offers.any(offer => offer.property == number) }
+  claim every number in result.heir_to { offers.any(offer => offer.property == number) }
 
   // Any other is inherited if it can be.
   claim every number, property in properties {
@@ -114,10 +114,10 @@ pub fn resolve(properties: [Property], initial: Style, parent: Style, offers: [O
     }
   })
 
-  var borrowed = List<Size>()
+  var heir_to = List<Size>()
   for at, offer in offers {
     invariant every number: Size {
-      borrowed.has(number)
+      heir_to.has(number)
         == (number < properties.size
           and not properties[number].is_inherited
           and winners[number] is some(best)
@@ -126,10 +126,10 @@ pub fn resolve(properties: [Property], initial: Style, parent: Style, offers: [O
     }
 
     if winners[offer.property] != at or properties[offer.property].is_inherited { continue }
-    if says_inherit(offer.value) { borrowed.push(offer.property) }
+    if says_inherit(offer.value) { heir_to.push(offer.property) }
   }
 
-  Outcome { style, borrowed }
+  Outcome { style, heir_to }
 }
 
 // Returns the position of the best offer for each property that has one.

@@ -5,7 +5,7 @@ import ./meaning { winner }
 import ./ranks { the_winner_beats_the_rest }
 import ./roster { Roster }
 import ./selector { Tag }
-import ./settled { Styles, borrows, follows_from, has_shape }
+import ./settled { Styles, follows_from, has_shape, is_heir }
 import ./sheet { Sheet, Source }
 import ./tree { ElementId, Tree }
 
@@ -18,7 +18,7 @@ pub fn style_of(
 ) -> Outcome {
   proved require roster.is_for(tree, sheet) and tree.has(id) and has_shape(styles, tree, sheet)
   claim every number: Size {
-    result.borrowed.has(number) == borrows(sheet, id, tree.path_of(id), number)
+    result.heir_to.has(number) == is_heir(sheet, id, tree.path_of(id), number)
   }
 
   claim follows_from(
@@ -46,7 +46,7 @@ fn style_under(
   proved require every source: Source { sources.has(source) == sheet.reaches(source, id, path) }
   claim follows_from(result.style, parent, id, path, sheet)
   claim every number: Size {
-    result.borrowed.has(number) == borrows(sheet, id, path, number)
+    result.heir_to.has(number) == is_heir(sheet, id, path, number)
   }
 
   offers = sheet.offers(sources)

@@ -1,11 +1,13 @@
 // Brings the stored styles up to date after an edit, and reports what changed.
 
+part proofs/restyle
+
 import ./contest { Outcome, Property, Style }
 import ./element_style { style_of }
-import ./heirs { Slot }
-import ./queue { Queue }
+import ./heirs { Heirs, Slot }
+import ./queue { Pending, Queue }
 import ./roster { Roster }
-import ./settled { Styles, borrows, has_shape, is_current, is_listed, is_settled }
+import ./settled { Styles, has_shape, is_current, is_heir, is_settled }
 import ./sheet { Sheet }
 import ./tree { ElementId, Tree, fit_in }
 
@@ -45,7 +47,7 @@ pub fn restyle(
   claim is_exact(result, old styles, styles)
 
   var queue = Queue.of(stale, tree), done = Set<ElementId>(), changed = List<ElementId>()
-  spec var level = 0
+  spec var depth = 0
   while queue.pop(proof_only(tree)) is some(next) {
     invariant every other: ElementId {
       changed.has(other) == (styles.by_id.get(other) != (old styles).by_id.get(other))
@@ -57,10 +59,10 @@ pub fn restyle(
 
     // The work only goes downward, so a child is never done before its parent.
     invariant every other: ElementId {
-      if queue.has(other) { level <= tree.depth_of(other) }
+      if queue.has(other) { depth <= tree.depth_of(other) }
     }
 
-    invariant every other in done { tree.has(other) and tree.depth_of(other) <= level }
+    invariant every other in done { tree.has(other) and tree.depth_of(other) <= depth }
 
     // Whatever isn't settled will still get its turn.
     invariant every other: ElementId {
@@ -71,50 +73,116 @@ pub fn restyle(
 
     decreases (tree.size() - done.size, queue.size())
 
-    id = next.id
-    spec level = tree.depth_of(id)
-    if not done.add(id) { continue }
+    spec depth = tree.depth_of(next.id)
+    if not done.add(next.id) { continue }
     proof fit_in(tree, done.keys())
-    Outcome { style, borrowed } = style_of(id, styles, tree, sheet, roster)
-    spec unlisted = styles
-    styles.heirs.set(id, slots_above(id, borrowed, tree))
-    prove is_listed(id, styles.heirs, tree, sheet)
-    prove every other: ElementId {
-      if other != id and is_settled(other, unlisted, tree, sheet) {
-        is_settled(other, styles, tree, sheet)
-      }
-    }
-
-    if styles.by_id.get(id) is some(before) {
-      if before == style { continue }
-      children = tree.at(id).children
-      if passes_down_the_same(sheet.properties, before, style) {
-        // An heir that has moved is listed under its old parent until its own turn comes.
-        heirs = styles.heirs.affected(id, before, style).intersection(children)
-        prove every other: ElementId {
-          if tree.parent_of(other) == id
-              and (any slot: Slot {
-                styles.heirs.lists(other, slot) and slot.differs(id, before, style)
-              }) {
-            heirs.has(other)
-          }
-        }
-
-        queue.add_children(next, heirs, proof_only(tree))
-      } else {
-        queue.add_children(next, children, proof_only(tree))
-      }
-    }
-
-    spec was = styles
-    styles.by_id[id] = style
-    proof after_one_style(was, styles, tree, sheet, id)
-    prove is_settled(id, styles, tree, sheet)
-    changed.push(id)
+    if settle(next, edit styles, edit queue, tree, sheet, roster) { changed.push(next.id) }
   }
 
   changed.sort()
   Changes { changed, removed: [], restyled: done.size }
+}
+
+// Works out one element's style again, and queues the children that have to follow it. Returns
+// whether the style changed.
+fn settle(
+  next: Pending,
+  edit styles: Styles,
+  edit queue: Queue,
+  tree: Tree,
+  sheet: Sheet,
+  roster: Roster,
+) -> Bool {
+  proved require roster.is_for(tree, sheet) and has_shape(styles, tree, sheet)
+  proved require queue.is_for(tree) and next.is_in(tree)
+  claim has_shape(styles, tree, sheet) and queue.is_for(tree)
+  claim is_settled(next.id, styles, tree, sheet)
+  claim result == (styles.by_id.get(next.id) != (old styles).by_id.get(next.id))
+  claim every other: ElementId {
+    other == next.id or styles.by_id.get(other) == (old styles).by_id.get(other)
+  }
+
+  // Only its children join the queue, and that includes each that's no longer settled.
+  claim every other: ElementId {
+    is_queued_child = tree.parent_of(other) == next.id and queue.has(other)
+    queue.has(other) == ((old queue).has(other) or is_queued_child)
+      and if is_settled(other, old styles, tree, sheet) {
+        is_settled(other, styles, tree, sheet) or is_queued_child
+      }
+  }
+
+  id = next.id
+  Outcome { style, heir_to } = style_of(id, styles, tree, sheet, roster)
+  styles.heirs.set(id, slots_above(id, heir_to, tree))
+  proof after_listing_an_heir(old styles, styles, tree, sheet, id)
+  if styles.by_id.get(id) is some(before) {
+    if before == style { return false }
+    queue_followers(edit queue, next, before, style, styles.heirs, tree, sheet)
+  }
+
+  spec was = styles
+  styles.by_id[id] = style
+  proof after_one_style(was, styles, tree, sheet, id)
+  true
+}
+
+// Whether the child has a new value to inherit, as its parent goes from one style to another.
+spec fn has_to_follow(
+  child: ElementId,
+  parent: ElementId,
+  before: Style,
+  after: Style,
+  heirs: Heirs,
+  sheet: Sheet,
+) -> Bool {
+  not inherits_the_same(sheet.properties, before, after) or any slot: Slot {
+    heirs.lists(child, slot) and slot.differs(parent, before, after)
+  }
+}
+
+// Queues all the children if an inherited property has changed, and otherwise just the heirs of
+// the values that have.
+fn queue_followers(
+  edit queue: Queue,
+  parent: Pending,
+  before: Style,
+  after: Style,
+  heirs: Heirs,
+  tree: Tree,
+  sheet: Sheet,
+) {
+  proved require queue.is_for(tree) and parent.is_in(tree)
+  proved require before.size == sheet.properties.size and after.size == before.size
+  claim queue.is_for(tree) and every id: ElementId {
+    follows = has_to_follow(id, parent.id, before, after, heirs, sheet)
+    queue.has(id) == ((old queue).has(id) or (tree.parent_of(id) == parent.id and follows))
+  }
+
+  children = tree.at(parent.id).children
+  if passes_down_the_same(sheet.properties, before, after) {
+    // An heir that has moved is listed under its old parent until its own turn comes.
+    affected = heirs.affected(parent.id, before, after).intersection(children)
+    queue.add_children(parent, affected, proof_only(tree))
+  } else {
+    queue.add_children(parent, children, proof_only(tree))
+  }
+}
+
+spec fn inherits_the_same(properties: [Property], a: Style, b: Style) -> Bool {
+  every number, property in properties {
+    not property.is_inherited or a.get(number) == b.get(number)
+  }
+}
+
+fn passes_down_the_same(properties: [Property], a: Style, b: Style) -> Bool {
+  proved require a.size == properties.size and b.size == properties.size
+  claim result == inherits_the_same(properties, a, b)
+
+  for number, property in properties {
+    if property.is_inherited and a[number] != b[number] { return false }
+  }
+
+  true
 }
 
 // Returns the parent's slots for these properties. A root has only the initial values to follow,
@@ -128,40 +196,6 @@ fn slots_above(id: ElementId, properties: [Size], tree: Tree) -> List<Slot> {
   if properties.is_empty() { return [] }
   parent = tree.at(id).parent else return []
   properties.map(property => Slot { element: parent, property })
-}
-
-spec fn inherits_the_same(properties: [Property], a: Style, b: Style) -> Bool {
-  every number, property in properties {
-    not property.is_inherited or a.get(number) == b.get(number)
-  }
-}
-
-// A new style can only unsettle the element's children, and only with something new to inherit.
-proof fn after_one_style(was: Styles, styles: Styles, tree: Tree, sheet: Sheet, id: ElementId) {
-  require styles.by_id.get(id) is some(style) and style.size == sheet.properties.size
-  require every other: ElementId {
-    other == id or styles.by_id.get(other) == was.by_id.get(other)
-  }
-
-  require identical(styles.heirs, was.heirs)
-  claim every other: ElementId {
-    if other != id and is_settled(other, was, tree, sheet) {
-      is_settled(other, styles, tree, sheet)
-        or (tree.parent_of(other) == id
-          and (not inherits_the_same(sheet.properties, was.by_id[id], styles.by_id[id])
-            or any slot: Slot {
-              styles.heirs.lists(other, slot) and slot.differs(id, was.by_id[id], styles.by_id[id])
-            }))
-    }
-  } by {
-    prove every number, _ in sheet.properties {
-      if is_settled(other, was, tree, sheet)
-          and tree.parent_of(other) == id
-          and borrows(sheet, other, tree.path_of(other), number) {
-        styles.heirs.lists(other, Slot { element: id, property: number })
-      }
-    }
-  }
 }
 
 // Drops the styles of a removed branch. Selectors only look upward, so nothing else can change.
@@ -192,15 +226,4 @@ pub fn forget(edit styles: Styles, branch: [ElementId]) -> Changes {
   }
 
   Changes { changed: [], removed: branch.sorted(), restyled: 0 }
-}
-
-fn passes_down_the_same(properties: [Property], a: Style, b: Style) -> Bool {
-  proved require a.size == properties.size and b.size == properties.size
-  claim result == inherits_the_same(properties, a, b)
-
-  for number, property in properties {
-    if property.is_inherited and a[number] != b[number] { return false }
-  }
-
-  true
 }

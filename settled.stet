@@ -33,27 +33,28 @@ pub spec fn follows_from(
     }
 }
 
-// Whether the property isn't inherited, and the element's winning declaration says `inherit`.
-pub spec fn borrows(sheet: Sheet, id: ElementId, path: [Tag], number: Int) -> Bool {
+// Whether the element is an heir to its parent's value of this property. That's when the property
+// isn't inherited, and the element's winning declaration of it says `inherit`.
+pub spec fn is_heir(sheet: Sheet, id: ElementId, path: [Tag], number: Int) -> Bool {
   sheet.properties.get(number) is some(property)
     and not property.is_inherited
     and direct_value(sheet, id, path, property) is some(value)
     and value == "inherit"
 }
 
-// Whether the element is listed as an heir to just the values that it borrows from its parent.
-pub spec fn is_listed(id: ElementId, heirs: Heirs, tree: Tree, sheet: Sheet) -> Bool {
+// Whether the element is listed under just the values of its parent's that it's heir to.
+spec fn is_listed_as_heir(id: ElementId, heirs: Heirs, tree: Tree, sheet: Sheet) -> Bool {
   every slot: Slot {
     heirs.lists(id, slot)
       == (tree.parent_of(id) == slot.element
-        and borrows(sheet, id, tree.path_of(id), slot.property))
+        and is_heir(sheet, id, tree.path_of(id), slot.property))
   }
 }
 
 // Whether the element's style follows from its declarations, and from its parent's stored style,
 // and it's listed as an heir if it is one.
 pub spec fn is_settled(id: ElementId, styles: Styles, tree: Tree, sheet: Sheet) -> Bool {
-  if not is_listed(id, styles.heirs, tree, sheet) { return false }
+  if not is_listed_as_heir(id, styles.heirs, tree, sheet) { return false }
   style = styles.by_id.get(id) else return false
   above =
     tree.parent_of(id) else return follows_from(style, sheet.initial, id, tree.path_of(id), sheet)

@@ -46,11 +46,11 @@ pub fn stale_from(
   top_path = tree.path(top)
   rules = rules_telling_apart(sheet, roster, old_path, top_path, marks)
   prove every rule: RuleId {
-    is_listed(rule, rules, sheet) or every id: ElementId {
+    is_under_subject(rule, rules, sheet) or every id: ElementId {
       id == top or sheet.applies(rule, was.path_of(id)) == sheet.applies(rule, tree.path_of(id))
     }
   } by {
-    if not is_listed(rule, rules, sheet) and sheet.selector_of(rule) is some(selector) {
+    if not is_under_subject(rule, rules, sheet) and sheet.selector_of(rule) is some(selector) {
       same_lead_same_elements(was, tree, top, selector)
     }
   }
@@ -79,7 +79,8 @@ pub fn stale_from(
   stale
 }
 
-spec fn is_listed(rule: RuleId, rules: Index<Mark, RuleId>, sheet: Sheet) -> Bool {
+// Whether the index has the rule under its subject's main mark.
+spec fn is_under_subject(rule: RuleId, rules: Index<Mark, RuleId>, sheet: Sheet) -> Bool {
   sheet.selector_of(rule) is some(selector) and rules.lists(rule, main_mark(selector.subject))
 }
 
@@ -101,7 +102,7 @@ fn rules_telling_apart(
   proved require roster.files_all(sheet) and differ_only_by(marks, a, b)
   claim are_in(result, sheet)
   claim every rule: RuleId {
-    is_listed(rule, result, sheet)
+    is_under_subject(rule, result, sheet)
       == (sheet.selector_of(rule) is some(selector)
         and not roster.is_waiting(rule)
         and not leads_the_same(selector, a, b))
@@ -122,7 +123,7 @@ fn rules_telling_apart(
   for at, candidate in candidates {
     invariant are_in(rules, sheet)
     invariant every rule: RuleId {
-      is_listed(rule, rules, sheet)
+      is_under_subject(rule, rules, sheet)
         == (candidates[..at].has(rule)
           and sheet.selector_of(rule) is some(selector)
           and not leads_the_same(selector, a, b))
@@ -145,7 +146,7 @@ fn any_matches_just_one(
 ) -> Bool {
   proved require a.size > 0 and b.size > 0 and a[0] == b[0] and are_in(rules, sheet)
   proved require every rule: RuleId {
-    is_listed(rule, rules, sheet) or sheet.applies(rule, a) == sheet.applies(rule, b)
+    is_under_subject(rule, rules, sheet) or sheet.applies(rule, a) == sheet.applies(rule, b)
   }
 
   claim result == any rule: RuleId { sheet.applies(rule, a) != sheet.applies(rule, b) }
