@@ -8,7 +8,7 @@ must terminate
 import ./contest { Property, Value }
 import ./explain { Explanation, explain, explains }
 import ./heirs { Heirs }
-import ./index { differing_marks, marks_of }
+import ./marks { differing_marks, marks_of }
 import ./meaning { competes, final_value, winner }
 import ./problem { Problem, count_is_full }
 import ./reach

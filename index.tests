@@ -1,4 +1,5 @@
 import ./css
+import ./marks { Mark, marks_of }
 
 test "an id is found by each of its marks until it's removed" {
   var index = Index<Mark, Int>.new()

@@ -1,6 +1,6 @@
 // Proves that an edit leaves alone the elements that the library doesn't restyle.
 
-import ./index { Mark, asks_for, has_mark, main_mark }
+import ./marks { Mark, asks_for, has_mark, main_mark }
 import ./meaning { competes, direct_value, final_value, winner }
 import ./selector {
   Pattern, Selector, Tag, describes, leads_the_same, looks_the_same, same_lead_same_match, selects,

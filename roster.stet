@@ -1,7 +1,8 @@
 // Finds the rules that are worth trying on an element, so that a theme's others cost nothing.
 
-import ./index {
-  Index, Mark, asks_for, looks_above_for, main_mark, marks_of, needs, other_marks, step_marks,
+import ./index { Index }
+import ./marks {
+  Mark, asks_for, looks_above_for, main_mark, marks_of, needs, other_marks, step_marks,
 }
 import ./selector { Selector, Tag }
 import ./sheet { RuleId, Sheet, Source }

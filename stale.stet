@@ -1,6 +1,7 @@
 // Finds the elements whose rules change when one element is retagged or moved.
 
-import ./index { Index, Mark, main_mark, marks_of }
+import ./index { Index }
+import ./marks { Mark, main_mark, marks_of }
 import ./reach {
   differ_only_by, is_alone, is_rematched, same_lead_same_elements, same_path_below,
   same_path_outside,

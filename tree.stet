@@ -1,7 +1,8 @@
 // The page's elements. Nothing here recurses, so a deep page can't overflow the caller's stack.
 
 import ./depths { Depths }
-import ./index { Index, Mark, asks_for, has_mark, main_mark, marks_of, needs }
+import ./index { Index }
+import ./marks { Mark, asks_for, has_mark, main_mark, marks_of, needs }
 import ./problem { Problem }
 import ./selector { Pattern, Selector, Tag, a_match_fits_each_step, selects }
 
