@@ -13,7 +13,7 @@ import ./meaning { competes, final_value, winner }
 import ./problem { Problem, count_is_full }
 import ./reach
 import ./restyle { Changes, forget, is_exact, is_rising, restyle }
-import ./roster { Roster, waiting_rules_match_nothing }
+import ./roster { Roster, rules_set_aside_match_nothing }
 import ./selector { Tag }
 import ./settled { Styles, holds_final_values, is_current }
 import ./sheet { Declaration, Line, Rule, RuleId, Sheet }
@@ -27,7 +27,7 @@ pub type Page { tree: Tree, sheet: Sheet, roster: Roster, styles: Styles }
   // A rule is only set aside while it can't match.
   claim @roster.is_for(@tree, @sheet)
   // A rule that asks anywhere for a name that no element has is always set aside.
-  claim @roster.spares_unused(@tree, @sheet)
+  claim @roster.sets_aside_all_unused(@tree, @sheet)
   // No inline style outlives its element.
   claim every id: ElementId { @tree.has(id) or @sheet.declares(:inline_style(id), []) }
 
@@ -93,7 +93,7 @@ export fn Page.add_element(edit self, id: ElementId, parent: ElementId?, tag: Ta
   }
 
   @tree.add(id, parent, tag)
-  @roster.wake(marks_of(tag), @tree, @sheet)
+  @roster.bring_back(marks_of(tag), @tree, @sheet)
   proof reach.after_adding(@styles, old @tree, @tree, @sheet, id)
   restyle(edit @styles, @tree, @sheet, @roster, [id])
 }
@@ -112,16 +112,17 @@ export fn Page.set_tag(edit self, id: ElementId, tag: Tag) -> Changes fails Prob
 
   before = @tree.set_tag(id, tag)
   marks = differing_marks(before, tag)
-  @roster.wake(marks, @tree, @sheet)
+  @roster.bring_back(marks, @tree, @sheet)
   old_path = @tree.path_under(@tree.at(id).parent, before)
-  proof waiting_rules_match_nothing(old @roster, old @tree, @sheet)
-  proof waiting_rules_match_nothing(@roster, @tree, @sheet)
+  proof rules_set_aside_match_nothing(old @roster, old @tree, @sheet)
+  proof rules_set_aside_match_nothing(@roster, @tree, @sheet)
   proof reach.what_a_retag_touches(old @tree, @tree, id, marks)
   proof reach.after_retag_or_move(@styles, old @tree, @tree, @sheet, id)
   stale = stale_from(@tree, @sheet, @roster, id, old_path, marks, proof_only(old @tree))
 
   // This comes after the search, which needs the rules that have just stopped matching.
-  @roster.set_aside(marks, @tree, @sheet)
+  lost_marks = marks.filter(mark => @tree.is_unused(mark))
+  @roster.set_aside(lost_marks, @tree, @sheet)
   restyle(edit @styles, @tree, @sheet, @roster, stale)
 }
 
@@ -169,8 +170,8 @@ export fn Page.move_element(edit self, id: ElementId, parent: ElementId?) -> Cha
   before = @tree.move(id, parent)
   old_path = @tree.path_under(before, @tree.at(id).tag)
   marks = @tree.marks_over(before) + @tree.marks_over(parent)
-  proof waiting_rules_match_nothing(@roster, old @tree, @sheet)
-  proof waiting_rules_match_nothing(@roster, @tree, @sheet)
+  proof rules_set_aside_match_nothing(@roster, old @tree, @sheet)
+  proof rules_set_aside_match_nothing(@roster, @tree, @sheet)
   proof reach.what_a_move_touches(old @tree, @tree, id, marks)
   proof reach.after_retag_or_move(@styles, old @tree, @tree, @sheet, id)
   stale = stale_from(@tree, @sheet, @roster, id, old_path, marks, proof_only(old @tree))
@@ -194,7 +195,7 @@ export fn Page.remove_element(edit self, id: ElementId) -> Changes fails Problem
 
   branch = @tree.remove(id)
   proof reach.after_branch_edit(@styles, old @tree, @tree, @sheet, id)
-  @roster.set_aside(branch.marks, @tree, @sheet)
+  @roster.set_aside(branch.lost_marks, @tree, @sheet)
   @sheet.clear_inline_styles(branch.ids)
   proof reach.after_inline_edit(@styles, @tree, old @sheet, @sheet)
   forget(edit @styles, branch.ids)

@@ -8,19 +8,19 @@ import ./selector { Selector, Tag }
 import ./sheet { RuleId, Sheet, Source }
 import ./tree { ElementId, Tree, needs_each_mark }
 
-// A rule that asks for a kind, a class or an HTML id which no element has is only in `waiting`,
-// under one such name. Otherwise `.sidebar div` would be tried on every div of a page with no
-// sidebar. The other rules are active, and are in `by_subject` and `by_steps`. They're also in
-// `by_others` under their subject's other marks, so that losing any name finds its rules.
+// A rule that asks for a kind, a class or an HTML id which no element has is set aside. It's only
+// in `by_unused`, under one such name. Otherwise `.sidebar div` would be tried on every div of a
+// page with no sidebar. The other rules are active, and are in `by_subject` and `by_steps`. They're
+// also in `by_others` under their subject's other marks, so that losing any name finds its rules.
 pub type Roster {
   by_subject: Index<Mark, RuleId>,
   by_steps: Index<Mark, RuleId>,
   by_others: Index<Mark, RuleId>,
-  waiting: Index<Mark, RuleId>,
+  by_unused: Index<Mark, RuleId>,
 }
 
-pub spec fn Roster.is_waiting(self, id: RuleId) -> Bool {
-  any mark: Mark { @waiting.lists(id, mark) }
+pub spec fn Roster.is_set_aside(self, id: RuleId) -> Bool {
+  any mark: Mark { @by_unused.lists(id, mark) }
 }
 
 // Whether the rule is listed as its selector says, or with no selector isn't listed at all.
@@ -29,10 +29,10 @@ spec fn Roster.files(self, id: RuleId, selector: Selector?) -> Bool {
     is_main = selector is some(own) and mark == main_mark(own.subject)
     is_above = selector is some(own) and looks_above_for(own, mark)
     is_other = selector is some(own) and asks_for(own.subject, mark) and not is_main
-    @by_subject.lists(id, mark) == (is_main and not @is_waiting(id))
-      and @by_steps.lists(id, mark) == (is_above and not @is_waiting(id))
-      and @by_others.lists(id, mark) == (is_other and not @is_waiting(id))
-      and if @waiting.lists(id, mark) { selector is some(own) and needs(own, mark) }
+    @by_subject.lists(id, mark) == (is_main and not @is_set_aside(id))
+      and @by_steps.lists(id, mark) == (is_above and not @is_set_aside(id))
+      and @by_others.lists(id, mark) == (is_other and not @is_set_aside(id))
+      and if @by_unused.lists(id, mark) { selector is some(own) and needs(own, mark) }
   }
 }
 
@@ -40,10 +40,10 @@ pub spec fn Roster.files_all(self, sheet: Sheet) -> Bool {
   every id: RuleId { @files(id, sheet.selector_of(id)) }
 }
 
-// Whether the rule isn't waiting for a name that an element has.
+// Whether the rule isn't set aside for a name that an element has.
 spec fn Roster.is_up_to_date(self, id: RuleId, tree: Tree) -> Bool {
   every mark: Mark {
-    if @waiting.lists(id, mark) { tree.lacks_mark(mark) }
+    if @by_unused.lists(id, mark) { tree.lacks_mark(mark) }
   }
 }
 
@@ -51,25 +51,25 @@ pub spec fn Roster.is_for(self, tree: Tree, sheet: Sheet) -> Bool {
   @files_all(sheet) and every id: RuleId { @is_up_to_date(id, tree) }
 }
 
-// Whether the rule is waiting, if it asks for a name which no element has.
-spec fn Roster.spares(self, id: RuleId, tree: Tree, sheet: Sheet) -> Bool {
+// Whether the rule is set aside, if it asks for a name which no element has.
+spec fn Roster.sets_aside_if_unused(self, id: RuleId, tree: Tree, sheet: Sheet) -> Bool {
   if sheet.selector_of(id) is some(selector) and tree.lacks_a_name_in(selector) {
-    @is_waiting(id)
+    @is_set_aside(id)
   } else {
     true
   }
 }
 
-pub spec fn Roster.spares_unused(self, tree: Tree, sheet: Sheet) -> Bool {
-  every id: RuleId { @spares(id, tree, sheet) }
+pub spec fn Roster.sets_aside_all_unused(self, tree: Tree, sheet: Sheet) -> Bool {
+  every id: RuleId { @sets_aside_if_unused(id, tree, sheet) }
 }
 
 spec fn Roster.agrees_with(self, other: Roster, id: RuleId) -> Bool {
-  @is_waiting(id) == other.is_waiting(id) and every mark: Mark {
+  @is_set_aside(id) == other.is_set_aside(id) and every mark: Mark {
     @by_subject.lists(id, mark) == other.by_subject.lists(id, mark)
       and @by_steps.lists(id, mark) == other.by_steps.lists(id, mark)
       and @by_others.lists(id, mark) == other.by_others.lists(id, mark)
-      and @waiting.lists(id, mark) == other.waiting.lists(id, mark)
+      and @by_unused.lists(id, mark) == other.by_unused.lists(id, mark)
   }
 }
 
@@ -77,18 +77,18 @@ spec fn Roster.agrees_with(self, other: Roster, id: RuleId) -> Bool {
 pub spec fn Roster.misses_nothing(self, tree: Tree, sheet: Sheet) -> Bool {
   every rule: RuleId {
     every id: ElementId {
-      not (@is_waiting(rule) and sheet.applies(rule, tree.path_of(id)))
+      not (@is_set_aside(rule) and sheet.applies(rule, tree.path_of(id)))
     }
   }
 }
 
-pub proof fn waiting_rules_match_nothing(roster: Roster, tree: Tree, sheet: Sheet) {
+pub proof fn rules_set_aside_match_nothing(roster: Roster, tree: Tree, sheet: Sheet) {
   require roster.is_for(tree, sheet)
   claim roster.misses_nothing(tree, sheet)
 
   prove every rule: RuleId {
     every id: ElementId {
-      not (roster.is_waiting(rule) and sheet.applies(rule, tree.path_of(id)))
+      not (roster.is_set_aside(rule) and sheet.applies(rule, tree.path_of(id)))
     }
   } by {
     if sheet.selector_of(rule) is some(selector) { needs_each_mark(tree, selector) }
@@ -102,7 +102,7 @@ pub fn Roster.new() -> Roster {
     by_subject: Index.new(),
     by_steps: Index.new(),
     by_others: Index.new(),
-    waiting: Index.new(),
+    by_unused: Index.new(),
   }
 }
 
@@ -110,10 +110,10 @@ pub fn Roster.add(edit self, id: RuleId, selector: Selector, tree: Tree) {
   proved require @files(id, none)
   claim @files(id, selector)
     and every other: RuleId { other == id or @agrees_with(old self, other) }
-  claim @is_up_to_date(id, tree) and @is_waiting(id) == tree.lacks_a_name_in(selector)
+  claim @is_up_to_date(id, tree) and @is_set_aside(id) == tree.lacks_a_name_in(selector)
 
   if tree.unused_mark(selector) is some(mark) {
-    @waiting.add(id, [mark])
+    @by_unused.add(id, [mark])
   } else {
     @by_subject.add(id, [main_mark(selector.subject)])
     @by_steps.add(id, step_marks(selector))
@@ -130,43 +130,46 @@ pub fn Roster.remove(edit self, id: RuleId, selector: Selector) {
   @by_subject.remove(id, main)
   @by_steps.remove(id, above)
   @by_others.remove(id, others)
-  @waiting.remove(id, main)
-  @waiting.remove(id, above)
-  @waiting.remove(id, others)
+  @by_unused.remove(id, main)
+  @by_unused.remove(id, above)
+  @by_unused.remove(id, others)
 }
 
-// `marks` has each that the page has just gained. Each rule that was waiting for one becomes
-// active, or waits for another.
-pub fn Roster.wake(edit self, marks: [Mark], tree: Tree, sheet: Sheet) {
+// `marks` has each that the page has just gained. Each rule that was set aside for one becomes
+// active, or stays aside for another.
+pub fn Roster.bring_back(edit self, marks: [Mark], tree: Tree, sheet: Sheet) {
   proved require @files_all(sheet) and every id: RuleId {
     every mark: Mark {
-      if @waiting.lists(id, mark) { tree.lacks_mark(mark) or marks.has(mark) }
+      if @by_unused.lists(id, mark) { tree.lacks_mark(mark) or marks.has(mark) }
     }
   }
 
   claim @is_for(tree, sheet) and every id: RuleId {
-    if (old self).is_waiting(id) { @spares(id, tree, sheet) } else { not @is_waiting(id) }
+    if (old self).is_set_aside(id) {
+      @sets_aside_if_unused(id, tree, sheet)
+    } else {
+      not @is_set_aside(id)
+    }
   }
 
-  @refile(@waiting.find(marks), tree, sheet)
+  @refile(@by_unused.find(marks), tree, sheet)
 }
 
-// `marks` has each that the page has just lost, and may have others. The rules that ask for a lost
-// one start to wait.
-pub fn Roster.set_aside(edit self, marks: [Mark], tree: Tree, sheet: Sheet) {
+// Sets aside the rules that ask for one of the marks that the page has just lost.
+pub fn Roster.set_aside(edit self, lost: [Mark], tree: Tree, sheet: Sheet) {
+  proved require every mark in lost { tree.lacks_mark(mark) }
   proved require @is_for(tree, sheet) and every id: RuleId {
     every mark: Mark {
       if sheet.selector_of(id) is some(selector)
           and needs(selector, mark)
           and tree.lacks_mark(mark) {
-        @is_waiting(id) or marks.has(mark)
+        @is_set_aside(id) or lost.has(mark)
       }
     }
   }
 
-  claim @is_for(tree, sheet) and @spares_unused(tree, sheet)
+  claim @is_for(tree, sheet) and @sets_aside_all_unused(tree, sheet)
 
-  lost = marks.filter(mark => tree.is_unused(mark))
   rules = @by_subject.find(lost).union(@by_steps.find(lost)).union(@by_others.find(lost))
   @refile(rules, tree, sheet)
 }
@@ -175,7 +178,7 @@ fn Roster.refile(edit self, rules: Set<RuleId>, tree: Tree, sheet: Sheet) {
   proved require @files_all(sheet) and every id in rules { sheet.has(id) }
   claim @files_all(sheet) and every id: RuleId {
     if rules.has(id) {
-      @is_up_to_date(id, tree) and @spares(id, tree, sheet)
+      @is_up_to_date(id, tree) and @sets_aside_if_unused(id, tree, sheet)
     } else {
       @agrees_with(old self, id)
     }
@@ -185,7 +188,7 @@ fn Roster.refile(edit self, rules: Set<RuleId>, tree: Tree, sheet: Sheet) {
     invariant @files_all(sheet)
     invariant every other: RuleId {
       if rules.has(other) and not _rest.has(other) {
-        @is_up_to_date(other, tree) and @spares(other, tree, sheet)
+        @is_up_to_date(other, tree) and @sets_aside_if_unused(other, tree, sheet)
       } else {
         @agrees_with(old self, other)
       }
@@ -207,7 +210,7 @@ pub fn Roster.sources(
   proved require @is_for(tree, sheet) and tree.has(id) and path == tree.path_of(id)
   claim every source: Source { result.has(source) == sheet.reaches(source, id, path) }
 
-  proof waiting_rules_match_nothing(self, tree, sheet)
+  proof rules_set_aside_match_nothing(self, tree, sheet)
   candidates = @by_subject.find(marks_of(path[0]))
   prove every rule: RuleId {
     if sheet.applies(rule, path) { candidates.has(rule) }
@@ -232,7 +235,7 @@ pub fn Roster.looking_above_for(self, marks: [Mark], sheet: ProofOnly<Sheet>) ->
   claim every id: RuleId {
     result.has(id)
       == (sheet.selector_of(id) is some(selector)
-        and not @is_waiting(id)
+        and not @is_set_aside(id)
         and any mark in marks { looks_above_for(selector, mark) })
   }
 

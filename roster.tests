@@ -28,15 +28,15 @@ test "a rule is only active while elements have all of its kinds, classes and HT
   tags = [a, b, b].map(source => css.tag(source))
   for id, tag in tags {
     tree.add(ElementId(id), none, tag)
-    roster.wake(marks_of(tag), tree, sheet)
-    expect roster.by_subject.is_empty() == (id == 0) and roster.waiting.is_empty() == (id > 0)
+    roster.bring_back(marks_of(tag), tree, sheet)
+    expect roster.by_subject.is_empty() == (id == 0) and roster.by_unused.is_empty() == (id > 0)
   }
 
   for id, _ in reverse tags {
-    roster.set_aside(tree.remove(ElementId(id)).marks, tree, sheet)
+    roster.set_aside(tree.remove(ElementId(id)).lost_marks, tree, sheet)
     expect roster.by_subject.is_empty() == (id < 2) and roster.by_steps.is_empty() == (id < 2)
   }
 
   roster.remove(RuleId(0), rule.selector)
-  expect roster.waiting.is_empty() and roster.by_others.is_empty()
+  expect roster.by_unused.is_empty() and roster.by_others.is_empty()
 }

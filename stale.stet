@@ -105,14 +105,14 @@ fn rules_telling_apart(
   claim every rule: RuleId {
     is_under_subject(rule, result, sheet)
       == (sheet.selector_of(rule) is some(selector)
-        and not roster.is_waiting(rule)
+        and not roster.is_set_aside(rule)
         and not leads_the_same(selector, a, b))
   }
 
   candidates = roster.looking_above_for(marks, proof_only(sheet))
   prove every rule: RuleId {
     if sheet.selector_of(rule) is some(selector)
-        and not roster.is_waiting(rule)
+        and not roster.is_set_aside(rule)
         and not candidates.has(rule) {
       leads_the_same(selector, a, b)
     }

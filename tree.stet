@@ -210,7 +210,7 @@ spec fn Tree.branch_of(self, top: ElementId) -> [ElementId] {
 }
 
 // The elements that were removed, and the marks that only they had.
-pub data Removal { ids: List<ElementId>, marks: List<Mark> }
+pub data Removal { ids: List<ElementId>, lost_marks: List<Mark> }
 
 // Removes the element and all its descendants.
 pub fn Tree.remove(edit self, id: ElementId) -> Removal fails Problem {
@@ -229,7 +229,7 @@ pub fn Tree.remove(edit self, id: ElementId) -> Removal fails Problem {
 
   claim if succeeds {
     every mark: Mark {
-      result.marks.has(mark) == (@lacks_mark(mark) and not (old self).lacks_mark(mark))
+      result.lost_marks.has(mark) == (@lacks_mark(mark) and not (old self).lacks_mark(mark))
     }
   }
 
@@ -269,7 +269,7 @@ pub fn Tree.remove(edit self, id: ElementId) -> Removal fails Problem {
     @elements.swap_remove(gone)
   }
 
-  Removal { ids: removed, marks: lost }
+  Removal { ids: removed, lost_marks: lost }
 }
 
 // Returns the element and all its descendants.
