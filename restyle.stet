@@ -84,8 +84,8 @@ pub fn restyle(
 }
 
 // Works out one element's style again, and queues the children that have to follow it. Returns
-// whether the style changed.
-fn settle(
+// whether the style changed. As calls, this and `queue_followers` slow a recoloring by 1 or 2%.
+inline fn settle(
   next: Pending,
   edit styles: Styles,
   edit queue: Queue,
@@ -142,7 +142,7 @@ spec fn has_to_follow(
 
 // Queues all the children if an inherited property has changed, and otherwise just the heirs of
 // the values that have.
-fn queue_followers(
+inline fn queue_followers(
   edit queue: Queue,
   parent: Pending,
   before: Style,
