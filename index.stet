@@ -5,7 +5,7 @@ pub type Index<Label: Key + Copy + Owned, Id: Key + Copy + Owned> { ids: Map<Lab
   // A label goes with its last id.
   claim every _, listed in @ids { not listed.is_empty() }
 
-pub spec fn Index.lists(self, id: Id, label: Label) -> Bool {
+pub fn Index.lists(self, id: Id, label: Label) -> Bool {
   @ids.get(label) is some(ids) and ids.has(id)
 }
 

@@ -45,14 +45,41 @@ pub fn marks_of(tag: Tag) -> List<Mark> {
   marks
 }
 
+// Shows `is_wanted` each name that the pattern asks for, and returns the first that it accepts. The
+// sort that's usually rarest comes first. This returns no list, since that would copy every name.
+inline fn first_name(pattern: Pattern, is_wanted: fn(Mark) -> Bool) -> Mark? {
+  Pattern { kind, classes, html_id } = pattern
+  if not html_id.is_empty() and is_wanted(:html_id(html_id)) { return :html_id(html_id) }
+  for class in classes {
+    if is_wanted(:class(class)) { return :class(class) }
+  }
+
+  if not kind.is_empty() and is_wanted(:kind(kind)) { :kind(kind) } else { none }
+}
+
+// The same for a whole selector. Its innermost part comes first, since the outer ones are likelier
+// to be shared by a whole theme, and to turn up.
+pub fn first_name_in(selector: Selector, is_wanted: pure fn(Mark) -> Bool) -> Mark? {
+  claim if result is some(mark) {
+    needs(selector, mark) and is_wanted(mark)
+  } else {
+    every mark: Mark { not (needs(selector, mark) and is_wanted(mark)) }
+  }
+
+  if first_name(selector.subject, is_wanted) is some(mark) { return mark }
+  for step in reverse selector.steps {
+    if first_name(step.pattern, is_wanted) is some(mark) { return mark }
+  }
+
+  none
+}
+
 // Returns one mark that every element which fits the pattern has, of the sort that's usually
 // rarest.
 pub fn main_mark(pattern: Pattern) -> Mark {
   claim asks_for(pattern, result)
 
-  if not pattern.html_id.is_empty() { return :html_id(pattern.html_id) }
-  if pattern.classes.first() is some(class) { return :class(class) }
-  if pattern.kind.is_empty() { :anything } else { :kind(pattern.kind) }
+  first_name(pattern, _ => true) else :anything
 }
 
 // Returns the marks that the pattern asks for, apart from its main one.
@@ -61,14 +88,12 @@ pub fn other_marks(pattern: Pattern) -> List<Mark> {
     result.has(mark) == (asks_for(pattern, mark) and mark != main_mark(pattern))
   }
 
-  Pattern { kind, classes, html_id } = pattern
-  if html_id.is_empty() and classes.is_empty() { return [] }
   var marks = List<Mark>()
-  for class in classes {
-    if not html_id.is_empty() or class != classes[0] { marks.push(:class(class)) }
-  }
+  _ = first_name(pattern, name => {
+    if name != main_mark(pattern) { marks.push(name) }
+    false  // Go on to the next name.
+  })
 
-  if not kind.is_empty() { marks.push(:kind(kind)) }
   marks
 }
 
@@ -78,11 +103,8 @@ pub fn step_marks(selector: Selector) -> List<Mark> {
 
   var marks = List<Mark>()
   for step in selector.steps {
-    Pattern { kind, classes, html_id } = step.pattern
-    if kind.is_empty() and classes.is_empty() and html_id.is_empty() { marks.push(:anything) }
-    if not html_id.is_empty() { marks.push(:html_id(html_id)) }
-    if not kind.is_empty() { marks.push(:kind(kind)) }
-    for class in classes { marks.push(:class(class)) }
+    marks.push(main_mark(step.pattern))
+    marks.append(other_marks(step.pattern))
   }
 
   marks

@@ -2,7 +2,8 @@
 
 import ./index { Index }
 import ./marks {
-  Mark, asks_for, looks_above_for, main_mark, marks_of, needs, other_marks, step_marks,
+  Mark, asks_for, first_name_in, looks_above_for, main_mark, marks_of, needs, other_marks,
+  step_marks,
 }
 import ./selector { Selector, Tag }
 import ./sheet { RuleId, Sheet, Source }
@@ -23,7 +24,8 @@ pub spec fn Roster.is_set_aside(self, id: RuleId) -> Bool {
   any mark: Mark { @by_unused.lists(id, mark) }
 }
 
-// Whether the rule is listed as its selector says, or with no selector isn't listed at all.
+// Whether the rule is listed as its selector says, or with no selector isn't listed at all. One
+// that's set aside is under just one name.
 spec fn Roster.files(self, id: RuleId, selector: Selector?) -> Bool {
   every mark: Mark {
     is_main = selector is some(own) and mark == main_mark(own.subject)
@@ -32,7 +34,11 @@ spec fn Roster.files(self, id: RuleId, selector: Selector?) -> Bool {
     @by_subject.lists(id, mark) == (is_main and not @is_set_aside(id))
       and @by_steps.lists(id, mark) == (is_above and not @is_set_aside(id))
       and @by_others.lists(id, mark) == (is_other and not @is_set_aside(id))
-      and if @by_unused.lists(id, mark) { selector is some(own) and needs(own, mark) }
+      and if @by_unused.lists(id, mark) {
+        selector is some(own)
+          and needs(own, mark)
+          and every other: Mark { other == mark or not @by_unused.lists(id, other) }
+      }
   }
 }
 
@@ -125,14 +131,14 @@ pub fn Roster.remove(edit self, id: RuleId, selector: Selector) {
   proved require @files(id, selector)
   claim @files(id, none) and every other: RuleId { other == id or @agrees_with(old self, other) }
 
-  (main, above) = ([main_mark(selector.subject)], step_marks(selector))
-  others = other_marks(selector.subject)
-  @by_subject.remove(id, main)
-  @by_steps.remove(id, above)
-  @by_others.remove(id, others)
-  @by_unused.remove(id, main)
-  @by_unused.remove(id, above)
-  @by_unused.remove(id, others)
+  // Nothing else records whether the rule is set aside, or for which of its names.
+  if first_name_in(selector, mark => @by_unused.lists(id, mark)) is some(unused) {
+    @by_unused.remove(id, [unused])
+  } else {
+    @by_subject.remove(id, [main_mark(selector.subject)])
+    @by_steps.remove(id, step_marks(selector))
+    @by_others.remove(id, other_marks(selector.subject))
+  }
 }
 
 // `marks` has each that the page has just gained. Each rule that was set aside for one becomes

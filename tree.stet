@@ -2,7 +2,7 @@
 
 import ./depths { Depths }
 import ./index { Index }
-import ./marks { Mark, asks_for, has_mark, main_mark, marks_of, needs }
+import ./marks { Mark, first_name_in, has_mark, main_mark, marks_of, needs }
 import ./problem { Problem }
 import ./selector { Pattern, Selector, Tag, a_match_fits_each_step, selects }
 
@@ -412,34 +412,12 @@ pub fn Tree.is_unused(self, mark: Mark) -> Bool {
   not @by_mark.has_any(mark)
 }
 
-// Returns a name that the selector asks for and no element has. It's from the innermost part that
-// has one, since the outer ones are likelier to be shared by a whole theme, and to turn up.
+// Returns a name that the selector asks for and no element has.
 pub fn Tree.unused_mark(self, selector: Selector) -> Mark? {
   claim (result is not none) == @lacks_a_name_in(selector)
   claim if result is some(mark) { needs(selector, mark) and @lacks_mark(mark) }
 
-  if @unused_in(selector.subject) is some(mark) { return mark }
-  for step in reverse selector.steps {
-    if @unused_in(step.pattern) is some(mark) { return mark }
-  }
-
-  none
-}
-
-// Returns a name that the pattern asks for and no element has, of the sort that's usually rarest.
-fn Tree.unused_in(self, pattern: Pattern) -> Mark? {
-  claim if result is some(mark) {
-    mark is not :anything and asks_for(pattern, mark) and @lacks_mark(mark)
-  } else {
-    every mark: Mark {
-      mark is :anything or not (asks_for(pattern, mark) and @lacks_mark(mark))
-    }
-  }
-
-  Pattern { kind, classes, html_id } = pattern
-  if not html_id.is_empty() and @is_unused(:html_id(html_id)) { return :html_id(html_id) }
-  if classes.first_where(name => @is_unused(:class(name))) is some(class) { return :class(class) }
-  if not kind.is_empty() and @is_unused(:kind(kind)) { :kind(kind) } else { none }
+  first_name_in(selector, mark => @is_unused(mark))
 }
 
 // Returns the elements that a selector matches.
