@@ -1,4 +1,5 @@
-// Lets the C tests write tags and selectors as they look in CSS.
+// Lets the timed callers make and edit pages, with tags and selectors as they look in CSS. Each edit
+// has to succeed.
 #ifndef CSS_H
 #define CSS_H
 
@@ -53,16 +54,49 @@ static inline cascade_Rule read_rule(const char *text, cascade_Declaration decla
   return (cascade_Rule){.selector = selector, .declarations = {&room->declaration, 1, 0}};
 }
 
+#define COLOR ((cascade_Property){name("color"), true, name("black")})
+#define MARGIN ((cascade_Property){name("margin"), false, name("0")})
+#define NEW_PAGE(...) new_page((cascade_Property[]){__VA_ARGS__}, COUNT(((cascade_Property[]){__VA_ARGS__})))
+
+static inline cascade_Page new_page(const cascade_Property *properties, size_t size) {
+  cascade_PageOrProblem made = cascade_Page_new((cascade_PropertySlice){properties, size});
+  EXPECT(made.kind == cascade_PageOrProblem_ok);
+  return made.ok;
+}
+
 static inline Counts add_element(cascade_Page *page, int64_t id, cascade_IntOrNone parent, const char *text) {
   Room room = {0};
   cascade_Tag tag = read_tag(text, &room);
   return count(cascade_Page_add_element(page, id, parent, &tag));
 }
 
+// The ids after `top` are its descendants, and each element gets `width` children in its turn.
+static inline cascade_IntOrNone parent_in_branch(int64_t id, int64_t top, int64_t width) {
+  return id_of(top + (id - top - 1) / width);
+}
+
+static inline void fill_branch(cascade_Page *page, int64_t top, int64_t last, int64_t width, const char *tag) {
+  for (int64_t id = top + 1; id <= last; id++) add_element(page, id, parent_in_branch(id, top, width), tag);
+}
+
 static inline Counts retag(cascade_Page *page, int64_t id, const char *text) {
   Room room = {0};
   cascade_Tag tag = read_tag(text, &room);
   return count(cascade_Page_set_tag(page, id, &tag));
+}
+
+static inline Counts move_element(cascade_Page *page, int64_t id, cascade_IntOrNone parent) {
+  return count(cascade_Page_move_element(page, id, parent));
+}
+
+static inline Counts remove_element(cascade_Page *page, int64_t id) { return count(cascade_Page_remove_element(page, id)); }
+
+static inline Counts set_style(cascade_Page *page, int64_t id, cascade_Declaration declaration) {
+  return count(cascade_Page_set_inline_style(page, id, (cascade_DeclarationSlice){&declaration, 1}));
+}
+
+static inline Counts clear_style(cascade_Page *page, int64_t id) {
+  return count(cascade_Page_set_inline_style(page, id, (cascade_DeclarationSlice){0}));
 }
 
 // Adds a rule at the end. Its selector may print its id, with `%d`.
@@ -73,5 +107,17 @@ static inline Counts add_rule(cascade_Page *page, int id, const char *selector, 
   cascade_Rule rule = read_rule(text, declaration, &room);
   return count(cascade_Page_add_rule(page, id, &rule, NO_ID));
 }
+
+static inline Counts replace_rule(cascade_Page *page, int64_t id, const char *selector, cascade_Declaration declaration) {
+  Room room = {0};
+  cascade_Rule rule = read_rule(selector, declaration, &room);
+  return count(cascade_Page_replace_rule(page, id, &rule));
+}
+
+static inline Counts move_rule(cascade_Page *page, int64_t id, cascade_IntOrNone before) {
+  return count(cascade_Page_move_rule(page, id, before));
+}
+
+static inline Counts remove_rule(cascade_Page *page, int64_t id) { return count(cascade_Page_remove_rule(page, id)); }
 
 #endif

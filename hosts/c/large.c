@@ -2,7 +2,7 @@
 // The optional argument multiplies their size.
 #include <pthread.h>
 #include <time.h>
-#include "checks.h"
+#include "css.h"
 
 enum { PROPERTIES = 50, CLASS_COUNT = 1000 };
 static int64_t scale = 1;
@@ -22,42 +22,23 @@ static cascade_U8List numbered(int number) {
   return name(names[number]);
 }
 
-static cascade_Page new_page(void) {
-  cascade_Property properties[PROPERTIES] = {{name("color"), true, name("black")}};
+static cascade_Page new_empty_page(void) {
+  cascade_Property properties[PROPERTIES] = {COLOR};
   for (int i = 1; i < PROPERTIES; i++) properties[i] = (cascade_Property){numbered(i), i % 2 == 0, name("none")};
-  cascade_PageOrProblem made = cascade_Page_new((cascade_PropertySlice){properties, PROPERTIES});
-  EXPECT(made.kind == cascade_PageOrProblem_ok);
-  return made.ok;
-}
-
-// Adds `.dark { color: white }` and `.dark > div p { color: pink }`.
-static void add_dark_theme(cascade_Page *page) {
-  cascade_Pattern dark = {.classes = CLASSES(name("dark"))}, div = {.kind = name("div")};
-  cascade_Rule white = {.selector.subject = dark, .declarations = DECLARATIONS(declare("color", "white"))};
-  cascade_Rule pink = {
-    .selector.steps = STEPS({dark, cascade_Relation_parent}, {div, cascade_Relation_ancestor}),
-    .selector.subject.kind = name("p"),
-    .declarations = DECLARATIONS(declare("color", "pink")),
-  };
-  count(cascade_Page_add_rule(page, -1, &white, NO_ID));
-  count(cascade_Page_add_rule(page, -2, &pink, NO_ID));
-}
-
-static Counts set_class(cascade_Page *page, int64_t id, const char *class_name) {
-  return count(cascade_Page_set_tag(page, id, &(cascade_Tag){.kind = name("div"), .classes = CLASSES(name(class_name))}));
+  return new_page(properties, PROPERTIES);
 }
 
 // Each element has `width` children, and the last is a <p>.
 static void edit_page(int64_t size, int64_t width, int64_t rule_count) {
   printf("%lld elements with %lld children each, %lld rules, %d properties\n",
          (long long)size, (long long)width, (long long)rule_count, PROPERTIES);
-  cascade_Page page = new_page();
+  cascade_Page page = new_empty_page();
   int64_t last = size - 1;
   lap(NULL);
 
   for (int64_t id = 0; id < size; id++) {
     cascade_Tag tag = {.kind = name(id == last ? "p" : "div"), .classes = CLASSES(numbered(id % CLASS_COUNT))};
-    EXPECT(count(cascade_Page_add_element(&page, id, id == 0 ? NO_ID : id_of((id - 1) / width), &tag)).restyled == 1);
+    EXPECT(count(cascade_Page_add_element(&page, id, id == 0 ? NO_ID : parent_in_branch(id, 0, width), &tag)).restyled == 1);
   }
   lap("add the elements");
 
@@ -69,13 +50,14 @@ static void edit_page(int64_t size, int64_t width, int64_t rule_count) {
     };
     count(cascade_Page_add_rule(&page, id, &rule, NO_ID));
   }
-  add_dark_theme(&page);
+  add_rule(&page, -1, ".dark", declare("color", "white"));
+  add_rule(&page, -2, ".dark > div p", declare("color", "pink"));
   lap("add the rules");
 
-  EXPECT(set_class(&page, 0, "dark").changed == size && has_color(&page, last, "pink"));
+  EXPECT(retag(&page, 0, "div.dark").changed == size && has_color(&page, last, "pink"));
   lap("change every element's color");
 
-  Counts unused = set_class(&page, last - 1, "unused");
+  Counts unused = retag(&page, last - 1, "div.unused");
   EXPECT(unused.restyled <= 2);
   lap("change the class of an element near the bottom");
 
@@ -84,13 +66,13 @@ static void edit_page(int64_t size, int64_t width, int64_t rule_count) {
   cascade_drop_Explanation(&why.ok);
   lap("explain a color");
 
-  count(cascade_Page_move_element(&page, 1, NO_ID));
+  move_element(&page, 1, NO_ID);
   EXPECT(has_color(&page, 1, "black"));
-  count(cascade_Page_move_element(&page, 1, id_of(0)));
+  move_element(&page, 1, id_of(0));
   EXPECT(has_color(&page, 1, "white") && has_color(&page, last, "pink"));
   lap("move a branch out and back");
 
-  EXPECT(count(cascade_Page_remove_element(&page, 0)).removed == size);
+  EXPECT(remove_element(&page, 0).removed == size);
   lap("remove everything");
   cascade_drop_Page(&page);
 }

@@ -6,27 +6,24 @@
 enum { RULES = 2000, ITEMS = 10000 };
 enum { BODY, FIRST_LIST, SECOND_LIST, ROOT_LIST, FIRST_ITEM };
 
-// Makes a <body> and its descendants, filled level by level with `width` children each.
-static cascade_Page new_page(int64_t size, int64_t width, const char *tag) {
-  cascade_Property properties[] = {{name("color"), true, name("black")}, {name("margin"), false, name("0")}};
-  cascade_PageOrProblem made = cascade_Page_new((cascade_PropertySlice){properties, COUNT(properties)});
-  EXPECT(made.kind == cascade_PageOrProblem_ok);
-  add_element(&made.ok, BODY, NO_ID, "body");
-  for (int64_t id = 1; id < size; id++) add_element(&made.ok, id, id_of((id - 1) / width), tag);
-  return made.ok;
+// Makes a <body> and its descendants, with `width` children each.
+static cascade_Page new_body(int64_t size, int64_t width, const char *tag) {
+  cascade_Page page = NEW_PAGE(COLOR, MARGIN);
+  add_element(&page, BODY, NO_ID, "body");
+  fill_branch(&page, BODY, size - 1, width, tag);
+  return page;
 }
 
 static void changes_nothing(Counts counts) { EXPECT(counts.changed == 0); }
 
 static void recolor(cascade_Page *page) {
-  cascade_Declaration red = declare("color", "red");
-  EXPECT(count(cascade_Page_set_inline_style(page, BODY, (cascade_DeclarationSlice){&red, 1})).changed == 3000);
-  EXPECT(count(cascade_Page_set_inline_style(page, BODY, (cascade_DeclarationSlice){0})).changed == 3000);
+  EXPECT(set_style(page, BODY, declare("color", "red")).changed == 3000);
+  EXPECT(clear_style(page, BODY).changed == 3000);
 }
 
 static int count_slow_recolors(const char *selector, const char *tag) {
   printf("%s on 3,000 elements\n", selector);
-  cascade_Page plain = new_page(3000, 8, tag), themed = new_page(3000, 8, tag);
+  cascade_Page plain = new_body(3000, 8, tag), themed = new_body(3000, 8, tag);
   for (int id = 0; id < RULES; id++) changes_nothing(add_rule(&themed, id, selector, declare("margin", "1")));
   int slow = !is_as_fast("recolor the page", recolor, &plain, &themed);
   cascade_drop_Page(&plain);
@@ -43,7 +40,7 @@ static void switch_margin(cascade_Page *page) {
 }
 
 static int count_slow_margins(int64_t size, int64_t width) {
-  cascade_Page plain = new_page(size, width, "div"), themed = new_page(size, width, "div");
+  cascade_Page plain = new_body(size, width, "div"), themed = new_body(size, width, "div");
   add_rule(&plain, 1, ".dark", declare("margin", "8px"));
   add_rule(&themed, 1, ".dark", declare("margin", "8px"));
 
@@ -53,7 +50,7 @@ static int count_slow_margins(int64_t size, int64_t width) {
     printf("%s on %lld elements with %lld children each\n", selectors[i], (long long)size, (long long)width);
     changes_nothing(add_rule(&themed, 2, selectors[i], declare("color", "white")));
     slow += !is_as_fast("give a box its margin by a class", switch_margin, &plain, &themed);
-    count(cascade_Page_remove_rule(&themed, 2));
+    remove_rule(&themed, 2);
   }
   cascade_drop_Page(&plain);
   cascade_drop_Page(&themed);
@@ -61,7 +58,7 @@ static int count_slow_margins(int64_t size, int64_t width) {
 }
 
 static cascade_Page new_lists(void) {
-  cascade_Page page = new_page(ROOT_LIST, 2, "ul");
+  cascade_Page page = new_body(ROOT_LIST, 2, "ul");
   retag(&page, BODY, "body.dark");
   add_element(&page, ROOT_LIST, NO_ID, "ul");
   for (int64_t id = FIRST_ITEM; id < FIRST_ITEM + ITEMS; id++) {
@@ -72,7 +69,7 @@ static cascade_Page new_lists(void) {
 }
 
 static void move_items(cascade_Page *page, int64_t list) {
-  for (int64_t id = FIRST_ITEM; id < FIRST_ITEM + ITEMS; id++) changes_nothing(count(cascade_Page_move_element(page, id, id_of(list))));
+  for (int64_t id = FIRST_ITEM; id < FIRST_ITEM + ITEMS; id++) changes_nothing(move_element(page, id, id_of(list)));
 }
 
 static void retag_items(cascade_Page *page, const char *tag) {

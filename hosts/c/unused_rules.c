@@ -5,6 +5,7 @@
 #include "timing.h"
 
 enum { BODY, MAIN };
+enum { WIDTH = 8 };
 enum { THEME_RULE = -1, HER_RULE = -2 };
 
 // The size of the pages that are being timed, and of their theme.
@@ -14,24 +15,20 @@ static int unused_rules;
 // A selector that asks for a name which those pages don't have.
 static char unused_selector[128];
 
-static cascade_IntOrNone parent_of(int64_t id) { return id_of((id + 6) / 8); }
-
 static void add_branch(cascade_Page *page) {
-  cascade_Tag text = {.kind = name("div"), .classes = CLASSES(name("text"))};
-  for (int64_t id = MAIN; id <= elements; id++) count(cascade_Page_add_element(page, id, parent_of(id), &text));
+  add_element(page, MAIN, id_of(BODY), "div.text");
+  fill_branch(page, MAIN, elements, WIDTH, "div.text");
 }
 
 // Makes <body class=dark>, and a rule that turns any <div class=text> in it white.
 static cascade_Page new_body(void) {
-  cascade_Property color = {name("color"), true, name("black")};
-  cascade_PageOrProblem made = cascade_Page_new((cascade_PropertySlice){&color, 1});
-  EXPECT(made.kind == cascade_PageOrProblem_ok);
-  add_element(&made.ok, BODY, NO_ID, "body.dark");
-  add_rule(&made.ok, THEME_RULE, ".dark .text", declare("color", "white"));
-  return made.ok;
+  cascade_Page page = NEW_PAGE(COLOR);
+  add_element(&page, BODY, NO_ID, "body.dark");
+  add_rule(&page, THEME_RULE, ".dark .text", declare("color", "white"));
+  return page;
 }
 
-static cascade_Page new_page(void) {
+static cascade_Page new_plain_page(void) {
   cascade_Page page = new_body();
   add_branch(&page);
   return page;
@@ -41,18 +38,16 @@ static void add_unused_rule(cascade_Page *page, int id, const char *selector) {
   EXPECT(add_rule(page, id, selector, declare("color", "red")).restyled == 0);
 }
 
-static cascade_Tag aside(const char *html_id) { return (cascade_Tag){.kind = name("aside"), .html_id = name(html_id)}; }
-
 // Adds styled elements beside <body>, and rules that each ask somewhere for an HTML id that's unused.
 // An element has #used, and two others have #retagged and #removed until the rules are in.
 static void add_unused_ids(cascade_Page *page) {
   const int64_t used = elements + 1, retagged = used + 1, branch = used + 2, removed = used + 3;
-  cascade_Declaration red = declare("color", "red");
-  for (int64_t id = used; id <= 2 * elements; id++) {
-    cascade_Tag tag = aside(id == used ? "used" : id == retagged ? "retagged" : id == removed ? "removed" : "");
-    count(cascade_Page_add_element(page, id, id == removed ? id_of(branch) : NO_ID, &tag));
-    count(cascade_Page_set_inline_style(page, id, (cascade_DeclarationSlice){&red, 1}));
-  }
+  add_element(page, used, NO_ID, "aside#used");
+  add_element(page, retagged, NO_ID, "aside#retagged");
+  add_element(page, branch, NO_ID, "aside");
+  add_element(page, removed, id_of(branch), "aside#removed");
+  for (int64_t id = removed + 1; id <= 2 * elements; id++) add_element(page, id, NO_ID, "aside");
+  for (int64_t id = used; id <= 2 * elements; id++) set_style(page, id, declare("color", "red"));
 
   static const char *const shapes[] = {
     ".dark * #unused%d",
@@ -64,46 +59,40 @@ static void add_unused_ids(cascade_Page *page) {
   };
   for (int id = 0; id < unused_rules; id++) add_unused_rule(page, id, shapes[id % COUNT(shapes)]);
 
-  cascade_Tag plain = aside("");
-  count(cascade_Page_set_tag(page, retagged, &plain));
-  count(cascade_Page_remove_element(page, branch));
+  retag(page, retagged, "aside");
+  remove_element(page, branch);
 }
 
-static void recolors_all(cascade_ChangesOrProblem result) { EXPECT(count(result).changed == elements); }
+static void recolors_all(Counts counts) { EXPECT(counts.changed == elements); }
 
 static void switch_theme(cascade_Page *page) {
-  recolors_all(cascade_Page_set_tag(page, BODY, &(cascade_Tag){.kind = name("body")}));
-  recolors_all(cascade_Page_set_tag(page, BODY, &(cascade_Tag){.kind = name("body"), .classes = CLASSES(name("dark"))}));
+  recolors_all(retag(page, BODY, "body"));
+  recolors_all(retag(page, BODY, "body.dark"));
 }
 
 static void move_branch(cascade_Page *page) {
-  recolors_all(cascade_Page_move_element(page, MAIN, NO_ID));
-  recolors_all(cascade_Page_move_element(page, MAIN, id_of(BODY)));
+  recolors_all(move_element(page, MAIN, NO_ID));
+  recolors_all(move_element(page, MAIN, id_of(BODY)));
 }
 
 static void rebuild_branch(cascade_Page *page) {
-  EXPECT(count(cascade_Page_remove_element(page, MAIN)).removed == elements);
+  EXPECT(remove_element(page, MAIN).removed == elements);
   add_branch(page);
 }
 
-static void edit_each_leaf(cascade_Page *page) {
-  cascade_Tag dark = {.kind = name("div"), .classes = CLASSES(name("text"), name("dark"))};
-  for (int64_t id = elements / 2; id <= elements; id++) {
-    count(cascade_Page_set_tag(page, id, &dark));
-    count(cascade_Page_move_element(page, id, id_of(BODY)));
-    count(cascade_Page_move_element(page, id, parent_of(id)));
-    count(cascade_Page_set_tag(page, id, &(cascade_Tag){.kind = name("div"), .classes = CLASSES(name("text"))}));
+static void retag_and_move(cascade_Page *page, int64_t first, int64_t last, const char *tag) {
+  for (int64_t id = first; id <= last; id++) {
+    retag(page, id, tag);
+    move_element(page, id, id_of(BODY));
+    move_element(page, id, parent_in_branch(id, MAIN, WIDTH));
+    retag(page, id, "div.text");
   }
 }
 
+static void edit_each_leaf(cascade_Page *page) { retag_and_move(page, elements / 2, elements, "div.text.dark"); }
+
 static void edit_each_parent_of_leaves(cascade_Page *page) {
-  cascade_Tag dark = {.kind = name("div"), .classes = CLASSES(name("text"), name("dark")), .html_id = name("used")};
-  for (int64_t id = elements / 16; id < elements / 8; id++) {
-    count(cascade_Page_set_tag(page, id, &dark));
-    count(cascade_Page_move_element(page, id, id_of(BODY)));
-    count(cascade_Page_move_element(page, id, parent_of(id)));
-    count(cascade_Page_set_tag(page, id, &(cascade_Tag){.kind = name("div"), .classes = CLASSES(name("text"))}));
-  }
+  retag_and_move(page, elements / WIDTH / 2, elements / WIDTH - 1, "div#used.text.dark");
 }
 
 static void retag_box(cascade_Page *page) {
@@ -111,33 +100,28 @@ static void retag_box(cascade_Page *page) {
 }
 
 static void style_each_leaf(cascade_Page *page) {
-  cascade_Declaration pink = declare("color", "pink");
   for (int64_t id = elements / 2; id <= elements; id++) {
-    EXPECT(count(cascade_Page_set_inline_style(page, id, (cascade_DeclarationSlice){&pink, 1})).changed == 1);
-    EXPECT(count(cascade_Page_set_inline_style(page, id, (cascade_DeclarationSlice){0})).restyled == 1);
+    EXPECT(set_style(page, id, declare("color", "pink")).changed == 1);
+    EXPECT(clear_style(page, id).restyled == 1);
   }
 }
 
 static void edit_unused_rule(cascade_Page *page) {
-  Room room = {0};
-  cascade_Rule rule = read_rule(unused_selector, declare("color", "red"), &room);
+  cascade_Declaration red = declare("color", "red");
   for (int i = 0; i < 1000; i++) {
-    EXPECT(count(cascade_Page_add_rule(page, HER_RULE, &rule, NO_ID)).restyled == 0);
-    count(cascade_Page_replace_rule(page, HER_RULE, &rule));
-    count(cascade_Page_move_rule(page, HER_RULE, NO_ID));
-    count(cascade_Page_remove_rule(page, HER_RULE));
+    EXPECT(add_rule(page, HER_RULE, unused_selector, red).restyled == 0);
+    replace_rule(page, HER_RULE, unused_selector, red);
+    move_rule(page, HER_RULE, NO_ID);
+    remove_rule(page, HER_RULE);
   }
 }
 
 static void edit_rule(cascade_Page *page) {
-  cascade_Rule pink = {
-    .selector.subject.classes = CLASSES(name("text"), name("text")),
-    .declarations = DECLARATIONS(declare("color", "pink")),
-  };
-  recolors_all(cascade_Page_add_rule(page, HER_RULE, &pink, NO_ID));
-  recolors_all(cascade_Page_move_rule(page, HER_RULE, id_of(THEME_RULE)));
-  count(cascade_Page_replace_rule(page, HER_RULE, &pink));
-  count(cascade_Page_remove_rule(page, HER_RULE));
+  cascade_Declaration pink = declare("color", "pink");
+  recolors_all(add_rule(page, HER_RULE, ".text.text", pink));
+  recolors_all(move_rule(page, HER_RULE, id_of(THEME_RULE)));
+  replace_rule(page, HER_RULE, ".text.text", pink);
+  remove_rule(page, HER_RULE);
 }
 
 static void read_each_element(cascade_Page *page) {
@@ -172,7 +156,7 @@ static bool is_quick_to_edit(cascade_Page *themed) {
 static void time_large_pages(void) {
   elements = 20000;
   unused_rules = 10000;
-  cascade_Page plain = new_page(), with_classes = new_page(), with_ids = new_page();
+  cascade_Page plain = new_plain_page(), with_classes = new_plain_page(), with_ids = new_plain_page();
   puts("Rules for unused classes");
   for (int id = 0; id < unused_rules; id++) add_unused_rule(&with_classes, id, ".dark .unused%d");
   EXPECT(count_slow(&plain, &with_classes) == 0);
@@ -206,7 +190,7 @@ static cascade_Page new_themed_page(History history) {
     add_element(&page, LOST, id_of(BRANCH), "unused#unused.unused");
     add_theme(&page);
     if (history == NAME_RETAGGED) retag(&page, LOST, "aside");
-    if (history == NAME_REMOVED) count(cascade_Page_remove_element(&page, BRANCH));
+    if (history == NAME_REMOVED) remove_element(&page, BRANCH);
   }
   add_branch(&page);
   retag(&page, USED, "div#used.dark.wide");
@@ -225,7 +209,7 @@ static void time_each_selector(void) {
 
   elements = 400;
   unused_rules = 1000;
-  cascade_Page plain = new_page();
+  cascade_Page plain = new_plain_page();
   for (size_t place = 0; place < COUNT(places); place++) {
     for (size_t pattern = 0; pattern < COUNT(patterns); pattern++) {
       snprintf(unused_selector, sizeof unused_selector, places[place], patterns[pattern]);
