@@ -127,8 +127,8 @@ reason or a problem at run time, and has to trust pointers and sizes.
   `restyled` count. That it restyles enough is proved.
 - That rules for unused names and other elements' inline styles don't slow an edit or an explanation,
   apart from the bookkeeping under Speed, and that editing such a rule takes no longer on a larger
-  page. hosts/c/unused_rules.c times each kind of call with them and without, for each sort of name in
-  each part of a selector. hosts/c/theme.c times three large pages.
+  page. hosts/c/unused_rules_each_call.c times each kind of call with them and without, for each sort of name in
+  each part of a selector. hosts/c/unused_rules_three_pages.c times three large pages.
 - That a box's new inline margin takes no longer for the children that don't inherit it, which
   hosts/c/heirs.c times.
 - The English of each reason and each problem.

@@ -19,14 +19,7 @@ compile fan_page -g -fsanitize=address
 dist/fan_page > dist/fan_page.out
 diff hosts/c/fan_page.expected dist/fan_page.out
 
-compile large -O2
-dist/large
-
-compile unused_rules -O2
-dist/unused_rules
-
-compile theme -O2
-dist/theme
-
-compile heirs -O2
-dist/heirs
+for timed in large unused_rules_each_call unused_rules_three_pages heirs; do
+  compile "$timed" -O2
+  "dist/$timed"
+done

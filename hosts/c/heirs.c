@@ -1,10 +1,9 @@
 // A box has many children, which all say `box-sizing: inherit`, and one says `margin: inherit` too.
 // A new margin mustn't visit the others, so it should take about as long as in a box of one.
-#include <time.h>
 #include "css.h"
+#include "timing.h"
 
-// Visiting each child is hundreds of times slower, so the limit leaves room for noise.
-enum { CHILDREN = 100000, EDITS = 5000, MAX_SLOWDOWN = 6, TRIES = 3 };
+enum { CHILDREN = 100000, EDITS = 5000 };
 enum { BOX, HEIR };
 
 static cascade_Page new_box(int64_t children) {
@@ -16,25 +15,16 @@ static cascade_Page new_box(int64_t children) {
   return page;
 }
 
-// Returns processor time, which other programs hardly affect.
-static double time_margins_ms(cascade_Page *page) {
-  clock_t start = clock();
+static void change_margins(cascade_Page *page) {
   for (int i = 0; i < EDITS; i++) {
     Counts counts = set_style(page, BOX, declare("margin", i % 2 == 0 ? "1px" : "2px"));
     EXPECT(counts.changed == 2 && counts.restyled == 2);
   }
-  return (clock() - start) * 1e3 / CLOCKS_PER_SEC;
 }
 
 int main(void) {
   cascade_Page small = new_box(1), large = new_box(CHILDREN);
-  bool is_as_fast = false;
-  for (int i = 0; i < TRIES && !is_as_fast; i++) {
-    double with_one = time_margins_ms(&small), with_many = time_margins_ms(&large);
-    printf("%10.3f ms, or %10.3f ms with many children  change a box's margin\n", with_one, with_many);
-    is_as_fast = with_many <= MAX_SLOWDOWN * with_one;
-  }
-  EXPECT(is_as_fast);
+  EXPECT(IS_AS_FAST("change a box's margin", change_margins(&small), change_margins(&large)));
 
   EXPECT(set_style(&large, BOX, declare("box-sizing", "border-box")).changed == 1 + CHILDREN);
   EXPECT(remove_element(&large, BOX).removed == 1 + CHILDREN);

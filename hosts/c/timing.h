@@ -1,28 +1,33 @@
-// Compares how long the same calls take on two pages.
+// Compares how long the same calls take on a plain page, and on one that's loaded with things which
+// shouldn't slow them.
 #ifndef TIMING_H
 #define TIMING_H
 
 #include <time.h>
 #include "checks.h"
 
-// Trying each rule on each element is over 30 times slower, so the limit leaves room for noise.
+// Trying each rule on each element, or visiting each child, is over 30 times slower. So the limit
+// leaves room for noise.
 enum { MAX_SLOWDOWN = 6, TRIES = 3 };
 
 // This is processor time, which other programs hardly affect.
-static inline double time_ms(void (*task)(cascade_Page *), cascade_Page *page) {
-  clock_t start = clock();
-  task(page);
-  return (clock() - start) * 1e3 / CLOCKS_PER_SEC;
-}
+#define TIME_MS(call) \
+  ({ \
+    clock_t start = clock(); \
+    call; \
+    (clock() - start) * 1e3 / CLOCKS_PER_SEC; \
+  })
 
-// `task` has to leave a page as it found it.
-static inline bool is_as_fast(const char *what, void (*task)(cascade_Page *), cascade_Page *plain, cascade_Page *themed) {
-  for (int i = 0; i < TRIES; i++) {
-    double without = time_ms(task, plain), with = time_ms(task, themed);
-    printf("%10.3f ms, or %10.3f ms with unused rules  %s\n", without, with, what);
-    if (with <= MAX_SLOWDOWN * without) return true;
-  }
-  return false;
-}
+// The calls may be made several times, so each has to leave its page ready for the next.
+#define IS_AS_FAST(what, plain_call, loaded_call) \
+  ({ \
+    bool is_as_fast = false; \
+    for (int tries = 0; tries < TRIES && !is_as_fast; tries++) { \
+      double plain_ms = TIME_MS(plain_call), loaded_ms = TIME_MS(loaded_call); \
+      printf("%10.3f ms, or %10.3f ms when loaded  %s\n", plain_ms, loaded_ms, what); \
+      is_as_fast = loaded_ms <= MAX_SLOWDOWN * plain_ms; \
+    } \
+    is_as_fast; \
+  })
 
 #endif

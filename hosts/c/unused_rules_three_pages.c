@@ -1,5 +1,6 @@
-// She loads a theme whose rules ask for classes and kinds that are nowhere on her page. These three
-// pages should be about as quick to edit with it as without.
+// She loads a theme whose rules ask for classes and kinds that are nowhere on her page. That once slowed
+// three pages: one that's recolored, a box that's given a margin, and a long list that's rearranged.
+// Each should be about as quick to edit with the theme as without.
 #include "css.h"
 #include "timing.h"
 
@@ -25,7 +26,7 @@ static int count_slow_recolors(const char *selector, const char *tag) {
   printf("%s on 3,000 elements\n", selector);
   cascade_Page plain = new_body(3000, 8, tag), themed = new_body(3000, 8, tag);
   for (int id = 0; id < RULES; id++) changes_nothing(add_rule(&themed, id, selector, declare("margin", "1")));
-  int slow = !is_as_fast("recolor the page", recolor, &plain, &themed);
+  int slow = !IS_AS_FAST("recolor the page", recolor(&plain), recolor(&themed));
   cascade_drop_Page(&plain);
   cascade_drop_Page(&themed);
   return slow;
@@ -49,7 +50,7 @@ static int count_slow_margins(int64_t size, int64_t width) {
   for (size_t i = 0; i < COUNT(selectors); i++) {
     printf("%s on %lld elements with %lld children each\n", selectors[i], (long long)size, (long long)width);
     changes_nothing(add_rule(&themed, 2, selectors[i], declare("color", "white")));
-    slow += !is_as_fast("give a box its margin by a class", switch_margin, &plain, &themed);
+    slow += !IS_AS_FAST("give a box its margin by a class", switch_margin(&plain), switch_margin(&themed));
     remove_rule(&themed, 2);
   }
   cascade_drop_Page(&plain);
@@ -96,13 +97,13 @@ static int count_slow_list_edits(void) {
   cascade_Page plain = new_lists(), themed = new_lists();
   for (int id = 0; id < RULES; id++) changes_nothing(add_rule(&themed, id, ".dark .unused%d", declare("color", "white")));
 
-  int slow = !is_as_fast("move each to the second list and back", visit_second_list, &plain, &themed);
+  int slow = !IS_AS_FAST("move each to the second list and back", visit_second_list(&plain), visit_second_list(&themed));
   move_items(&plain, SECOND_LIST);
   move_items(&themed, SECOND_LIST);
-  slow += !is_as_fast("move each to the third list and back", visit_root_list, &plain, &themed);
+  slow += !IS_AS_FAST("move each to the third list and back", visit_root_list(&plain), visit_root_list(&themed));
   move_items(&plain, ROOT_LIST);
   move_items(&themed, ROOT_LIST);
-  slow += !is_as_fast("retag each and back", darken_items, &plain, &themed);
+  slow += !IS_AS_FAST("retag each and back", darken_items(&plain), darken_items(&themed));
   cascade_drop_Page(&plain);
   cascade_drop_Page(&themed);
   return slow;
