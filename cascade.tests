@@ -1,46 +1,6 @@
 import ./css
-import ./explain { Contender }
 import ./selector { Specificity }
-
-fn Page.put(edit self, id: Int, parent: Int?, tag: Str) -> Changes {
-  @add_element(ElementId(id), parent.map(number => ElementId(number)), css.tag(tag))
-}
-
-fn Page.write(edit self, id: Int, rule: Str) -> Changes {
-  @add_rule(RuleId(id), css.rule(rule), none)
-}
-
-fn Page.retag(edit self, id: Int, tag: Str) -> Changes { @set_tag(ElementId(id), css.tag(tag)) }
-
-fn Page.style(edit self, id: Int, style: Str) -> Changes {
-  @set_inline_style(ElementId(id), css.declarations(style))
-}
-
-fn Page.move(edit self, id: Int, parent: Int?) -> Changes {
-  @move_element(ElementId(id), parent.map(number => ElementId(number)))
-}
-
-fn Page.shown(self, id: Int, property: Str = "color") -> Text {
-  css.text(@value(ElementId(id), property))
-}
-
-fn ids(elements: [ElementId]) -> List<Int> { elements.map(id => Int(id)) }
-
-// 1 body
-//   2 div.banner
-//     3 h1.title
-//       4 em
-//   5 p
-fn fan_page(rules: [Str]) -> Page {
-  var page = Page.new(css.properties())
-  _ = page.put(1, none, "body")
-  _ = page.put(2, 1, "div.banner")
-  _ = page.put(3, 2, "h1.title")
-  _ = page.put(4, 3, "em")
-  _ = page.put(5, 1, "p")
-  for id, rule in rules { _ = page.write(id, rule) }
-  page
-}
+import ./tests/pages { fan_page, header_page, ids, list_page, nested }
 
 test "the more specific rule wins, and the later rule wins a tie" {
   var page = fan_page([".banner h1: color=red", "h1: color=purple"])
@@ -57,7 +17,7 @@ test "an inherited value doesn't beat the weakest direct rule" {
 test "only inherited properties pass down" {
   page = fan_page(["body: color=pink border=thick"])
   expect page.shown(1, "border") == "thick"
-  expect page.values(ElementId(4)) == css.rule("*: color=pink font=serif border=none").declarations
+  expect page.values(4) == css.rule("*: color=pink font=serif border=none").declarations
 }
 
 test "a new element is changed, even if no rule reaches it" {
@@ -81,7 +41,7 @@ test "restyling stops where there's nothing new to inherit" {
 test "a value needs an element and a property that the page has" {
   page = fan_page([])
   expect page.shown(9) fails :unknown_element
-  expect page.values(ElementId(9)) fails :unknown_element
+  expect page.values(9) fails :unknown_element
   expect page.shown(1, "colour") fails :unknown_property
 }
 
@@ -146,7 +106,7 @@ test "an element can't be moved into itself" {
 
 test "removing an element removes its descendants, and changes no other" {
   var page = fan_page(["em: color=red"])
-  changes = page.remove_element(ElementId(2))
+  changes = page.remove(2)
   expect ids(changes.removed) == [2, 3, 4] and changes.changed.is_empty()
   expect page.shown(4) fails :unknown_element
   expect ids(page.put(4, 5, "b").changed) == [4] and page.shown(4) == "black"
@@ -154,54 +114,37 @@ test "removing an element removes its descendants, and changes no other" {
 
 test "a rule's place decides a tie, and editing it doesn't move it" {
   var page = fan_page(["h1: color=pink", "h1: color=red"])
-  expect page.add_rule(RuleId(2), css.rule("h1: color=blue"), RuleId(1)).changed.is_empty()
-  expect page.replace_rule(RuleId(0), css.rule("h1: color=purple")).changed.is_empty()
-  expect ids(page.move_rule(RuleId(0), none).changed) == [3, 4] and page.shown(3) == "purple"
-  expect page.move_rule(RuleId(0), RuleId(0)).changed.is_empty()
-  expect ids(page.remove_rule(RuleId(0)).changed) == [3, 4] and page.shown(3) == "red"
+  expect page.write(2, "h1: color=blue", before: 1).changed.is_empty()
+  expect page.replace_rule(0, "h1: color=purple").changed.is_empty()
+  expect ids(page.move_rule(0, none).changed) == [3, 4] and page.shown(3) == "purple"
+  expect page.move_rule(0, 0).changed.is_empty()
+  expect ids(page.remove_rule(0).changed) == [3, 4] and page.shown(3) == "red"
 }
 
 test "replacing a rule is one edit, so what ends up the same isn't changed" {
   var page = fan_page(["h1: color=red"])
-  expect ids(page.replace_rule(RuleId(0), css.rule("em: color=red")).changed) == [3]
+  expect ids(page.replace_rule(0, "em: color=red").changed) == [3]
 }
 
 test "a rule edit restyles only what the rule matches" {
   var page = fan_page(["*: color=red", "h1 > *: border=thin"])
-  expect page.replace_rule(RuleId(1), css.rule("body > p: border=thin")).restyled == 2
-  expect page.move_rule(RuleId(1), RuleId(0)).restyled == 1
-  expect page.remove_rule(RuleId(1)).restyled == 1
+  expect page.replace_rule(1, "body > p: border=thin").restyled == 2
+  expect page.move_rule(1, 0).restyled == 1
+  expect page.remove_rule(1).restyled == 1
 }
 
 test "an edit of a rule that isn't there is refused for that" {
   var page = fan_page(["h1: color=red"])
-  expect page.move_rule(RuleId(9), each(none, RuleId(0), RuleId(9))) fails :unknown_rule
-  expect page.replace_rule(RuleId(9), css.rule("p: color=red")) fails :unknown_rule
-  expect page.remove_rule(RuleId(9)) fails :unknown_rule
+  expect page.move_rule(9, each(none, 0, 9)) fails :unknown_rule
+  expect page.replace_rule(9, "p: color=red") fails :unknown_rule
+  expect page.remove_rule(9) fails :unknown_rule
 }
 
 test "a typo in a rule's new text leaves the old rule in force" {
   var page = fan_page(["h1: color=red"])
-  expect page.replace_rule(RuleId(0), css.rule("h1: colour=purple")) fails :unknown_property
-  expect page.move_rule(RuleId(0), RuleId(9)) fails :unknown_rule
+  expect page.replace_rule(0, "h1: colour=purple") fails :unknown_property
+  expect page.move_rule(0, 9) fails :unknown_rule
   expect ids(page.put(6, 5, "h1").changed) == [6] and page.shown(6) == "red"
-}
-
-fn place(contender: Contender) -> Text {
-  match contender.source {
-    :rule(id) => "{Int(id)}@{Int(contender.element)}"
-    :inline_style(id) => "inline@{Int(id)}"
-  }
-}
-
-// Lists the winner and then the losers, each as RULE@ELEMENT or inline@ELEMENT.
-fn Page.why(self, id: Int, property: Str = "color") -> Text {
-  explanation = @explain(ElementId(id), property)
-  var text = css.text(explanation.value)
-  if explanation.winner is some(winner) { text += " from {place(winner)}" }
-  for loser in explanation.losers { text += ", {place(loser.contender)} {loser.reason.name}" }
-
-  text
 }
 
 test "she can see why her heading refuses to turn purple" {
@@ -225,7 +168,7 @@ test "an inherited value is traced to its ancestor, and to the contest there" {
 
 test "a contender's distance counts the levels up to the element that it matches" {
   page = fan_page(["em: color=red", "h1: color=red", "div: color=red", "body: color=red"])
-  explanation = page.explain(ElementId(4), "color")
+  explanation = page.explain(4)
   expect explanation.winner?.distance == 0
   expect explanation.losers.map(loser => loser.contender.distance) == [1, 2, 3]
 }
@@ -244,7 +187,7 @@ test "an ancestor's rule doesn't contend for a property that isn't inherited" {
 
 // Says in English why purple lost to red, on the heading or on the <em> inside it.
 fn why_not_purple(rules: [Str], id: Int = 3) -> Text {
-  explanation = fan_page(rules).explain(ElementId(id), "color")
+  explanation = fan_page(rules).explain(id)
   expect css.text(explanation.value) == "red" and explanation.losers.size == 1
   explanation.losers[0].reason.message()
 }
@@ -269,28 +212,12 @@ test "each reason's message says what happened to the rule that lost" {
     == "the winner is a browser default marked !important, which no page can override"
 }
 
-// 1 body
-//   2 div#header.banner
-//     3 h1.title
-//       4 a
-fn themed_page() -> Page {
-  var page = Page.new([
-    Property { name: css.name("color"), is_inherited: true, initial: css.name("black") },
-    Property { name: css.name("margin"), is_inherited: false, initial: css.name("0") },
-  ])
-  _ = page.put(1, none, "body")
-  _ = page.put(2, 1, "div#header.banner")
-  _ = page.put(3, 2, "h1.title")
-  _ = page.put(4, 3, "a")
-  page
-}
-
 test "an HTML id beats any number of classes, for as long as an ancestor has it" {
-  var page = themed_page()
+  var page = header_page()
   expect ids(page.write(1, "#header h1: color=red").changed) == [3, 4]
   expect page.write(2, "body .banner h1.title: color=purple").changed.is_empty()
   expect page.why(3) == "red from 1@3, 2@3 less_specific"
-  expect page.explain(ElementId(3), "color").winner?.rank.specificity
+  expect page.explain(3).winner?.rank.specificity
     == Specificity { html_ids: 1, classes: 0, kinds: 1 }
 
   expect ids(page.retag(2, "div.banner.header").changed) == [3, 4] and page.shown(4) == "purple"
@@ -299,29 +226,29 @@ test "an HTML id beats any number of classes, for as long as an ancestor has it"
 }
 
 test "importance belongs to one declaration, and isn't inherited" {
-  var page = themed_page()
+  var page = header_page()
   _ = page.write(1, "h1: color=red! color=green margin=1px")
   _ = page.write(2, "#header h1: color=purple margin=2px")
   expect page.why(3) == "red from 1@3, 2@3 not_important, 1@3 not_important"
-  expect page.values(ElementId(3)) == css.declarations("color=red margin=2px")
+  expect page.values(3) == css.declarations("color=red margin=2px")
   expect ids(page.write(3, "a: color=blue").changed) == [4]
 }
 
 test "a browser default loses to her weakest rule, until it's replaced by one of the page's" {
-  var page = themed_page()
+  var page = header_page()
   expect page.write(1, "*: margin=0").changed.is_empty()
   expect page.write(2, "default h1: margin=21px").changed.is_empty()
   expect page.why(3, "margin") == "0 from 1@3, 2@3 only_default"
-  expect ids(page.replace_rule(RuleId(2), css.rule("h1: margin=21px")).changed) == [3]
+  expect ids(page.replace_rule(2, "h1: margin=21px").changed) == [3]
   expect page.why(3, "margin") == "21px from 2@3, 1@3 less_specific"
 }
 
 test "an inline style beats a rule, and is replaced or refused whole" {
-  var page = themed_page()
+  var page = header_page()
   _ = page.write(1, "#header h1: color=red")
   expect ids(page.style(3, "color=green color=purple").changed) == [3, 4]
   expect page.why(3) == "purple from inline@3, inline@3 set_again, 1@3 not_inline"
-  expect page.explain(ElementId(3), "color").losers[1].reason.message()
+  expect page.explain(3).losers[1].reason.message()
     == `the winner is in the element's own style="...", which beats a rule`
 
   expect page.style(3, "color=pink colour=pink") fails :unknown_property
@@ -331,19 +258,19 @@ test "an inline style beats a rule, and is replaced or refused whole" {
 }
 
 test "the reasons that an inline style can share with a rule don't call it a rule" {
-  var page = themed_page()
+  var page = header_page()
   _ = page.style(2, "color=pink")
   _ = page.style(3, "color=green color=purple")
-  expect page.explain(ElementId(3), "color").losers.map(loser => loser.reason.message()) == [
+  expect page.explain(3).losers.map(loser => loser.reason.message()) == [
     "the same rule or inline style sets this property again further down",
     "it's only inherited, and the winner applies directly to the element",
   ]
-  expect page.explain(ElementId(4), "color").losers[1].reason.message()
+  expect page.explain(4).losers[1].reason.message()
     == "the winner is inherited from a nearer ancestor"
 }
 
 test "an important rule beats an inline style, unless that's important too" {
-  var page = themed_page()
+  var page = header_page()
   _ = page.style(3, "color=purple margin=1px")
   expect ids(page.write(1, "h1: color=red! color=green margin=2px").changed) == [3, 4]
   expect page.shown(4) == "red" and page.shown(3, "margin") == "1px"
@@ -355,12 +282,8 @@ test "an important rule beats an inline style, unless that's important too" {
   expect page.losing_values(3) == ["red", "green"]
 }
 
-fn Page.losing_values(self, id: Int, property: Str = "color") -> List<Text> {
-  @explain(ElementId(id), property).losers.map(loser => css.text(loser.contender.value))
-}
-
 test "children inherit a value without its level" {
-  var page = themed_page()
+  var page = header_page()
   _ = page.write(1, "default a: color=blue")
   expect ids(page.style(1, "color=purple!").changed) == [1, 2, 3] and page.shown(4) == "blue"
   expect ids(page.style(2, "color=green").changed) == [2, 3] and page.shown(2) == "green"
@@ -369,7 +292,7 @@ test "children inherit a value without its level" {
 }
 
 test "only another important browser default can beat one" {
-  var page = themed_page()
+  var page = header_page()
   expect ids(page.write(1, "default *: margin=5px!").changed) == [1, 2, 3, 4]
   expect page.write(2, "#header: margin=6px!").changed.is_empty()
   expect page.style(2, "margin=7px! margin=8px").changed.is_empty()
@@ -382,10 +305,10 @@ test "only another important browser default can beat one" {
 }
 
 test "an inline style survives a retag and a move, and goes with its element" {
-  var page = themed_page()
+  var page = header_page()
   _ = page.style(3, "color=purple")
   expect page.retag(3, "h2").changed.is_empty() and page.move(3, 1).changed.is_empty()
-  expect ids(page.remove_element(ElementId(3)).removed) == [3, 4]
+  expect ids(page.remove(3).removed) == [3, 4]
   expect page.style(3, each("color=purple", "")) fails :unknown_element
 
   _ = page.put(3, 1, "h1#header")
@@ -394,16 +317,16 @@ test "an inline style survives a retag and a move, and goes with its element" {
 }
 
 test "removing an element takes its descendants' inline styles, and no others" {
-  var page = themed_page()
+  var page = header_page()
   _ = page.style(1, "color=pink")
   _ = page.style(4, "color=purple")
-  _ = page.remove_element(ElementId(2))
+  _ = page.remove(2)
   _ = page.put(4, 1, "a")
   expect page.why(4) == "pink from inline@1"
 }
 
 test "an inline edit restyles its element, and only descendants with something new to inherit" {
-  var page = themed_page()
+  var page = header_page()
   expect page.style(3, "color=red").restyled == 2
   expect page.style(1, "margin=1px").restyled == 1
   expect page.style(1, "color=pink").restyled == 3
@@ -411,7 +334,7 @@ test "an inline edit restyles its element, and only descendants with something n
 }
 
 test "a rule for two HTML ids matches once both turn up, and until the last of one goes" {
-  var page = themed_page()
+  var page = header_page()
   expect page.write(1, "#home #logo a: margin=1px").restyled == 0
   expect page.retag(3, "h1#logo").changed.is_empty()
   expect ids(page.retag(1, "body#home").changed) == [4]
@@ -420,16 +343,16 @@ test "a rule for two HTML ids matches once both turn up, and until the last of o
 }
 
 test "a declaration that says inherit wins or loses like any other" {
-  var page = themed_page()
+  var page = header_page()
   expect page.write(1, "a: color=inherit").changed.is_empty()
   expect ids(page.write(2, "h1 a: color=red").changed) == [4]
   expect page.why(4) == "red from 2@4, 1@4 less_specific" and page.losing_values(4) == ["inherit"]
-  expect ids(page.replace_rule(RuleId(1), css.rule("a: color=inherit!")).changed) == [4]
+  expect ids(page.replace_rule(1, "a: color=inherit!").changed) == [4]
   expect page.why(4) == "black from 1@4, 2@4 not_important"
 }
 
 test "inherit works for a property that isn't inherited, and follows a move" {
-  var page = themed_page()
+  var page = header_page()
   expect ids(page.write(1, "#header: margin=8px").changed) == [2]
   expect ids(page.write(2, "h1: margin=inherit").changed) == [3]
   expect page.shown(3, "margin") == "8px" and page.shown(4, "margin") == "0"
@@ -441,7 +364,7 @@ test "inherit works for a property that isn't inherited, and follows a move" {
 }
 
 test "at a root inherit gives the initial value, and any other spelling is text" {
-  var page = themed_page()
+  var page = header_page()
   _ = page.write(1, "body: color=red")
   expect ids(page.style(1, "color=inherit").changed) == [1, 2, 3, 4]
   expect [1, 2, 3, 4].all(id => page.shown(id) == "black")
@@ -452,18 +375,15 @@ test "at a root inherit gives the initial value, and any other spelling is text"
 }
 
 test "an initial value of inherit is text" {
-  var page = Page.new([
-    Property { name: css.name("margin"), is_inherited: false, initial: css.name("inherit") },
-  ])
-  _ = page.put(1, none, "body")
-  _ = page.put(2, 1, "p")
+  margin = Property { name: css.name("margin"), is_inherited: false, initial: css.name("inherit") }
+  var page = nested([margin], ["body", "p"])
   changes = page.style(1, "margin=8px")
   expect ids(changes.changed) == [1] and changes.restyled == 1
   expect page.why(2, "margin") == "inherit"
 }
 
 test "a box's margin doesn't restyle what's inside, unless a child's margin is its parent's" {
-  var page = themed_page()
+  var page = header_page()
   _ = page.write(
     1,
     each(
@@ -478,7 +398,7 @@ test "a box's margin doesn't restyle what's inside, unless a child's margin is i
 }
 
 test "a margin passes down through each child that says inherit, until it stops saying so" {
-  var page = themed_page()
+  var page = header_page()
   _ = page.put(5, 2, "p")
   expect page.write(1, "h1: margin=inherit").changed.is_empty()
   expect page.style(4, "margin=inherit").changed.is_empty()
@@ -491,35 +411,35 @@ test "a margin passes down through each child that says inherit, until it stops 
 }
 
 test "an element that takes a removed heir's id isn't an heir" {
-  var page = themed_page()
+  var page = header_page()
   _ = page.style(4, "margin=inherit")
-  _ = page.remove_element(ElementId(3))
-  expect page.styles.heirs == Heirs.new()
+  _ = page.remove(3)
+  expect page.real.styles.heirs == Heirs.new()
   _ = page.put(3, 2, "h1")
   _ = page.put(4, 3, "a")
   expect page.style(3, "margin=3px").restyled == 1
 }
 
 test "a link that says inherit takes her heading's color, and only beats the browser's" {
-  var page = themed_page()
+  var page = header_page()
   _ = page.write(1, "default a: color=blue")
   _ = page.write(2, "h1: color=purple")
   expect ids(page.write(3, "a: color=inherit").changed) == [4]
   expect page.why(4) == "purple from 3@4, 1@4 only_default"
-  expect page.explain(ElementId(4), "color").winner?.value == css.name("inherit")
+  expect page.explain(4).winner?.value == css.name("inherit")
 
-  expect ids(page.replace_rule(RuleId(2), css.rule("h1: color=green")).changed) == [3, 4]
+  expect ids(page.replace_rule(2, "h1: color=green").changed) == [3, 4]
   expect page.shown(3) == "green" and page.shown(4) == "green"
 }
 
 test "an explanation stops at an ancestor that says inherit, and its parent's has the rest" {
-  var page = themed_page()
+  var page = header_page()
   _ = page.write(1, "body: color=purple")
   _ = page.write(2, "h1: color=red")
   expect ids(page.style(3, "color=inherit").changed) == [3, 4] and page.shown(3) == "purple"
   expect page.why(4) == "purple from inline@3, 2@3 not_inline"
   expect page.why(2) == "purple from 1@1"
-  expect [4, 2].all(id => page.explain(ElementId(id), "color").winner?.distance == 1)
+  expect [4, 2].all(id => page.explain(id).winner?.distance == 1)
 }
 
 test "a rule can lose to inherit, and still give the value by way of the parent" {
@@ -530,16 +450,6 @@ test "a rule can lose to inherit, and still give the value by way of the parent"
 test "a loser that says inherit leaves nothing out" {
   page = fan_page(["em: color=inherit color=red", "h1: color=inherit", "body: color=pink"])
   expect page.why(4) == "red from 0@4, 0@4 set_again, 1@3 only_inherited, 2@1 only_inherited"
-}
-
-// 1 body.dark
-//   2 ul
-//     3 li
-//       4 a
-fn list_page() -> Page {
-  var page = themed_page()
-  for at, tag in ["body.dark", "ul", "li"] { _ = page.retag(at + 1, tag) }
-  page
 }
 
 test "a rule for an unused class applies from the very edit that makes it match" {
@@ -560,7 +470,7 @@ test "a rule for an unused class keeps its place in the order, and can be moved"
   expect page.why(4) == "blue from 2@4, 1@4 earlier"
 
   expect page.retag(3, "li").changed.is_empty()
-  expect page.move_rule(RuleId(1), none).changed.is_empty()
+  expect page.move_rule(1, none).changed.is_empty()
   expect ids(page.retag(3, "li.new").changed) == [4] and page.shown(4) == "red"
 }
 
@@ -571,42 +481,42 @@ test "a rule for an unused kind applies for as long as any element is of that ki
   _ = page.put(6, 1, "video")
   expect page.shown(5, "margin") == "2px" and page.shown(6, "margin") == "2px"
 
-  changes = page.remove_element(ElementId(2))
+  changes = page.remove(2)
   expect ids(changes.removed) == [2, 3, 4, 5] and changes.changed.is_empty()
   expect page.shown(6, "margin") == "2px"
   expect ids(page.retag(1, "body").changed) == [6] and page.shown(6, "margin") == "0"
 }
 
 test "a class that's repeated counts twice" {
-  var page = themed_page()
+  var page = header_page()
   expect ids(page.write(1, ".title.title: color=red").changed) == [3, 4]
   expect page.write(2, "body div > h1.title: color=blue").changed.is_empty()
   expect page.why(3) == "red from 1@3, 2@3 less_specific"
-  expect page.explain(ElementId(3), "color").winner?.rank.specificity
+  expect page.explain(3).winner?.rank.specificity
     == Specificity { html_ids: 0, classes: 2, kinds: 0 }
 }
 
 test "a rule that takes a removed rule's id doesn't take its place" {
-  var page = themed_page()
+  var page = header_page()
   _ = page.write(1, "h1: color=red")
   _ = page.write(2, "h1: color=blue")
-  expect page.remove_rule(RuleId(1)).changed.is_empty()
+  expect page.remove_rule(1).changed.is_empty()
   expect ids(page.write(1, "h1: color=red").changed) == [3, 4] and page.shown(4) == "red"
   expect page.why(3) == "red from 1@3, 2@3 earlier"
 }
 
 test "a rule keeps its place as a replacement brings it back or sets it aside" {
-  var page = themed_page()
+  var page = header_page()
   _ = page.write(1, "video: color=red")
   _ = page.write(2, "h1: color=blue")
-  expect page.replace_rule(RuleId(1), css.rule("h1: color=red")).changed.is_empty()
+  expect page.replace_rule(1, "h1: color=red").changed.is_empty()
   expect page.why(3) == "blue from 2@3, 1@3 earlier"
-  expect ids(page.replace_rule(RuleId(2), css.rule(".unused h1: color=blue")).changed) == [3, 4]
+  expect ids(page.replace_rule(2, ".unused h1: color=blue").changed) == [3, 4]
   expect page.why(3) == "red from 1@3" and page.shown(4) == "red"
 }
 
 test "a rule for two classes only matches once both are there, and in its order" {
-  var page = themed_page()
+  var page = header_page()
   _ = page.write(1, ".day .night a: color=red")
   for (id, tag) in [(1, "body.day"), (1, "body.night"), (2, "div.day")] {
     changes = page.retag(id, tag)
@@ -618,7 +528,7 @@ test "a rule for two classes only matches once both are there, and in its order"
 }
 
 test "a margin from a class passes down through inherit, until its rule is removed" {
-  var page = themed_page()
+  var page = header_page()
   for at, rule in [".wide: margin=9px", "h1: margin=inherit", "a: margin=inherit"] {
     expect page.write(at + 1, rule).changed.is_empty()
   }
@@ -627,13 +537,13 @@ test "a margin from a class passes down through inherit, until its rule is remov
   expect ids(widened.changed) == [2, 3, 4] and widened.restyled == 3
   expect [2, 3, 4].all(id => page.shown(id, "margin") == "9px")
 
-  narrowed = page.remove_rule(RuleId(1))
+  narrowed = page.remove_rule(1)
   expect ids(narrowed.changed) == [2, 3, 4] and narrowed.restyled == 3
   expect [2, 3, 4].all(id => page.shown(id, "margin") == "0")
 }
 
 test "a browser's important inherit beats her important inline style, even at a root" {
-  var page = themed_page()
+  var page = header_page()
   _ = page.write(1, "body: color=purple")
   _ = page.write(2, "default a: color=inherit!")
   expect page.style(4, "color=red!").changed.is_empty()
@@ -643,18 +553,18 @@ test "a browser's important inherit beats her important inline style, even at a 
 }
 
 test "both lists are in order of id, from the lowest there is to the highest" {
-  var page = themed_page()
+  var page = header_page()
   (lowest, highest) = (Int.min_value(), Int.max_value())
   for id in [highest, lowest, -1] { _ = page.put(id, 4, "b") }
   expect ids(page.style(4, "color=red").changed) == [lowest, -1, 4, highest]
 
-  changes = page.remove_element(ElementId(4))
+  changes = page.remove(4)
   expect ids(changes.removed) == [lowest, -1, 4, highest] and changes.changed.is_empty()
 }
 
 test "a page with no properties takes elements and empty rules, and knows no color" {
-  var page = Page.new([])
-  expect ids(page.put(1, none, "body").changed) == [1] and page.values(ElementId(1)).is_empty()
+  var page = nested([], [])
+  expect ids(page.put(1, none, "body").changed) == [1] and page.values(1).is_empty()
   expect page.write(1, "body:").changed.is_empty()
   expect page.write(2, "body: color=red") fails :unknown_property
   expect page.why(1) fails :unknown_property

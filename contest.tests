@@ -1,7 +1,5 @@
 import ./css
 
-fn style(values: Str) -> Style { values.words().map(word => Frozen.of(css.name(word))) }
-
 fn rank(classes: Int, kinds: Int, position: Int, line: Int = 0) -> Rank {
   Rank {
     specificity: Specificity { classes, kinds, html_ids: 0 },
@@ -19,33 +17,33 @@ fn settle(ranks: [Rank], colors: Str) -> Style {
     Property { name: css.name("border"), is_inherited: false, initial: css.name("none") },
   ]
 
-  values = style(colors)
+  values = css.style(colors)
   var offers = List<Offer>()
   for at, offered in ranks {
     offers.push(Offer { property: 0, value: values[at], rank: offered })
   }
 
-  resolve(properties, style("black none"), style("green dotted"), offers).style
+  resolve(properties, css.style("black none"), css.style("green dotted"), offers).style
 }
 
 test "with no rule, only an inherited property takes the parent's value" {
-  expect settle([], "") == style("green none")
+  expect settle([], "") == css.style("green none")
 }
 
 test "the weakest rule beats an inherited value" {
-  expect settle([rank(0, 0, 0)], "purple") == style("purple none")
+  expect settle([rank(0, 0, 0)], "purple") == css.style("purple none")
 }
 
 test "one class beats any number of kinds, even from an earlier rule" {
-  expect settle([rank(1, 0, 0), rank(0, 1000, 1)], "purple red") == style("purple none")
-  expect settle([rank(1, 1, 0), rank(1, 0, 1)], "purple red") == style("purple none")
+  expect settle([rank(1, 0, 0), rank(0, 1000, 1)], "purple red") == css.style("purple none")
+  expect settle([rank(1, 1, 0), rank(1, 0, 1)], "purple red") == css.style("purple none")
 }
 
 test "the later rule wins a tie, in whichever order they're offered" {
-  expect settle([rank(1, 1, 0, 9), rank(1, 1, 1)], "red purple") == style("purple none")
-  expect settle([rank(1, 1, 1), rank(1, 1, 0, 9)], "purple red") == style("purple none")
+  expect settle([rank(1, 1, 0, 9), rank(1, 1, 1)], "red purple") == css.style("purple none")
+  expect settle([rank(1, 1, 1), rank(1, 1, 0, 9)], "purple red") == css.style("purple none")
 }
 
 test "a rule that sets a property twice means the second" {
-  expect settle([rank(0, 1, 0, 0), rank(0, 1, 0, 1)], "red purple") == style("purple none")
+  expect settle([rank(0, 1, 0, 0), rank(0, 1, 0, 1)], "red purple") == css.style("purple none")
 }

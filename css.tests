@@ -1,6 +1,6 @@
 // Lets tests write tags, selectors and rules as they look in CSS.
 
-import ./contest { Property }
+import ./contest { Property, Style }
 import ./selector { Name, Pattern, Selector, Step, Tag }
 import ./sheet { Declaration, Rule }
 
@@ -60,6 +60,9 @@ pub fn rule(source: Str) -> Rule {
     is_default: source.starts_with("default "),
   }
 }
+
+// Reads `red thin`, with one value for each property.
+pub fn style(values: Str) -> Style { values.words().map(word => Frozen.of(name(word))) }
 
 pub fn properties() -> List<Property> {
   [
