@@ -138,4 +138,4 @@ reason or a problem at run time, and has to trust pointers and sizes.
 A proof would share a mistake in meaning.stet, or in what selector.stet says a selector means. So
 random editing sessions are also compared with a slow model that uses neither (sessions.tests and
 model.tests). They check each refusal. After each edit that succeeds, they check its lists, how much
-it restyled, and all the values and explanations. cascade.tests has examples.
+it restyled, and all the values and explanations. tests/ has examples, by subject.
