@@ -1,8 +1,10 @@
 // A slow page, written from the spec's words. It keeps no styles, works each value out when it's
-// asked, and calls none of the library's code.
+// asked, and calls none of the library's code. It also says what's wrong with an edit, what the
+// edit does, and which elements it could affect.
 
 import ./contest { Origin, Property, Value }
 import ./explain { Reason }
+import ./problem { Problem }
 import ./selector { Pattern, Step, Tag }
 import ./sheet { Declaration, Rule, RuleId, Source }
 import ./tree { ElementId }
@@ -16,7 +18,7 @@ pub data Model {
 }
 
 // Nearest first.
-pub fn Model.ancestors(self, id: Int) -> List<Int> {
+fn Model.ancestors(self, id: Int) -> List<Int> {
   parent = @nodes[id].parent else return []
   [parent] + @ancestors(parent)
 }
@@ -32,7 +34,7 @@ fn Model.is_selected(self, id: Int, steps: [Step], subject: Pattern) -> Bool {
   choices.any(above => @is_selected(above, steps[..steps.size - 1], step.pattern))
 }
 
-pub fn Model.applies(self, rule: Rule, id: Int) -> Bool {
+fn Model.applies(self, rule: Rule, id: Int) -> Bool {
   @is_selected(id, rule.selector.steps, rule.selector.subject)
 }
 
@@ -79,7 +81,7 @@ fn Model.parents_value(self, id: Int, property: Property) -> Value {
   @value(parent, property)
 }
 
-pub fn is_inherit(verdict: Verdict) -> Bool { verdict.value.utf8_lossy() == "inherit" }
+fn is_inherit(verdict: Verdict) -> Bool { verdict.value.utf8_lossy() == "inherit" }
 
 pub fn Model.all_values(self) -> Map<Int, List<Value>> {
   Map.of(@nodes.keys(), id => (id, @properties.map(property => @value(id, property))))
@@ -173,4 +175,107 @@ fn why_it_lost(loser: Verdict, winner: Verdict) -> Reason {
   if winner.source is :inline_style(_) and loser.source is :rule(_) { return :not_inline }
   if loser.source == winner.source { return :set_again }
   if loser.weight < winner.weight { :less_specific } else { :earlier }
+}
+
+pub type Edit =
+  | add_element(Int, Int?, Tag)
+  | set_tag(Int, Tag)
+  | set_inline_style(Int, List<Declaration>)
+  | move_element(Int, Int?)
+  | remove_element(Int)
+  | add_rule(Int, Rule, Int?)
+  | replace_rule(Int, Rule)
+  | move_rule(Int, Int?)
+  | remove_rule(Int)
+
+fn Model.place_of(self, id: Int) -> Int? { @rules.find_where(rule => rule.0 == id) }
+
+fn Model.lacks_element(self, id: Int?) -> Bool { id is some(named) and not @nodes.has(named) }
+
+fn Model.lacks_rule(self, id: Int?) -> Bool { id is some(named) and @place_of(named) is none }
+
+// With no rule, it's the place after the last.
+fn Model.place(self, id: Int?) -> Int {
+  named = id else return @rules.size
+  @place_of(named) else panic("the edit was valid")
+}
+
+fn Model.is_within(self, id: Int, top: Int) -> Bool { id == top or @ancestors(id).has(top) }
+
+fn Model.understands(self, declarations: [Declaration]) -> Bool {
+  declarations.all(line => @properties.any(property => property.name == line.property))
+}
+
+// Whether this is wrong with the edit. If several things are, a refusal may name any of them.
+pub fn Model.is_wrong(self, change: Edit, problem: Problem) -> Bool {
+  match (problem, change) {
+    (:element_exists, :add_element(id, _, _)) => @nodes.has(id)
+    (:unknown_element, :set_tag(id, _) | :move_element(id, _) | :remove_element(id)) =>
+      @lacks_element(id)
+    (:unknown_parent, :add_element(_, parent, _) | :move_element(_, parent)) =>
+      @lacks_element(parent)
+    (:inside_itself, :move_element(id, some(parent))) =>
+      @nodes.has(parent) and @is_within(parent, id)
+    (:rule_exists, :add_rule(id, _, _)) => not @lacks_rule(id)
+    (:unknown_rule, :add_rule(_, _, before)) => @lacks_rule(before)
+    (:unknown_rule, :move_rule(id, before)) => @lacks_rule(id) or @lacks_rule(before)
+    (:unknown_rule, :replace_rule(id, _) | :remove_rule(id)) => @lacks_rule(id)
+    (:unknown_property, :add_rule(_, rule, _) | :replace_rule(_, rule)) =>
+      not @understands(rule.declarations)
+    (:unknown_element, :set_inline_style(id, _)) => @lacks_element(id)
+    (:unknown_property, :set_inline_style(_, style)) => not @understands(style)
+    else => false
+  }
+}
+
+pub fn Model.apply(edit self, change: Edit) {
+  match change {
+    :add_element(id, parent, tag) => @nodes[id] = Node { parent, tag }
+    :set_tag(id, tag) => @nodes[id].tag = tag
+    :set_inline_style(id, style) => @nodes[id].style = style
+    :move_element(id, parent) => @nodes[id].parent = parent
+    :remove_element(id) => @nodes = @nodes.filter((other, _) => not @is_within(other, id))
+    :add_rule(id, rule, before) => @rules.insert(@place(before), (id, rule))
+    :replace_rule(id, rule) => @rules[@place(id)] = (id, rule)
+    :move_rule(id, before) => {
+      (origin, place) = (@place(id), @place(before))
+      moved = @rules.remove(origin)
+      @rules.insert(if place > origin { place - 1 } else { place }, moved)
+    }
+    :remove_rule(id) => _ = @rules.remove(@place(id))
+  }
+}
+
+fn Model.selected(self, rule: Rule) -> List<Int> { @nodes.keys().filter(id => @applies(rule, id)) }
+
+// The elements that some rule would start or stop matching, after a retag or a move.
+fn Model.rematched(self, change: Edit) -> List<Int> {
+  var after = copy self
+  after.apply(change)
+  @nodes.keys().filter(id => @rules.any(rule => @applies(rule.1, id) != after.applies(rule.1, id)))
+}
+
+// The elements that an edit of this page could affect, before anything is inherited.
+pub fn Model.reach(self, change: Edit) -> List<Int> {
+  match change {
+    :add_element(id, _, _) | :set_inline_style(id, _) => [id]
+    :set_tag(id, _) | :move_element(id, _) => [id] + @rematched(change)
+    :remove_element(_) => []
+    :add_rule(_, rule, _) => @selected(rule)
+    :replace_rule(id, rule) => @selected(@rules[@place(id)].1) + @selected(rule)
+    :move_rule(id, _) | :remove_rule(id) => @selected(@rules[@place(id)].1)
+  }
+}
+
+// Those of its parent's values that an element could inherit.
+pub fn Model.passed_down(self, id: Int, values: [Value]) -> List<Value> {
+  var inherited = List<Value>()
+  for number, property in @properties {
+    if property.is_inherited
+        or (@verdicts(id, property).first() is some(best) and is_inherit(best)) {
+      inherited.push(values[number])
+    }
+  }
+
+  inherited
 }

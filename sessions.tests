@@ -2,26 +2,15 @@
 
 import random { Rng }
 import ./cascade { Page }
-import ./contest { Property, Value }
+import ./contest { Property }
 import ./css
 import ./explain { Contender, Reason }
-import ./model { Model, Node, Verdict, is_inherit }
+import ./model { Edit, Model, Verdict }
 import ./problem { Problem }
 import ./restyle { Changes }
 import ./selector { Tag }
-import ./sheet { Declaration, Rule, RuleId }
+import ./sheet { Rule, RuleId }
 import ./tree { ElementId }
-
-type Edit =
-  | add_element(Int, Int?, Tag)
-  | set_tag(Int, Tag)
-  | set_inline_style(Int, List<Declaration>)
-  | move_element(Int, Int?)
-  | remove_element(Int)
-  | add_rule(Int, Rule, Int?)
-  | replace_rule(Int, Rule)
-  | move_rule(Int, Int?)
-  | remove_rule(Int)
 
 // There are few names, values and ids, so that rules often match and tie. `a` is a kind, a class
 // and an HTML id, and some values are the initial ones.
@@ -130,64 +119,6 @@ fn Page.apply(edit self, change: Edit) -> Changes {
   }
 }
 
-fn Model.place_of(self, id: Int) -> Int? { @rules.find_where(rule => rule.0 == id) }
-
-fn Model.lacks_element(self, id: Int?) -> Bool { id is some(named) and not @nodes.has(named) }
-
-fn Model.lacks_rule(self, id: Int?) -> Bool { id is some(named) and @place_of(named) is none }
-
-// With no rule, it's the place after the last.
-fn Model.place(self, id: Int?) -> Int {
-  named = id else return @rules.size
-  @place_of(named) else panic("the edit was valid")
-}
-
-fn Model.is_within(self, id: Int, top: Int) -> Bool { id == top or @ancestors(id).has(top) }
-
-fn Model.understands(self, declarations: [Declaration]) -> Bool {
-  declarations.all(line => @properties.any(property => property.name == line.property))
-}
-
-// Whether this is wrong with the edit. If several things are, a refusal may name any of them.
-fn Model.is_wrong(self, change: Edit, problem: Problem) -> Bool {
-  match (problem, change) {
-    (:element_exists, :add_element(id, _, _)) => @nodes.has(id)
-    (:unknown_element, :set_tag(id, _) | :move_element(id, _) | :remove_element(id)) =>
-      @lacks_element(id)
-    (:unknown_parent, :add_element(_, parent, _) | :move_element(_, parent)) =>
-      @lacks_element(parent)
-    (:inside_itself, :move_element(id, some(parent))) =>
-      @nodes.has(parent) and @is_within(parent, id)
-    (:rule_exists, :add_rule(id, _, _)) => not @lacks_rule(id)
-    (:unknown_rule, :add_rule(_, _, before)) => @lacks_rule(before)
-    (:unknown_rule, :move_rule(id, before)) => @lacks_rule(id) or @lacks_rule(before)
-    (:unknown_rule, :replace_rule(id, _) | :remove_rule(id)) => @lacks_rule(id)
-    (:unknown_property, :add_rule(_, rule, _) | :replace_rule(_, rule)) =>
-      not @understands(rule.declarations)
-    (:unknown_element, :set_inline_style(id, _)) => @lacks_element(id)
-    (:unknown_property, :set_inline_style(_, style)) => not @understands(style)
-    else => false
-  }
-}
-
-fn Model.apply(edit self, change: Edit) {
-  match change {
-    :add_element(id, parent, tag) => @nodes[id] = Node { parent, tag }
-    :set_tag(id, tag) => @nodes[id].tag = tag
-    :set_inline_style(id, style) => @nodes[id].style = style
-    :move_element(id, parent) => @nodes[id].parent = parent
-    :remove_element(id) => @nodes = @nodes.filter((other, _) => not @is_within(other, id))
-    :add_rule(id, rule, before) => @rules.insert(@place(before), (id, rule))
-    :replace_rule(id, rule) => @rules[@place(id)] = (id, rule)
-    :move_rule(id, before) => {
-      (origin, place) = (@place(id), @place(before))
-      moved = @rules.remove(origin)
-      @rules.insert(if place > origin { place - 1 } else { place }, moved)
-    }
-    :remove_rule(id) => _ = @rules.remove(@place(id))
-  }
-}
-
 fn Page.refusal(edit self, change: Edit) -> Problem? {
   _ = @apply(change) catch problem { return problem }
   none
@@ -219,40 +150,6 @@ fn compare_explanations(page: Page, model: Model, id: Int) {
     if explanation.winner is some(winner) { verdicts.insert(0, verdict(winner, none)) }
     expect verdicts == model.verdicts(id, property)
   }
-}
-
-fn Model.selected(self, rule: Rule) -> List<Int> { @nodes.keys().filter(id => @applies(rule, id)) }
-
-// The elements that some rule would start or stop matching, after a retag or a move.
-fn Model.rematched(self, change: Edit) -> List<Int> {
-  var after = copy self
-  after.apply(change)
-  @nodes.keys().filter(id => @rules.any(rule => @applies(rule.1, id) != after.applies(rule.1, id)))
-}
-
-// The elements that an edit of this page could affect, before anything is inherited.
-fn Model.reach(self, change: Edit) -> List<Int> {
-  match change {
-    :add_element(id, _, _) | :set_inline_style(id, _) => [id]
-    :set_tag(id, _) | :move_element(id, _) => [id] + @rematched(change)
-    :remove_element(_) => []
-    :add_rule(_, rule, _) => @selected(rule)
-    :replace_rule(id, rule) => @selected(@rules[@place(id)].1) + @selected(rule)
-    :move_rule(id, _) | :remove_rule(id) => @selected(@rules[@place(id)].1)
-  }
-}
-
-// Those of its parent's values that an element could inherit.
-fn Model.passed_down(self, id: Int, values: [Value]) -> List<Value> {
-  var inherited = List<Value>()
-  for number, property in @properties {
-    if property.is_inherited
-        or (@verdicts(id, property).first() is some(best) and is_inherit(best)) {
-      inherited.push(values[number])
-    }
-  }
-
-  inherited
 }
 
 fn run_session(seed: u64, has_rare_names: Bool = false) {
