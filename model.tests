@@ -83,7 +83,10 @@ fn Model.parents_value(self, id: Int, property: Property) -> Value {
 
 fn is_inherit(verdict: Verdict) -> Bool { verdict.value.utf8_lossy() == "inherit" }
 
-pub fn Model.all_values(self) -> Map<Int, List<Value>> {
+// Each element's final values, in the order of the properties.
+pub type Values = Map<Int, List<Value>>
+
+pub fn Model.all_values(self) -> Values {
   Map.of(@nodes.keys(), id => (id, @properties.map(property => @value(id, property))))
 }
 
@@ -267,8 +270,17 @@ pub fn Model.reach(self, change: Edit) -> List<Int> {
   }
 }
 
+// The elements that have a new value to inherit, given the values before and after the last edit.
+pub fn Model.followers(self, before: Values, after: Values) -> List<Int> {
+  @nodes.keys().filter(id => {
+    parent = @nodes[id].parent else return false
+    before[parent] != after[parent]
+      and @passed_down(id, before[parent]) != @passed_down(id, after[parent])
+  })
+}
+
 // Those of its parent's values that an element could inherit.
-pub fn Model.passed_down(self, id: Int, values: [Value]) -> List<Value> {
+fn Model.passed_down(self, id: Int, values: [Value]) -> List<Value> {
   var inherited = List<Value>()
   for number, property in @properties {
     if property.is_inherited
