@@ -57,7 +57,7 @@ proof fn exact_in_final_values(changes: Changes, was: Page, page: Page) {
   holds_final_values(page.styles, page.tree, page.sheet)
 }
 
-// Makes an empty page, whose rules can set these properties.
+// Makes an empty page, whose rules and inline styles can set these properties.
 export fn Page.new(properties: [Property]) -> Page fails Problem {
   claim never panics
   claim if properties.all_distinct(property => property.name) {
@@ -228,7 +228,8 @@ export fn Page.add_rule(edit self, id: RuleId, rule: Rule, before: RuleId?) -> C
   restyle(edit @styles, @tree, @sheet, @roster, @tree.select(rule.selector))
 }
 
-// Replaces a rule's selector and declarations. It keeps its place among the others.
+// Replaces a rule's selector, its declarations and its `is_default`. It keeps its place among the
+// others.
 export fn Page.replace_rule(edit self, id: RuleId, rule: Rule) -> Changes fails Problem {
   claim never panics except [count_is_full]
   claim if succeeds { reports_exactly(result, old self, self) } else { identical(self, old self) }

@@ -7,8 +7,9 @@ pub type Value = List<u8>
 
 pub fn says_inherit(declared: Value) -> Bool { declared == "inherit" }
 
-// Something that rules can set, such as `color`. If no rule sets it on an element, an inherited
-// property takes the parent's value. Otherwise, and at a root, it takes the initial one.
+// Something that rules and inline styles can set, such as `color`. If neither sets it on an
+// element, an inherited property takes the parent's value. Any other, and any at a root, takes the
+// initial one.
 pub data Property { name: Name, is_inherited: Bool, initial: Value }
 
 // An element's final value for each property, by the property's number. Elements share the values.

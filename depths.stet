@@ -3,7 +3,7 @@
 
 import ./tree { ElementId }
 
-spec data Shift { ids: [ElementId], levels: Int }
+spec data Shift { ids: [ElementId], amount: Int }
 
 pub spec type Depths { shifts: [Shift] }
 
@@ -12,16 +12,16 @@ pub spec fn Depths.new() -> Depths { Depths { shifts: [] } }
 pub spec fn Depths.of(self, id: ElementId) -> Int {
   opaque
 
-  @shifts.sum(shift => if shift.ids.has(id) { shift.levels } else { 0 })
+  @shifts.sum(shift => if shift.ids.has(id) { shift.amount } else { 0 })
 }
 
-// Moves these elements down by some levels, or up if that's negative.
-pub spec fn Depths.shifted(self, ids: [ElementId], levels: Int) -> Depths {
+// Adds to the depths of these elements. The amount may be negative.
+pub spec fn Depths.shifted(self, ids: [ElementId], amount: Int) -> Depths {
   opaque
 
   claim every id: ElementId {
-    result.of(id) == @of(id) + if ids.has(id) { levels } else { 0 }
+    result.of(id) == @of(id) + if ids.has(id) { amount } else { 0 }
   }
 
-  Depths { shifts: @shifts + [Shift { ids, levels }] }
+  Depths { shifts: @shifts + [Shift { ids, amount }] }
 }

@@ -9,9 +9,9 @@ import ./selector { Specificity, class_count, html_id_count, kind_count }
 import ./sheet { Line, Sheet, Source }
 import ./tree { ElementId, Tree, path_from }
 
-// A declaration that could give an element its value. It applies directly to `element`, which is
-// `distance` levels further up, so 0 means the element itself and more means inheritance. `value`
-// is as it's written, so it may be `inherit`.
+// A declaration that could give an element its value. It applies directly to `element`. A
+// `distance` of 0 means that's the element itself, 1 its parent, and so on. `value` is as it's
+// written, so it may be `inherit`.
 pub data Contender { source: Source, element: ElementId, distance: Size, rank: Rank, value: Value }
 
 pub table Reason    | wording: Str {
@@ -36,17 +36,17 @@ export fn Reason.message(self) -> Str {
 pub data Loser { contender: Contender, reason: Reason }
 
 // `value` is the element's final one, which with no winner is the property's initial one. The
-// losers come strongest first. If the winner says `inherit`, none is from further up than it, so
-// ask about the parent of its element for those.
+// losers come nearest first, and strongest first among those of one element. If the winner says
+// `inherit`, none is from further up than it, so ask about the parent of its element for those.
 pub data Explanation { value: Value, winner: Contender?, losers: List<Loser> }
 
 // What each reason tells the user.
 spec fn is_true(reason: Reason, winner: Contender, loser: Contender) -> Bool {
   (won, lost) = (winner.rank, loser.rank)
-  is_level = winner.distance == loser.distance
+  is_same_level = winner.distance == loser.distance
     and won.is_important == lost.is_important
     and won.origin == lost.origin
-  is_tie = is_level and won.specificity == lost.specificity
+  is_tie = is_same_level and won.specificity == lost.specificity
   match reason {
     :only_inherited => winner.distance == 0 and loser.distance > 0
     :further_up => 0 < winner.distance < loser.distance
@@ -55,7 +55,7 @@ spec fn is_true(reason: Reason, winner: Contender, loser: Contender) -> Bool {
     :locked_by_browser =>
       won.is_important and won.origin is :browser_default and lost.origin is not :browser_default
     :not_inline => won.origin is :inline_style and lost.origin is not :inline_style
-    :less_specific => is_level and is_more_specific(won, lost)
+    :less_specific => is_same_level and is_more_specific(won, lost)
     :earlier => is_tie and lost.position < won.position
     :set_again => is_tie and lost.position == won.position and not beats(lost, won)
   }
@@ -168,7 +168,8 @@ spec fn describes_source(rank: Rank, source: Source, sheet: Sheet) -> Bool {
   }
 }
 
-spec fn come_strongest_first(contenders: [Contender]) -> Bool {
+// Among those at the same distance, the strongest come first.
+spec fn come_nearest_first(contenders: [Contender]) -> Bool {
   every at, later in contenders {
     every earlier in contenders[..at] {
       earlier.distance < later.distance
@@ -193,11 +194,11 @@ pub spec fn explains(
   id: ElementId,
   property: Property,
 ) -> Bool {
-  levels = contested(donors(tree, id, property), explanation.winner)
+  elements = contested(donors(tree, id, property), explanation.winner)
   explanation.value == final_value(tree, sheet, id, property)
-    and are_all_found(explanation.contenders(), tree, sheet, levels, property)
+    and are_all_found(explanation.contenders(), tree, sheet, elements, property)
     and have_true_ranks(explanation.contenders(), sheet)
-    and come_strongest_first(explanation.contenders())
+    and come_nearest_first(explanation.contenders())
     and if explanation.winner is some(winner) {
       explanation.value == value_given_by(winner, tree, sheet, property)
         and meaning.winner(sheet, winner.element, tree.path_of(winner.element), property)
@@ -230,7 +231,7 @@ pub fn explain(
     donors(tree, id, sheet.properties[property]),
     sheet.properties[property],
   )
-  proof the_strongest_shows(explanation.contenders(), tree, sheet, id, sheet.properties[property])
+  proof the_first_shows(explanation.contenders(), tree, sheet, id, sheet.properties[property])
   if explanation.winner is some(winner) and says_inherit(winner.value) {
     spec ranked = explanation.contenders()
     further_up = explanation.losers.find_where(loser => loser.contender.distance > winner.distance)
@@ -266,7 +267,7 @@ spec fn are_from(
     }
 }
 
-// A rule that matches at several levels only contends from the nearest. Otherwise a rule for `*`
+// A rule that matches several donors only contends from the nearest. Otherwise a rule for `*`
 // would be listed as losing to itself.
 fn find_contenders(
   tree: Tree,
@@ -280,14 +281,14 @@ fn find_contenders(
   claim are_all_found(result, tree, sheet, donors(tree, id, wanted), wanted)
 
   path = tree.path(id)
-  levels = if sheet.properties[property].is_inherited { tree.lineage(id) } else { [id] }
+  elements = if sheet.properties[property].is_inherited { tree.lineage(id) } else { [id] }
   var contenders = List<Contender>(), seen = Set<Source>()
-  for distance, element in levels {
+  for distance, element in elements {
     invariant are_from(contenders, seen, sheet, wanted)
-    invariant every contender in contenders { is_nearest(contender, tree, sheet, levels) }
+    invariant every contender in contenders { is_nearest(contender, tree, sheet, elements) }
     invariant every source: Source {
       seen.has(source) == any nearer in 0..distance {
-        sheet.reaches(source, levels[nearer], tree.path_of(levels[nearer]))
+        sheet.reaches(source, elements[nearer], tree.path_of(elements[nearer]))
       }
     }
 
@@ -297,7 +298,7 @@ fn find_contenders(
     spec seen_nearer = seen
     for at, source in sources {
       invariant are_from(contenders, seen, sheet, wanted)
-      invariant every contender in contenders { is_nearest(contender, tree, sheet, levels) }
+      invariant every contender in contenders { is_nearest(contender, tree, sheet, elements) }
       invariant every other: Source {
         seen.has(other) == (seen_nearer.has(other) or sources[..at].has(other))
       }
@@ -374,16 +375,16 @@ fn judge(contenders: [Contender], value: [u8]) -> Explanation {
     every loser in result.losers { has_first_true_reason(loser, winner) }
   }
 
-  claim come_strongest_first(result.contenders())
+  claim come_nearest_first(result.contenders())
 
   var ranked = copy contenders
-  ranked.sort_with(is_stronger)
+  ranked.sort_with(comes_before)
   winner = ranked.first() else return Explanation { value, winner: none, losers: [] }
   losers = ranked[1..].map(contender => Loser { contender, reason: reason_for(winner, contender) })
   Explanation { value, winner, losers }
 }
 
-fn is_stronger(a: Contender, b: Contender) -> Bool {
+fn comes_before(a: Contender, b: Contender) -> Bool {
   if a.distance != b.distance { a.distance < b.distance } else { a.rank.outranks(b.rank) }
 }
 

@@ -1,4 +1,4 @@
-// The elements that are waiting to be restyled. They come out level by level, so that a parent is
+// The elements that are waiting to be restyled. They come out shallowest first, so that a parent is
 // settled before its children.
 
 import ./tree { ElementId, Tree, depth_is_limited }

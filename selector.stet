@@ -103,7 +103,7 @@ fn meets(steps: [Step], count: Size, path: [read Tag], start: Size) -> Bool {
   proved require count <= steps.size
   claim result == can_meet(steps, count, path, start)
 
-  // After a mismatch, only the latest ancestor step needs another try, one level further out.
+  // After a mismatch, only the latest ancestor step needs another try, one tag further out.
   // Moving an earlier one outward would just leave fewer tags for the rest.
   var left = count, at = start, retry_left = 0, retry_at = 0
   while left > 0 {

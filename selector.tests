@@ -21,7 +21,7 @@ test "any part of a selector may ask for an HTML id, which is compared exactly" 
   expect picks("#a > #b i", "p#a p#b b i") and not picks("#a > #b i", "p#b p#a b i")
 }
 
-test "a parent is one level up, and an ancestor any number" {
+test "a parent is just above its child, and an ancestor anywhere above" {
   expect picks("ul > li", "body ul li") and not picks("body > li", "body ul li")
   expect picks("ul li", "body ul li") and picks("body li", "body ul li")
   expect not picks("li ul", "body ul li")

@@ -16,7 +16,7 @@ pub type Tree {
   by_mark: Index<Mark, ElementId>,
   depths: ProofOnly<Depths>,
 }
-  // Each element is one level below its parent, so there are no cycles.
+  // Each element is one deeper than its parent, so there are no cycles.
   claim every id, element in @elements {
     @depths.of(id) >= 0
       and if element.parent is some(above) {

@@ -1,4 +1,4 @@
-// Why the strongest contender is the one that gives the element its value.
+// Why the first contender is the one that gives the element its value.
 
 part of explain
 
@@ -23,20 +23,20 @@ proof fn found_up_to_the_winner(
   donors: [ElementId],
   property: Property,
 ) {
-  require are_all_found(ranked, tree, sheet, donors, property), come_strongest_first(ranked)
+  require are_all_found(ranked, tree, sheet, donors, property), come_nearest_first(ranked)
   require kept.size > 0, kept.is_prefix_of(ranked)
   require every contender in kept { contender.distance <= ranked[0].distance }
   require if kept.size < ranked.size { ranked[kept.size].distance > ranked[0].distance }
   claim are_all_found(kept, tree, sheet, donors.first_items(ranked[0].distance + 1), property)
-  claim come_strongest_first(kept)
+  claim come_nearest_first(kept)
 
   prove every contender in ranked {
     if contender.distance <= ranked[0].distance { lists(kept, contender.line()) }
   }
 }
 
-// The first contender gives the element its value, if none of the others is stronger.
-proof fn the_strongest_shows(
+// The strongest of the nearest contenders gives the element its value.
+proof fn the_first_shows(
   ranked: [Contender],
   tree: Tree,
   sheet: Sheet,
@@ -44,7 +44,7 @@ proof fn the_strongest_shows(
   property: Property,
 ) {
   require tree.has(id), are_all_found(ranked, tree, sheet, donors(tree, id, property), property)
-  require come_strongest_first(ranked)
+  require come_nearest_first(ranked)
   claim if ranked.first() is some(best) {
     meaning.winner(sheet, best.element, tree.path_of(best.element), property) == best.line()
       and final_value(tree, sheet, id, property) == value_given_by(best, tree, sheet, property)
@@ -52,12 +52,13 @@ proof fn the_strongest_shows(
     final_value(tree, sheet, id, property) == property.initial
   }
 
-  levels = donors(tree, id, property)
-  distance = ranked.first()?.distance else levels.size
+  elements = donors(tree, id, property)
+  distance = ranked.first()?.distance else elements.size
   prove every nearer in 0..distance {
-    meaning.winner(sheet, levels[nearer], tree.path_of(levels[nearer]), property) is none
+    meaning.winner(sheet, elements[nearer], tree.path_of(elements[nearer]), property) is none
   } by {
-    if meaning.winner(sheet, levels[nearer], tree.path_of(levels[nearer]), property) is some(line) {
+    if meaning.winner(sheet, elements[nearer], tree.path_of(elements[nearer]), property)
+        is some(line) {
       prove lists(ranked, line)
     }
   }
@@ -73,7 +74,7 @@ proof fn the_strongest_shows(
   if property.is_inherited { passes_down(tree, sheet, id, property, distance) }
 }
 
-// A value passes down through the levels at which no rule sets it.
+// A value passes down through the elements on which no rule sets it.
 proof fn passes_down(tree: Tree, sheet: Sheet, id: ElementId, property: Property, distance: Int) {
   require property.is_inherited, tree.has(id), 0 <= distance <= tree.lineage_of(id).size
   require every nearer in 0..distance {

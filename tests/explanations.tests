@@ -22,14 +22,14 @@ test "an inherited value is traced to its ancestor, and to the contest there" {
   expect page.why(4) == "red from 1@3, 0@3 earlier, 2@2 further_up"
 }
 
-test "a contender's distance counts the levels up to the element that it matches" {
+test "a contender's distance says how far up the element that it matches is" {
   page = fan_page(["em: color=red", "h1: color=red", "div: color=red", "body: color=red"])
   explanation = page.explain(4)
   expect explanation.winner?.distance == 0
   expect explanation.losers.map(loser => loser.contender.distance) == [1, 2, 3]
 }
 
-test "a rule that matches at several levels is listed once" {
+test "a rule that matches an element and its ancestors is listed once" {
   expect fan_page(["*: color=red"]).why(4) == "red from 0@4"
   expect fan_page(["*: color=red", "em: color=red"]).why(4) == "red from 1@4, 0@4 less_specific"
 }
