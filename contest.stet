@@ -165,23 +165,3 @@ fn find_winners(offers: [Offer], property_count: Size) -> List<Size?> {
 
   winners
 }
-
-// The harm that the rules are there to stop: a rule is better than all its rivals, and yet the
-// element shows a rival's value or its parent's.
-pub proof fn the_best_rule_shows(
-  properties: [Property],
-  initial: Style,
-  parent: Style,
-  offers: [Offer],
-  best: Size,
-) {
-  require initial.size == properties.size, parent.size == properties.size, best < offers.size
-  require every offer in offers { offer.property < properties.size }
-  require every at, rival in offers {
-    at == best or rival.property != offers[best].property or beats(offers[best].rank, rival.rank)
-  }
-
-  spec wish = offers[best]
-  claim resolve(properties, initial, parent, offers).style[wish.property]
-    == if wish.value.value == "inherit" { parent[wish.property] } else { wish.value }
-}

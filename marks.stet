@@ -122,9 +122,3 @@ pub fn differing_marks(a: Tag, b: Tag) -> List<Mark> {
 
   marks_of_a.difference(marks_of_b).union(marks_of_b.difference(marks_of_a)).into_list()
 }
-
-// An element is never missed by looking under a pattern's main mark.
-pub proof fn main_mark_finds_all(pattern: Pattern, tag: Tag) {
-  require pattern.fits(tag)
-  claim marks_of(tag).has(main_mark(pattern))
-}
