@@ -2,7 +2,16 @@
 # Builds the library for C, and runs the callers in hosts/c. It runs in the package's folder.
 set -eu
 
-stet build --lib c cascade.stet -o dist/c
+# Prints README.md's block of code in this language.
+readme_block() {
+  sed -n '/^```'"$1"'$/,/^```$/p' README.md | sed '1d;$d'
+}
+
+# README.md's first program has to run as it's shown. Its commands also build the library.
+readme_block c | diff - hosts/c/first_page.c
+readme_block sh | sh -e
+dist/first_page > dist/first_page.out
+readme_block text | diff - dist/first_page.out
 
 compile() {
   program=$1
@@ -14,6 +23,9 @@ compile() {
 # The sanitizer fails the run if anything leaks, or is freed twice.
 compile tests -g -fsanitize=address dist/c/cascade_try.c
 dist/tests
+
+compile first_page -g -fsanitize=address
+dist/first_page
 
 compile fan_page -g -fsanitize=address
 dist/fan_page > dist/fan_page.out
