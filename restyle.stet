@@ -84,7 +84,8 @@ pub fn restyle(
 }
 
 // Works out one element's style again, and queues the children that have to follow it. Returns
-// whether the style changed. As calls, this and `queue_followers` slow a recoloring by 1 or 2%.
+// whether the style changed. This and `queue_followers` are inline, since they run for each
+// element.
 inline fn settle(
   next: Pending,
   edit styles: Styles,
